@@ -1,0 +1,24 @@
+// Tests of the whole server, which find each route by themselves.
+import server/access_test { Customer }
+import server/request_search
+import server/scenarios
+import ./scenes { log_in, open_lab, with_server }
+
+with scenarios
+
+fn set_up_customer(name: Str) -> Customer {
+  (lab, spare) = (open_lab(name), log_in(name))
+  Customer {
+    people: [lab.researcher],
+    leavers: [(spare, spare.new_request("POST", "/logout", ""))],
+  }
+}
+
+test "each route keeps one study's people from another's data" {
+  set_time_limit(5m)
+  access_test.run(with_server, set_up_customer)
+}
+
+test "no sequence of requests breaks a rule or gets a 500" (seed: request_search.Seed) {
+  request_search.run(with_server, seed, set_up_customer)
+}

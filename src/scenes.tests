@@ -1,0 +1,36 @@
+// Steps that the scenes share. A scene runs the real server on a simulated network, disk and clock.
+import json
+import server/scenarios { Reply, TestClient, anonymous, as_user }
+import ./main
+
+pub fn with_server(scene: fn()) { scenarios.run(main.main, scene) }
+
+pub fn sign_up(name: Str) -> TestClient {
+  as_user(name).with_login(anonymous().post("/join", "name={name}&password={name}+password", :form))
+}
+
+pub fn log_in(name: Str) -> TestClient {
+  as_user(name)
+    .with_login(anonymous().post("/login", "name={name}&password={name}+password", :form))
+}
+
+// The id of what a request created.
+pub fn created(reply: Reply) -> Text {
+  expect reply.status() == 201
+  reply.text_at("id")
+}
+
+pub fn is_refused(reply: Reply, status: Int, code: Str) -> Bool {
+  reply.status() == status and reply.text_at("error") == code
+}
+
+// A study, and the researcher who runs it.
+pub data Lab { researcher: TestClient, study: Text }
+
+pub fn open_lab(name: Str = "rita") -> Lab {
+  researcher = sign_up(name)
+  body = json.object().put("title", "{name}'s study").finish()
+  Lab { researcher, study: created(researcher.post("/studies", body)) }
+}
+
+pub fn Lab.get(self, path: Str) -> Reply { @researcher.get("/studies/{@study}{path}") }

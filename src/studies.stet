@@ -1,0 +1,47 @@
+// A researcher's studies.
+import error
+import json { Json }
+import server/http { Created, Reply, Request, Response, SignedIn }
+import server/verbs { Verbs }
+import ./access
+import ./paging { Listing, Wanted }
+import ./state { database, Study, Title }
+
+const max_studies = 20
+
+pub fn add_routes(edit router: http.Router<Text>) {
+  router.write("POST /studies", begin)
+  router.read("GET /studies", list)
+  router.read("GET /studies/:study", show)
+}
+
+data NewStudy is Json { title: Title }
+data StudyView is Json { id: Text, title: Text }
+
+fn begin(caller: SignedIn<Text>, request: Request, new: NewStudy) -> Response {
+  database.write(request, caller, (state, tx) => {
+    if state.studies.count_by(it => it.researcher, tx.user_id) >= max_studies {
+      fail error.conflict("An account can run {max_studies} studies.", code: "over_quota")
+    }
+
+    id = tx.new_id()
+    state.studies.insert(id, Study { researcher: tx.user_id, title: new.title })
+    Created(StudyView { id, title: new.title }).respond()
+  })
+}
+
+fn list(caller: SignedIn<Text>, request: Request, wanted: Wanted) -> Listing<StudyView> {
+  database.read(request, state => {
+    rows = state.studies.all_with_key(it => it.researcher, caller.id)
+    paging.listing(rows.page(wanted.from, wanted.limit, (id, study) => {
+      StudyView { id, title: study.title }
+    }))
+  })
+}
+
+fn show(caller: SignedIn<Text>, request: Request, study: Str) -> StudyView {
+  database.read(request, state => {
+    researcher = access.researcher(state, caller.id, study)
+    StudyView { id: study, title: error.found(state.studies.get(researcher.study)).title }
+  })
+}

@@ -1,0 +1,32 @@
+import server/scenarios { kill, start }
+import ./scenes { is_refused, open_lab, sign_up, with_server }
+
+with scenarios
+
+test "a study outlasts a crash, and only its researcher sees it" {
+  with_server(() => {
+    (lab, other) = (open_lab(), sign_up("otto"))
+    kill()
+    start([])
+    expect lab.get("").text_at("title") == "rita's study"
+    expect lab.researcher.get("/studies").text_at("items.0.id") == lab.study
+    expect other.get("/studies").int_at("items.size") == 0
+    expect other.get("/studies/{lab.study}").status() == 404
+  })
+}
+
+test "an account runs up to 20 studies, which are listed in pages" {
+  with_server(() => {
+    rita = sign_up("rita")
+    expect rita.post("/studies", `{"title":" "}`).status() == 400
+    for _ in 0..20 {
+      expect rita.post("/studies", `{"title":"Gaze"}`).status() == 201
+    }
+
+    expect is_refused(rita.post("/studies", `{"title":"Gaze"}`), 409, "over_quota")
+
+    next = rita.get("/studies?limit=15").text_at("next")
+    rest = rita.get("/studies?limit=15&from={next}")
+    expect rest.int_at("items.size") == 5 and rest.json_at("next") == "null"
+  })
+}
