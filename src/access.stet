@@ -1,7 +1,9 @@
 // Who may do what. Handlers get their keys from the values made here, and don't test the caller
 // themselves. Whatever isn't the caller's gets 404, as if it didn't exist.
 import error
-import ./state { State }
+import server/private_rows { Private }
+import ./ledger { Participant }
+import ./state { Person, State }
 
 // A caller who runs this study.
 pub check Researcher { pub readonly study: Text }
@@ -12,4 +14,17 @@ pub fn researcher(state: State, account: Str, study: Str) -> Researcher {
 
   if state.studies.get(study)?.researcher != account { fail error.not_found() }
   Researcher { study }
+}
+
+pub fn read_person(researcher: Researcher, stored: Private<Person>) -> Person? {
+  claim (result is not none) == (stored.owner == researcher.study)
+
+  stored.read(private_rows.read_as(researcher.study))
+}
+
+// A caller who takes part in this study.
+pub check Volunteer { pub readonly study: Text, pub readonly participant: Participant }
+
+pub fn volunteer(state: State, account: Str, study: Str) -> Volunteer {
+  Volunteer { study, participant: error.found(state.enrollments.get((account, study))) }
 }

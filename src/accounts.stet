@@ -1,7 +1,9 @@
 // Signing up and logging in. Researchers, volunteers and collaborators all have the same kind of
 // account. There's no route to delete one, since consents and confirmations have to outlast it.
+import error
 import server/http { Anyone, NoLimit, Request, Response, SignedIn }
 import server/members
+import server/saved_state { Tx }
 import server/verbs { Verbs }
 import ./state { database }
 
@@ -26,4 +28,10 @@ fn log_in(_: Anyone<NoLimit>, request: Request) -> Response {
 
 fn log_out(caller: SignedIn<Text>, request: Request) -> Response {
   members.log_out(request, caller, database)
+}
+
+// The account that a researcher has named as a volunteer or a collaborator.
+pub fn named(tx: Tx, name: Str) -> members.Member {
+  tx.members.by_name(name)
+    else fail error.new(422, "No account has that name.", code: "no_such_account")
 }

@@ -9,14 +9,23 @@ import server/auth
 import server/config
 import server/http
 import server/members
+import server/private_rows
 import server/saved_state
+import ./access
 import ./accounts
+import ./consents
+import ./participants
 import ./state { database }
 import ./studies
+
+// A participant's name can only be read for the researcher who runs their study.
+claim never uses private_rows.read_as except [access.read_person]
 
 fn add_routes(edit router: http.Router<Text>) {
   accounts.add_routes(edit router)
   studies.add_routes(edit router)
+  participants.add_routes(edit router)
+  consents.add_routes(edit router)
   router.health("/healthz", () => true)
 }
 

@@ -8,15 +8,20 @@ with scenarios
 
 fn set_up_customer(name: Str) -> Customer {
   (lab, spare) = (open_lab(name), log_in(name))
+  volunteer = lab.recruit("{name}-vera")
   Customer {
-    people: [lab.researcher],
+    people: [lab.researcher, volunteer.client],
+    refused: [(volunteer.client, "/studies/:study/*")],
     leavers: [(spare, spare.new_request("POST", "/logout", ""))],
   }
 }
 
 test "each route keeps one study's people from another's data" {
   set_time_limit(5m)
-  access_test.run(with_server, set_up_customer)
+  access_test.run(with_server, set_up_customer, [
+    // A researcher may invite any account. It permits nothing until its owner chooses.
+    :shared_input("POST /studies/:study/participants", "account"),
+  ])
 }
 
 test "no sequence of requests breaks a rule or gets a 500" (seed: request_search.Seed) {

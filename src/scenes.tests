@@ -2,6 +2,7 @@
 import json
 import server/scenarios { Reply, TestClient, anonymous, as_user }
 import ./main
+import ./permitted { Use }
 
 pub fn with_server(scene: fn()) { scenarios.run(main.main, scene) }
 
@@ -34,3 +35,23 @@ pub fn open_lab(name: Str = "rita") -> Lab {
 }
 
 pub fn Lab.get(self, path: Str) -> Reply { @researcher.get("/studies/{@study}{path}") }
+
+pub fn Lab.post(self, path: Str, body: Str) -> Reply {
+  @researcher.post("/studies/{@study}{path}", body)
+}
+
+pub data Volunteer { client: TestClient, study: Text, participant: Int }
+
+// Signs up a volunteer whose full name is "{account} Lindqvist", and who permits these uses.
+pub fn Lab.recruit(self, account: Str, permits: [Use] = [:analyze, :share, :present]) -> Volunteer {
+  client = sign_up(account)
+  body = json.object().put("account", account).put("name", "{account} Lindqvist").finish()
+  participant = @post("/participants", body).int_at("participant")
+  volunteer = Volunteer { client, study: @study, participant }
+  expect volunteer.choose(permits).status() == 200
+  volunteer
+}
+
+pub fn Volunteer.choose(self, permits: [Use]) -> Reply {
+  @client.put("/consents/{@study}", json.object().put("uses", copy permits).finish())
+}

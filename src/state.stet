@@ -1,13 +1,16 @@
 // The stored data, and the rules that every change to it has to pass.
 import unicode
+import server/private_rows { Private }
 import server/saved_state { Tx }
 import server/store
+import ./ledger { Ledger, Participant }
+import ./permitted { no_uses }
 
 pub type Title = Text
   where not unicode.trim(it).is_empty() and it.char_count() <= 200, "must have 1 to 200 characters"
 
 // `researcher` is the id of the account that runs the study.
-pub data Study { researcher: Text, title: Title }
+pub data Study { researcher: Text, researcher_name: Text, title: Title }
 
 pub data StudyIndexes { researcher: store.Index<Text> }
 
@@ -15,8 +18,15 @@ pub StudyIndexes is store.Indexes<Text, Study> {
   fn add_keys(edit self, _id: Text, study: Study) { @researcher.add(study.researcher) }
 }
 
+// Who a participant is. Only their study's researcher may read it.
+pub data Person { name: Title, account_name: Text }
+
 pub type State {
   pub studies: store.Table<Text, Study, store.InMemory, StudyIndexes> = store.Table(),
+  // by study and participant
+  pub people: store.Table<(Text, Int), Private<Person>> = store.Table(),
+  pub enrollments: store.Table<(Text, Text), Participant> = store.Table(),  // by account and study
+  pub ledger: Ledger = Ledger(),
 }
 
 pub State is store.Tables
@@ -27,12 +37,40 @@ pub State is saved_state.Stored {
   keeps_members = true
 
   fn rules(before: State, after: State, edit tx: Tx) {
-    State { studies } = after  // A new table won't compile until it's listed here.
+    // A new table won't compile until it's listed here.
+    State { studies, people, enrollments, ledger } = after
 
     stays_with_founder = studies.all_changes(before.studies, (_, was, now) => {
       was is none and now?.researcher == tx.user_id
     })
 
     tx.guard_rule("a study stays with the researcher who began it", stays_with_founder)
+
+    enrolled_once = enrollments.all_changes(before.enrollments, ((_, study), was, now) => {
+      was is none and now is some(participant) and not before.people.has((study, participant))
+    })
+      and people.all_changes(before.people, ((study, _), was, now) => {
+        was is none and now?.owner == study and before.is_run_by(study, tx.user_id)
+      })
+
+    tx.guard_rule(
+      "only the researcher enrolls someone, and nobody takes their place",
+      enrolled_once,
+    )
+
+    own_choice = ledger.consents.all_changes(
+      before.ledger.consents,
+      ((study, participant), was, now) => {
+        is_own = before.enrollments.get((tx.user_id, study)) is some(own) and own == participant
+        is_narrower = (now else no_uses).is_within(was else no_uses)
+        is_own or (is_narrower and before.is_run_by(study, tx.user_id))
+      },
+    )
+
+    tx.guard_rule("only a volunteer can widen their consent", own_choice)
   }
+}
+
+fn State.is_run_by(self, study: Str, account: Str) -> Bool {
+  @studies.get(study)?.researcher == account
 }

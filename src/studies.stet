@@ -25,7 +25,13 @@ fn begin(caller: SignedIn<Text>, request: Request, new: NewStudy) -> Response {
     }
 
     id = tx.new_id()
-    state.studies.insert(id, Study { researcher: tx.user_id, title: new.title })
+    member = tx.members.get(tx.user_id) else panic("the caller is a member")
+    state.studies.insert(id, Study {
+      researcher: tx.user_id,
+      researcher_name: member.name,
+      title: new.title,
+    })
+
     Created(StudyView { id, title: new.title }).respond()
   })
 }
