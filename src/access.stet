@@ -2,7 +2,7 @@
 // themselves. Whatever isn't the caller's gets 404, as if it didn't exist.
 import error
 import server/private_rows { Private }
-import ./ledger { Participant }
+import ./items { Participant }
 import ./state { Person, State }
 
 // A caller who runs this study.

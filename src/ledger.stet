@@ -1,18 +1,25 @@
-// What each participant permits. Any module can read the ledger, and only this one can change it.
+// What each participant permits, and which items hold their data. Any module can read the ledger,
+// and only this one can change it.
 import error
 import server/store
-import ./permitted { no_uses, Uses }
+import ./items { Item, Kind, max_participants, Participant }
+import ./permitted { all_uses, no_uses, Use, Uses }
 
-pub const max_participants = 1_000
-
-// A participant's number in their study. It's the researcher's code for them.
-pub type Participant = Int where 1 <= it <= max_participants
+const max_items = 10_000
 
 // Every key begins with the study's id.
-pub type Ledger { pub readonly consents: store.Table<(Text, Int), Uses> = store.Table() }
+pub type Ledger {
+  pub readonly consents: store.Table<(Text, Int), Uses> = store.Table(),
+  pub readonly items: store.Table<(Text, Text), Item> = store.Table(),
+  // What each item was made from. It's kept apart so that a change to an item stays small.
+  pub readonly sources: store.Table<(Text, Text), List<Text>> = store.Table(),
+}
+
 pub Ledger is store.Tables
 
 pub fn Ledger.new() -> Ledger { Ledger {} }
+
+// ## Consent
 
 pub fn Ledger.consent(self, study: Str, participant: Int) -> Uses {
   @consents.get((study, participant)) else no_uses
@@ -30,4 +37,94 @@ pub fn Ledger.enroll(edit self, study: Str) -> Participant {
 
 pub fn Ledger.set_consent(edit self, study: Str, participant: Participant, uses: Uses) {
   @consents.put((study, participant), uses)
+}
+
+// The uses that all of these participants permit.
+fn Ledger.common_uses(self, study: Str, participants: [Participant]) -> Uses {
+  claim every use: Use {
+    result.has(use) == every participant in participants { @consent(study, participant).has(use) }
+  }
+
+  var common = all_uses
+  for participant in participants { common = common.intersection(@consent(study, participant)) }
+  common
+}
+
+// ## Items
+
+pub fn Ledger.item(self, study: Str, id: Str) -> Item { error.found(@items.get((study, id))) }
+
+pub fn Ledger.sources_of(self, study: Str, id: Str) -> List<Text> {
+  @sources.get((study, id)) else []
+}
+
+// What the item may be used for now.
+pub fn Ledger.allowed_uses(self, study: Str, item: Item) -> Uses {
+  claim every use: Use {
+    result.has(use)
+      == (item.uses.has(use)
+        and every participant in item.contributors { @consent(study, participant).has(use) })
+  }
+
+  item.uses.intersection(@common_uses(study, item.contributors))
+}
+
+// What's known of an item before it's registered.
+pub data Entry { study: Text, id: Text, title: Text, holder: Text, at: Moment }
+
+pub fn Ledger.add_recording(edit self, entry: Entry, participant: Participant) {
+  consent = @consents.get((entry.study, participant))
+    else fail error.new(422, "The study has no such participant.", code: "no_such_participant")
+  if consent.is_empty() { fail not_permitted() }
+  @register(entry, :recording, [participant], all_uses, [])
+}
+
+// With no `wanted` uses, the dataset is for all that its contributors permit.
+pub fn Ledger.add_dataset(edit self, entry: Entry, sources: [Text], wanted: Uses?) {
+  contributors = @contributors_to(entry.study, sources)
+  common = @common_uses(entry.study, contributors)
+  chosen = wanted else common
+  if chosen.is_empty() or not chosen.is_within(common) { fail not_permitted() }
+  @register(entry, :dataset, contributors, chosen, sources)
+}
+
+// Everyone whose data is in any of these sources. It fails unless a dataset may be made from them.
+fn Ledger.contributors_to(self, study: Str, sources: [Text]) -> List<Participant> {
+  var everyone = Set<Participant>()
+  for id in sources {
+    source = @items.get((study, id))
+      else fail error.new(422, "A source isn't in this study.", code: "no_such_source")
+    everyone.extend(source.contributors)
+  }
+
+  everyone.keys().sorted()
+}
+
+fn Ledger.register(
+  edit self,
+  entry: Entry,
+  kind: Kind,
+  contributors: [Participant],
+  initial: Uses,
+  sources: [Text],
+) {
+  if @items.count_under(entry.study) >= max_items {
+    fail error.conflict("A study can have {max_items} items.", code: "over_quota")
+  }
+
+  item = Item {
+    kind,
+    title: entry.title,
+    holder: entry.holder,
+    registered_at: entry.at,
+    contributors,
+    uses: initial,
+  }
+
+  @items.insert((entry.study, entry.id), item)
+  @sources.insert((entry.study, entry.id), sources)
+}
+
+pub fn not_permitted() -> error.Error {
+  error.conflict("Not everyone whose data this is permits that use.", code: "not_permitted")
 }

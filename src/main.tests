@@ -1,4 +1,5 @@
 // Tests of the whole server, which find each route by themselves.
+import json
 import server/access_test { Customer }
 import server/request_search
 import server/scenarios
@@ -9,6 +10,10 @@ with scenarios
 fn set_up_customer(name: Str) -> Customer {
   (lab, spare) = (open_lab(name), log_in(name))
   volunteer = lab.recruit("{name}-vera")
+
+  // The researcher is their own pilot, so that the first person has something on every route.
+  _ = lab.post("/participants", json.object().put("account", name).put("name", "Pilot").finish())
+  _ = lab.derive([lab.record(volunteer)])
   Customer {
     people: [lab.researcher, volunteer.client],
     refused: [(volunteer.client, "/studies/:study/*")],

@@ -38,6 +38,12 @@ pub fn Uses.is_within(self, other: Uses) -> Bool {
   @without(other).is_empty()
 }
 
+pub fn Uses.intersection(self, other: Uses) -> Uses {
+  claim every use: Use { result.has(use) == (@has(use) and other.has(use)) }
+
+  @without(@without(other))
+}
+
 pub fn Uses.without(self, other: Uses) -> Uses {
   claim every use: Use { result.has(use) == (@has(use) and not other.has(use)) }
 

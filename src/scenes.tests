@@ -26,12 +26,12 @@ pub fn is_refused(reply: Reply, status: Int, code: Str) -> Bool {
 }
 
 // A study, and the researcher who runs it.
-pub data Lab { researcher: TestClient, study: Text }
+pub data Lab { name: Text, researcher: TestClient, study: Text }
 
 pub fn open_lab(name: Str = "rita") -> Lab {
   researcher = sign_up(name)
   body = json.object().put("title", "{name}'s study").finish()
-  Lab { researcher, study: created(researcher.post("/studies", body)) }
+  Lab { name, researcher, study: created(researcher.post("/studies", body)) }
 }
 
 pub fn Lab.get(self, path: Str) -> Reply { @researcher.get("/studies/{@study}{path}") }
@@ -55,3 +55,24 @@ pub fn Lab.recruit(self, account: Str, permits: [Use] = [:analyze, :share, :pres
 pub fn Volunteer.choose(self, permits: [Use]) -> Reply {
   @client.put("/consents/{@study}", json.object().put("uses", copy permits).finish())
 }
+
+pub fn Lab.record(self, volunteer: Volunteer) -> Text {
+  body = json.object()
+    .put("title", "{@name}'s session")
+    .put("participant", volunteer.participant)
+    .finish()
+  created(@post("/recordings", body))
+}
+
+pub fn Lab.try_derive(self, sources: [Text], wanted: List<Use>? = none) -> Reply {
+  var body = json.object().put("title", "{@name}'s fixations").put("sources", copy sources)
+  if wanted is some(listed) { body = body.put("uses", listed) }
+  @post("/datasets", body.finish())
+}
+
+pub fn Lab.derive(self, sources: [Text], wanted: List<Use>? = none) -> Text {
+  created(@try_derive(sources, wanted))
+}
+
+// What an item may be used for, as JSON.
+pub fn Lab.uses_of(self, id: Str) -> Text { @get("/items/{id}").json_at("uses") }

@@ -3,7 +3,8 @@ import unicode
 import server/private_rows { Private }
 import server/saved_state { Tx }
 import server/store
-import ./ledger { Ledger, Participant }
+import ./items { Participant }
+import ./ledger { Ledger }
 import ./permitted { no_uses }
 
 pub type Title = Text

@@ -1,0 +1,103 @@
+// The researcher's recordings and datasets.
+import json { Json }
+import server/http { Created, Reply, Request, Response, SignedIn }
+import server/verbs { Verbs }
+import ./access
+import ./items { Item, Kind, Participant }
+import ./ledger { Entry, Ledger }
+import ./paging { Listing, Wanted }
+import ./permitted { Use, Uses }
+import ./state { database, Title }
+
+pub fn add_routes(edit router: http.Router<Text>) {
+  router.write("POST /studies/:study/recordings", add_recording)
+  router.write("POST /studies/:study/datasets", add_dataset)
+  router.read("GET /studies/:study/items", list)
+  router.read("GET /studies/:study/items/:id", show)
+}
+
+// `uses` is what the item may be used for now.
+pub data ItemView is Json {
+  id: Text,
+  kind: Kind,
+  title: Text,
+  sources: List<Text>,
+  contributors: List<Participant>,
+  uses: List<Use>,
+}
+
+pub fn view(ledger: Ledger, study: Str, id: Str) -> ItemView {
+  item = ledger.item(study, id)
+  ItemView {
+    id,
+    kind: item.kind,
+    title: item.title,
+    sources: ledger.sources_of(study, id),
+    contributors: item.contributors,
+    uses: ledger.allowed_uses(study, item).list(),
+  }
+}
+
+data NewRecording is Json { title: Title, participant: Participant }
+
+fn add_recording(
+  caller: SignedIn<Text>,
+  request: Request,
+  study: Str,
+  new: NewRecording,
+) -> Response {
+  database.write(request, caller, (state, tx) => {
+    researcher = access.researcher(state, tx.user_id, study)
+    entry = Entry {
+      study: researcher.study,
+      id: tx.new_id(),
+      title: new.title,
+      holder: tx.user_id,
+      at: tx.now,
+    }
+
+    state.ledger.add_recording(entry, new.participant)
+    Created(view(state.ledger, study, entry.id)).respond()
+  })
+}
+
+type Sources = List<Text> where 1 <= it.size <= 1_000, "must have 1 to 1,000 ids"
+
+// Without `uses`, the dataset is for all that its contributors permit.
+data NewDataset is Json { title: Title, sources: Sources, uses: List<Use>? = none }
+
+fn add_dataset(caller: SignedIn<Text>, request: Request, study: Str, new: NewDataset) -> Response {
+  database.write(request, caller, (state, tx) => {
+    researcher = access.researcher(state, tx.user_id, study)
+    entry = Entry {
+      study: researcher.study,
+      id: tx.new_id(),
+      title: new.title,
+      holder: tx.user_id,
+      at: tx.now,
+    }
+
+    state.ledger.add_dataset(
+      entry,
+      Set.of(new.sources).keys(),
+      new.uses.map(listed => Uses.of(listed)),
+    )
+    Created(view(state.ledger, study, entry.id)).respond()
+  })
+}
+
+fn list(caller: SignedIn<Text>, request: Request, study: Str, wanted: Wanted) -> Listing<ItemView> {
+  database.read(request, state => {
+    researcher = access.researcher(state, caller.id, study)
+    rows = state.ledger.items.all().under(researcher.study)
+    paging.listing(
+      rows.page(wanted.from, wanted.limit, ((_, id), _) => view(state.ledger, study, id))
+    )
+  })
+}
+
+fn show(caller: SignedIn<Text>, request: Request, study: Str, id: Str) -> ItemView {
+  database.read(request, state => {
+    view(state.ledger, access.researcher(state, caller.id, study).study, id)
+  })
+}

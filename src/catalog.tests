@@ -1,0 +1,58 @@
+import server/scenarios
+import ./scenes { is_refused, open_lab, with_server }
+
+with scenarios
+
+test "a dataset allows only what every contributor permits, however indirectly" {
+  with_server(() => {
+    lab = open_lab()
+    veras = lab.record(lab.recruit("vera", [:analyze, :share]))
+    walts = lab.record(lab.recruit("walt", [:analyze, :present]))
+    cleaned = lab.derive([lab.derive([veras])])
+    expect lab.uses_of(cleaned) == `["analyze","share"]`
+
+    merged = lab.derive([walts, cleaned, veras, walts])
+    expect lab.uses_of(merged) == `["analyze"]`
+    expect lab.get("/items/{merged}").json_at("contributors") == "[1,2]"
+    expect lab.get("/items/{merged}").int_at("sources.size") == 3
+    expect is_refused(lab.try_derive([merged], [:analyze, :present]), 409, "not_permitted")
+    expect lab.get("/items").int_at("items.size") == 5
+  })
+}
+
+test "a dataset can be for fewer uses than are permitted, but not for none" {
+  with_server(() => {
+    lab = open_lab()
+    veras = lab.record(lab.recruit("vera", [:analyze, :share]))
+    walts = lab.record(lab.recruit("walt", [:present]))
+    expect lab.uses_of(lab.derive([veras], [:analyze])) == `["analyze"]`
+    expect is_refused(lab.try_derive([veras], []), 409, "not_permitted")
+    expect is_refused(lab.try_derive([veras, walts]), 409, "not_permitted")
+  })
+}
+
+test "a recording needs a participant who permits something" {
+  with_server(() => {
+    lab = open_lab()
+    _ = lab.recruit("vera", [])
+    expect is_refused(
+      lab.post("/recordings", `{"title":"A","participant":1}`),
+      409,
+      "not_permitted",
+    )
+    expect is_refused(
+      lab.post("/recordings", `{"title":"A","participant":2}`),
+      422,
+      "no_such_participant",
+    )
+  })
+}
+
+test "a dataset needs sources from its own study" {
+  with_server(() => {
+    (lab, other) = (open_lab(), open_lab("otto"))
+    _ = lab.recruit("walt")
+    expect is_refused(lab.try_derive([other.record(other.recruit("vera"))]), 422, "no_such_source")
+    expect lab.try_derive([]).status() == 400
+  })
+}
