@@ -2,18 +2,19 @@
 // themselves. Whatever isn't the caller's gets 404, as if it didn't exist.
 import error
 import server/private_rows { Private }
-import ./items { Participant }
+import ./items { Account, Participant }
 import ./state { Person, State }
 
 // A caller who runs this study.
-pub check Researcher { pub readonly study: Text }
+pub check Researcher { pub readonly study: Text, pub readonly account: Account }
 
 pub fn researcher(state: State, account: Str, study: Str) -> Researcher {
-  claim succeeds == (state.studies.row(study)?.researcher == account)
+  claim succeeds == (state.studies.row(study)?.researcher.id == account)
   claim if succeeds { result.study == study }
 
-  if state.studies.get(study)?.researcher != account { fail error.not_found() }
-  Researcher { study }
+  found = error.found(state.studies.get(study))
+  if found.researcher.id != account { fail error.not_found() }
+  Researcher { study, account: found.researcher }
 }
 
 pub fn read_person(researcher: Researcher, stored: Private<Person>) -> Person? {

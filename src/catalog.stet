@@ -1,9 +1,10 @@
 // The researcher's recordings and datasets.
 import json { Json }
 import server/http { Created, Reply, Request, Response, SignedIn }
+import server/saved_state { Tx }
 import server/verbs { Verbs }
-import ./access
-import ./items { Item, Kind, Participant }
+import ./access { Researcher }
+import ./items { Kind, Participant, Status }
 import ./ledger { Entry, Ledger }
 import ./paging { Listing, Wanted }
 import ./permitted { Use, Uses }
@@ -24,6 +25,7 @@ pub data ItemView is Json {
   sources: List<Text>,
   contributors: List<Participant>,
   uses: List<Use>,
+  status: Status,
 }
 
 pub fn view(ledger: Ledger, study: Str, id: Str) -> ItemView {
@@ -35,7 +37,12 @@ pub fn view(ledger: Ledger, study: Str, id: Str) -> ItemView {
     sources: ledger.sources_of(study, id),
     contributors: item.contributors,
     uses: ledger.allowed_uses(study, item).list(),
+    status: item.status(),
   }
+}
+
+fn entry_for(researcher: Researcher, edit tx: Tx, title: Str) -> Entry {
+  Entry { study: researcher.study, id: tx.new_id(), title, holder: researcher.account, at: tx.now }
 }
 
 data NewRecording is Json { title: Title, participant: Participant }
@@ -48,14 +55,7 @@ fn add_recording(
 ) -> Response {
   database.write(request, caller, (state, tx) => {
     researcher = access.researcher(state, tx.user_id, study)
-    entry = Entry {
-      study: researcher.study,
-      id: tx.new_id(),
-      title: new.title,
-      holder: tx.user_id,
-      at: tx.now,
-    }
-
+    entry = entry_for(researcher, edit tx, new.title)
     state.ledger.add_recording(entry, new.participant)
     Created(view(state.ledger, study, entry.id)).respond()
   })
@@ -69,14 +69,7 @@ data NewDataset is Json { title: Title, sources: Sources, uses: List<Use>? = non
 fn add_dataset(caller: SignedIn<Text>, request: Request, study: Str, new: NewDataset) -> Response {
   database.write(request, caller, (state, tx) => {
     researcher = access.researcher(state, tx.user_id, study)
-    entry = Entry {
-      study: researcher.study,
-      id: tx.new_id(),
-      title: new.title,
-      holder: tx.user_id,
-      at: tx.now,
-    }
-
+    entry = entry_for(researcher, edit tx, new.title)
     state.ledger.add_dataset(
       entry,
       Set.of(new.sources).keys(),

@@ -22,7 +22,7 @@ fn list(caller: SignedIn<Text>, request: Request, wanted: Wanted) -> Listing<Con
       ConsentView {
         study: id,
         title: study.title,
-        researcher: study.researcher_name,
+        researcher: study.researcher.name,
         uses: state.ledger.consent(id, participant).list(),
       }
     }))
@@ -36,6 +36,7 @@ fn choose(caller: SignedIn<Text>, request: Request, study: Str, choice: Choice) 
   database.write(request, caller, (state, tx) => {
     volunteer = access.volunteer(state, tx.user_id, study)
     chosen = Uses.of(choice.uses)
+    tx.allow_when_full()  // A withdrawal has to work on a full server.
     state.ledger.set_consent(volunteer.study, volunteer.participant, chosen)
     http.json_of(200, Choice { uses: chosen.list() })
   })

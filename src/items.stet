@@ -1,6 +1,7 @@
-// An item is anything that holds participants' data.
+// An item is anything that holds participants' data. These are the rules for one item.
+import error
 import json { Json }
-import ./permitted { Uses }
+import ./permitted { no_uses, Uses }
 
 pub const max_participants = 1_000
 
@@ -10,11 +11,90 @@ pub type Participant = Int where 1 <= it <= max_participants
 pub type Kind = recording | dataset
 pub Kind is Json
 
+pub data Account { id: Text, name: Text }
+
+// A withdrawal takes a use out of `uses` at once. It stays in `held_for` until the holder confirms
+// that they've given it up, so an order is open for as long as the two differ. Both only shrink.
 pub data Item {
   kind: Kind,
   title: Text,
-  holder: Text,  // the id of the account that has it
+  holder: Account,
   registered_at: Moment,
   contributors: List<Participant>,  // everyone whose data is in it, however indirectly
-  uses: Uses,                       // A recording is raw material, so it starts with them all.
+  uses: Uses,  // A recording is raw material, so it has them all until it's to be deleted.
+  held_for: Uses,
+  confirmations: List<Confirmation> = [],
+} where uses.is_within(held_for)
+
+// The holder's word that from then on they held the item for these uses alone.
+pub data Confirmation { at: Moment, keeps: Uses }
+
+// Whether this consent lets an item be kept for these uses.
+pub fn Kind.is_covered(self, kept_for: Uses, consent: Uses) -> Bool {
+  match self {
+    :recording => kept_for.is_empty() or not consent.is_empty()
+    :dataset => kept_for.is_within(consent)
+  }
+}
+
+// Whether the holder has something to give up, for a participant who permits only `consent`. That
+// includes an item whose order someone else's withdrawal has already opened.
+pub fn Item.is_affected(self, participant: Participant, consent: Uses) -> Bool {
+  @contributors.has(participant) and not @kind.is_covered(@held_for, consent)
+}
+
+// Takes away the uses that a contributor's new consent doesn't cover.
+pub fn Item.narrow(edit self, consent: Uses) {
+  claim @kind.is_covered(@uses, consent) and @uses.is_within(old @uses)
+  claim if @kind.is_covered(old @uses, consent) { @uses == old @uses }
+  claim if consent.is_empty() { @uses.is_empty() }
+  claim @held_for == old @held_for
+
+  if @kind.is_covered(@uses, consent) { return }
+  @uses = match @kind {
+    :recording => no_uses
+    :dataset => @uses.intersection(consent)
+  }
+}
+
+// To `restrict` an item is to give up some of its uses, as by taking it out of one's slides.
+pub type Action = delete | restrict
+pub Action is Json
+
+pub fn Item.order(self) -> Action? {
+  if @held_for == @uses { none } else if @uses.is_empty() { :delete } else { :restrict }
+}
+
+// Closes the open order, on the word of the account `by` that the item is kept only for `keeps`.
+pub fn Item.confirm(edit self, by: Str, keeps: Uses, now: Moment) {
+  claim succeeds == (by == @holder.id and old @held_for != @uses and keeps == @uses)
+  claim @held_for == if succeeds { keeps } else { old @held_for }
+  claim @uses == old @uses
+
+  if by != @holder.id {
+    fail error.forbidden("Only its holder can confirm that.", code: "not_holder")
+  }
+
+  if @order() is none {
+    fail error.conflict("The item has no open order.", code: "no_order")
+  }
+
+  if keeps != @uses {
+    fail error.conflict("That isn't what the order now asks for.", code: "order_differs")
+  }
+
+  @held_for = keeps
+  @confirmations.push(Confirmation { at: now, keeps })
+}
+
+// An item that has no uses left is `suspended` until its deletion is confirmed.
+pub type Status = active | restricting | suspended | deleted
+pub Status is Json
+
+pub fn Item.status(self) -> Status {
+  match @order() {
+    some(:delete) => :suspended
+    some(:restrict) => :restricting
+    none => if @uses.is_empty() { :deleted } else { :active }
+  }
 }

@@ -2,7 +2,7 @@
 // and only this one can change it.
 import error
 import server/store
-import ./items { Item, Kind, max_participants, Participant }
+import ./items { Account, Item, Kind, max_participants, Participant }
 import ./permitted { all_uses, no_uses, Use, Uses }
 
 const max_items = 10_000
@@ -35,8 +35,17 @@ pub fn Ledger.enroll(edit self, study: Str) -> Participant {
   participant
 }
 
-pub fn Ledger.set_consent(edit self, study: Str, participant: Participant, uses: Uses) {
-  @consents.put((study, participant), uses)
+// Sets what a participant permits, and takes from their items whatever that no longer covers.
+pub fn Ledger.set_consent(edit self, study: Str, participant: Participant, chosen: Uses) {
+  for key in @items.keys_in(:under(study)) {
+    var item = @items.get(key) else panic("the key has just been listed")
+    if item.is_affected(participant, chosen) {
+      item.narrow(chosen)
+      @items.put(key, item)
+    }
+  }
+
+  @consents.put((study, participant), chosen)
 }
 
 // The uses that all of these participants permit.
@@ -70,7 +79,7 @@ pub fn Ledger.allowed_uses(self, study: Str, item: Item) -> Uses {
 }
 
 // What's known of an item before it's registered.
-pub data Entry { study: Text, id: Text, title: Text, holder: Text, at: Moment }
+pub data Entry { study: Text, id: Text, title: Text, holder: Account, at: Moment }
 
 pub fn Ledger.add_recording(edit self, entry: Entry, participant: Participant) {
   consent = @consents.get((entry.study, participant))
@@ -94,6 +103,10 @@ fn Ledger.contributors_to(self, study: Str, sources: [Text]) -> List<Participant
   for id in sources {
     source = @items.get((study, id))
       else fail error.new(422, "A source isn't in this study.", code: "no_such_source")
+    if source.uses.is_empty() {
+      fail error.conflict("A source has been withdrawn.", code: "source_withdrawn")
+    }
+
     everyone.extend(source.contributors)
   }
 
@@ -119,10 +132,17 @@ fn Ledger.register(
     registered_at: entry.at,
     contributors,
     uses: initial,
+    held_for: initial,
   }
 
   @items.insert((entry.study, entry.id), item)
   @sources.insert((entry.study, entry.id), sources)
+}
+
+pub fn Ledger.confirm(edit self, study: Str, id: Str, by: Str, keeps: Uses, now: Moment) {
+  var item = @item(study, id)
+  item.confirm(by, keeps, now)
+  @items.put((study, id), item)
 }
 
 pub fn not_permitted() -> error.Error {

@@ -15,6 +15,7 @@ import ./access
 import ./accounts
 import ./catalog
 import ./consents
+import ./orders
 import ./participants
 import ./state { database }
 import ./studies
@@ -28,6 +29,7 @@ fn add_routes(edit router: http.Router<Text>) {
   participants.add_routes(edit router)
   consents.add_routes(edit router)
   catalog.add_routes(edit router)
+  orders.add_routes(edit router)
   router.health("/healthz", () => true)
 }
 

@@ -14,6 +14,12 @@ fn set_up_customer(name: Str) -> Customer {
   // The researcher is their own pilot, so that the first person has something on every route.
   _ = lab.post("/participants", json.object().put("account", name).put("name", "Pilot").finish())
   _ = lab.derive([lab.record(volunteer)])
+
+  leaver = lab.recruit("{name}-walt")
+  recording = lab.record(leaver)
+  _ = lab.derive([recording])
+  _ = leaver.choose([])
+  _ = lab.confirm(recording)
   Customer {
     people: [lab.researcher, volunteer.client],
     refused: [(volunteer.client, "/studies/:study/*")],

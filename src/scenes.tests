@@ -76,3 +76,9 @@ pub fn Lab.derive(self, sources: [Text], wanted: List<Use>? = none) -> Text {
 
 // What an item may be used for, as JSON.
 pub fn Lab.uses_of(self, id: Str) -> Text { @get("/items/{id}").json_at("uses") }
+
+pub fn Lab.status_of(self, id: Str) -> Text { @get("/items/{id}").text_at("status") }
+
+pub fn Lab.confirm(self, id: Str, keeps: [Use] = []) -> Reply {
+  @post("/orders/{id}/confirmation", json.object().put("keeps", copy keeps).finish())
+}

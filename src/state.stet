@@ -3,20 +3,19 @@ import unicode
 import server/private_rows { Private }
 import server/saved_state { Tx }
 import server/store
-import ./items { Participant }
+import ./items { Account, Item, Participant }
 import ./ledger { Ledger }
 import ./permitted { no_uses }
 
 pub type Title = Text
   where not unicode.trim(it).is_empty() and it.char_count() <= 200, "must have 1 to 200 characters"
 
-// `researcher` is the id of the account that runs the study.
-pub data Study { researcher: Text, researcher_name: Text, title: Title }
+pub data Study { researcher: Account, title: Title }
 
 pub data StudyIndexes { researcher: store.Index<Text> }
 
 pub StudyIndexes is store.Indexes<Text, Study> {
-  fn add_keys(edit self, _id: Text, study: Study) { @researcher.add(study.researcher) }
+  fn add_keys(edit self, _id: Text, study: Study) { @researcher.add(study.researcher.id) }
 }
 
 // Who a participant is. Only their study's researcher may read it.
@@ -42,7 +41,7 @@ pub State is saved_state.Stored {
     State { studies, people, enrollments, ledger } = after
 
     stays_with_founder = studies.all_changes(before.studies, (_, was, now) => {
-      was is none and now?.researcher == tx.user_id
+      was is none and now?.researcher.id == tx.user_id
     })
 
     tx.guard_rule("a study stays with the researcher who began it", stays_with_founder)
@@ -69,9 +68,29 @@ pub State is saved_state.Stored {
     )
 
     tx.guard_rule("only a volunteer can widen their consent", own_choice)
+
+    only_shrinks = ledger.items.all_changes(before.ledger.items, (_, was, now) => {
+      now is some(item) and (was is none or (was is some(earlier) and only_shrank(earlier, item)))
+    })
+
+    tx.guard_rule("an item keeps its contributors, and never regains a use", only_shrinks)
+
+    holder_confirms = ledger.items.all_changes(before.ledger.items, (_, was, now) => {
+      was is none or was?.held_for == now?.held_for or was?.holder.id == tx.user_id
+    })
+
+    tx.guard_rule("only its holder can account for an item", holder_confirms)
   }
 }
 
 fn State.is_run_by(self, study: Str, account: Str) -> Bool {
-  @studies.get(study)?.researcher == account
+  @studies.get(study)?.researcher.id == account
+}
+
+fn only_shrank(was: Item, now: Item) -> Bool {
+  now.kind == was.kind
+    and now.holder == was.holder
+    and now.contributors == was.contributors
+    and now.uses.is_within(was.uses)
+    and now.held_for.is_within(was.held_for)
 }

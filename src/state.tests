@@ -1,16 +1,21 @@
 // These tests break each rule in `State.rules` on purpose. The routes never do, so nothing else
 // would notice if a rule were weakened.
 
+import ./ledger { Entry }
 import ./permitted { all_uses, Uses }
 
 const analysis = Uses { analyze: true }
 
-// Rita runs the study "s". Vera is its participant 1, and permits analysis.
+// Rita runs the study "s". Vera is its participant 1, and permits analysis. "r" is
+// her recording.
 fn sample() -> State {
   var state = State {}
-  state.studies.insert("s", Study { researcher: "rita", researcher_name: "rita", title: "Gaze" })
+  rita = Account { id: "rita", name: "rita" }
+  state.studies.insert("s", Study { researcher: rita, title: "Gaze" })
   enroll(edit state, "vera")
   state.ledger.set_consent("s", 1, analysis)
+  entry = Entry { study: "s", id: "r", title: "A", holder: rita, at: Moment.epoch() }
+  state.ledger.add_recording(entry, 1) catch _ { panic("Vera permits it") }
   state
 }
 
@@ -29,7 +34,7 @@ fn is_allowed(account: Str, make_edit: fn(edit State)) -> Bool {
 }
 
 test "a study stays with the researcher who began it" {
-  ottos = Study { researcher: "otto", researcher_name: "otto", title: "Gaze" }
+  ottos = Study { researcher: Account { id: "otto", name: "otto" }, title: "Gaze" }
   expect is_allowed("otto", state => state.studies.put("t", ottos))
   expect not is_allowed("rita", state => state.studies.put("t", ottos))
   expect not is_allowed("otto", state => state.studies.put("s", ottos))
@@ -46,4 +51,26 @@ test "only a volunteer can widen their consent" {
   expect not is_allowed("rita", state => state.ledger.set_consent("s", 1, all_uses))
   expect is_allowed("rita", state => state.ledger.set_consent("s", 1, no_uses))
   expect not is_allowed("otto", state => state.ledger.set_consent("s", 1, no_uses))
+}
+
+test "only its holder can account for an item" {
+  account = each("rita", "vera")
+  expect (account == "rita") == is_allowed(account, state => {
+    state.ledger.set_consent("s", 1, no_uses)
+    state.ledger.confirm("s", "r", "rita", no_uses, Moment.epoch()) catch _ {
+      panic("it's ordered")
+    }
+  })
+}
+
+// The ledger has no method that could break this rule, so this tests it on single items.
+test "an item never regains a use" {
+  item = sample().ledger.item("s", "r")
+  expect only_shrank(item, Item { ..item, uses: no_uses })
+  expect not only_shrank(Item { ..item, uses: no_uses }, item)
+  expect not only_shrank(
+    Item { ..item, uses: no_uses, held_for: no_uses },
+    Item { ..item, uses: no_uses },
+  )
+  expect not only_shrank(item, Item { ..item, contributors: [] })
 }

@@ -4,6 +4,7 @@ import json { Json }
 import server/http { Created, Reply, Request, Response, SignedIn }
 import server/verbs { Verbs }
 import ./access
+import ./items { Account }
 import ./paging { Listing, Wanted }
 import ./state { database, Study, Title }
 
@@ -26,12 +27,8 @@ fn begin(caller: SignedIn<Text>, request: Request, new: NewStudy) -> Response {
 
     id = tx.new_id()
     member = tx.members.get(tx.user_id) else panic("the caller is a member")
-    state.studies.insert(id, Study {
-      researcher: tx.user_id,
-      researcher_name: member.name,
-      title: new.title,
-    })
-
+    researcher = Account { id: tx.user_id, name: member.name }
+    state.studies.insert(id, Study { researcher, title: new.title })
     Created(StudyView { id, title: new.title }).respond()
   })
 }
