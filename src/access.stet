@@ -3,6 +3,7 @@
 import error
 import server/private_rows { Private }
 import ./items { Account, Participant }
+import ./ledger { Withdrawal }
 import ./state { Person, State }
 
 // A caller who runs this study.
@@ -28,4 +29,12 @@ pub check Volunteer { pub readonly study: Text, pub readonly participant: Partic
 
 pub fn volunteer(state: State, account: Str, study: Str) -> Volunteer {
   Volunteer { study, participant: error.found(state.enrollments.get((account, study))) }
+}
+
+pub fn own_withdrawal(state: State, volunteer: Volunteer, id: Str) -> Withdrawal {
+  claim if succeeds { result.participant == volunteer.participant }
+
+  withdrawal = error.found(state.ledger.withdrawals.get((volunteer.study, id)))
+  if withdrawal.participant != volunteer.participant { fail error.not_found() }
+  withdrawal
 }

@@ -1,15 +1,19 @@
-// A volunteer's own consents.
+// A volunteer's own consents, and the receipts for their withdrawals.
 import json { Json }
 import server/http { Request, Response, SignedIn }
 import server/verbs { Verbs }
 import ./access
+import ./ledger { Choice }
 import ./paging { Listing, Wanted }
 import ./permitted { Use, Uses }
-import ./state { database, State }
+import ./receipts { Receipt, Summary }
+import ./state { database }
 
 pub fn add_routes(edit router: http.Router<Text>) {
   router.read("GET /consents", list)
   router.write("PUT /consents/:study", choose)
+  router.read("GET /consents/:study/receipts", list_receipts)
+  router.read("GET /consents/:study/receipts/:id", show_receipt)
 }
 
 data ConsentView is Json { study: Text, title: Text, researcher: Text, uses: List<Use> }
@@ -30,14 +34,51 @@ fn list(caller: SignedIn<Text>, request: Request, wanted: Wanted) -> Listing<Con
 }
 
 // All that the volunteer permits from now on.
-data Choice is Json { uses: List<Use> }
+data NewConsent is Json { uses: List<Use> }
 
-fn choose(caller: SignedIn<Text>, request: Request, study: Str, choice: Choice) -> Response {
+// There's a receipt if any use was taken away.
+data Chosen is Json { uses: List<Use>, receipt: Receipt? }
+
+fn choose(caller: SignedIn<Text>, request: Request, study: Str, new: NewConsent) -> Response {
   database.write(request, caller, (state, tx) => {
     volunteer = access.volunteer(state, tx.user_id, study)
-    chosen = Uses.of(choice.uses)
     tx.allow_when_full()  // A withdrawal has to work on a full server.
-    state.ledger.set_consent(volunteer.study, volunteer.participant, chosen)
-    http.json_of(200, Choice { uses: chosen.list() })
+    choice = Choice {
+      study: volunteer.study,
+      participant: volunteer.participant,
+      uses: Uses.of(new.uses),
+      id: tx.new_id(),
+      by: :volunteer,
+      at: tx.now,
+    }
+
+    withdrawal = state.ledger.change_consent(choice)
+    receipt = withdrawal.map(made => receipts.receipt(state, study, choice.id, made))
+    http.json_of(200, Chosen { uses: choice.uses.list(), receipt })
+  })
+}
+
+fn list_receipts(
+  caller: SignedIn<Text>,
+  request: Request,
+  study: Str,
+  wanted: Wanted,
+) -> Listing<Summary> {
+  database.read(request, state => {
+    volunteer = access.volunteer(state, caller.id, study)
+    rows = state.ledger.withdrawals.all_with_key(
+      it => it.participant,
+      (volunteer.study, volunteer.participant),
+    )
+    paging.listing(rows.page(wanted.from, wanted.limit, ((_, id), withdrawal) => {
+      receipts.summary(state.ledger, study, id, withdrawal)
+    }))
+  })
+}
+
+fn show_receipt(caller: SignedIn<Text>, request: Request, study: Str, id: Str) -> Receipt {
+  database.read(request, state => {
+    volunteer = access.volunteer(state, caller.id, study)
+    receipts.receipt(state, study, id, access.own_withdrawal(state, volunteer, id))
   })
 }

@@ -87,6 +87,11 @@ pub fn Item.confirm(edit self, by: Str, keeps: Uses, now: Moment) {
   @confirmations.push(Confirmation { at: now, keeps })
 }
 
+// The confirmation that first brought the item within this consent, if one has.
+pub fn Item.confirmation_for(self, consent: Uses) -> Confirmation? {
+  @confirmations.first_where(confirmation => @kind.is_covered(confirmation.keeps, consent))
+}
+
 // An item that has no uses left is `suspended` until its deletion is confirmed.
 pub type Status = active | restricting | suspended | deleted
 pub Status is Json

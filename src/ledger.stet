@@ -6,6 +6,7 @@ import ./items { Account, Item, Kind, max_participants, Participant }
 import ./permitted { all_uses, no_uses, Use, Uses }
 
 const max_items = 10_000
+const max_withdrawals = 100
 
 // Every key begins with the study's id.
 pub type Ledger {
@@ -13,6 +14,10 @@ pub type Ledger {
   pub readonly items: store.Table<(Text, Text), Item> = store.Table(),
   // What each item was made from. It's kept apart so that a change to an item stays small.
   pub readonly sources: store.Table<(Text, Text), List<Text>> = store.Table(),
+  pub readonly withdrawals: store.Table<(
+    Text,
+    Text,
+  ), Withdrawal, store.InMemory, WithdrawalIndexes> = store.Table(),
 }
 
 pub Ledger is store.Tables
@@ -25,6 +30,11 @@ pub fn Ledger.consent(self, study: Str, participant: Int) -> Uses {
   @consents.get((study, participant)) else no_uses
 }
 
+pub fn Ledger.enrolled_consent(self, study: Str, participant: Participant) -> Uses {
+  @consents.get((study, participant))
+    else fail error.new(422, "The study has no such participant.", code: "no_such_participant")
+}
+
 // A new participant permits nothing until they say otherwise.
 pub fn Ledger.enroll(edit self, study: Str) -> Participant {
   participant = Participant.of(@consents.count_under(study) + 1) else fail error.conflict(
@@ -33,19 +43,6 @@ pub fn Ledger.enroll(edit self, study: Str) -> Participant {
   )
   @consents.insert((study, participant), no_uses)
   participant
-}
-
-// Sets what a participant permits, and takes from their items whatever that no longer covers.
-pub fn Ledger.set_consent(edit self, study: Str, participant: Participant, chosen: Uses) {
-  for key in @items.keys_in(:under(study)) {
-    var item = @items.get(key) else panic("the key has just been listed")
-    if item.is_affected(participant, chosen) {
-      item.narrow(chosen)
-      @items.put(key, item)
-    }
-  }
-
-  @consents.put((study, participant), chosen)
 }
 
 // The uses that all of these participants permit.
@@ -82,9 +79,7 @@ pub fn Ledger.allowed_uses(self, study: Str, item: Item) -> Uses {
 pub data Entry { study: Text, id: Text, title: Text, holder: Account, at: Moment }
 
 pub fn Ledger.add_recording(edit self, entry: Entry, participant: Participant) {
-  consent = @consents.get((entry.study, participant))
-    else fail error.new(422, "The study has no such participant.", code: "no_such_participant")
-  if consent.is_empty() { fail not_permitted() }
+  if @enrolled_consent(entry.study, participant).is_empty() { fail not_permitted() }
   @register(entry, :recording, [participant], all_uses, [])
 }
 
@@ -147,4 +142,80 @@ pub fn Ledger.confirm(edit self, study: Str, id: Str, by: Str, keeps: Uses, now:
 
 pub fn not_permitted() -> error.Error {
   error.conflict("Not everyone whose data this is permits that use.", code: "not_permitted")
+}
+
+// ## Withdrawals
+
+pub type Author = volunteer | researcher
+
+// All that a participant permits from now on. If it's a withdrawal, that's saved under `id`.
+pub data Choice {
+  study: Text,
+  participant: Participant,
+  uses: Uses,
+  id: Text,
+  by: Author,
+  at: Moment,
+}
+
+pub data Withdrawal {
+  participant: Participant,
+  by: Author,
+  at: Moment,
+  withdrawn: Uses,
+  kept: Uses,
+  affected: List<Text>,  // the ids of the items that it has to wait for
+}
+
+pub data WithdrawalIndexes { participant: store.Index<(Text, Int)> }
+
+pub WithdrawalIndexes is store.Indexes<(Text, Text), Withdrawal> {
+  fn add_keys(edit self, key: (Text, Text), withdrawal: Withdrawal) {
+    @participant.add((key.0, withdrawal.participant))
+  }
+}
+
+// Returns the withdrawal, if the choice takes any use away. The quota is on widening, so that a
+// choice that only narrows is never refused.
+pub fn Ledger.change_consent(edit self, choice: Choice) -> Withdrawal? {
+  Choice { study, participant, uses: kept, id, by, at } = choice
+  earlier = @consent(study, participant)
+  if not kept.is_within(earlier)
+      and @withdrawals.count_by(it => it.participant, (study, participant)) >= max_withdrawals {
+    fail error.conflict(
+      "After {max_withdrawals} withdrawals, consent can only be narrowed.",
+      code: "over_quota",
+    )
+  }
+
+  @consents.put((study, participant), kept)
+  withdrawn = earlier.without(kept)
+  if withdrawn.is_empty() { return none }
+
+  affected = @affected_items(study, participant, kept)
+  for item_id in affected {
+    var item = @items.get((study, item_id)) else panic("the item has just been found")
+    item.narrow(kept)
+    @items.put((study, item_id), item)
+  }
+
+  withdrawal = Withdrawal { participant, by, at, withdrawn, kept, affected }
+  @withdrawals.insert((study, id), withdrawal)
+  withdrawal
+}
+
+fn Ledger.affected_items(self, study: Str, participant: Participant, kept: Uses) -> List<Text> {
+  var affected = List<Text>()
+  for key in @items.keys_in(:under(study)) {
+    item = @items.get(key) else panic("the key has just been listed")
+    if item.is_affected(participant, kept) { affected.push(key.1) }
+  }
+
+  affected
+}
+
+pub fn Ledger.is_complete(self, study: Str, withdrawal: Withdrawal) -> Bool {
+  withdrawal.affected.all(id => {
+    @items.get((study, id)) is some(item) and item.kind.is_covered(item.held_for, withdrawal.kept)
+  })
 }

@@ -19,6 +19,7 @@ import ./orders
 import ./participants
 import ./state { database }
 import ./studies
+import ./withdrawals
 
 // A participant's name can only be read for the researcher who runs their study.
 claim never uses private_rows.read_as except [access.read_person]
@@ -30,6 +31,7 @@ fn add_routes(edit router: http.Router<Text>) {
   consents.add_routes(edit router)
   catalog.add_routes(edit router)
   orders.add_routes(edit router)
+  withdrawals.add_routes(edit router)
   router.health("/healthz", () => true)
 }
 

@@ -13,15 +13,17 @@ fn set_up_customer(name: Str) -> Customer {
 
   // The researcher is their own pilot, so that the first person has something on every route.
   _ = lab.post("/participants", json.object().put("account", name).put("name", "Pilot").finish())
-  _ = lab.derive([lab.record(volunteer)])
+  dataset = lab.derive([lab.record(volunteer)])
 
   leaver = lab.recruit("{name}-walt")
   recording = lab.record(leaver)
-  _ = lab.derive([recording])
-  _ = leaver.choose([])
+  _ = lab.derive([recording], [:analyze, :share])
+  _ = leaver.receipt(leaver.withdraw())
   _ = lab.confirm(recording)
+  _ = lab.post("/withdrawals", `{"participant":1,"withdraws":["analyze"]}`)
+  _ = lab.confirm(dataset, [:share, :present])
   Customer {
-    people: [lab.researcher, volunteer.client],
+    people: [lab.researcher, volunteer.client, leaver.client],
     refused: [(volunteer.client, "/studies/:study/*")],
     leavers: [(spare, spare.new_request("POST", "/logout", ""))],
   }
@@ -36,5 +38,6 @@ test "each route keeps one study's people from another's data" {
 }
 
 test "no sequence of requests breaks a rule or gets a 500" (seed: request_search.Seed) {
+  set_time_limit(5m)
   request_search.run(with_server, seed, set_up_customer)
 }

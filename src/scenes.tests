@@ -82,3 +82,8 @@ pub fn Lab.status_of(self, id: Str) -> Text { @get("/items/{id}").text_at("statu
 pub fn Lab.confirm(self, id: Str, keeps: [Use] = []) -> Reply {
   @post("/orders/{id}/confirmation", json.object().put("keeps", copy keeps).finish())
 }
+
+// Narrows the volunteer's consent to `keeps`, and returns the receipt's id.
+pub fn Volunteer.withdraw(self, keeps: [Use] = []) -> Text { @choose(keeps).text_at("receipt.id") }
+
+pub fn Volunteer.receipt(self, id: Str) -> Reply { @client.get("/consents/{@study}/receipts/{id}") }

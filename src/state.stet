@@ -80,6 +80,9 @@ pub State is saved_state.Stored {
     })
 
     tx.guard_rule("only its holder can account for an item", holder_confirms)
+
+    is_fixed = ledger.withdrawals.all_old_rows(before.ledger.withdrawals, _ => false)
+    tx.guard_rule("a withdrawal is never edited or removed", is_fixed)
   }
 }
 

@@ -1,7 +1,7 @@
 // These tests break each rule in `State.rules` on purpose. The routes never do, so nothing else
 // would notice if a rule were weakened.
 
-import ./ledger { Entry }
+import ./ledger { Choice, Entry }
 import ./permitted { all_uses, Uses }
 
 const analysis = Uses { analyze: true }
@@ -13,7 +13,7 @@ fn sample() -> State {
   rita = Account { id: "rita", name: "rita" }
   state.studies.insert("s", Study { researcher: rita, title: "Gaze" })
   enroll(edit state, "vera")
-  state.ledger.set_consent("s", 1, analysis)
+  choose(edit state, analysis)
   entry = Entry { study: "s", id: "r", title: "A", holder: rita, at: Moment.epoch() }
   state.ledger.add_recording(entry, 1) catch _ { panic("Vera permits it") }
   state
@@ -23,6 +23,19 @@ fn enroll(edit state: State, account: Str) {
   participant = state.ledger.enroll("s") catch _ { panic("the study has room") }
   state.people.put(("s", participant), Private("s", Person { name: "A", account_name: account }))
   state.enrollments.put((account, "s"), participant)
+}
+
+fn choose(edit state: State, chosen: Uses) {
+  choice = Choice {
+    study: "s",
+    participant: 1,
+    uses: chosen,
+    id: "w",
+    by: :volunteer,
+    at: Moment.epoch(),
+  }
+
+  _ = state.ledger.change_consent(choice) catch _ { panic("it's within the quota") }
 }
 
 fn is_allowed(account: Str, make_edit: fn(edit State)) -> Bool {
@@ -47,16 +60,16 @@ test "only the researcher enrolls someone, and nobody takes their place" {
 }
 
 test "only a volunteer can widen their consent" {
-  expect is_allowed("vera", state => state.ledger.set_consent("s", 1, all_uses))
-  expect not is_allowed("rita", state => state.ledger.set_consent("s", 1, all_uses))
-  expect is_allowed("rita", state => state.ledger.set_consent("s", 1, no_uses))
-  expect not is_allowed("otto", state => state.ledger.set_consent("s", 1, no_uses))
+  expect is_allowed("vera", state => choose(edit state, all_uses))
+  expect not is_allowed("rita", state => choose(edit state, all_uses))
+  expect is_allowed("rita", state => choose(edit state, no_uses))
+  expect not is_allowed("otto", state => choose(edit state, no_uses))
 }
 
 test "only its holder can account for an item" {
   account = each("rita", "vera")
   expect (account == "rita") == is_allowed(account, state => {
-    state.ledger.set_consent("s", 1, no_uses)
+    choose(edit state, no_uses)
     state.ledger.confirm("s", "r", "rita", no_uses, Moment.epoch()) catch _ {
       panic("it's ordered")
     }
@@ -73,4 +86,14 @@ test "an item never regains a use" {
     Item { ..item, uses: no_uses },
   )
   expect not only_shrank(item, Item { ..item, contributors: [] })
+}
+
+test "a withdrawal is never edited or removed" {
+  var before = State {}, tx = saved_state.fake_tx("vera", Moment.epoch())
+  before.enrollments.put(("vera", "s"), 1)
+  choose(edit before, analysis)
+  after = copy before
+  choose(edit before, no_uses)
+  saved_state.run_rules(before, after, edit tx)
+  expect tx.broken_rule?.text() == "a withdrawal is never edited or removed"
 }
