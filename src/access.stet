@@ -2,8 +2,9 @@
 // themselves. Whatever isn't the caller's gets 404, as if it didn't exist.
 import error
 import server/private_rows { Private }
-import ./items { Account, Participant }
+import ./items { Account, Item, Participant }
 import ./ledger { Withdrawal }
+import ./permitted { Uses }
 import ./state { Person, State }
 
 // A caller who runs this study.
@@ -37,4 +38,18 @@ pub fn own_withdrawal(state: State, volunteer: Volunteer, id: Str) -> Withdrawal
   withdrawal = error.found(state.ledger.withdrawals.get((volunteer.study, id)))
   if withdrawal.participant != volunteer.participant { fail error.not_found() }
   withdrawal
+}
+
+// A caller who holds this copy.
+pub check Collaborator { pub readonly study: Text, pub readonly id: Text, pub readonly item: Item }
+
+pub fn collaborator(state: State, account: Str, id: Str) -> Collaborator {
+  study = error.found(state.copies.get((account, id)))
+  item = state.ledger.items.get((study, id)) else panic("an item is never removed")
+  Collaborator { study, id, item }
+}
+
+// The researcher may share a copy, but its holder may never pass it on.
+pub fn Collaborator.allowed_uses(self, state: State) -> Uses {
+  Uses { ..state.ledger.allowed_uses(@study, @item), share: false }
 }

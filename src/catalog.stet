@@ -22,6 +22,7 @@ pub data ItemView is Json {
   id: Text,
   kind: Kind,
   title: Text,
+  holder: Text,
   sources: List<Text>,
   contributors: List<Participant>,
   uses: List<Use>,
@@ -34,6 +35,7 @@ pub fn view(ledger: Ledger, study: Str, id: Str) -> ItemView {
     id,
     kind: item.kind,
     title: item.title,
+    holder: item.holder.name,
     sources: ledger.sources_of(study, id),
     contributors: item.contributors,
     uses: ledger.allowed_uses(study, item).list(),

@@ -22,7 +22,7 @@ fn list(caller: SignedIn<Text>, request: Request, wanted: Wanted) -> Listing<Con
   database.read(request, state => {
     rows = state.enrollments.all().under(caller.id)
     paging.listing(rows.page(wanted.from, wanted.limit, ((_, id), participant) => {
-      study = state.studies.get(id) else panic("a study is never removed")
+      study = state.study(id)
       ConsentView {
         study: id,
         title: study.title,

@@ -8,8 +8,8 @@ pub const max_participants = 1_000
 // A participant's number in their study. It's the researcher's code for them.
 pub type Participant = Int where 1 <= it <= max_participants
 
-pub type Kind = recording | dataset
-pub Kind is Json
+pub type Kind = recording | dataset | shared_copy
+pub Kind is Json { shared_copy as "copy" }
 
 pub data Account { id: Text, name: Text }
 
@@ -33,7 +33,7 @@ pub data Confirmation { at: Moment, keeps: Uses }
 pub fn Kind.is_covered(self, kept_for: Uses, consent: Uses) -> Bool {
   match self {
     :recording => kept_for.is_empty() or not consent.is_empty()
-    :dataset => kept_for.is_within(consent)
+    :dataset | :shared_copy => kept_for.is_within(consent)
   }
 }
 
@@ -43,7 +43,8 @@ pub fn Item.is_affected(self, participant: Participant, consent: Uses) -> Bool {
   @contributors.has(participant) and not @kind.is_covered(@held_for, consent)
 }
 
-// Takes away the uses that a contributor's new consent doesn't cover.
+// Takes away the uses that a contributor's new consent doesn't cover. A copy is recalled whole,
+// since nobody can see what its holder goes on to do with it.
 pub fn Item.narrow(edit self, consent: Uses) {
   claim @kind.is_covered(@uses, consent) and @uses.is_within(old @uses)
   claim if @kind.is_covered(old @uses, consent) { @uses == old @uses }
@@ -52,7 +53,7 @@ pub fn Item.narrow(edit self, consent: Uses) {
 
   if @kind.is_covered(@uses, consent) { return }
   @uses = match @kind {
-    :recording => no_uses
+    :recording | :shared_copy => no_uses
     :dataset => @uses.intersection(consent)
   }
 }

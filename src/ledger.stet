@@ -60,6 +60,12 @@ fn Ledger.common_uses(self, study: Str, participants: [Participant]) -> Uses {
 
 pub fn Ledger.item(self, study: Str, id: Str) -> Item { error.found(@items.get((study, id))) }
 
+pub fn Ledger.item_of_kind(self, study: Str, id: Str, kind: Kind) -> Item {
+  item = @item(study, id)
+  if item.kind != kind { fail error.not_found() }
+  item
+}
+
 pub fn Ledger.sources_of(self, study: Str, id: Str) -> List<Text> {
   @sources.get((study, id)) else []
 }
@@ -92,12 +98,28 @@ pub fn Ledger.add_dataset(edit self, entry: Entry, sources: [Text], wanted: Uses
   @register(entry, :dataset, contributors, chosen, sources)
 }
 
+// Every copy is for sharing, as well as for the uses that its holder is `granted`.
+pub fn Ledger.add_copy(edit self, entry: Entry, dataset_id: Str, granted: Uses) {
+  dataset = @items.get((entry.study, dataset_id)) else fail no_such_source()
+  if dataset.kind != :dataset { fail no_such_source() }
+  needed = Uses { ..granted, share: true }
+  if not needed.is_within(@allowed_uses(entry.study, dataset)) { fail not_permitted() }
+  @register(entry, :shared_copy, dataset.contributors, needed, [dataset_id])
+}
+
+// Orders a copy's deletion, though no consent has changed.
+pub fn Ledger.recall(edit self, study: Str, id: Str) {
+  var item = @item_of_kind(study, id, :shared_copy)
+  item.narrow(no_uses)
+  @items.put((study, id), item)
+}
+
 // Everyone whose data is in any of these sources. It fails unless a dataset may be made from them.
 fn Ledger.contributors_to(self, study: Str, sources: [Text]) -> List<Participant> {
   var everyone = Set<Participant>()
   for id in sources {
-    source = @items.get((study, id))
-      else fail error.new(422, "A source isn't in this study.", code: "no_such_source")
+    source = @items.get((study, id)) else fail no_such_source()
+    if source.kind == :shared_copy { fail no_such_source() }
     if source.uses.is_empty() {
       fail error.conflict("A source has been withdrawn.", code: "source_withdrawn")
     }
@@ -138,6 +160,10 @@ pub fn Ledger.confirm(edit self, study: Str, id: Str, by: Str, keeps: Uses, now:
   var item = @item(study, id)
   item.confirm(by, keeps, now)
   @items.put((study, id), item)
+}
+
+fn no_such_source() -> error.Error {
+  error.new(422, "The study has no such source.", code: "no_such_source")
 }
 
 pub fn not_permitted() -> error.Error {

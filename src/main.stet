@@ -15,8 +15,10 @@ import ./access
 import ./accounts
 import ./catalog
 import ./consents
+import ./copies
 import ./orders
 import ./participants
+import ./sharing
 import ./state { database }
 import ./studies
 import ./withdrawals
@@ -32,6 +34,8 @@ fn add_routes(edit router: http.Router<Text>) {
   catalog.add_routes(edit router)
   orders.add_routes(edit router)
   withdrawals.add_routes(edit router)
+  sharing.add_routes(edit router)
+  copies.add_routes(edit router)
   router.health("/healthz", () => true)
 }
 

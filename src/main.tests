@@ -3,7 +3,7 @@ import json
 import server/access_test { Customer }
 import server/request_search
 import server/scenarios
-import ./scenes { log_in, open_lab, with_server }
+import ./scenes { log_in, open_lab, sign_up, with_server }
 
 with scenarios
 
@@ -22,9 +22,17 @@ fn set_up_customer(name: Str) -> Customer {
   _ = lab.confirm(recording)
   _ = lab.post("/withdrawals", `{"participant":1,"withdraws":["analyze"]}`)
   _ = lab.confirm(dataset, [:share, :present])
+
+  collaborator = sign_up("{name}-cleo")
+  recalled = lab.share(dataset, collaborator.name, [:present])
+  _ = lab.post("/copies/{recalled}/recall", "")
+  _ = collaborator.post("/copies/{recalled}/deletion", "")
+  given = lab.share(dataset, collaborator.name, [:share, :present])
+  _ = lab.get("/copies/{given}/codes")
+  _ = collaborator.get("/copies/{given}")
   Customer {
-    people: [lab.researcher, volunteer.client, leaver.client],
-    refused: [(volunteer.client, "/studies/:study/*")],
+    people: [lab.researcher, volunteer.client, leaver.client, collaborator],
+    refused: [(volunteer.client, "/studies/:study/*"), (collaborator, "/studies/:study/*")],
     leavers: [(spare, spare.new_request("POST", "/logout", ""))],
   }
 }
@@ -34,6 +42,8 @@ test "each route keeps one study's people from another's data" {
   access_test.run(with_server, set_up_customer, [
     // A researcher may invite any account. It permits nothing until its owner chooses.
     :shared_input("POST /studies/:study/participants", "account"),
+    // Collaborators are at other labs, so a researcher may give a copy to any account.
+    :shared_input("POST /studies/:study/copies", "collaborator"),
   ])
 }
 

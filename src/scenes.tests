@@ -87,3 +87,22 @@ pub fn Lab.confirm(self, id: Str, keeps: [Use] = []) -> Reply {
 pub fn Volunteer.withdraw(self, keeps: [Use] = []) -> Text { @choose(keeps).text_at("receipt.id") }
 
 pub fn Volunteer.receipt(self, id: Str) -> Reply { @client.get("/consents/{@study}/receipts/{id}") }
+
+pub fn Lab.try_share(
+  self,
+  dataset: Str,
+  collaborator: Str,
+  granted: [Use] = [:analyze],
+  title: Str = "Gaze table",
+) -> Reply {
+  body = json.object()
+    .put("title", title)
+    .put("dataset", dataset)
+    .put("collaborator", collaborator)
+    .put("uses", copy granted)
+  @post("/copies", body.finish())
+}
+
+pub fn Lab.share(self, dataset: Str, collaborator: Str, granted: [Use] = [:analyze]) -> Text {
+  created(@try_share(dataset, collaborator, granted))
+}

@@ -3,6 +3,7 @@ import unicode
 import server/private_rows { Private }
 import server/saved_state { Tx }
 import server/store
+import ./codes { CodeKey }
 import ./items { Account, Item, Participant }
 import ./ledger { Ledger }
 import ./permitted { no_uses }
@@ -10,7 +11,7 @@ import ./permitted { no_uses }
 pub type Title = Text
   where not unicode.trim(it).is_empty() and it.char_count() <= 200, "must have 1 to 200 characters"
 
-pub data Study { researcher: Account, title: Title }
+pub data Study { researcher: Account, title: Title, code_key: CodeKey }
 
 pub data StudyIndexes { researcher: store.Index<Text> }
 
@@ -26,6 +27,8 @@ pub type State {
   // by study and participant
   pub people: store.Table<(Text, Int), Private<Person>> = store.Table(),
   pub enrollments: store.Table<(Text, Text), Participant> = store.Table(),  // by account and study
+  // The study that each copy is from, by its holder's account and its id.
+  pub copies: store.Table<(Text, Text), Text> = store.Table(),
   pub ledger: Ledger = Ledger(),
 }
 
@@ -38,7 +41,7 @@ pub State is saved_state.Stored {
 
   fn rules(before: State, after: State, edit tx: Tx) {
     // A new table won't compile until it's listed here.
-    State { studies, people, enrollments, ledger } = after
+    State { studies, people, enrollments, copies, ledger } = after
 
     stays_with_founder = studies.all_changes(before.studies, (_, was, now) => {
       was is none and now?.researcher.id == tx.user_id
@@ -69,6 +72,15 @@ pub State is saved_state.Stored {
 
     tx.guard_rule("only a volunteer can widen their consent", own_choice)
 
+    given_to_holder = copies.all_changes(before.copies, ((account, id), was, now) => {
+      was is none
+        and now is some(study)
+        and before.is_run_by(study, tx.user_id)
+        and ledger.items.get((study, id))?.holder.id == account
+    })
+
+    tx.guard_rule("only the researcher gives a copy, and only to its holder", given_to_holder)
+
     only_shrinks = ledger.items.all_changes(before.ledger.items, (_, was, now) => {
       now is some(item) and (was is none or (was is some(earlier) and only_shrank(earlier, item)))
     })
@@ -84,6 +96,11 @@ pub State is saved_state.Stored {
     is_fixed = ledger.withdrawals.all_old_rows(before.ledger.withdrawals, _ => false)
     tx.guard_rule("a withdrawal is never edited or removed", is_fixed)
   }
+}
+
+// For a study's id that was read from another row.
+pub fn State.study(self, id: Str) -> Study {
+  @studies.get(id) else panic("a study is never removed")
 }
 
 fn State.is_run_by(self, study: Str, account: Str) -> Bool {

@@ -11,7 +11,12 @@ const analysis = Uses { analyze: true }
 fn sample() -> State {
   var state = State {}
   rita = Account { id: "rita", name: "rita" }
-  state.studies.insert("s", Study { researcher: rita, title: "Gaze" })
+  state.studies.insert("s", Study {
+    researcher: rita,
+    title: "Gaze",
+    code_key: List.filled(32, u8(0)),
+  })
+
   enroll(edit state, "vera")
   choose(edit state, analysis)
   entry = Entry { study: "s", id: "r", title: "A", holder: rita, at: Moment.epoch() }
@@ -47,7 +52,12 @@ fn is_allowed(account: Str, make_edit: fn(edit State)) -> Bool {
 }
 
 test "a study stays with the researcher who began it" {
-  ottos = Study { researcher: Account { id: "otto", name: "otto" }, title: "Gaze" }
+  ottos = Study {
+    researcher: Account { id: "otto", name: "otto" },
+    title: "Gaze",
+    code_key: List.filled(32, u8(0)),
+  }
+
   expect is_allowed("otto", state => state.studies.put("t", ottos))
   expect not is_allowed("rita", state => state.studies.put("t", ottos))
   expect not is_allowed("otto", state => state.studies.put("s", ottos))
@@ -96,4 +106,10 @@ test "a withdrawal is never edited or removed" {
   choose(edit before, no_uses)
   saved_state.run_rules(before, after, edit tx)
   expect tx.broken_rule?.text() == "a withdrawal is never edited or removed"
+}
+
+test "only the researcher gives a copy, and only to its holder" {
+  expect is_allowed("rita", state => state.copies.put(("rita", "r"), "s"))
+  expect not is_allowed("rita", state => state.copies.put(("otto", "r"), "s"))
+  expect not is_allowed("otto", state => state.copies.put(("rita", "r"), "s"))
 }

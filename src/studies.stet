@@ -4,6 +4,7 @@ import json { Json }
 import server/http { Created, Reply, Request, Response, SignedIn }
 import server/verbs { Verbs }
 import ./access
+import ./codes
 import ./items { Account }
 import ./paging { Listing, Wanted }
 import ./state { database, Study, Title }
@@ -28,7 +29,7 @@ fn begin(caller: SignedIn<Text>, request: Request, new: NewStudy) -> Response {
     id = tx.new_id()
     member = tx.members.get(tx.user_id) else panic("the caller is a member")
     researcher = Account { id: tx.user_id, name: member.name }
-    state.studies.insert(id, Study { researcher, title: new.title })
+    state.studies.insert(id, Study { researcher, title: new.title, code_key: codes.new_key() })
     Created(StudyView { id, title: new.title }).respond()
   })
 }
@@ -45,6 +46,6 @@ fn list(caller: SignedIn<Text>, request: Request, wanted: Wanted) -> Listing<Stu
 fn show(caller: SignedIn<Text>, request: Request, study: Str) -> StudyView {
   database.read(request, state => {
     researcher = access.researcher(state, caller.id, study)
-    StudyView { id: study, title: error.found(state.studies.get(researcher.study)).title }
+    StudyView { id: study, title: state.study(researcher.study).title }
   })
 }

@@ -1,0 +1,85 @@
+import server/scenarios { kill, start }
+import ./scenes { is_refused, open_lab, sign_up, with_server }
+
+with scenarios
+
+test "a copy needs everyone's consent to sharing, and to each use that it grants" {
+  with_server(() => {
+    (lab, cleo) = (open_lab(), sign_up("cleo"))
+    veras = lab.record(lab.recruit("vera", [:analyze, :share]))
+    walts = lab.record(lab.recruit("walt", [:analyze]))
+    dataset = lab.derive([veras])
+    expect is_refused(lab.try_share(lab.derive([dataset, walts]), "cleo"), 409, "not_permitted")
+    expect is_refused(lab.try_share(dataset, "cleo", [:present]), 409, "not_permitted")
+
+    given = lab.share(dataset, "cleo")
+    expect cleo.get("/copies").json_at("items.0.uses") == `["analyze"]`
+    expect is_refused(lab.try_share(each(veras, given), "cleo"), 422, "no_such_source")
+    expect is_refused(lab.try_derive([given]), 422, "no_such_source")
+  })
+}
+
+test "each collaborator has codes of their own, which last" {
+  with_server(() => {
+    (lab, cleo, dave) = (open_lab(), sign_up("cleo"), sign_up("dave"))
+    dataset = lab.derive([lab.record(lab.recruit("vera"))])
+    (cleos, daves) = (lab.share(dataset, "cleo"), lab.share(dataset, "dave"))
+    shown = cleo.get("/copies/{cleos}")
+    code = shown.text_at("participants.0")
+    expect code != dave.get("/copies/{daves}").text_at("participants.0")
+    expect lab.get("/copies/{cleos}/codes").text_at("codes.0.code") == code
+    for hidden in ["vera", "Lindqvist", lab.study, dataset] { expect not shown.contains(hidden) }
+    expect dave.get("/copies/{cleos}").status() == 404
+
+    kill()
+    start([])
+    expect cleo.get("/copies/{lab.share(dataset, "cleo")}").text_at("participants.0") == code
+  })
+}
+
+test "a withdrawal stays open until each collaborator confirms their own deletion" {
+  with_server(() => {
+    (lab, cleo, dave) = (open_lab(), sign_up("cleo"), sign_up("dave"))
+    vera = lab.recruit("vera")
+    dataset = lab.derive([lab.derive([lab.record(vera)], [:analyze])])
+    (cleos, daves) = (lab.share(dataset, "cleo"), lab.share(dataset, "dave"))
+    expect is_refused(cleo.post("/copies/{cleos}/deletion", ""), 409, "no_order")
+
+    id = vera.withdraw([:analyze, :present])
+    expect cleo.get("/copies/{cleos}").text_at("status") == "suspended"
+    expect lab.confirm(dataset, [:analyze, :present]).status() == 204
+    expect cleo.post("/copies/{cleos}/deletion", "").status() == 204
+    expect cleo.post("/copies/{daves}/deletion", "").status() == 404
+    expect is_refused(lab.confirm(daves), 403, "not_holder")
+    expect vera.receipt(id).text_at("status") == "open"
+    expect vera.receipt(id).text_at("outstanding.0.holder") == "dave"
+
+    expect dave.post("/copies/{daves}/deletion", "").status() == 204
+    expect vera.receipt(id).text_at("status") == "complete"
+  })
+}
+
+test "withdrawing from talks recalls only the copies that could be shown in one" {
+  with_server(() => {
+    (lab, _) = (open_lab(), sign_up("cleo"))
+    vera = lab.recruit("vera")
+    dataset = lab.derive([lab.record(vera)])
+    (for_analysis, for_both) =
+      (lab.share(dataset, "cleo"), lab.share(dataset, "cleo", [:analyze, :present]))
+    _ = vera.withdraw([:analyze, :share])
+    expect lab.status_of(for_analysis) == "active" and lab.status_of(for_both) == "suspended"
+  })
+}
+
+test "a later withdrawal waits for a copy that the researcher has recalled" {
+  with_server(() => {
+    (lab, _) = (open_lab(), sign_up("cleo"))
+    vera = lab.recruit("vera")
+    dataset = lab.derive([lab.record(vera)])
+    given = lab.share(dataset, "cleo")
+    expect lab.post("/copies/{dataset}/recall", "").status() == 404
+    expect lab.post("/copies/{given}/recall", "").status() == 204
+    expect lab.status_of(given) == "suspended"
+    expect vera.receipt(vera.withdraw([:analyze])).text_at("outstanding.1.id") == given
+  })
+}

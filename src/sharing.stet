@@ -1,0 +1,59 @@
+// Giving a copy of a dataset to a collaborator, and taking it back. copies.stet has their side.
+import json { Json }
+import server/http { Created, Reply, Request, Response, SignedIn }
+import server/verbs { Verbs }
+import ./access
+import ./accounts
+import ./catalog
+import ./codes
+import ./items { Account }
+import ./ledger { Entry }
+import ./permitted { Use, Uses }
+import ./state { database, Title }
+
+pub fn add_routes(edit router: http.Router<Text>) {
+  router.write("POST /studies/:study/copies", share)
+  router.read("GET /studies/:study/copies/:id/codes", show_codes)
+  router.write("POST /studies/:study/copies/:id/recall", recall)
+}
+
+// `uses` is what the collaborator may do with it. They see this title, and not the dataset's.
+data NewCopy is Json { title: Title, dataset: Text, collaborator: Title, uses: List<Use> }
+
+fn share(caller: SignedIn<Text>, request: Request, study: Str, new: NewCopy) -> Response {
+  database.write(request, caller, (state, tx) => {
+    researcher = access.researcher(state, tx.user_id, study)
+    member = accounts.named(tx, new.collaborator)
+    holder = Account { id: member.id, name: member.name }
+    entry = Entry { study: researcher.study, id: tx.new_id(), title: new.title, holder, at: tx.now }
+    state.ledger.add_copy(entry, new.dataset, Uses.of(new.uses))
+    state.copies.insert((member.id, entry.id), study)
+    Created(catalog.view(state.ledger, study, entry.id)).respond()
+  })
+}
+
+data Pairing { participant: Int, code: Text }
+data Pairings is Json { codes: List<Pairing> }
+
+// Lets the researcher tell whom a collaborator is asking about.
+fn show_codes(caller: SignedIn<Text>, request: Request, study: Str, id: Str) -> Pairings {
+  database.read(request, state => {
+    researcher = access.researcher(state, caller.id, study)
+    item = state.ledger.item_of_kind(researcher.study, id, :shared_copy)
+    key = state.study(study).code_key
+    Pairings {
+      codes: item.contributors.map(participant => {
+        Pairing { participant, code: codes.code(key, item.holder.id, participant) }
+      }),
+    }
+  })
+}
+
+fn recall(caller: SignedIn<Text>, request: Request, study: Str, id: Str) -> Response {
+  database.write(request, caller, (state, tx) => {
+    researcher = access.researcher(state, tx.user_id, study)
+    tx.allow_when_full()
+    state.ledger.recall(researcher.study, id)
+    http.empty(204)
+  })
+}
