@@ -4,6 +4,7 @@ import error
 import server/private_rows { Private }
 import ./items { Account, Item, Participant }
 import ./ledger { Withdrawal }
+import ./names { Names }
 import ./permitted { Uses }
 import ./state { Person, State }
 
@@ -23,6 +24,19 @@ pub fn read_person(researcher: Researcher, stored: Private<Person>) -> Person? {
   claim (result is not none) == (stored.owner == researcher.study)
 
   stored.read(private_rows.read_as(researcher.study))
+}
+
+// Fails if any of these texts, which a collaborator will see, has a participant's name in it.
+pub fn Researcher.check_nameless(self, state: State, texts: [Text]) {
+  people = state.people.all().under(@study).values().filter_map(stored => read_person(self, stored))
+  known = Names(people.map(person => person.name))
+  if texts.any(text => known.appear_in(text)) {
+    fail error.new(
+      422,
+      "That has a word from a participant's name. Reword it.",
+      code: "names_someone",
+    )
+  }
 }
 
 // A caller who takes part in this study.

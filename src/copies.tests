@@ -83,3 +83,13 @@ test "a later withdrawal waits for a copy that the researcher has recalled" {
     expect vera.receipt(vera.withdraw([:analyze])).text_at("outstanding.1.id") == given
   })
 }
+
+test "a copy's title can't name a participant, even one who isn't in it" {
+  with_server(() => {
+    (lab, _) = (open_lab(), sign_up("cleo"))
+    dataset = lab.derive([lab.record(lab.recruit("vera"))])
+    _ = lab.recruit("walt")
+    reply = lab.try_share(dataset, "cleo", title: each("Vera's gaze", "all but WALT"))
+    expect is_refused(reply, 422, "names_someone")
+  })
+}

@@ -23,6 +23,7 @@ data NewCopy is Json { title: Title, dataset: Text, collaborator: Title, uses: L
 fn share(caller: SignedIn<Text>, request: Request, study: Str, new: NewCopy) -> Response {
   database.write(request, caller, (state, tx) => {
     researcher = access.researcher(state, tx.user_id, study)
+    researcher.check_nameless(state, [new.title])
     member = accounts.named(tx, new.collaborator)
     holder = Account { id: member.id, name: member.name }
     entry = Entry { study: researcher.study, id: tx.new_id(), title: new.title, holder, at: tx.now }
