@@ -1,0 +1,116 @@
+// A dataset's table. Its first column says whose row it is, and its other cells are numbers. So no
+// row can hold a name, and each collaborator's codes can be put in as it's downloaded.
+import csv
+import error
+import unicode
+import ./items { Participant }
+
+const max_columns = 1_000
+
+// `rows` is CSV with no quotes, and each row ends in a line feed.
+pub data Sheet { columns: List<Text>, participants: List<Participant>, rows: Text }
+
+pub fn parse(text: Str) -> Sheet {
+  var reader = csv.reader(text, ',')
+  reader.max_cells = max_columns
+  if not next_row(edit reader) or reader.row.first() != "participant" {
+    fail malformed(reader.line, "the first column has to be called participant")
+  }
+
+  columns = copy reader.row
+  if not columns.all(name => is_column_name(name)) {
+    fail malformed(
+      reader.line,
+      "a column's name begins with a letter, and has up to 100 characters",
+    )
+  }
+
+  var participants = Set<Participant>(), rows = ""
+  while next_row(edit reader) {
+    if reader.row.size != columns.size {
+      fail malformed(reader.line, "there has to be a cell for each column")
+    }
+
+    // A row that's nobody's, such as a mean, leaves its first cell empty.
+    if reader.row[0] != "" {
+      participant = parse_participant(reader.row[0]) else fail malformed(
+        reader.line,
+        "the first cell has to be a participant's number, or empty",
+      )
+      participants.add(participant)
+      rows.add_int(participant)
+    }
+
+    for cell in reader.row[1..] {
+      if not is_measurement(cell) {
+        fail malformed(reader.line, "a cell has to be a number, NA, NaN or empty")
+      }
+
+      rows.push(',')
+      rows.add(cell)
+    }
+
+    rows.push('\n')
+  }
+
+  Sheet { columns, participants: participants.keys(), rows }
+}
+
+fn next_row(edit reader: csv.Reader) -> Bool {
+  reader.next() catch e {
+    fail malformed(e.line, "it isn't CSV of up to {max_columns} columns")
+  }
+}
+
+fn malformed(line: Int, problem: error.Sentence) -> error.Error {
+  error.new(422, "On line {line}, {problem}.", code: "bad_table")
+}
+
+// A spreadsheet would run a name that began with = or the like.
+fn is_column_name(name: Str) -> Bool {
+  chars = name.char_list()
+  chars.size <= 100
+    and chars.first() is some(first)
+    and unicode.is_letter(first)
+    and not chars.any(c => c.is_unsafe_to_print())
+}
+
+fn parse_participant(cell: Str) -> Participant? { Participant.of(try cell.to_int()) }
+
+const number_bytes = ascii_set("0123456789+-.eE")
+
+fn is_measurement(cell: Str) -> Bool {
+  cell is "" | "NA" | "NaN"
+    or (cell.bytes.all(byte => number_bytes.has(byte)) and cell.to_float() is not none)
+}
+
+pub fn Sheet.header(self) -> Text {
+  var line = ""
+  csv.add_exact_row(edit line, @columns, ',', :lf)
+  line
+}
+
+const batch_bytes = 32_768
+
+// The next batch of whole rows, from this offset in `rows`. It's empty at the end.
+pub fn Sheet.batch(self, from: Size) -> Text {
+  rest = @rows[from..]
+  if rest.size <= batch_bytes { return rest }
+  rest[..batch_bytes + rest.bytes[batch_bytes..].find_or_end('\n') + 1]
+}
+
+// Replaces each row's participant number with its code. `codes` has one for each of them.
+pub fn recode(batch: Str, codes: Map<Text, Text>) -> Text {
+  var recoded = ""
+  for row in batch.lines() {
+    number = row.cut(',').0
+    if number != "" {
+      recoded.add(codes.get(number) else panic("every participant has a code"))
+    }
+
+    recoded.add(row[number.size..])
+    recoded.push('\n')
+  }
+
+  recoded
+}
