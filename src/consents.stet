@@ -52,7 +52,7 @@ fn choose(caller: SignedIn<Text>, request: Request, study: Str, new: NewConsent)
       at: tx.now,
     }
 
-    withdrawal = state.ledger.change_consent(choice)
+    withdrawal = state.change_consent(choice)
     receipt = withdrawal.map(made => receipts.receipt(state, study, choice.id, made))
     http.json_of(200, Chosen { uses: choice.uses.list(), receipt })
   })

@@ -16,6 +16,7 @@ import ./accounts
 import ./catalog
 import ./consents
 import ./copies
+import ./downloads
 import ./orders
 import ./participants
 import ./sharing
@@ -36,12 +37,16 @@ fn add_routes(edit router: http.Router<Text>) {
   withdrawals.add_routes(edit router)
   sharing.add_routes(edit router)
   copies.add_routes(edit router)
+  downloads.add_routes(edit router)
   router.health("/healthz", () => true)
 }
 
 fn sign_in(request: http.SignInRequest) -> auth.SignIn<Text> {
   members.identify_caller(request, database.members())
 }
+
+// A withdrawn table mustn't stay in the store's files for the usual day.
+const store_options = saved_state.Options { erase_within: 1h }
 
 // HOSTS lists the names that the server answers to, and DATA is the folder for its data.
 pub fn main() {
@@ -52,7 +57,7 @@ pub fn main() {
 
   // Check the settings first, since opening the data may upgrade it, and that can't be undone.
   http_config.validate(host)
-  with saved_state.Store = database.open() {
+  with saved_state.Store = database.open(store_options) {
     cores.each(config.core_count(port), _ => {
       http.serve(
         host,

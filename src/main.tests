@@ -30,6 +30,9 @@ fn set_up_customer(name: Str) -> Customer {
   given = lab.share(dataset, collaborator.name, [:share, :present])
   _ = lab.get("/copies/{given}/codes")
   _ = collaborator.get("/copies/{given}")
+  _ = lab.upload(dataset, "participant,x\n1,0.5\n")
+  _ = lab.download(dataset, :present)
+  _ = collaborator.get("/copies/{given}/table")
   Customer {
     people: [lab.researcher, volunteer.client, leaver.client, collaborator],
     refused: [(volunteer.client, "/studies/:study/*"), (collaborator, "/studies/:study/*")],

@@ -106,3 +106,11 @@ pub fn Lab.try_share(
 pub fn Lab.share(self, dataset: Str, collaborator: Str, granted: [Use] = [:analyze]) -> Text {
   created(@try_share(dataset, collaborator, granted))
 }
+
+pub fn Lab.upload(self, dataset: Str, csv: Str) -> Reply {
+  @researcher.put("/studies/{@study}/datasets/{dataset}/table", csv, :text)
+}
+
+pub fn Lab.download(self, dataset: Str, use: Use) -> Reply {
+  @get("/datasets/{dataset}/table?use={use.name}")
+}

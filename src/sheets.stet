@@ -84,6 +84,8 @@ fn is_measurement(cell: Str) -> Bool {
     or (cell.bytes.all(byte => number_bytes.has(byte)) and cell.to_float() is not none)
 }
 
+pub fn Sheet.size(self) -> Int { @rows.size + @columns.sum(name => name.size) }
+
 pub fn Sheet.header(self) -> Text {
   var line = ""
   csv.add_exact_row(edit line, @columns, ',', :lf)

@@ -5,8 +5,9 @@ import server/saved_state { Tx }
 import server/store
 import ./codes { CodeKey }
 import ./items { Account, Item, Participant }
-import ./ledger { Ledger }
+import ./ledger { Choice, Ledger, Withdrawal }
 import ./permitted { no_uses }
+import ./shelf { Shelf }
 
 pub type Title = Text
   where not unicode.trim(it).is_empty() and it.char_count() <= 200, "must have 1 to 200 characters"
@@ -30,6 +31,7 @@ pub type State {
   // The study that each copy is from, by its holder's account and its id.
   pub copies: store.Table<(Text, Text), Text> = store.Table(),
   pub ledger: Ledger = Ledger(),
+  pub shelf: Shelf = Shelf(),
 }
 
 pub State is store.Tables
@@ -41,7 +43,7 @@ pub State is saved_state.Stored {
 
   fn rules(before: State, after: State, edit tx: Tx) {
     // A new table won't compile until it's listed here.
-    State { studies, people, enrollments, copies, ledger } = after
+    State { studies, people, enrollments, copies, ledger, shelf } = after
 
     stays_with_founder = studies.all_changes(before.studies, (_, was, now) => {
       was is none and now?.researcher.id == tx.user_id
@@ -93,9 +95,21 @@ pub State is saved_state.Stored {
 
     tx.guard_rule("only its holder can account for an item", holder_confirms)
 
+    no_table_left = ledger.items.all_changes(before.ledger.items, (key, _, now) => {
+      not (now is some(item) and item.uses.is_empty() and shelf.has(key))
+    })
+
+    tx.guard_rule("a dataset's table goes with its last use", no_table_left)
+
     is_fixed = ledger.withdrawals.all_old_rows(before.ledger.withdrawals, _ => false)
     tx.guard_rule("a withdrawal is never edited or removed", is_fixed)
   }
+}
+
+pub fn State.change_consent(edit self, choice: Choice) -> Withdrawal? {
+  withdrawal = try @ledger.change_consent(choice)
+  @shelf.discard_unusable(@ledger, choice.study, withdrawal.affected)
+  withdrawal
 }
 
 // For a study's id that was read from another row.

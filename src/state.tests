@@ -3,6 +3,7 @@
 
 import ./ledger { Choice, Entry }
 import ./permitted { all_uses, Uses }
+import ./sheets
 
 const analysis = Uses { analyze: true }
 
@@ -112,4 +113,19 @@ test "only the researcher gives a copy, and only to its holder" {
   expect is_allowed("rita", state => state.copies.put(("rita", "r"), "s"))
   expect not is_allowed("rita", state => state.copies.put(("otto", "r"), "s"))
   expect not is_allowed("otto", state => state.copies.put(("rita", "r"), "s"))
+}
+
+test "a dataset's table goes with its last use" {
+  var state = sample(), tx = saved_state.fake_tx("vera", Moment.epoch())
+  holder = state.study("s").researcher
+  state.ledger.add_dataset(
+    Entry { study: "s", id: "d", title: "A", holder, at: Moment.epoch() },
+    ["r"],
+    none,
+  )
+  state.shelf.add(state.ledger, "s", "d", Frozen.of(sheets.parse("participant,x\n1,2")))
+  before = copy state
+  choose(edit state, no_uses)  // This goes straight to the ledger, and forgets the shelf.
+  saved_state.run_rules(before, state, edit tx)
+  expect tx.broken_rule?.text() == "a dataset's table goes with its last use"
 }

@@ -34,7 +34,7 @@ fn record(caller: SignedIn<Text>, request: Request, study: Str, new: NewWithdraw
       at: tx.now,
     }
 
-    withdrawal = state.ledger.change_consent(choice)
+    withdrawal = state.change_consent(choice)
       else fail error.conflict("They permit none of those uses.", code: "nothing_to_withdraw")
     Created(receipts.receipt(state, study, choice.id, withdrawal)).respond()
   })

@@ -1,0 +1,82 @@
+// Uploading a dataset's table, and downloading it for a use or as a copy.
+import error
+import server/http { Request, Response, SignedIn }
+import server/verbs { Verbs }
+import ./access
+import ./codes
+import ./permitted { Use }
+import ./sheets { Sheet }
+import ./state { database }
+
+const max_table_bytes = 16 << 20
+
+pub fn add_routes(edit router: http.Router<Text>) {
+  router.with(http.Options { max_body: max_table_bytes, cpu: 5s }, group => {
+    group.write("PUT /studies/:study/datasets/:id/table", upload)
+  })
+
+  router.stream("GET /studies/:study/datasets/:id/table", download_dataset)
+  router.stream("GET /copies/:id/table", download_copy)
+}
+
+fn upload(
+  caller: SignedIn<Text>,
+  request: Request,
+  study: Str,
+  id: Str,
+  body: http.Body,
+) -> Response {
+  _ = access.researcher(database.state(), caller.id, study)  // A stranger's table isn't parsed.
+  text = body.bytes.utf8() else fail error.new(422, "The table has to be UTF-8.", code: "bad_table")
+  sheet = request.compute(() => Frozen.of(sheets.parse(text)))
+  database.write(request, caller, (state, tx) => {
+    researcher = access.researcher(state, tx.user_id, study)
+    researcher.check_nameless(state, sheet.columns[1..])
+    state.shelf.add(state.ledger, researcher.study, id, sheet)
+    http.empty(204)
+  })
+}
+
+data Purpose is http.Query { use: Use }
+
+fn download_dataset(
+  caller: SignedIn<Text>,
+  edit out: http.Stream,
+  study: Str,
+  id: Str,
+  purpose: Purpose,
+) {
+  researcher = access.researcher(database.state(), caller.id, study)
+  _ = database.state().ledger.item_of_kind(researcher.study, id, :dataset)
+  send(edit out, researcher.study, id, purpose.use, batch => copy batch)
+}
+
+fn download_copy(caller: SignedIn<Text>, edit out: http.Stream, id: Str) {
+  collaborator = access.collaborator(database.state(), caller.id, id)
+  key = database.state().study(collaborator.study).code_key
+  own_codes = Map.of(collaborator.item.contributors, participant => {
+    ("{participant}", codes.code(key, caller.id, participant))
+  })
+
+  send(edit out, collaborator.study, id, :share, batch => sheets.recode(batch, own_codes))
+}
+
+// Each batch is asked for afresh, so a withdrawal also breaks off a download that's under way.
+fn send(edit out: http.Stream, study: Str, id: Str, use: Use, rewrite: fn(Str) -> Text) {
+  header = current_sheet(study, id, use).header()
+  out.send_with(http.download("{id}.csv", []), to => {
+    to.add(header)
+    var sent = 0
+    loop {
+      batch = current_sheet(study, id, use).batch(sent)
+      if batch.is_empty() { break }
+      to.add(rewrite(batch))
+      sent += batch.size
+    }
+  })
+}
+
+fn current_sheet(study: Str, id: Str, use: Use) -> Frozen<Sheet> {
+  state = database.state()
+  state.shelf.download(state.ledger, study, id, use)
+}

@@ -1,0 +1,61 @@
+import server/scenarios { power_loss, start }
+import ./scenes { is_refused, open_lab, sign_up, with_server }
+
+with scenarios
+
+const gaze = "participant,x,y\n1,0.25,0.5\n2,0.75,NA\n,0.5,0.5\n"
+
+test "the researcher downloads numbers, and a collaborator their own codes" {
+  with_server(() => {
+    (lab, cleo) = (open_lab(), sign_up("cleo"))
+    dataset = lab.derive([lab.record(lab.recruit("vera")), lab.record(lab.recruit("walt"))])
+    given = lab.share(dataset, "cleo")
+    expect is_refused(cleo.get("/copies/{given}/table"), 404, "no_table")
+    expect lab.upload(dataset, gaze).status() == 204
+    power_loss()
+    start([])
+
+    expect lab.download(dataset, :analyze).body == gaze
+    pairs = lab.get("/copies/{given}/codes")
+    (veras, walts) = (pairs.text_at("codes.0.code"), pairs.text_at("codes.1.code"))
+    download = cleo.get("/copies/{given}/table")
+    expect download.body == "participant,x,y\n{veras},0.25,0.5\n{walts},0.75,NA\n,0.5,0.5\n"
+    expect download.header("cache-control").contains("no-store")
+    expect cleo.get("/studies/{lab.study}/datasets/{dataset}/table?use=analyze").status() == 404
+  })
+}
+
+test "a withdrawal suspends the affected downloads at once, and no others" {
+  with_server(() => {
+    (lab, cleo) = (open_lab(), sign_up("cleo"))
+    vera = lab.recruit("vera")
+    merged = lab.derive([lab.record(vera), lab.record(lab.recruit("walt"))])
+    dataset = lab.derive([merged])
+    _ = lab.upload(dataset, gaze)
+    given = lab.share(dataset, "cleo")
+
+    _ = vera.withdraw([:analyze])
+    expect is_refused(cleo.get("/copies/{given}/table"), 409, "not_permitted")
+    expect is_refused(lab.download(dataset, :present), 409, "not_permitted")
+    expect lab.download(dataset, :analyze).body == gaze
+
+    _ = vera.withdraw()
+    _ = vera.choose([:analyze, :share, :present])
+    expect is_refused(lab.download(dataset, :analyze), 409, "not_permitted")
+    expect is_refused(cleo.get("/copies/{given}/table"), 409, "not_permitted")
+    expect is_refused(lab.upload(merged, gaze), 409, "not_permitted")
+  })
+}
+
+test "a table is refused if it has a stranger's row or a name, or is the second" {
+  with_server(() => {
+    lab = open_lab()
+    dataset = lab.derive([lab.record(lab.recruit("vera"))])
+    _ = lab.recruit("walt")
+    expect is_refused(lab.upload(dataset, gaze), 422, "not_a_contributor")
+    expect is_refused(lab.upload(dataset, "participant,vera_x\n1,2\n"), 422, "names_someone")
+    expect is_refused(lab.upload(dataset, "participant,who\n1,Vera\n"), 422, "bad_table")
+    expect lab.upload(dataset, "participant,x\n1,2\n").status() == 204
+    expect is_refused(lab.upload(dataset, "participant,x\n1,3\n"), 409, "table_exists")
+  })
+}
