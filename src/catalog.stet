@@ -27,6 +27,7 @@ pub data ItemView is Json {
   contributors: List<Participant>,
   uses: List<Use>,
   status: Status,
+  replaced_by: List<Text>,
 }
 
 pub fn view(ledger: Ledger, study: Str, id: Str) -> ItemView {
@@ -40,6 +41,7 @@ pub fn view(ledger: Ledger, study: Str, id: Str) -> ItemView {
     contributors: item.contributors,
     uses: ledger.allowed_uses(study, item).list(),
     status: item.status(),
+    replaced_by: item.replacements,
   }
 }
 
@@ -66,7 +68,12 @@ fn add_recording(
 type Sources = List<Text> where 1 <= it.size <= 1_000, "must have 1 to 1,000 ids"
 
 // Without `uses`, the dataset is for all that its contributors permit.
-data NewDataset is Json { title: Title, sources: Sources, uses: List<Use>? = none }
+data NewDataset is Json {
+  title: Title,
+  sources: Sources,
+  uses: List<Use>? = none,
+  replaces: Text? = none,
+}
 
 fn add_dataset(caller: SignedIn<Text>, request: Request, study: Str, new: NewDataset) -> Response {
   database.write(request, caller, (state, tx) => {
@@ -77,6 +84,7 @@ fn add_dataset(caller: SignedIn<Text>, request: Request, study: Str, new: NewDat
       Set.of(new.sources).keys(),
       new.uses.map(listed => Uses.of(listed)),
     )
+    if new.replaces is some(old_id) { state.ledger.note_replacement(study, old_id, entry.id) }
     Created(view(state.ledger, study, entry.id)).respond()
   })
 }

@@ -24,6 +24,8 @@ pub data Item {
   uses: Uses,  // A recording is raw material, so it has them all until it's to be deleted.
   held_for: Uses,
   confirmations: List<Confirmation> = [],
+  to_rebuild: Uses = no_uses,  // what a dataset has lost, and has no replacement for
+  replacements: List<Text> = [],
 } where uses.is_within(held_for)
 
 // The holder's word that from then on they held the item for these uses alone.
@@ -50,8 +52,10 @@ pub fn Item.narrow(edit self, consent: Uses) {
   claim if @kind.is_covered(old @uses, consent) { @uses == old @uses }
   claim if consent.is_empty() { @uses.is_empty() }
   claim @held_for == old @held_for
+  claim if @kind == :dataset { (old @uses).without(@uses).is_within(@to_rebuild) }
 
   if @kind.is_covered(@uses, consent) { return }
+  if @kind == :dataset { @to_rebuild = @to_rebuild.union(@uses.without(consent)) }
   @uses = match @kind {
     :recording | :shared_copy => no_uses
     :dataset => @uses.intersection(consent)

@@ -6,6 +6,7 @@ import ./items { Account, Item, Kind, max_participants, Participant }
 import ./permitted { all_uses, no_uses, Use, Uses }
 
 const max_items = 10_000
+const max_sources = 500_000
 const max_withdrawals = 100
 
 // Every key begins with the study's id.
@@ -91,11 +92,36 @@ pub fn Ledger.add_recording(edit self, entry: Entry, participant: Participant) {
 
 // With no `wanted` uses, the dataset is for all that its contributors permit.
 pub fn Ledger.add_dataset(edit self, entry: Entry, sources: [Text], wanted: Uses?) {
+  if @sources.all().under(entry.study).map(row => row.value().size).sum() + sources.size
+      > max_sources {
+    fail error.conflict(
+      "A study's items can have {max_sources} sources in all.",
+      code: "over_quota",
+    )
+  }
+
   contributors = @contributors_to(entry.study, sources)
   common = @common_uses(entry.study, contributors)
   chosen = wanted else common
   if chosen.is_empty() or not chosen.is_within(common) { fail not_permitted() }
   @register(entry, :dataset, contributors, chosen, sources)
+}
+
+// Closes the old dataset's rebuild, for the uses that the new one has.
+pub fn Ledger.note_replacement(edit self, study: Str, old_id: Str, new_id: Str) {
+  var replaced = @items.get((study, old_id)) else fail no_rebuild()
+  restored = replaced.to_rebuild.intersection(@item(study, new_id).uses)
+  if restored.is_empty() { fail no_rebuild() }
+  replaced.to_rebuild = replaced.to_rebuild.without(restored)
+  replaced.replacements.push(new_id)
+  @items.put((study, old_id), replaced)
+}
+
+pub fn Ledger.waive_rebuild(edit self, study: Str, id: Str) {
+  var dataset = @item(study, id)
+  if dataset.to_rebuild.is_empty() { fail error.not_found() }
+  dataset.to_rebuild = no_uses
+  @items.put((study, id), dataset)
 }
 
 // Every copy is for sharing, as well as for the uses that its holder is `granted`.
@@ -160,6 +186,10 @@ pub fn Ledger.confirm(edit self, study: Str, id: Str, by: Str, keeps: Uses, now:
   var item = @item(study, id)
   item.confirm(by, keeps, now)
   @items.put((study, id), item)
+}
+
+fn no_rebuild() -> error.Error {
+  error.conflict("There's no such dataset to rebuild for these uses.", code: "no_rebuild")
 }
 
 fn no_such_source() -> error.Error {

@@ -19,6 +19,7 @@ import ./copies
 import ./downloads
 import ./orders
 import ./participants
+import ./rebuilds
 import ./sharing
 import ./state { database }
 import ./studies
@@ -38,6 +39,7 @@ fn add_routes(edit router: http.Router<Text>) {
   sharing.add_routes(edit router)
   copies.add_routes(edit router)
   downloads.add_routes(edit router)
+  rebuilds.add_routes(edit router)
   router.health("/healthz", () => true)
 }
 

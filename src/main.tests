@@ -17,9 +17,12 @@ fn set_up_customer(name: Str) -> Customer {
 
   leaver = lab.recruit("{name}-walt")
   recording = lab.record(leaver)
-  _ = lab.derive([recording], [:analyze, :share])
+  (merged, spare_merged) =
+    (lab.derive([recording, dataset]), lab.derive([recording, dataset], [:analyze, :share]))
   _ = leaver.receipt(leaver.withdraw())
   _ = lab.confirm(recording)
+  _ = lab.replace(merged, [dataset])
+  _ = lab.get("/rebuilds/{spare_merged}")
   _ = lab.post("/withdrawals", `{"participant":1,"withdraws":["analyze"]}`)
   _ = lab.confirm(dataset, [:share, :present])
 

@@ -44,6 +44,16 @@ pub fn Uses.intersection(self, other: Uses) -> Uses {
   @without(@without(other))
 }
 
+pub fn Uses.union(self, other: Uses) -> Uses {
+  claim every use: Use { result.has(use) == (@has(use) or other.has(use)) }
+
+  Uses {
+    analyze: @analyze or other.analyze,
+    share: @share or other.share,
+    present: @present or other.present,
+  }
+}
+
 pub fn Uses.without(self, other: Uses) -> Uses {
   claim every use: Use { result.has(use) == (@has(use) and not other.has(use)) }
 

@@ -114,3 +114,11 @@ pub fn Lab.upload(self, dataset: Str, csv: Str) -> Reply {
 pub fn Lab.download(self, dataset: Str, use: Use) -> Reply {
   @get("/datasets/{dataset}/table?use={use.name}")
 }
+
+pub fn Lab.replace(self, dataset: Str, sources: [Text]) -> Reply {
+  body = json.object()
+    .put("title", "{@name}'s rebuild")
+    .put("sources", copy sources)
+    .put("replaces", dataset)
+  @post("/datasets", body.finish())
+}
