@@ -1,7 +1,7 @@
 // An item is anything that holds participants' data. These are the rules for one item.
 import error
 import json { Json }
-import ./permitted { no_uses, Uses }
+import ./permitted { no_uses, Use, Uses }
 
 pub const max_participants = 1_000
 
@@ -23,10 +23,13 @@ pub data Item {
   contributors: List<Participant>,  // everyone whose data is in it, however indirectly
   uses: Uses,  // A recording is raw material, so it has them all until it's to be deleted.
   held_for: Uses,
+  losses: List<Loss> = [],
   confirmations: List<Confirmation> = [],
   to_rebuild: Uses = no_uses,  // what a dataset has lost, and has no replacement for
   replacements: List<Text> = [],
 } where uses.is_within(held_for)
+
+pub data Loss { at: Moment, uses: Uses }
 
 // The holder's word that from then on they held the item for these uses alone.
 pub data Confirmation { at: Moment, keeps: Uses }
@@ -47,7 +50,7 @@ pub fn Item.is_affected(self, participant: Participant, consent: Uses) -> Bool {
 
 // Takes away the uses that a contributor's new consent doesn't cover. A copy is recalled whole,
 // since nobody can see what its holder goes on to do with it.
-pub fn Item.narrow(edit self, consent: Uses) {
+pub fn Item.narrow(edit self, consent: Uses, now: Moment) {
   claim @kind.is_covered(@uses, consent) and @uses.is_within(old @uses)
   claim if @kind.is_covered(old @uses, consent) { @uses == old @uses }
   claim if consent.is_empty() { @uses.is_empty() }
@@ -55,11 +58,19 @@ pub fn Item.narrow(edit self, consent: Uses) {
   claim if @kind == :dataset { (old @uses).without(@uses).is_within(@to_rebuild) }
 
   if @kind.is_covered(@uses, consent) { return }
-  if @kind == :dataset { @to_rebuild = @to_rebuild.union(@uses.without(consent)) }
-  @uses = match @kind {
-    :recording | :shared_copy => no_uses
-    :dataset => @uses.intersection(consent)
+  lost = match @kind {
+    :recording | :shared_copy => @uses
+    :dataset => @uses.without(consent)
   }
+
+  @uses = @uses.without(lost)
+  @losses.push(Loss { at: now, uses: lost })
+  if @kind == :dataset { @to_rebuild = @to_rebuild.union(lost) }
+}
+
+// Whether the item still had this use at that time, and has lost it since.
+pub fn Item.lost_after(self, use: Use, at: Moment) -> Bool {
+  @losses.any(loss => loss.uses.has(use) and at < loss.at)
 }
 
 // To `restrict` an item is to give up some of its uses, as by taking it out of one's slides.

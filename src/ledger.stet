@@ -134,9 +134,9 @@ pub fn Ledger.add_copy(edit self, entry: Entry, dataset_id: Str, granted: Uses) 
 }
 
 // Orders a copy's deletion, though no consent has changed.
-pub fn Ledger.recall(edit self, study: Str, id: Str) {
+pub fn Ledger.recall(edit self, study: Str, id: Str, now: Moment) {
   var item = @item_of_kind(study, id, :shared_copy)
-  item.narrow(no_uses)
+  item.narrow(no_uses, now)
   @items.put((study, id), item)
 }
 
@@ -251,7 +251,7 @@ pub fn Ledger.change_consent(edit self, choice: Choice) -> Withdrawal? {
   affected = @affected_items(study, participant, kept)
   for item_id in affected {
     var item = @items.get((study, item_id)) else panic("the item has just been found")
-    item.narrow(kept)
+    item.narrow(kept, at)
     @items.put((study, item_id), item)
   }
 

@@ -19,6 +19,7 @@ import ./copies
 import ./downloads
 import ./orders
 import ./participants
+import ./publications
 import ./rebuilds
 import ./sharing
 import ./state { database }
@@ -40,6 +41,7 @@ fn add_routes(edit router: http.Router<Text>) {
   copies.add_routes(edit router)
   downloads.add_routes(edit router)
   rebuilds.add_routes(edit router)
+  publications.add_routes(edit router)
   router.health("/healthz", () => true)
 }
 

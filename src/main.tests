@@ -36,6 +36,10 @@ fn set_up_customer(name: Str) -> Customer {
   _ = lab.upload(dataset, "participant,x\n1,0.5\n")
   _ = lab.download(dataset, :present)
   _ = collaborator.get("/copies/{given}/table")
+
+  talk = json.object().put("title", "{name}'s talk").put("use", "present").finish()
+  _ = lab.post("/datasets/{dataset}/publications", talk)
+  _ = collaborator.post("/copies/{given}/publications", talk)
   Customer {
     people: [lab.researcher, volunteer.client, leaver.client, collaborator],
     refused: [(volunteer.client, "/studies/:study/*"), (collaborator, "/studies/:study/*")],

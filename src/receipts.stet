@@ -5,6 +5,7 @@ import json { Json }
 import ./items { Kind }
 import ./ledger { Author, Ledger, Withdrawal }
 import ./permitted { Use }
+import ./publications { PublicationView }
 import ./state { State }
 
 pub type Progress = open | complete
@@ -43,6 +44,7 @@ pub data Receipt is Json {
   completed_at: Moment?,
   outstanding: List<Outstanding>,
   finished: List<Finished>,
+  already_published: List<PublicationView>,
 }
 
 pub fn receipt(state: State, study: Str, id: Str, withdrawal: Withdrawal) -> Receipt {
@@ -68,5 +70,28 @@ pub fn receipt(state: State, study: Str, id: Str, withdrawal: Withdrawal) -> Rec
 
   head = summary(state.ledger, study, id, withdrawal)
   completed_at = if head.status == :complete { some(latest) } else { none }
-  Receipt { summary: format.Flat(head), completed_at, outstanding, finished }
+  already_published = published_before(state, study, id, withdrawal)
+  Receipt { summary: format.Flat(head), completed_at, outstanding, finished, already_published }
+}
+
+// What was published from the volunteer's data, whether or not this withdrawal affects its item.
+fn published_before(
+  state: State,
+  study: Str,
+  withdrawal_id: Str,
+  withdrawal: Withdrawal,
+) -> List<PublicationView> {
+  var found = List<PublicationView>()
+  for row in state.publications.all().under(study) {
+    (id, publication) = (row.key().1, row.value())
+    item = state.ledger.items.get((study, publication.item)) else panic("an item is never removed")
+
+    // Ids keep their order even if the clock is set back. The time is for one registered late.
+    is_earlier = id < withdrawal_id or publication.at < withdrawal.at
+    if is_earlier and item.contributors.has(withdrawal.participant) {
+      found.push(publications.view(id, publication))
+    }
+  }
+
+  found
 }

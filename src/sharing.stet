@@ -54,7 +54,7 @@ fn recall(caller: SignedIn<Text>, request: Request, study: Str, id: Str) -> Resp
   database.write(request, caller, (state, tx) => {
     researcher = access.researcher(state, tx.user_id, study)
     tx.allow_when_full()
-    state.ledger.recall(researcher.study, id)
+    state.ledger.recall(researcher.study, id, tx.now)
     http.empty(204)
   })
 }

@@ -6,7 +6,7 @@ import server/store
 import ./codes { CodeKey }
 import ./items { Account, Item, Participant }
 import ./ledger { Choice, Ledger, Withdrawal }
-import ./permitted { no_uses }
+import ./permitted { no_uses, Use }
 import ./shelf { Shelf }
 
 pub type Title = Text
@@ -23,6 +23,9 @@ pub StudyIndexes is store.Indexes<Text, Study> {
 // Who a participant is. Only their study's researcher may read it.
 pub data Person { name: Title, account_name: Text }
 
+// `item` is the dataset or the copy that it drew on, and `by` is the name of that item's holder.
+pub data Publication { item: Text, title: Title, use: Use, by: Text, at: Moment }
+
 pub type State {
   pub studies: store.Table<Text, Study, store.InMemory, StudyIndexes> = store.Table(),
   // by study and participant
@@ -30,6 +33,7 @@ pub type State {
   pub enrollments: store.Table<(Text, Text), Participant> = store.Table(),  // by account and study
   // The study that each copy is from, by its holder's account and its id.
   pub copies: store.Table<(Text, Text), Text> = store.Table(),
+  pub publications: store.Table<(Text, Text), Publication> = store.Table(),  // by study and id
   pub ledger: Ledger = Ledger(),
   pub shelf: Shelf = Shelf(),
 }
@@ -43,7 +47,7 @@ pub State is saved_state.Stored {
 
   fn rules(before: State, after: State, edit tx: Tx) {
     // A new table won't compile until it's listed here.
-    State { studies, people, enrollments, copies, ledger, shelf } = after
+    State { studies, people, enrollments, copies, publications, ledger, shelf } = after
 
     stays_with_founder = studies.all_changes(before.studies, (_, was, now) => {
       was is none and now?.researcher.id == tx.user_id
@@ -100,6 +104,14 @@ pub State is saved_state.Stored {
     })
 
     tx.guard_rule("a dataset's table goes with its last use", no_table_left)
+
+    by_holder = publications.all_changes(before.publications, ((study, _), was, now) => {
+      was is none
+        and now is some(publication)
+        and ledger.items.get((study, publication.item))?.holder.id == tx.user_id
+    })
+
+    tx.guard_rule("a publication is added by its item's holder, and then stays", by_holder)
 
     is_fixed = ledger.withdrawals.all_old_rows(before.ledger.withdrawals, _ => false)
     tx.guard_rule("a withdrawal is never edited or removed", is_fixed)

@@ -129,3 +129,9 @@ test "a dataset's table goes with its last use" {
   saved_state.run_rules(before, state, edit tx)
   expect tx.broken_rule?.text() == "a dataset's table goes with its last use"
 }
+
+test "a publication is added by its item's holder" {
+  talk = Publication { item: "r", title: "A", use: :present, by: "rita", at: Moment.epoch() }
+  expect is_allowed("rita", state => state.publications.put(("s", "p"), talk))
+  expect not is_allowed("otto", state => state.publications.put(("s", "p"), talk))
+}
