@@ -36,6 +36,10 @@ pub data Confirmation { at: Moment, keeps: Uses }
 
 // Whether this consent lets an item be kept for these uses.
 pub fn Kind.is_covered(self, kept_for: Uses, consent: Uses) -> Bool {
+  // The ledger's claims rest on this function, so it's pinned down here.
+  claim if consent.is_empty() { result == kept_for.is_empty() }
+  claim if self != :recording { result == kept_for.is_within(consent) }
+
   match self {
     :recording => kept_for.is_empty() or not consent.is_empty()
     :dataset | :shared_copy => kept_for.is_within(consent)

@@ -1,5 +1,7 @@
 // What each participant permits, and which items hold their data. Any module can read the ledger,
 // and only this one can change it.
+part ledger_facts
+
 import error
 import server/store
 import ./items { Account, Item, Kind, max_participants, Participant }
@@ -9,25 +11,31 @@ const max_items = 10_000
 const max_sources = 500_000
 const max_withdrawals = 100
 
-// Every key begins with the study's id.
+// A study's id, and the id of an item or a withdrawal.
+pub type Key = (Text, Text)
+
 pub type Ledger {
   pub readonly consents: store.Table<(Text, Int), Uses> = store.Table(),
-  pub readonly items: store.Table<(Text, Text), Item> = store.Table(),
+  pub readonly items: store.Table<Key, Item> = store.Table(),
   // What each item was made from. It's kept apart so that a change to an item stays small.
-  pub readonly sources: store.Table<(Text, Text), List<Text>> = store.Table(),
-  pub readonly withdrawals: store.Table<(
-    Text,
-    Text,
-  ), Withdrawal, store.InMemory, WithdrawalIndexes> = store.Table(),
+  pub readonly sources: store.Table<Key, List<Text>> = store.Table(),
+  pub readonly withdrawals: store.Table<Key, Withdrawal, store.InMemory, WithdrawalIndexes> =
+    store.Table(),
 }
 
 pub Ledger is store.Tables
 
-pub fn Ledger.new() -> Ledger { Ledger {} }
+pub fn Ledger.new() -> Ledger {
+  claim result.is_sound()
+
+  Ledger {}
+}
 
 // ## Consent
 
 pub fn Ledger.consent(self, study: Str, participant: Int) -> Uses {
+  claim result == (@consents.row((study, participant)) else no_uses)
+
   @consents.get((study, participant)) else no_uses
 }
 
@@ -38,6 +46,8 @@ pub fn Ledger.enrolled_consent(self, study: Str, participant: Participant) -> Us
 
 // A new participant permits nothing until they say otherwise.
 pub fn Ledger.enroll(edit self, study: Str) -> Participant {
+  claim if (old self).is_sound() { @is_sound() }
+
   participant = Participant.of(@consents.count_under(study) + 1) else fail error.conflict(
     "A study can have {max_participants} participants.",
     code: "over_quota",
@@ -86,12 +96,20 @@ pub fn Ledger.allowed_uses(self, study: Str, item: Item) -> Uses {
 pub data Entry { study: Text, id: Text, title: Text, holder: Account, at: Moment }
 
 pub fn Ledger.add_recording(edit self, entry: Entry, participant: Participant) {
+  claim if (old self).is_sound() { @is_sound() }
+  claim if succeeds {
+    @items.row((entry.study, entry.id))?.contributors == [participant]
+  }
+
   if @enrolled_consent(entry.study, participant).is_empty() { fail not_permitted() }
   @register(entry, :recording, [participant], all_uses, [])
 }
 
 // With no `wanted` uses, the dataset is for all that its contributors permit.
 pub fn Ledger.add_dataset(edit self, entry: Entry, sources: [Text], wanted: Uses?) {
+  claim if (old self).is_sound() { @is_sound() }
+  claim if succeeds { @sources.row((entry.study, entry.id)) == sources }
+
   if @sources.all().under(entry.study).map(row => row.value().size).sum() + sources.size
       > max_sources {
     fail error.conflict(
@@ -109,6 +127,8 @@ pub fn Ledger.add_dataset(edit self, entry: Entry, sources: [Text], wanted: Uses
 
 // Closes the old dataset's rebuild, for the uses that the new one has.
 pub fn Ledger.note_replacement(edit self, study: Str, old_id: Str, new_id: Str) {
+  claim if (old self).is_sound() { @is_sound() }
+
   var replaced = @items.get((study, old_id)) else fail no_rebuild()
   restored = replaced.to_rebuild.intersection(@item(study, new_id).uses)
   if restored.is_empty() { fail no_rebuild() }
@@ -118,6 +138,8 @@ pub fn Ledger.note_replacement(edit self, study: Str, old_id: Str, new_id: Str) 
 }
 
 pub fn Ledger.waive_rebuild(edit self, study: Str, id: Str) {
+  claim if (old self).is_sound() { @is_sound() }
+
   var dataset = @item(study, id)
   if dataset.to_rebuild.is_empty() { fail error.not_found() }
   dataset.to_rebuild = no_uses
@@ -126,6 +148,12 @@ pub fn Ledger.waive_rebuild(edit self, study: Str, id: Str) {
 
 // Every copy is for sharing, as well as for the uses that its holder is `granted`.
 pub fn Ledger.add_copy(edit self, entry: Entry, dataset_id: Str, granted: Uses) {
+  claim if (old self).is_sound() { @is_sound() }
+  claim if succeeds { @sources.row((entry.study, entry.id)) == [dataset_id] }
+  claim if succeeds {
+    @items.row((entry.study, entry.id))?.uses.has(:share) == true
+  }
+
   dataset = @items.get((entry.study, dataset_id)) else fail no_such_source()
   if dataset.kind != :dataset { fail no_such_source() }
   needed = Uses { ..granted, share: true }
@@ -135,6 +163,8 @@ pub fn Ledger.add_copy(edit self, entry: Entry, dataset_id: Str, granted: Uses) 
 
 // Orders a copy's deletion, though no consent has changed.
 pub fn Ledger.recall(edit self, study: Str, id: Str, now: Moment) {
+  claim if (old self).is_sound() { @is_sound() }
+
   var item = @item_of_kind(study, id, :shared_copy)
   item.narrow(no_uses, now)
   @items.put((study, id), item)
@@ -142,8 +172,17 @@ pub fn Ledger.recall(edit self, study: Str, id: Str, now: Moment) {
 
 // Everyone whose data is in any of these sources. It fails unless a dataset may be made from them.
 fn Ledger.contributors_to(self, study: Str, sources: [Text]) -> List<Participant> {
+  claim if succeeds {
+    every id in sources { @is_traced(study, id, result) }
+  }
+
   var everyone = Set<Participant>()
-  for id in sources {
+  for done, id in sources {
+    invariant every earlier in sources[..done] {
+      @items.row((study, earlier)) is some(item)
+        and every participant in item.contributors { everyone.has(participant) }
+    }
+
     source = @items.get((study, id)) else fail no_such_source()
     if source.kind == :shared_copy { fail no_such_source() }
     if source.uses.is_empty() {
@@ -183,6 +222,8 @@ fn Ledger.register(
 }
 
 pub fn Ledger.confirm(edit self, study: Str, id: Str, by: Str, keeps: Uses, now: Moment) {
+  claim if (old self).is_sound() { @is_sound() }
+
   var item = @item(study, id)
   item.confirm(by, keeps, now)
   @items.put((study, id), item)
@@ -225,8 +266,8 @@ pub data Withdrawal {
 
 pub data WithdrawalIndexes { participant: store.Index<(Text, Int)> }
 
-pub WithdrawalIndexes is store.Indexes<(Text, Text), Withdrawal> {
-  fn add_keys(edit self, key: (Text, Text), withdrawal: Withdrawal) {
+pub WithdrawalIndexes is store.Indexes<Key, Withdrawal> {
+  fn add_keys(edit self, key: Key, withdrawal: Withdrawal) {
     @participant.add((key.0, withdrawal.participant))
   }
 }
@@ -234,6 +275,23 @@ pub WithdrawalIndexes is store.Indexes<(Text, Text), Withdrawal> {
 // Returns the withdrawal, if the choice takes any use away. The quota is on widening, so that a
 // choice that only narrows is never refused.
 pub fn Ledger.change_consent(edit self, choice: Choice) -> Withdrawal? {
+  claim if (old self).is_sound() { @is_sound() }
+  claim if choice.uses.is_within((old self).consent(choice.study, choice.participant)) { succeeds }
+  claim if succeeds { @consent(choice.study, choice.participant) == choice.uses }
+  claim if succeeds {
+    (result is none) == (old self).consent(choice.study, choice.participant).is_within(choice.uses)
+  }
+
+  // It waits for exactly the items that hold this participant's data beyond the new consent.
+  claim if succeeds and result is some(made) {
+    made.kept == choice.uses and every id: Text {
+      made.affected.has(id)
+        == (@items.row((choice.study, id)) is some(item)
+          and item.contributors.has(choice.participant)
+          and not item.kind.is_covered(item.held_for, choice.uses))
+    }
+  }
+
   Choice { study, participant, uses: kept, id, by, at } = choice
   earlier = @consent(study, participant)
   if not kept.is_within(earlier)
@@ -249,20 +307,28 @@ pub fn Ledger.change_consent(edit self, choice: Choice) -> Withdrawal? {
   if withdrawn.is_empty() { return none }
 
   affected = @affected_items(study, participant, kept)
-  for item_id in affected {
-    var item = @items.get((study, item_id)) else panic("the item has just been found")
-    item.narrow(kept, at)
-    @items.put((study, item_id), item)
-  }
-
+  narrow_all(edit @items, study, affected, kept, at)
   withdrawal = Withdrawal { participant, by, at, withdrawn, kept, affected }
   @withdrawals.insert((study, id), withdrawal)
   withdrawal
 }
 
 fn Ledger.affected_items(self, study: Str, participant: Participant, kept: Uses) -> List<Text> {
+  claim every id: Text {
+    result.has(id)
+      == (@items.row((study, id)) is some(item) and item.is_affected(participant, kept))
+  }
+
   var affected = List<Text>()
-  for key in @items.keys_in(:under(study)) {
+  keys = @items.keys_in(:under(study))
+  for done, key in keys {
+    invariant every id: Text {
+      affected.has(id)
+        == (keys[..done].has((study, id))
+          and @items.row((study, id)) is some(item)
+          and item.is_affected(participant, kept))
+    }
+
     item = @items.get(key) else panic("the key has just been listed")
     if item.is_affected(participant, kept) { affected.push(key.1) }
   }
@@ -270,7 +336,38 @@ fn Ledger.affected_items(self, study: Str, participant: Participant, kept: Uses)
   affected
 }
 
+fn narrow_all(
+  edit items: store.Table<Key, Item>,
+  study: Str,
+  ids: [Text],
+  kept: Uses,
+  now: Moment,
+) {
+  claim every key: Key {
+    is_narrowed((old items).row(key), items.row(key), key.0 == study and ids.has(key.1), kept)
+  }
+
+  for done, id in ids {
+    invariant every key: Key {
+      is_narrowed(
+        (old items).row(key),
+        items.row(key),
+        key.0 == study and ids[..done].has(key.1),
+        kept,
+      )
+    }
+
+    var item = items.get((study, id)) else panic("the item has just been found")
+    item.narrow(kept, now)
+    items.put((study, id), item)
+  }
+}
+
 pub fn Ledger.is_complete(self, study: Str, withdrawal: Withdrawal) -> Bool {
+  claim result == every id in withdrawal.affected {
+    @items.row((study, id)) is some(item) and item.kind.is_covered(item.held_for, withdrawal.kept)
+  }
+
   withdrawal.affected.all(id => {
     @items.get((study, id)) is some(item) and item.kind.is_covered(item.held_for, withdrawal.kept)
   })

@@ -48,6 +48,9 @@ pub data Receipt is Json {
 }
 
 pub fn receipt(state: State, study: Str, id: Str, withdrawal: Withdrawal) -> Receipt {
+  claim (result.summary.value.status == :complete) == state.ledger.is_complete(study, withdrawal)
+  claim (result.completed_at is not none) == state.ledger.is_complete(study, withdrawal)
+
   var outstanding = List<Outstanding>(), finished = List<Finished>(), latest = withdrawal.at
   for item_id in withdrawal.affected {
     item = state.ledger.items.get((study, item_id)) else panic("an item is never removed")

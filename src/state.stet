@@ -115,6 +115,10 @@ pub State is saved_state.Stored {
 
     is_fixed = ledger.withdrawals.all_old_rows(before.ledger.withdrawals, _ => false)
     tx.guard_rule("a withdrawal is never edited or removed", is_fixed)
+
+    if not tx.skips_proof {
+      proved require if before.ledger.is_sound() { ledger.is_sound() }
+    }
   }
 }
 

@@ -1,0 +1,111 @@
+// What's proved of every ledger that its methods can build.
+part of ledger
+
+pub spec fn Ledger.is_sound(self) -> Bool {
+  @respects_consent() and @traces_sources() and @awaits_every_item()
+}
+
+// No item has a use that one of its contributors doesn't permit.
+spec fn Ledger.respects_consent(self) -> Bool {
+  every key: Key {
+    if @items.row(key) is some(item) {
+      every participant in item.contributors {
+        item.kind.is_covered(item.uses, @consent(key.0, participant))
+      }
+    }
+  }
+}
+
+// Whoever contributed to a source contributes to what was made from it.
+spec fn Ledger.traces_sources(self) -> Bool {
+  every key: Key {
+    if @sources.row(key) is some(listed) {
+      @items.row(key) is some(item)
+        and every id in listed { @is_traced(key.0, id, item.contributors) }
+    }
+  }
+}
+
+spec fn Ledger.is_traced(self, study: Str, source_id: Str, contributors: [Participant]) -> Bool {
+  @items.row((study, source_id)) is some(source)
+    and every participant in source.contributors { contributors.has(participant) }
+}
+
+// If an item is still held for a use that a contributor doesn't permit, one of their withdrawals
+// is waiting for it.
+spec fn Ledger.awaits_every_item(self) -> Bool {
+  every key: Key {
+    if @items.row(key) is some(item) {
+      every participant in item.contributors {
+        item.kind.is_covered(item.held_for, @consent(key.0, participant)) or any id: Text {
+          @withdrawals.row((key.0, id)) is some(withdrawal)
+            and withdrawal.participant == participant
+            and withdrawal.affected.has(key.1)
+            and not item.kind.is_covered(item.held_for, withdrawal.kept)
+        }
+      }
+    }
+  }
+}
+
+// How a withdrawal leaves a row of `items`. One that it doesn't affect is untouched.
+spec fn is_narrowed(was: Item?, now: Item?, is_affected: Bool, kept: Uses) -> Bool {
+  if not is_affected { return now == was }
+  was is some(earlier)
+    and now is some(item)
+    and item.kind == earlier.kind
+    and item.contributors == earlier.contributors
+    and item.held_for == earlier.held_for
+    and item.uses.is_within(earlier.uses)
+    and item.kind.is_covered(item.uses, kept)
+}
+
+// ## What that means for a volunteer
+
+// Each item in `chain` was made from the one before it.
+spec fn Ledger.is_chain(self, study: Str, chain: [Text]) -> Bool {
+  every at in 1..chain.size {
+    @sources.row((study, chain[at])) is some(listed) and listed.has(chain[at - 1])
+  }
+}
+
+// However many datasets lie between a recording and a dataset or a copy, that has no use which the
+// recording's volunteer doesn't permit.
+pub proof fn consent_reaches_all_that_is_derived(
+  ledger: Ledger,
+  study: Str,
+  chain: [Text],
+  participant: Participant,
+) {
+  require ledger.is_sound() and chain.size > 0 and ledger.is_chain(study, chain)
+  require ledger.items.row((study, chain[0])) is some(first) and first.contributors.has(participant)
+  claim ledger.items.row((study, chain[chain.size - 1])) is some(item)
+    and item.contributors.has(participant)
+    and (item.kind == :recording or item.uses.is_within(ledger.consent(study, participant)))
+
+  if chain.size > 1 {
+    consent_reaches_all_that_is_derived(ledger, study, chain[..chain.size - 1], participant)
+  }
+}
+
+// Once all of a volunteer's withdrawals are complete, nobody holds their data for a use that they
+// don't permit. If they permit nothing, every item that had it has been confirmed as deleted.
+pub proof fn complete_means_nothing_is_left(
+  ledger: Ledger,
+  study: Str,
+  participant: Participant,
+  id: Text,
+  item: Item,
+) {
+  require ledger.is_sound()
+  require ledger.items.row((study, id)) == item and item.contributors.has(participant)
+  require every other: Text {
+    if ledger.withdrawals.row((study, other)) is some(withdrawal)
+        and withdrawal.participant == participant {
+      ledger.is_complete(study, withdrawal)
+    }
+  }
+
+  claim item.kind == :recording or item.held_for.is_within(ledger.consent(study, participant))
+  claim if ledger.consent(study, participant).is_empty() { item.status() == :deleted }
+}
