@@ -1,9 +1,11 @@
-// Tests of the whole server, which find each route by themselves.
+// Tests of the whole server: who may use each route, races, failures and secrets.
 import json
+import tasks
 import server/access_test { Customer }
 import server/request_search
 import server/scenarios
-import ./scenes { log_in, open_lab, sign_up, with_server }
+import server/two_worlds
+import ./scenes { created, log_in, open_lab, sign_up, Volunteer, with_server }
 
 with scenarios
 
@@ -60,4 +62,69 @@ test "each route keeps one study's people from another's data" {
 test "no sequence of requests breaks a rule or gets a 500" (seed: request_search.Seed) {
   set_time_limit(5m)
   request_search.run(with_server, seed, set_up_customer)
+}
+
+// With `only: []` there are no faults, and just the order of the server's tasks changes.
+test "a dataset or a copy that races with a withdrawal is refused, or is on its receipt" {
+  with_server(() => {
+    (lab, _) = (open_lab(), sign_up("cleo"))
+    (vera, walt) = (lab.recruit("vera"), lab.recruit("walt"))
+    dataset = lab.derive([lab.record(vera), lab.record(walt)])
+    replies = simulate(only: [], () => tasks.map_index(4, at => match at {
+      0 => lab.try_derive([dataset])
+      1 => lab.try_share(dataset, "cleo")
+      2 => walt.choose([:analyze, :share])
+      else => vera.choose([])
+    }))
+
+    receipt = vera.receipt(replies[3].text_at("receipt.id"))
+    for reply in replies[..2] {
+      if reply.status() == 409 { continue }
+      id = created(reply)
+      expect receipt.contains(id) and lab.status_of(id) == "suspended"
+    }
+  })
+}
+
+// This runs with a crash, a power loss, a full disk or a failed sync, at each write in turn.
+test "whatever fails, a withdrawal is saved whole or not at all, and a retry makes no second one" {
+  with_server(() => {
+    (lab, cleo) = (open_lab(), sign_up("cleo"))
+    vera = lab.recruit("vera")
+    dataset = lab.derive([lab.record(vera)])
+    _ = lab.upload(dataset, "participant,x\n1,0.5\n")
+    given = lab.share(dataset, "cleo")
+    reply = simulate(() => vera.choose([]))
+
+    receipts_path = "/consents/{lab.study}/receipts"
+    is_saved = vera.client.get(receipts_path).int_at("items.size") == 1
+    if reply.end is :status(200) { expect is_saved }
+    expect (vera.client.get("/consents").json_at("items.0.uses") == "[]") == is_saved
+    expect lab.get("/orders").int_at("items.size") == if is_saved { 3 } else { 0 }
+    expect cleo.get("/copies/{given}/table").status() == if is_saved { 409 } else { 200 }
+
+    expect vera.choose([]).status() == 200
+    expect vera.client.get(receipts_path).int_at("items.size") == 1
+  })
+}
+
+// This runs in two worlds, in which the volunteer has different names. The collaborator then tries
+// every route, and the test fails if they're sent anything different.
+test "a collaborator can't learn a participant's name" {
+  set_time_limit(5m)
+  two_worlds.run(with_server, worlds => {
+    (lab, cleo) = (open_lab(), sign_up("cleo"))
+    vera = Volunteer { client: sign_up("vera"), study: lab.study, participant: 1 }
+    _ = worlds.secretly_either(
+      owner: lab.researcher,
+      outsiders: [cleo],
+      () => lab.post("/participants", `{"account":"vera","name":"Berg"}`),
+      () => lab.post("/participants", `{"account":"vera","name":"Holm"}`),
+    )
+
+    _ = vera.choose([:analyze, :share])
+    dataset = lab.derive([lab.record(vera)])
+    _ = lab.upload(dataset, "participant\n1\n")
+    _ = lab.share(dataset, "cleo")
+  })
 }
