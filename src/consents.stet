@@ -8,10 +8,11 @@ import ./paging { Listing, Wanted }
 import ./permitted { Use, Uses }
 import ./receipts { Receipt, Summary }
 import ./state { database }
+import ./withdrawals
 
 pub fn add_routes(edit router: http.Router<Text>) {
   router.read("GET /consents", list)
-  router.write("PUT /consents/:study", choose)
+  router.with(withdrawals.options, group => group.write("PUT /consents/:study", choose))
   router.read("GET /consents/:study/receipts", list_receipts)
   router.read("GET /consents/:study/receipts/:id", show_receipt)
 }

@@ -1,0 +1,123 @@
+#!/usr/bin/env python3
+"""Runs the built server on the largest tables, and withdraws while one is being downloaded.
+
+With --full, the study is also at its limits of participants, items, sources and publications.
+That takes over a minute, so slow/full_study.sh does it.
+"""
+import http.client
+import json
+import os
+import subprocess
+import sys
+import time
+from concurrent.futures import ThreadPoolExecutor
+
+PORT = int(os.environ["PORT"])
+IS_FULL = "--full" in sys.argv
+PARTICIPANTS, ITEMS, PUBLICATIONS = (1_000, 10_000, 2_000) if IS_FULL else (10, 1_100, 10)
+WIDE_DATASETS = 489 if IS_FULL else 1  # Each has 1,000 sources, and a study can have 500,000.
+TABLE_BYTES, TABLES = 16 << 20, 16
+ALL_USES = ["analyze", "share", "present"]
+
+
+def send(token, method, path, body=None, source="127.0.0.1"):
+    connection = http.client.HTTPConnection("127.0.0.1", PORT, 120, (source, 0))
+    headers = {"Authorization": f"Bearer {token}"} if token else {}
+    if isinstance(body, dict):
+        body, headers["Content-Type"] = json.dumps(body), "application/json"
+    connection.request(method, path, body, headers)
+    return connection.getresponse()
+
+
+def call(token, method, path, body=None, status=None, **options):
+    response = send(token, method, path, body, **options)
+    text = response.read()
+    is_expected = response.status == status if status else response.status < 300
+    assert is_expected, (path, response.status, text[:300])
+    return json.loads(text) if text.startswith(b"{") else text
+
+
+def timed(label, *arguments):
+    began = time.monotonic()
+    result = call(*arguments)
+    print(f"{label}: {time.monotonic() - began:.2f} s", flush=True)
+    return result
+
+
+def repeat(count, step):
+    with ThreadPoolExecutor(4) as pool:
+        return list(pool.map(step, range(count)))
+
+
+def join(name, source="127.0.0.1"):
+    login = {"name": name, "password": "a long password"}
+    return call(None, "POST", "/join", login, source=source)["token"]
+
+
+def check_study():
+    rita, cleo = join("rita"), join("cleo")
+    study_id = call(rita, "POST", "/studies", {"title": "Gaze"})["id"]
+    study, consent = f"/studies/{study_id}", f"/consents/{study_id}"
+
+    def add(what, status=None, **fields):
+        return call(rita, "POST", f"{study}/{what}", {"title": "t" * 200, **fields}, status)
+
+    def recruit(at):
+        token = join(f"v{at}", f"127.0.0.{2 + at % 4}")  # One address can't sign up so many.
+        person = {"account": f"v{at}", "name": "Ada Berg " * 22}
+        number = call(rita, "POST", f"{study}/participants", person)["participant"]
+        call(token, "PUT", consent, {"uses": ALL_USES})
+        return token, add("recordings", participant=number)["id"]
+
+    volunteers, recordings = zip(*repeat(PARTICIPANTS, recruit))
+
+    # Every dataset has every participant in it.
+    merged = add("datasets", sources=recordings)["id"]
+    layer = repeat(999, lambda _: add("datasets", sources=[merged])["id"]) + [merged]
+    given = add("copies", dataset=merged, collaborator="cleo", uses=["analyze"])["id"]
+    repeat(WIDE_DATASETS, lambda _: add("datasets", sources=layer))
+    repeat(ITEMS - PARTICIPANTS - 1_002 - WIDE_DATASETS, lambda _: add("datasets", sources=[merged]))
+    last = timed("last dataset", rita, "POST", f"{study}/datasets", {"title": "t", "sources": layer})
+    repeat(PUBLICATIONS, lambda _: add(f"datasets/{merged}/publications", use="present"))
+    if IS_FULL:
+        call(rita, "POST", f"{study}/participants", {"account": "cleo", "name": "C"}, 409)
+        add("datasets", 409, sources=[merged])
+        add(f"datasets/{merged}/publications", 409, use="present")
+
+    # The shortest rows are the most work, and grow the most when codes are put in.
+    rows = (TABLE_BYTES - 14) // 4
+    table = b"participant,x\n" + b"1,0\n" * rows
+    timed("upload", rita, "PUT", f"{study}/datasets/{merged}/table", table)
+    for dataset in layer[: TABLES - 1]:
+        call(rita, "PUT", f"{study}/datasets/{dataset}/table", table)
+    call(rita, "PUT", f"{study}/datasets/{last['id']}/table", table, 409)
+    assert timed("download", rita, "GET", f"{study}/datasets/{merged}/table?use=analyze") == table
+    code = timed("codes", rita, "GET", f"{study}/copies/{given}/codes")["codes"][0]["code"]
+    recoded = timed("download a copy", cleo, "GET", f"/copies/{given}/table")
+    assert recoded == b"participant,x\n" + f"{code},0\n".encode() * rows
+
+    under_way = send(cleo, "GET", f"/copies/{given}/table")
+    under_way.read(1_000)
+    receipt = timed("withdraw", volunteers[0], "PUT", consent, {"uses": []})["receipt"]
+    assert len(receipt["outstanding"]) == ITEMS - PARTICIPANTS + 1
+    assert len(receipt["already_published"]) == PUBLICATIONS
+    try:
+        under_way.read()
+        raise AssertionError("the download went on after the withdrawal")
+    except (http.client.IncompleteRead, ConnectionResetError):
+        pass
+
+    timed("receipt", volunteers[0], "GET", f"{consent}/receipts/{receipt['id']}")
+    for listing in ["participants", "items", "orders", "rebuilds", "withdrawals", "publications"]:
+        timed(listing, rita, "GET", f"{study}/{listing}?limit=200")
+    plans = timed("plans", rita, "GET", f"{study}/rebuilds/{last['id']}")["plans"]
+    assert [len(plan["recordings"]) for plan in plans] == [PARTICIPANTS - 1] * 3
+
+
+server = subprocess.Popen([os.environ["PROGRAM"]], stdout=subprocess.PIPE, stderr=open("log", "w"))
+try:
+    server.stdout.readline()  # It prints a line once it's listening.
+    check_study()
+finally:
+    server.kill()
+    server.wait()
