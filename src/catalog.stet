@@ -23,6 +23,7 @@ pub data ItemView is Json {
   kind: Kind,
   title: Text,
   holder: Text,
+  registered_at: Moment,
   sources: List<Text>,
   contributors: List<Participant>,
   uses: List<Use>,
@@ -37,6 +38,7 @@ pub fn view(ledger: Ledger, study: Str, id: Str) -> ItemView {
     kind: item.kind,
     title: item.title,
     holder: item.holder.name,
+    registered_at: item.registered_at,
     sources: ledger.sources_of(study, id),
     contributors: item.contributors,
     uses: ledger.allowed_uses(study, item).list(),

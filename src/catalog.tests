@@ -16,6 +16,7 @@ test "a dataset allows only what every contributor permits, however indirectly" 
     expect lab.get("/items/{merged}").json_at("contributors") == "[1,2]"
     expect lab.get("/items/{merged}").int_at("sources.size") == 3
     expect is_refused(lab.try_derive([merged], [:analyze, :present]), 409, "not_permitted")
+    expect lab.get("/items/{merged}").text_at("registered_at").starts_with("2027-03-01")
     expect lab.get("/items").int_at("items.size") == 5
   })
 }
