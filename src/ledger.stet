@@ -347,16 +347,7 @@ fn narrow_all(
     is_narrowed((old items).row(key), items.row(key), key.0 == study and ids.has(key.1), kept)
   }
 
-  for done, id in ids {
-    invariant every key: Key {
-      is_narrowed(
-        (old items).row(key),
-        items.row(key),
-        key.0 == study and ids[..done].has(key.1),
-        kept,
-      )
-    }
-
+  for id in ids {
     var item = items.get((study, id)) else panic("the item has just been found")
     item.narrow(kept, now)
     items.put((study, id), item)
