@@ -93,3 +93,15 @@ test "a copy's title can't name a participant, even one who isn't in it" {
     expect is_refused(reply, 422, "names_someone")
   })
 }
+
+test "another lab sees neither a study's copies nor its tables" {
+  with_server(() => {
+    (lab, _, otto) = (open_lab(), sign_up("cleo"), open_lab("otto").researcher)
+    dataset = lab.derive([lab.record(lab.recruit("vera"))])
+    _ = lab.upload(dataset, "participant,x\n1,0.5\n")
+    given = lab.share(dataset, "cleo")
+    expect otto.get("/copies").int_at("items.size") == 0
+    expect otto.get("/copies/{given}/table").status() == 404
+    expect otto.get("/studies/{lab.study}/datasets/{dataset}/table?use=analyze").status() == 404
+  })
+}
