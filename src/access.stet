@@ -1,6 +1,7 @@
 // Who may do what. Handlers get their keys from the values made here, and don't test the caller
 // themselves. Whatever isn't the caller's gets 404, as if it didn't exist.
 import error
+import server/http { SignedIn }
 import server/private_rows { Private }
 import ./items { Account, Item, Participant }
 import ./ledger { Withdrawal }
@@ -11,12 +12,12 @@ import ./state { Person, State }
 // A caller who runs this study.
 pub check Researcher { pub readonly study: Text, pub readonly account: Account }
 
-pub fn researcher(state: State, account: Str, study: Str) -> Researcher {
-  claim succeeds == (state.studies.row(study)?.researcher.id == account)
+pub fn researcher(state: State, caller: SignedIn<Text>, study: Str) -> Researcher {
+  claim succeeds == (state.studies.row(study)?.researcher.id == caller.id)
   claim if succeeds { result.study == study }
 
   found = error.found(state.studies.get(study))
-  if found.researcher.id != account { fail error.not_found() }
+  if found.researcher.id != caller.id { fail error.not_found() }
   Researcher { study, account: found.researcher }
 }
 
@@ -42,8 +43,8 @@ pub fn Researcher.check_nameless(self, state: State, texts: [Text]) {
 // A caller who takes part in this study.
 pub check Volunteer { pub readonly study: Text, pub readonly participant: Participant }
 
-pub fn volunteer(state: State, account: Str, study: Str) -> Volunteer {
-  Volunteer { study, participant: error.found(state.enrollments.get((account, study))) }
+pub fn volunteer(state: State, caller: SignedIn<Text>, study: Str) -> Volunteer {
+  Volunteer { study, participant: error.found(state.enrollments.get((caller.id, study))) }
 }
 
 pub fn own_withdrawal(state: State, volunteer: Volunteer, id: Str) -> Withdrawal {
@@ -57,8 +58,8 @@ pub fn own_withdrawal(state: State, volunteer: Volunteer, id: Str) -> Withdrawal
 // A caller who holds this copy.
 pub check Collaborator { pub readonly study: Text, pub readonly id: Text, pub readonly item: Item }
 
-pub fn collaborator(state: State, account: Str, id: Str) -> Collaborator {
-  study = error.found(state.copies.get((account, id)))
+pub fn collaborator(state: State, caller: SignedIn<Text>, id: Str) -> Collaborator {
+  study = error.found(state.copies.get((caller.id, id)))
   item = state.ledger.items.get((study, id)) else panic("an item is never removed")
   Collaborator { study, id, item }
 }

@@ -60,7 +60,7 @@ fn add_recording(
   new: NewRecording,
 ) -> Response {
   database.write(request, caller, (state, tx) => {
-    researcher = access.researcher(state, tx.user_id, study)
+    researcher = access.researcher(state, caller, study)
     entry = entry_for(researcher, edit tx, new.title)
     state.ledger.add_recording(entry, new.participant)
     Created(view(state.ledger, study, entry.id)).respond()
@@ -79,7 +79,7 @@ data NewDataset is Json {
 
 fn add_dataset(caller: SignedIn<Text>, request: Request, study: Str, new: NewDataset) -> Response {
   database.write(request, caller, (state, tx) => {
-    researcher = access.researcher(state, tx.user_id, study)
+    researcher = access.researcher(state, caller, study)
     entry = entry_for(researcher, edit tx, new.title)
     state.ledger.add_dataset(
       entry,
@@ -93,7 +93,7 @@ fn add_dataset(caller: SignedIn<Text>, request: Request, study: Str, new: NewDat
 
 fn list(caller: SignedIn<Text>, request: Request, study: Str, wanted: Wanted) -> Listing<ItemView> {
   database.read(request, state => {
-    researcher = access.researcher(state, caller.id, study)
+    researcher = access.researcher(state, caller, study)
     rows = state.ledger.items.all().under(researcher.study)
     paging.listing(
       rows.page(wanted.from, wanted.limit, ((_, id), _) => view(state.ledger, study, id))
@@ -103,6 +103,6 @@ fn list(caller: SignedIn<Text>, request: Request, study: Str, wanted: Wanted) ->
 
 fn show(caller: SignedIn<Text>, request: Request, study: Str, id: Str) -> ItemView {
   database.read(request, state => {
-    view(state.ledger, access.researcher(state, caller.id, study).study, id)
+    view(state.ledger, access.researcher(state, caller, study).study, id)
   })
 }

@@ -42,7 +42,7 @@ data Chosen is Json { uses: List<Use>, receipt: Receipt? }
 
 fn choose(caller: SignedIn<Text>, request: Request, study: Str, new: NewConsent) -> Response {
   database.write(request, caller, (state, tx) => {
-    volunteer = access.volunteer(state, tx.user_id, study)
+    volunteer = access.volunteer(state, caller, study)
     tx.allow_when_full()  // A withdrawal has to work on a full server.
     choice = Choice {
       study: volunteer.study,
@@ -66,7 +66,7 @@ fn list_receipts(
   wanted: Wanted,
 ) -> Listing<Summary> {
   database.read(request, state => {
-    volunteer = access.volunteer(state, caller.id, study)
+    volunteer = access.volunteer(state, caller, study)
     rows = state.ledger.withdrawals.all_with_key(
       it => it.participant,
       (volunteer.study, volunteer.participant),
@@ -79,7 +79,7 @@ fn list_receipts(
 
 fn show_receipt(caller: SignedIn<Text>, request: Request, study: Str, id: Str) -> Receipt {
   database.read(request, state => {
-    volunteer = access.volunteer(state, caller.id, study)
+    volunteer = access.volunteer(state, caller, study)
     receipts.receipt(state, study, id, access.own_withdrawal(state, volunteer, id))
   })
 }

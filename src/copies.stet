@@ -40,14 +40,14 @@ fn list(caller: SignedIn<Text>, request: Request, wanted: Wanted) -> Listing<Cop
   database.read(request, state => {
     rows = state.copies.all().under(caller.id)
     paging.listing(rows.page(wanted.from, wanted.limit, ((_, id), _) => {
-      view(state, access.collaborator(state, caller.id, id))
+      view(state, access.collaborator(state, caller, id))
     }))
   })
 }
 
 fn show(caller: SignedIn<Text>, request: Request, id: Str) -> CopyView {
   database.read(request, state => {
-    collaborator = access.collaborator(state, caller.id, id)
+    collaborator = access.collaborator(state, caller, id)
     var shown = view(state, collaborator)
     if shown.status == :active {
       key = state.study(collaborator.study).code_key
@@ -62,7 +62,7 @@ fn show(caller: SignedIn<Text>, request: Request, id: Str) -> CopyView {
 
 fn confirm_deletion(caller: SignedIn<Text>, request: Request, id: Str) -> Response {
   database.write(request, caller, (state, tx) => {
-    collaborator = access.collaborator(state, tx.user_id, id)
+    collaborator = access.collaborator(state, caller, id)
     tx.allow_when_full()
     state.ledger.confirm(collaborator.study, id, tx.user_id, no_uses, tx.now)
     http.empty(204)

@@ -26,11 +26,11 @@ fn upload(
   id: Str,
   body: http.Body,
 ) -> Response {
-  _ = access.researcher(database.state(), caller.id, study)  // A stranger's table isn't parsed.
+  _ = access.researcher(database.state(), caller, study)  // A stranger's table isn't parsed.
   text = body.bytes.utf8() else fail error.new(422, "The table has to be UTF-8.", code: "bad_table")
   sheet = request.compute(() => Frozen.of(sheets.parse(text)))
-  database.write(request, caller, (state, tx) => {
-    researcher = access.researcher(state, tx.user_id, study)
+  database.write(request, caller, (state, _) => {
+    researcher = access.researcher(state, caller, study)
     researcher.check_nameless(state, sheet.columns[1..])
     state.shelf.add(state.ledger, researcher.study, id, sheet)
     http.empty(204)
@@ -46,13 +46,13 @@ fn download_dataset(
   id: Str,
   purpose: Purpose,
 ) {
-  researcher = access.researcher(database.state(), caller.id, study)
+  researcher = access.researcher(database.state(), caller, study)
   _ = database.state().ledger.item_of_kind(researcher.study, id, :dataset)
   send(edit out, researcher.study, id, purpose.use, batch => copy batch)
 }
 
 fn download_copy(caller: SignedIn<Text>, edit out: http.Stream, id: Str) {
-  collaborator = access.collaborator(database.state(), caller.id, id)
+  collaborator = access.collaborator(database.state(), caller, id)
   key = database.state().study(collaborator.study).code_key
   own_codes = Map.of(collaborator.item.contributors, participant => {
     ("{participant}", codes.code(key, caller.id, participant))

@@ -282,6 +282,8 @@ pub fn Ledger.change_consent(edit self, choice: Choice) -> Withdrawal? {
     (result is none) == (old self).consent(choice.study, choice.participant).is_within(choice.uses)
   }
 
+  claim if succeeds and result is some(made) { @withdrawals.row((choice.study, choice.id)) == made }
+
   // It waits for exactly the items that hold this participant's data beyond the new consent.
   claim if succeeds and result is some(made) {
     made.kept == choice.uses and every id: Text {

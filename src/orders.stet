@@ -31,7 +31,7 @@ fn list(
   wanted: Wanted,
 ) -> Listing<OrderView> {
   database.read(request, state => {
-    researcher = access.researcher(state, caller.id, study)
+    researcher = access.researcher(state, caller, study)
     rows = state.ledger.items.all().under(researcher.study)
     paging.listing(rows.page(wanted.from, wanted.limit, ((_, id), item) => {
       OrderView {
@@ -58,7 +58,7 @@ fn confirm(
   done: Confirmation,
 ) -> Response {
   database.write(request, caller, (state, tx) => {
-    researcher = access.researcher(state, tx.user_id, study)
+    researcher = access.researcher(state, caller, study)
     tx.allow_when_full()
     state.ledger.confirm(researcher.study, id, tx.user_id, Uses.of(done.keeps), tx.now)
     http.empty(204)

@@ -21,7 +21,7 @@ data ParticipantView is Json { participant: Int, account: Text, name: Text, uses
 
 fn enroll(caller: SignedIn<Text>, request: Request, study: Str, new: NewParticipant) -> Response {
   database.write(request, caller, (state, tx) => {
-    researcher = access.researcher(state, tx.user_id, study)
+    researcher = access.researcher(state, caller, study)
     member = accounts.named(tx, new.account)
     if state.enrollments.has((member.id, study)) {
       fail error.conflict("That account is already in the study.", code: "already_enrolled")
@@ -43,7 +43,7 @@ fn list(
   wanted: Wanted,
 ) -> Listing<ParticipantView> {
   database.read(request, state => {
-    researcher = access.researcher(state, caller.id, study)
+    researcher = access.researcher(state, caller, study)
     rows = state.people.all().under(researcher.study)
     paging.listing(rows.page(wanted.from, wanted.limit, ((_, participant), stored) => {
       person = try access.read_person(researcher, stored)

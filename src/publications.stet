@@ -38,7 +38,7 @@ fn publish_dataset(
   new: NewPublication,
 ) -> Response {
   database.write(request, caller, (state, tx) => {
-    researcher = access.researcher(state, tx.user_id, study)
+    researcher = access.researcher(state, caller, study)
     dataset = state.ledger.item_of_kind(researcher.study, id, :dataset)
     publish(edit state, edit tx, study, id, dataset, new)
   })
@@ -51,7 +51,7 @@ fn publish_copy(
   new: NewPublication,
 ) -> Response {
   database.write(request, caller, (state, tx) => {
-    collaborator = access.collaborator(state, tx.user_id, id)
+    collaborator = access.collaborator(state, caller, id)
     if new.use == :share {
       fail error.conflict("A copy can't be passed on.", code: "not_permitted")
     }
@@ -95,7 +95,7 @@ data Listed is Json { item: Text, publication: format.Flat<PublicationView> }
 
 fn list(caller: SignedIn<Text>, request: Request, study: Str, wanted: Wanted) -> Listing<Listed> {
   database.read(request, state => {
-    researcher = access.researcher(state, caller.id, study)
+    researcher = access.researcher(state, caller, study)
     rows = state.publications.all().under(researcher.study)
     paging.listing(rows.page(wanted.from, wanted.limit, ((_, id), publication) => {
       Listed { item: publication.item, publication: format.Flat(view(id, publication)) }

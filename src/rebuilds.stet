@@ -47,7 +47,7 @@ data Rebuild is Json { id: Text, title: Text, uses: List<Use> }
 // Each dataset comes after its sources, so this is an order to work in.
 fn list(caller: SignedIn<Text>, request: Request, study: Str, wanted: Wanted) -> Listing<Rebuild> {
   database.read(request, state => {
-    researcher = access.researcher(state, caller.id, study)
+    researcher = access.researcher(state, caller, study)
     salvage = Salvage(state.ledger, researcher.study)
     rows = state.ledger.items.all().under(researcher.study)
     paging.listing(rows.page(wanted.from, wanted.limit, ((_, id), item) => {
@@ -63,7 +63,7 @@ data Plans is Json { id: Text, title: Text, plans: List<Plan> }
 
 fn show(caller: SignedIn<Text>, request: Request, study: Str, id: Str) -> Plans {
   database.read(request, state => {
-    researcher = access.researcher(state, caller.id, study)
+    researcher = access.researcher(state, caller, study)
     dataset = state.ledger.item(researcher.study, id)
     salvage = Salvage(state.ledger, study)
     due = salvage.due(id, dataset)
@@ -95,8 +95,8 @@ fn recordings_behind(ledger: Ledger, study: Str, id: Str) -> List<Text> {
 }
 
 fn waive(caller: SignedIn<Text>, request: Request, study: Str, id: Str) -> Response {
-  database.write(request, caller, (state, tx) => {
-    researcher = access.researcher(state, tx.user_id, study)
+  database.write(request, caller, (state, _) => {
+    researcher = access.researcher(state, caller, study)
     state.ledger.waive_rebuild(researcher.study, id)
     http.empty(204)
   })

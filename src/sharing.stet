@@ -22,7 +22,7 @@ data NewCopy is Json { title: Title, dataset: Text, collaborator: Title, uses: L
 
 fn share(caller: SignedIn<Text>, request: Request, study: Str, new: NewCopy) -> Response {
   database.write(request, caller, (state, tx) => {
-    researcher = access.researcher(state, tx.user_id, study)
+    researcher = access.researcher(state, caller, study)
     researcher.check_nameless(state, [new.title])
     member = accounts.named(tx, new.collaborator)
     holder = Account { id: member.id, name: member.name }
@@ -39,7 +39,7 @@ data Pairings is Json { codes: List<Pairing> }
 // Lets the researcher tell whom a collaborator is asking about.
 fn show_codes(caller: SignedIn<Text>, request: Request, study: Str, id: Str) -> Pairings {
   database.read(request, state => {
-    researcher = access.researcher(state, caller.id, study)
+    researcher = access.researcher(state, caller, study)
     item = state.ledger.item_of_kind(researcher.study, id, :shared_copy)
     key = state.study(study).code_key
     Pairings {
@@ -52,7 +52,7 @@ fn show_codes(caller: SignedIn<Text>, request: Request, study: Str, id: Str) -> 
 
 fn recall(caller: SignedIn<Text>, request: Request, study: Str, id: Str) -> Response {
   database.write(request, caller, (state, tx) => {
-    researcher = access.researcher(state, tx.user_id, study)
+    researcher = access.researcher(state, caller, study)
     tx.allow_when_full()
     state.ledger.recall(researcher.study, id, tx.now)
     http.empty(204)

@@ -45,7 +45,7 @@ fn list(caller: SignedIn<Text>, request: Request, wanted: Wanted) -> Listing<Stu
 
 fn show(caller: SignedIn<Text>, request: Request, study: Str) -> StudyView {
   database.read(request, state => {
-    researcher = access.researcher(state, caller.id, study)
+    researcher = access.researcher(state, caller, study)
     StudyView { id: study, title: state.study(researcher.study).title }
   })
 }

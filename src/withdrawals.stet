@@ -26,7 +26,7 @@ data NewWithdrawal is Json { participant: Participant, withdraws: List<Use> }
 // Records a withdrawal that a volunteer asked for in person, or by mail.
 fn record(caller: SignedIn<Text>, request: Request, study: Str, new: NewWithdrawal) -> Response {
   database.write(request, caller, (state, tx) => {
-    researcher = access.researcher(state, tx.user_id, study)
+    researcher = access.researcher(state, caller, study)
     tx.allow_when_full()
     choice = Choice {
       study: researcher.study,
@@ -45,7 +45,7 @@ fn record(caller: SignedIn<Text>, request: Request, study: Str, new: NewWithdraw
 
 fn list(caller: SignedIn<Text>, request: Request, study: Str, wanted: Wanted) -> Listing<Summary> {
   database.read(request, state => {
-    researcher = access.researcher(state, caller.id, study)
+    researcher = access.researcher(state, caller, study)
     rows = state.ledger.withdrawals.all().under(researcher.study)
     paging.listing(rows.page(wanted.from, wanted.limit, ((_, id), withdrawal) => {
       receipts.summary(state.ledger, study, id, withdrawal)
@@ -55,7 +55,7 @@ fn list(caller: SignedIn<Text>, request: Request, study: Str, wanted: Wanted) ->
 
 fn show(caller: SignedIn<Text>, request: Request, study: Str, id: Str) -> Receipt {
   database.read(request, state => {
-    researcher = access.researcher(state, caller.id, study)
+    researcher = access.researcher(state, caller, study)
     withdrawal = error.found(state.ledger.withdrawals.get((researcher.study, id)))
     receipts.receipt(state, study, id, withdrawal)
   })
