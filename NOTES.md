@@ -18,3 +18,41 @@ SPEC.md is a short brief. These are the choices that its owner is most likely to
 5. A collaborator never sees my name, and knows me by a code that nobody else is given.
 6. My receipt lists what was published from my data before I withdrew.
 7. Nobody sees or changes a study, a consent or a copy that isn't theirs.
+
+## Other rules
+**Consent**
+- A researcher can enroll any account, or give it a copy. An enrollment permits nothing at first.
+- A withdrawal that the researcher records can only take uses away.
+- The volunteer's name and receipts are kept after a full withdrawal, as the record of it. Accounts
+  can't be deleted, and passwords can't be reset.
+- The service sends no mail. Holders find their orders by asking for them.
+
+**What a withdrawal affects**
+- A recording is to be deleted only when its volunteer permits nothing. Until then it serves
+  whatever they permit, including uses that they add later.
+- A dataset loses the withdrawn uses for good, and keeps its others. With none left it's to be
+  deleted, nothing more can be made from it, and its table is removed. That leaves the store's files
+  within an hour, but not their backups.
+- A copy is to be deleted if its holder was granted a withdrawn use, or if sharing is withdrawn.
+- A withdrawal also waits for an item that an earlier withdrawal or a recall has already suspended.
+- A rebuild is ordered for each lost use that one of the dataset's recordings still allows.
+
+**Copies and tables**
+- Only a dataset can be copied, and a copy can't be passed on or be a source. It has to be accounted
+  for even if it was never downloaded.
+- A collaborator has one code for a participant throughout a study.
+- A copy's title and a table's column names are refused if they have a word, other than an initial,
+  from any participant's name. Case and accents are ignored. A nickname isn't caught.
+- A table is uploaded once. A cell is a number, `NA`, `NaN` or empty. A row's participant has to be
+  a contributor, or be left empty. A column's name begins with a letter.
+
+**Publications**
+- A receipt lists every earlier publication from the volunteer's data, whatever its use.
+- One can be registered after a withdrawal, if its `published_at` is from before the use was lost.
+
+**Limits**
+- An account runs up to 20 studies. A study has up to 1,000 participants, 10,000 items with 500,000
+  sources in all, 2,000 publications and 256 MiB of tables.
+- A dataset has up to 1,000 sources. A table has up to 16 MiB and 1,000 columns. A title or a name
+  has up to 200 characters, and a column's name up to 100.
+- After 100 withdrawals a volunteer can't widen their consent, but can always narrow it.
