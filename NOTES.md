@@ -9,6 +9,9 @@ SPEC.md is a short brief. These are the choices that its owner is most likely to
   copy is deleted or out of the withdrawn use. A rebuild serves the researcher, and may come later.
 - **Does sharing or a talk need consent to analysis too?** No, the three uses are independent. So a
   dataset can be made for talks alone, from a volunteer who allows only talks.
+- **Can a dataset have a use that its source lacks?** No, whether the source lost it or was
+  registered without it. Otherwise a withdrawn use could come back through another dataset. To get
+  that use, go back to the recordings.
 
 ## Rules that must always hold
 1. My data is used only in ways that I allow today, however many datasets it has passed through.

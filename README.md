@@ -71,7 +71,7 @@ A researcher begins with `POST /studies` `{title}`, and has `GET /studies` and `
 |-|-|
 | `POST /participants` `{account, name}`, `GET /participants` | Enrolls a volunteer's account, and gives them a number |
 | `POST /recordings` `{title, participant}` | Registers a recording, whose file stays with the researcher |
-| `POST /datasets` `{title, sources, uses?, replaces?}` | Registers a dataset made from recordings and datasets. Its `uses` default to all that its contributors permit |
+| `POST /datasets` `{title, sources, uses?, replaces?}` | Registers a dataset made from recordings and datasets. Its `uses` default to all that every source allows |
 | `PUT /datasets/:id/table`, `GET /datasets/:id/table?use=` | Its CSV. The first column is `participant`, with their number, and the other cells are numbers |
 | `POST /copies` `{title, dataset, collaborator, uses}` | Gives a copy to a collaborator's account |
 | `GET /copies/:id/codes`, `POST /copies/:id/recall` | Says whom its codes stand for, or orders its deletion |

@@ -69,7 +69,7 @@ fn add_recording(
 
 type Sources = List<Text> where 1 <= it.size <= 1_000, "must have 1 to 1,000 ids"
 
-// Without `uses`, the dataset is for all that its contributors permit.
+// Without `uses`, the dataset is for all that its sources allow.
 data NewDataset is Json {
   title: Title,
   sources: Sources,

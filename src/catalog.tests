@@ -32,6 +32,18 @@ test "a dataset can be for fewer uses than are permitted, but not for none" {
   })
 }
 
+test "a dataset has no use that one of its sources lacks" {
+  with_server(() => {
+    lab = open_lab()
+    recording = lab.record(lab.recruit("vera"))
+    (for_analysis, for_talks) =
+      (lab.derive([recording], [:analyze]), lab.derive([recording], [:present]))
+    expect lab.uses_of(lab.derive([for_analysis])) == `["analyze"]`
+    expect is_refused(lab.try_derive([for_analysis], [:analyze, :share]), 409, "not_permitted")
+    expect is_refused(lab.try_derive([for_analysis, for_talks]), 409, "not_permitted")
+  })
+}
+
 test "a recording needs a participant who permits something" {
   with_server(() => {
     lab = open_lab()

@@ -41,13 +41,17 @@ test "a withdrawal stays open until each collaborator confirms their own deletio
   with_server(() => {
     (lab, cleo, dave) = (open_lab(), sign_up("cleo"), sign_up("dave"))
     vera = lab.recruit("vera")
-    dataset = lab.derive([lab.derive([lab.record(vera)], [:analyze])])
+    cleaned = lab.derive([lab.record(vera)])
+    dataset = lab.derive([cleaned])
     (cleos, daves) = (lab.share(dataset, "cleo"), lab.share(dataset, "dave"))
     expect is_refused(cleo.post("/copies/{cleos}/deletion", ""), 409, "no_order")
 
     id = vera.withdraw([:analyze, :present])
     expect cleo.get("/copies/{cleos}").text_at("status") == "suspended"
-    expect lab.confirm(dataset, [:analyze, :present]).status() == 204
+    for own in [cleaned, dataset] {
+      expect lab.confirm(own, [:analyze, :present]).status() == 204
+    }
+
     expect cleo.post("/copies/{cleos}/deletion", "").status() == 204
     expect cleo.post("/copies/{daves}/deletion", "").status() == 404
     expect is_refused(lab.confirm(daves), 403, "not_holder")

@@ -105,7 +105,7 @@ pub fn Ledger.add_recording(edit self, entry: Entry, participant: Participant) {
   @register(entry, :recording, [participant], all_uses, [])
 }
 
-// With no `wanted` uses, the dataset is for all that its contributors permit.
+// With no `wanted` uses, the dataset is for all that its contributors permit and its sources have.
 pub fn Ledger.add_dataset(edit self, entry: Entry, sources: [Text], wanted: Uses?) {
   claim if (old self).is_sound() { @is_sound() }
   claim if succeeds { @sources.row((entry.study, entry.id)) == sources }
@@ -120,8 +120,16 @@ pub fn Ledger.add_dataset(edit self, entry: Entry, sources: [Text], wanted: Uses
 
   contributors = @contributors_to(entry.study, sources)
   common = @common_uses(entry.study, contributors)
-  chosen = wanted else common
-  if chosen.is_empty() or not chosen.is_within(common) { fail not_permitted() }
+  inherited = @inherited_uses(entry.study, sources)
+  chosen = wanted else common.intersection(inherited)
+  if not chosen.is_within(common) or common.is_empty() { fail not_permitted() }
+  if not chosen.is_within(inherited) or chosen.is_empty() {
+    fail error.conflict(
+      "A dataset needs a use, and can only have those that all its sources have.",
+      code: "not_permitted",
+    )
+  }
+
   @register(entry, :dataset, contributors, chosen, sources)
 }
 
@@ -193,6 +201,18 @@ fn Ledger.contributors_to(self, study: Str, sources: [Text]) -> List<Participant
   }
 
   everyone.keys().sorted()
+}
+
+// The uses that all of these sources have. Consent alone isn't enough for a new dataset, since a
+// use that a source has lost would come back in it once the volunteer permitted that again.
+fn Ledger.inherited_uses(self, study: Str, sources: [Text]) -> Uses {
+  var inherited = all_uses
+  for id in sources {
+    source = @items.get((study, id)) else fail no_such_source()
+    inherited = inherited.intersection(source.uses)
+  }
+
+  inherited
 }
 
 fn Ledger.register(

@@ -102,7 +102,7 @@ fn take_step(edit model: Model, world: World, step: Step) {
     }
     :derive(first, second) => {
       (a, b) = (Int(first) % count, Int(second) % count)
-      common = Use.all.filter(use => model.is_permitted(a, use) and model.is_permitted(b, use))
+      common = Use.all.filter(use => model.allowed(a).has(use) and model.allowed(b).has(use))
       is_usable = [a, b].all(
         at => model.things[at].origin is not :copied(_) and not model.things[at].uses.is_empty()
       )

@@ -80,3 +80,27 @@ test "a recording that's kept serves the uses that its volunteer adds later" {
     expect lab.uses_of(lab.derive([recording])) == `["share"]`
   })
 }
+
+test "a withdrawn use doesn't come back in a dataset made from one that lost it" {
+  with_server(() => {
+    lab = open_lab()
+    vera = lab.recruit("vera")
+    recording = lab.record(vera)
+    dataset = lab.derive([recording])
+    _ = vera.withdraw([:analyze, :share])
+    between = lab.derive([dataset])  // This one never had the use, so it has no loss of its own.
+    _ = vera.choose([:analyze, :share, :present])
+    if each(false, true) {
+      expect lab.confirm(dataset, [:analyze, :share]).status() == 204
+    }
+
+    for source in [dataset, between] {
+      expect lab.uses_of(lab.derive([source])) == `["analyze","share"]`
+      expect lab.uses_of(lab.derive([recording, source])) == `["analyze","share"]`
+      expect is_refused(lab.try_derive([source], [:present]), 409, "not_permitted")
+    }
+
+    expect is_refused(lab.replace(dataset, [dataset]), 409, "no_rebuild")
+    expect lab.uses_of(lab.derive([recording])) == `["analyze","share","present"]`
+  })
+}
