@@ -93,7 +93,11 @@ test "a copy's title can't name a participant, even one who isn't in it" {
     (lab, _) = (open_lab(), sign_up("cleo"))
     dataset = lab.derive([lab.record(lab.recruit("vera"))])
     _ = lab.recruit("walt")
-    reply = lab.try_share(dataset, "cleo", title: each("Vera's gaze", "all but WALT"))
+    reply = lab.try_share(
+      dataset,
+      "cleo",
+      title: each("Vera's gaze", "all but WALT", "VeraLindqvist gaze"),
+    )
     expect is_refused(reply, 422, "names_someone")
   })
 }

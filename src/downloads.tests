@@ -53,7 +53,10 @@ test "a table is refused if it has a stranger's row or a name, or is the second"
     dataset = lab.derive([lab.record(lab.recruit("vera"))])
     _ = lab.recruit("walt")
     expect is_refused(lab.upload(dataset, gaze), 422, "not_a_contributor")
-    expect is_refused(lab.upload(dataset, "participant,vera_x\n1,2\n"), 422, "names_someone")
+    for column in ["vera_x", "VeraLindqvist"] {
+      expect is_refused(lab.upload(dataset, "participant,{column}\n1,2\n"), 422, "names_someone")
+    }
+
     expect is_refused(lab.upload(dataset, "participant,who\n1,Vera\n"), 422, "bad_table")
     expect lab.upload(dataset, "participant,x\n1,2\n").status() == 204
     expect is_refused(lab.upload(dataset, "participant,x\n1,3\n"), 409, "table_exists")

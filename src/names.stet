@@ -1,41 +1,98 @@
 // Finding a participant's name in the few texts that a collaborator is shown.
 import unicode
 
-// The words that a study's participants have in their names.
-pub type Names { words: Set<Text>, unspaced: List<Text> }
+// A shorter name turns up in ordinary words by chance, as Ma Li does in "normalized".
+const distinctive_letters = 6
+
+// The ways to write a study's participants' names. Those in `inner` are also looked for inside
+// longer words.
+pub type Names {
+  whole: Set<Text> = Set(),
+  inner: Set<Text> = Set(),
+  inner_sizes: Set<Size> = Set(),
+}
 
 pub fn Names.new(full_names: [Text]) -> Names {
-  var words = Set<Text>()
-  for name in full_names {
-    // An initial is left out, or nobody could have a column called x.
-    words.extend(words_of(name).filter(word => word.size > 1))
+  var names = Names {}
+  for name in Set.of(full_names) {
+    for spelling in spellings(name) {
+      names.whole.add(spelling)
+      if spelling.char_count() >= distinctive_letters or is_unspaced(spelling) {
+        names.inner.add(spelling)
+        names.inner_sizes.add(spelling.size)
+      }
+    }
   }
 
-  // Some scripts put no space around a name, so those are looked for inside longer words too.
-  unspaced =
-    words.keys().filter(word => word.chars.list().all(c => unicode.category(c) == :other_letter))
-  Names { words, unspaced }
+  names
+}
+
+// The words of a name, and the ways in which people run them together.
+fn spellings(name: Str) -> List<Text> {
+  // An initial is left out, or nobody could have a column called x.
+  words = words_of(name).filter(word => word.size > 1)
+  var found = copy words
+  for at in 1..words.size {
+    found.push(words[at - 1] + words[at])
+    found.push(words[at] + words[at - 1])
+  }
+
+  if words is [first, _, .., last] { found.extend([first + last, last + first, words.join("")]) }
+
+  // This finds O'Brien without its apostrophe.
+  for part in name.words() {
+    pieces = words_of(part)
+    if pieces.size > 1 { found.push(pieces.join("")) }
+  }
+
+  found
+}
+
+// Some scripts put no space around a name.
+fn is_unspaced(word: Str) -> Bool {
+  word.chars.list().all(c => unicode.category(c) == :other_letter)
 }
 
 pub fn Names.appear_in(self, text: Str) -> Bool {
-  words_of(text).any(word => @words.has(word) or @unspaced.any(name => word.contains(name)))
+  words_of(text).any(word => @whole.has(word) or @appear_inside(word))
+    or words_of(split_at_capitals(text)).any(word => @whole.has(word))
+}
+
+fn Names.appear_inside(self, word: Str) -> Bool {
+  for size in @inner_sizes {
+    for end in size..=word.size {
+      if word.slice(end - size, end) is some(part) and @inner.has(part) { return true }
+    }
+  }
+
+  false
 }
 
 // The runs of letters in a text, without their case or accents.
 fn words_of(text: Str) -> List<Text> {
   var plain = ""
-  for c in unicode.nfkd(unicode.fold_full(text)).chars {
-    if unicode.category(c) is :nonspacing_mark | :spacing_mark | :format { continue }
+  for c in unmarked(unicode.fold_full(text)) {
     plain.push_char(if unicode.is_letter(c) { c } else { ' ' })
   }
 
   plain.words().map(word => unicode.lower(word))
 }
 
-test "any word of a name is found, however it's written" {
-  names = Names(["José X. Berg-Li", "王芳"])
-  expect names.appear_in(
-    each("jose", "JOSÉ's gaze", "gaze_berg_2", "li3", "Ｂｅｒｇ", "王芳的注视点")
-  )
-  expect not names.appear_in(each("", "x", "iceberg", "list", "注视点"))
+fn unmarked(text: Str) -> List<Char> {
+  unicode.nfkd(text).chars
+    .filter(c => unicode.category(c) is not :nonspacing_mark | :spacing_mark | :format)
+}
+
+// Turns "gazeVBerg" into "gaze V Berg".
+fn split_at_capitals(text: Str) -> Text {
+  chars = unmarked(text)
+  var spaced = ""
+  for at, c in chars {
+    follows_small = at > 0 and not unicode.is_upper(chars[at - 1])
+    leads_small = at + 1 < chars.size and unicode.is_lower(chars[at + 1])
+    if unicode.is_upper(c) and (follows_small or leads_small) { spaced.push(' ') }
+    spaced.push_char(c)
+  }
+
+  spaced
 }

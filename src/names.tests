@@ -1,0 +1,44 @@
+test "any word of a name is found, however it's written" {
+  names = Names(["José X. Berg-Li", "王芳"])
+  expect names.appear_in(
+    each("jose", "JOSÉ's gaze", "gaze_berg_2", "li3", "Ｂｅｒｇ", "王芳的注视点")
+  )
+  expect not names.appear_in(each("", "x", "iceberg", "list", "注视点"))
+}
+
+test "a name is found when it's run together with itself or with other words" {
+  names = Names(["Vera Berg", "Anna Maria Kim", "Sam O'Day", "Bo Lindqvist", "Ma Li"])
+  expect names.appear_in(
+    each(
+      "VeraBerg gaze",
+      "veraberg",
+      "BERGVERA",
+      "gazeverabergx",
+      "gazeBerg",
+      "VBerg",
+      "gazeKIM",
+      "VéraGaze",
+      "annakim",
+      "kimanna",
+      "oday",
+      "lindqvistgaze",
+      "mali",
+      "注视Vera",
+    )
+  )
+  expect not names.appear_in(each("average", "Iceberg", "normalized", "today", "sampleRate", "BOX"))
+}
+
+type Word = List<u8> where 2 <= it.size <= 8
+
+fn spelled(word: Word) -> Text { word.map(byte => u8('a') + byte % 26).into_text_lossy() }
+
+test "two words of any name are found in either order, whatever is between them" (
+  a: Word,
+  b: Word,
+) {
+  (first, last) = (spelled(a), spelled(b))
+  between = each("", " ", "_", ", ", "\u{200b}")
+  text = each("{first}{between}{last}", "{last}{between}{first}".upper_ascii())
+  expect Names(["{first} {last}"]).appear_in("Pilot 2: {text}'s gaze")
+}
