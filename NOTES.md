@@ -12,6 +12,10 @@ SPEC.md is a short brief. These are the choices that its owner is most likely to
 - **Can a dataset have a use that its source lacks?** No, whether the source lost it or was
   registered without it. Otherwise a withdrawn use could come back through another dataset. To get
   that use, go back to the recordings.
+- **What if someone is enrolled whose name is already in a title or a column?** They're enrolled,
+  and from then on collaborators see `(withheld)` for that title, and `withheld_3` for a third column.
+  One who saw the old text can guess that it names a newcomer, who is never in that copy. Refusing
+  the enrollment would give nothing away, but would shut that volunteer out of the study.
 
 ## Rules that must always hold
 1. My data is used only in ways that I allow today, however many datasets it has passed through.

@@ -94,7 +94,7 @@ These are proved, taking the store and sign-in on trust. Most are in src/ledger_
   says `complete` exactly when none of them still is. The receipt's lists are only tested.
 - Once all of a volunteer's withdrawals are complete, no registered dataset or copy is held for a
   use that they don't permit. If they permit nothing, their recordings are confirmed deleted too.
-- A stored name can only be read for the study's researcher.
+- A stored name can only be read for the study's researcher, or to look for it in a text.
 
 These are checked at every write, which is refused if it breaks one: only a volunteer widens their
 consent, an item never regains a use, only its holder accounts for an item, a dataset's table goes

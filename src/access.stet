@@ -27,10 +27,17 @@ pub fn read_person(researcher: Researcher, stored: Private<Person>) -> Person? {
   stored.read(private_rows.read_as(researcher.study))
 }
 
+// What's returned can only say whether a text has a name in it, so it's for any caller's request.
+pub fn names_in(state: State, study: Str) -> Names {
+  reader = private_rows.read_as(study)
+  Names(
+    state.people.all().under(study).values().filter_map(stored => copy stored.read(reader)?.name)
+  )
+}
+
 // Fails if any of these texts, which a collaborator will see, has a participant's name in it.
 pub fn Researcher.check_nameless(self, state: State, texts: [Text]) {
-  people = state.people.all().under(@study).values().filter_map(stored => read_person(self, stored))
-  known = Names(people.map(person => person.name))
+  known = names_in(state, @study)
   if texts.any(text => known.appear_in(text)) {
     fail error.new(
       422,

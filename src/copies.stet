@@ -6,6 +6,7 @@ import server/verbs { Verbs }
 import ./access { Collaborator }
 import ./codes
 import ./items { Status }
+import ./names { Names }
 import ./paging { Listing, Wanted }
 import ./permitted { no_uses, Use }
 import ./state { database, State }
@@ -26,10 +27,10 @@ data CopyView is Json {
   participants: List<Text>? = none,  // their codes, which a list of copies leaves out
 }
 
-fn view(state: State, collaborator: Collaborator) -> CopyView {
+fn view(state: State, collaborator: Collaborator, names: Names) -> CopyView {
   CopyView {
     id: collaborator.id,
-    title: collaborator.item.title,
+    title: names.screen(collaborator.item.title, "(withheld)"),
     researcher: state.study(collaborator.study).researcher.name,
     uses: collaborator.allowed_uses(state).list(),
     status: collaborator.item.status(),
@@ -39,16 +40,25 @@ fn view(state: State, collaborator: Collaborator) -> CopyView {
 fn list(caller: SignedIn<Text>, request: Request, wanted: Wanted) -> Listing<CopyView> {
   database.read(request, state => {
     rows = state.copies.all().under(caller.id)
-    paging.listing(rows.page(wanted.from, wanted.limit, ((_, id), _) => {
-      view(state, access.collaborator(state, caller, id))
-    }))
+    page = rows.page(wanted.from, wanted.limit, ((_, id), study) => (study, id))
+
+    // A large study's names are slow to gather, so that's done once for each study.
+    var shown = List<CopyView>()
+    for study, held in page.items.group_by(((study, _)) => study) {
+      names = access.names_in(state, study)
+      shown.extend(
+        held.map(((_, id)) => view(state, access.collaborator(state, caller, id), names))
+      )
+    }
+
+    Listing { items: shown.sorted_by(item => item.id[..]), next: page.next }
   })
 }
 
 fn show(caller: SignedIn<Text>, request: Request, id: Str) -> CopyView {
   database.read(request, state => {
     collaborator = access.collaborator(state, caller, id)
-    var shown = view(state, collaborator)
+    var shown = view(state, collaborator, access.names_in(state, collaborator.study))
     if shown.status == :active {
       key = state.study(collaborator.study).code_key
       listed =

@@ -1,5 +1,5 @@
 import server/scenarios { kill, start }
-import ./scenes { is_refused, open_lab, sign_up, with_server }
+import ./scenes { created, is_refused, open_lab, sign_up, with_server }
 
 with scenarios
 
@@ -99,6 +99,33 @@ test "a copy's title can't name a participant, even one who isn't in it" {
       title: each("Vera's gaze", "all but WALT", "VeraLindqvist gaze"),
     )
     expect is_refused(reply, 422, "names_someone")
+  })
+}
+
+test "a title or a column that names someone who's enrolled later is withheld from then on" {
+  with_server(() => {
+    (lab, other, cleo) = (open_lab(), open_lab("otto"), sign_up("cleo"))
+    dataset = lab.derive([lab.record(lab.recruit("vera"))])
+    elsewhere = other.derive([other.record(other.recruit("walt"))])
+    expect lab.upload(dataset, "participant,x,Kim\n,1,2\n").status() == 204
+    given = created(lab.try_share(dataset, "cleo", title: "Anna Kim's pilot"))
+    _ = created(other.try_share(elsewhere, "cleo", title: "Kim's method"))
+    _ = lab.share(dataset, "cleo")
+    expect cleo.get("/copies/{given}").text_at("title") == "Anna Kim's pilot"
+
+    _ = sign_up("anna")
+    expect lab.post("/participants", `{"account":"anna","name":"Anna Kim"}`).status() == 201
+    expect cleo.get("/copies/{given}").text_at("title") == "(withheld)"
+    expect cleo.get("/copies/{given}/table").body == "participant,x,withheld_3\n,1,2\n"
+
+    // Otto's study has no Kim, and Rita still sees what she wrote.
+    listed = cleo.get("/copies")
+    for at, title in ["(withheld)", "Kim's method", "Gaze table"] {
+      expect listed.text_at("items.{at}.title") == title
+    }
+
+    expect lab.get("/items/{given}").text_at("title") == "Anna Kim's pilot"
+    expect lab.download(dataset, :analyze).body == "participant,x,Kim\n,1,2\n"
   })
 }
 

@@ -4,6 +4,7 @@ import server/http { Request, Response, SignedIn }
 import server/verbs { Verbs }
 import ./access
 import ./codes
+import ./names { Names }
 import ./permitted { Use }
 import ./sheets { Sheet }
 import ./state { database }
@@ -48,24 +49,43 @@ fn download_dataset(
 ) {
   researcher = access.researcher(database.state(), caller, study)
   _ = database.state().ledger.item_of_kind(researcher.study, id, :dataset)
-  send(edit out, researcher.study, id, purpose.use, batch => copy batch)
+  columns = current_sheet(researcher.study, id, purpose.use).columns
+  send(edit out, researcher.study, id, purpose.use, columns, batch => copy batch)
 }
 
-fn download_copy(caller: SignedIn<Text>, edit out: http.Stream, id: Str) {
+fn download_copy(caller: SignedIn<Text>, edit out: http.Stream, request: Request, id: Str) {
   collaborator = access.collaborator(database.state(), caller, id)
+  columns = database.read(request, state => {
+    sheet = state.shelf.download(state.ledger, collaborator.study, id, :share)
+    screened(sheet.columns, access.names_in(state, collaborator.study))
+  })
+
   key = database.state().study(collaborator.study).code_key
   own_codes = Map.of(collaborator.item.contributors, participant => {
     ("{participant}", codes.code(key, caller.id, participant))
   })
 
-  send(edit out, collaborator.study, id, :share, batch => sheets.recode(batch, own_codes))
+  send(edit out, collaborator.study, id, :share, columns, batch => sheets.recode(batch, own_codes))
+}
+
+// The first column's name is the service's own word, and not the researcher's.
+fn screened(columns: [Text], names: Names) -> List<Text> {
+  List.filled_by(columns.size, at => {
+    if at == 0 { copy columns[at] } else { names.screen(columns[at], "withheld_{at + 1}") }
+  })
 }
 
 // Each batch is asked for afresh, so a withdrawal also breaks off a download that's under way.
-fn send(edit out: http.Stream, study: Str, id: Str, use: Use, rewrite: fn(Str) -> Text) {
-  header = current_sheet(study, id, use).header()
+fn send(
+  edit out: http.Stream,
+  study: Str,
+  id: Str,
+  use: Use,
+  columns: [Text],
+  rewrite: fn(Str) -> Text,
+) {
   out.send_with(http.download("{id}.csv", []), to => {
-    to.add(header)
+    to.add(sheets.header(columns))
     var sent = 0
     loop {
       batch = current_sheet(study, id, use).batch(sent)

@@ -26,8 +26,9 @@ import ./state { database }
 import ./studies
 import ./withdrawals
 
-// A participant's name can only be read for the researcher who runs their study.
-claim never uses private_rows.read_as except [access.read_person]
+// A participant's name can only be read for the researcher who runs their study, or to look for
+// it in a text.
+claim never uses private_rows.read_as except [access.read_person, access.names_in]
 
 fn add_routes(edit router: http.Router<Text>) {
   accounts.add_routes(edit router)

@@ -58,6 +58,13 @@ pub fn Names.appear_in(self, text: Str) -> Bool {
     or words_of(split_at_capitals(text)).any(word => @whole.has(word))
 }
 
+// A text was free of names when it was written, but someone may have been enrolled since.
+pub fn Names.screen(self, text: Str, stand_in: Str) -> Text {
+  claim result == if @appear_in(text) { stand_in } else { text }
+
+  if @appear_in(text) { stand_in } else { text }
+}
+
 fn Names.appear_inside(self, word: Str) -> Bool {
   for size in @inner_sizes {
     for end in size..=word.size {

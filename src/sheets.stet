@@ -86,9 +86,9 @@ fn is_measurement(cell: Str) -> Bool {
 
 pub fn Sheet.size(self) -> Int { @rows.size + @columns.sum(name => name.size) }
 
-pub fn Sheet.header(self) -> Text {
+pub fn header(columns: [Text]) -> Text {
   var line = ""
-  csv.add_exact_row(edit line, @columns, ',', :lf)
+  csv.add_exact_row(edit line, columns, ',', :lf)
   line
 }
 

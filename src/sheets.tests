@@ -1,6 +1,6 @@
 test "a table is read as spreadsheets and R write it" {
   sheet = parse("\u{feff}\"participant\",\"x, px\",t\r\n\"02\",-1.5e3,NA\r\n\r\n,7,\r\n1,0,NaN")
-  expect sheet.header() == "participant,\"x, px\",t\n"
+  expect header(sheet.columns) == "participant,\"x, px\",t\n"
   expect sheet.rows == "2,-1.5e3,NA\n,7,\n1,0,NaN\n" and sheet.participants == [2, 1]
   expect recode(sheet.rows, Map.of_pairs([("1", "a"), ("2", "b")])) == "b,-1.5e3,NA\n,7,\na,0,NaN\n"
 }

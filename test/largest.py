@@ -7,6 +7,8 @@ That takes over a minute, so slow/full_study.sh does it.
 import http.client
 import json
 import os
+import random
+import string
 import subprocess
 import sys
 import time
@@ -14,7 +16,7 @@ from concurrent.futures import ThreadPoolExecutor
 
 PORT = int(os.environ["PORT"])
 IS_FULL = "--full" in sys.argv
-PARTICIPANTS, ITEMS, PUBLICATIONS = (1_000, 10_000, 2_000) if IS_FULL else (10, 1_100, 10)
+PARTICIPANTS, ITEMS, PUBLICATIONS = (1_000, 10_000, 2_000) if IS_FULL else (10, 1_300, 10)
 WIDE_DATASETS = 489 if IS_FULL else 1  # Each has 1,000 sources, and a study can have 500,000.
 TABLE_BYTES, TABLES = 16 << 20, 16
 ALL_USES = ["analyze", "share", "present"]
@@ -54,6 +56,14 @@ def join(name, source="127.0.0.1"):
     return call(None, "POST", "/join", login, source=source)["token"]
 
 
+def long_name(seed):
+    """The most work to look for: 200 characters, in words of many lengths that no other name has."""
+    rng = random.Random(seed)
+    sizes = [rng.randint(4, 2 ** rng.randint(2, 6)) for _ in range(40)]
+    words = ["zq" + "".join(rng.choices(string.ascii_lowercase, k=size - 2)) for size in sizes]
+    return " ".join(words)[:197].strip() + " zq"
+
+
 def check_study():
     rita, cleo = join("rita"), join("cleo")
     study_id = call(rita, "POST", "/studies", {"title": "Gaze"})["id"]
@@ -64,7 +74,7 @@ def check_study():
 
     def recruit(at):
         token = join(f"v{at}", f"127.0.0.{2 + at % 4}")  # One address can't sign up so many.
-        person = {"account": f"v{at}", "name": "Ada Berg " * 22}
+        person = {"account": f"v{at}", "name": long_name(at)}
         number = call(rita, "POST", f"{study}/participants", person)["participant"]
         call(token, "PUT", consent, {"uses": ALL_USES})
         return token, add("recordings", participant=number)["id"]
@@ -76,7 +86,9 @@ def check_study():
     layer = repeat(999, lambda _: add("datasets", sources=[merged])["id"]) + [merged]
     given = add("copies", dataset=merged, collaborator="cleo", uses=["analyze"])["id"]
     repeat(WIDE_DATASETS, lambda _: add("datasets", sources=layer))
-    repeat(ITEMS - PARTICIPANTS - 1_002 - WIDE_DATASETS, lambda _: add("datasets", sources=[merged]))
+    wide = layer[TABLES]
+    copies = repeat(199, lambda _: add("copies", dataset=wide, collaborator="cleo", uses=[])["id"])
+    repeat(ITEMS - PARTICIPANTS - 1_201 - WIDE_DATASETS, lambda _: add("datasets", sources=[merged]))
     last = timed("last dataset", rita, "POST", f"{study}/datasets", {"title": "t", "sources": layer})
     repeat(PUBLICATIONS, lambda _: add(f"datasets/{merged}/publications", use="present"))
     if IS_FULL:
@@ -84,12 +96,19 @@ def check_study():
         add("datasets", 409, sources=[merged])
         add(f"datasets/{merged}/publications", 409, use="present")
 
+    # The widest header, and a full page of copies, are screened for names at each request.
+    header = ",".join(["participant"] + ["w" * 100] * 999).encode() + b"\n"
+    timed("upload a wide table", rita, "PUT", f"{study}/datasets/{wide}/table", header)
+    assert timed("download a wide copy", cleo, "GET", f"/copies/{copies[0]}/table") == header
+    assert len(timed("copies", cleo, "GET", "/copies?limit=200")["items"]) == 200
+
     # The shortest rows are the most work, and grow the most when codes are put in.
     rows = (TABLE_BYTES - 14) // 4
     table = b"participant,x\n" + b"1,0\n" * rows
     timed("upload", rita, "PUT", f"{study}/datasets/{merged}/table", table)
-    for dataset in layer[: TABLES - 1]:
+    for dataset in layer[: TABLES - 2]:
         call(rita, "PUT", f"{study}/datasets/{dataset}/table", table)
+    call(rita, "PUT", f"{study}/datasets/{layer[TABLES - 1]}/table", table[: -len(header) // 4 * 4])
     call(rita, "PUT", f"{study}/datasets/{last['id']}/table", table, 409)
     assert timed("download", rita, "GET", f"{study}/datasets/{merged}/table?use=analyze") == table
     code = timed("codes", rita, "GET", f"{study}/copies/{given}/codes")["codes"][0]["code"]
