@@ -1,46 +1,100 @@
 // Compares the server with a slow model. The model keeps no lists of contributors, and finds them
 // by walking back through the sources each time.
 import json
-import server/scenarios { Reply, TestClient }
-import ./scenes { Lab, open_lab, sign_up, Volunteer, with_server }
+import time
+import server/scenarios { minute, Reply, TestClient, wait }
+import ./scenes { is_refused, Lab, open_lab, sign_up, Volunteer, with_server }
 
 type Person = Int where 0 <= it <= 2
+type Holder = rita | cleo | dave
 
-// A u8 picks one of the items so far.
+// Any set of uses, as a bit for each.
+type Bits = Int where 0 <= it <= 7
+
+fn listed(bits: Bits) -> List<Use> { Use.all.filter(use => (bits >> Int(use)) % 2 == 1) }
+
+// A u8 picks one of the items so far, as `Model.pick` says.
 type Step =
   | record(Person)
-  | derive(u8, u8)
-  | share(u8, Bool, Bool)
-  | choose(Person, Bool, Bool, Bool)
-  | confirm(u8)
+  | derive(u8, u8, wanted: Bits?)
+  | replace(replaced: u8, source: u8)
+  | waive(u8)
+  | share(u8, is_for_dave: Bool, granted: Bits)
+  | recall(u8)
+  | choose(Person, kept: Bits)
+  | record_withdrawal(Person, withdraws: Bits)
+  | confirm(u8, by: Holder?)  // by its own holder, if none
+  | publish(u8, Use, steps_ago: u8?)
 
 type Origin = recorded(Person) | derived(Size, Size) | copied(Size)
 
-// `owed` is what it has lost, and its holder hasn't confirmed.
-data Thing { id: Text, origin: Origin, uses: List<Use>, owed: List<Use> = [] }
-data Request { id: Text, person: Person, kept: List<Use>, waits_for: List<Size> }
-
-type Model {
-  consents: List<List<Use>> = List.filled(3, Use.all.map(use => use)),
-  things: List<Thing> = [],
-  requests: List<Request> = [],
+// The model's time is a count of its steps.
+data Thing {
+  id: Text,
+  origin: Origin,
+  uses: List<Use>,
+  holder: Holder = :rita,
+  owed: List<Use> = [],  // what it has lost, and its holder hasn't confirmed
+  lost_at: List<(Use, Int)> = [],
+  to_rebuild: List<Use> = [],
 }
 
-fn Model.holds(self, at: Size, person: Person) -> Bool {
+data Request { id: Text, person: Person, kept: List<Use>, waits_for: List<Size>, step: Int }
+data Talk { id: Text, thing: Size, step: Int }
+
+type Model {
+  consents: List<List<Use>> = List.filled(3, listed(7)),
+  things: List<Thing> = [],
+  requests: List<Request> = [],
+  talks: List<Talk> = [],
+  ends: List<Moment> = [],  // for each step so far, a time between it and the next
+}
+
+fn Model.ancestors(self, at: Size) -> List<Size> {
   match @things[at].origin {
-    :recorded(whose) => whose == person
-    :derived(a, b) => @holds(a, person) or @holds(b, person)
-    :copied(source) => @holds(source, person)
+    :recorded(_) => [at]
+    :derived(a, b) =>
+      (@ancestors(a) + @ancestors(b)).sorted().chunks_by(it => it).map(run => run[0])
+    :copied(source) => @ancestors(source)
   }
 }
 
-fn Model.is_permitted(self, at: Size, use: Use) -> Bool {
-  [0, 1, 2].all(person => not @holds(at, person) or @consents[person].has(use))
+fn Model.holds(self, at: Size, person: Person) -> Bool {
+  @ancestors(at).any(recording => @things[recording].origin == :recorded(person))
+}
+
+fn Model.people_in(self, at: Size) -> List<Person> {
+  everyone: List<Person> = [0, 1, 2]
+  everyone.filter(person => @holds(at, person))
 }
 
 fn Model.allowed(self, at: Size) -> List<Use> {
-  @things[at].uses.filter(use => @is_permitted(at, use))
+  @things[at].uses.filter(use => @people_in(at).all(person => @consents[person].has(use)))
 }
+
+// The recordings that a dataset could be made from again, for this use.
+fn Model.salvage(self, at: Size, use: Use) -> List<Size> {
+  @ancestors(at).filter(recording => @allowed(recording).has(use))
+}
+
+fn Model.due(self, at: Size) -> List<Use> {
+  Use.all.filter(use => @things[at].to_rebuild.has(use) and not @salvage(at, use).is_empty())
+}
+
+fn Model.indexes(self) -> List<Size> { List.filled_by(@things.size, at => at) }
+
+fn Model.ids(self, chosen: [Size]) -> List<Text> { chosen.map(at => @things[at].id) }
+
+// Most steps would be refused if they took any item, so three in four take one that suits them.
+fn Model.pick(self, number: u8, suits: fn(Thing) -> Bool) -> Size {
+  suitable = @indexes().filter(at => suits(@things[at]))
+  choices = if number % 4 == 3 or suitable.is_empty() { @indexes() } else { suitable }
+  choices[Int(number) % (choices.size * 4) / 4]
+}
+
+fn Thing.is_dataset(self) -> Bool { @origin is :derived(_, _) }
+fn Thing.is_copy(self) -> Bool { @origin is :copied(_) }
+fn Thing.is_source(self) -> Bool { not @is_copy() and not @uses.is_empty() }
 
 fn Thing.exceeds(self, kept: [Use]) -> Bool {
   held = @uses + @owed
@@ -51,119 +105,265 @@ fn Thing.exceeds(self, kept: [Use]) -> Bool {
   }
 }
 
-fn Model.add(edit self, reply: Reply, is_valid: Bool, origin: Origin, given: [Use]) {
+fn Thing.lose(edit self, lost: [Use], step: Int) {
+  @uses.retain(use => not lost.has(use))
+  @owed.extend(lost)
+  @lost_at.extend(lost.map(use => (use, step)))
+  if @is_dataset() { @to_rebuild.extend(lost) }
+}
+
+fn expect_created(reply: Reply, is_valid: Bool) {
   expect (reply.status() == 201) == is_valid and reply.status() < 500
-  if is_valid {
-    @things.push(Thing { id: reply.text_at("id"), origin, uses: given })
-  }
 }
 
-fn Model.choose(edit self, reply: Reply, person: Person, kept: [Use]) {
-  is_withdrawal = @consents[person].any(use => not kept.has(use))
-  @consents[person] = kept
-  expect reply.status() == 200 and reply.contains("receipt") == is_withdrawal
-  if not is_withdrawal { return }
+fn Model.add(edit self, reply: Reply, is_valid: Bool, take thing: Thing) {
+  expect_created(reply, is_valid)
+  if is_valid { @things.push(Thing { ..thing, id: reply.text_at("id") }) }
+}
 
-  var waits_for = List<Size>()
-  for at in 0..@things.size {
-    if not @holds(at, person) or not @things[at].exceeds(kept) { continue }
-    waits_for.push(at)
+fn Model.withdraw(edit self, id: Str, person: Person, kept: [Use]) {
+  step = @ends.size
+  waits_for = @indexes().filter(at => @holds(at, person) and @things[at].exceeds(kept))
+  for at in waits_for {
     edit thing = @things[at]
-    lost = if thing.origin is :derived(_, _) {
-      thing.uses.filter(use => not kept.has(use))
-    } else {
-      copy thing.uses
-    }
-
-    thing.uses.retain(use => not lost.has(use))
-    thing.owed.extend(lost)
+    thing.lose(thing.uses.filter(use => not thing.is_dataset() or not kept.has(use)), step)
   }
 
-  @requests.push(Request { id: reply.text_at("receipt.id"), person, kept, waits_for })
+  @requests.push(Request { id, person, kept, waits_for, step })
 }
 
-fn listed(analyze: Bool, share: Bool, present: Bool) -> List<Use> {
-  Use.all.filter(use => match use {
-    :analyze => analyze
-    :share => share
-    :present => present
-  })
-}
+// ## The steps
 
-data World { lab: Lab, volunteers: List<Volunteer>, cleo: TestClient }
+data World { lab: Lab, volunteers: List<Volunteer>, holders: List<TestClient> }
 
 fn take_step(edit model: Model, world: World, step: Step) {
-  World { lab, volunteers, cleo } = world
+  lab = world.lab
   count = model.things.size
   match step {
     :record(person) => {
       reply = lab.post("/recordings", "\{\"title\":\"A\",\"participant\":{person + 1}}")
-      model.add(reply, not model.consents[person].is_empty(), :recorded(person), Use.all)
+      thing = Thing { id: "", origin: :recorded(person), uses: listed(7) }
+      model.add(reply, not model.consents[person].is_empty(), thing)
     }
-    :derive(first, second) => {
-      (a, b) = (Int(first) % count, Int(second) % count)
-      common = Use.all.filter(use => model.allowed(a).has(use) and model.allowed(b).has(use))
-      is_usable = [a, b].all(
-        at => model.things[at].origin is not :copied(_) and not model.things[at].uses.is_empty()
-      )
-      reply = lab.try_derive([model.things[a].id, model.things[b].id])
-      model.add(reply, is_usable and not common.is_empty(), :derived(a, b), common)
+    :derive(first, second, wanted) => {
+      (a, b) = (model.pick(first, it => it.is_source()), model.pick(second, it => it.is_source()))
+      common = model.allowed(a).filter(use => model.allowed(b).has(use))
+      asked = wanted.map(bits => listed(bits))
+      given = asked else common
+      is_valid = [a, b].all(at => model.things[at].is_source())
+        and not given.is_empty()
+        and given.all(use => common.has(use))
+      thing = Thing { id: "", origin: :derived(a, b), uses: given }
+      model.add(lab.try_derive(model.ids([a, b]), asked), is_valid, thing)
     }
-    :share(pick, analyze, present) => {
-      (at, needed) = (Int(pick) % count, listed(analyze, true, present))
+    :replace(replaced, source) => {
+      at = model.pick(replaced, it => not it.to_rebuild.is_empty())
+      from = model.pick(source, it => it.is_source())
+      given = model.allowed(from)
       is_valid =
-        model.things[at].origin is :derived(_, _) and needed.all(use => model.allowed(at).has(use))
-      reply = lab.try_share(model.things[at].id, "cleo", listed(analyze, false, present))
-      model.add(reply, is_valid, :copied(at), needed)
-    }
-    :choose(person, analyze, share, present) => {
-      kept = listed(analyze, share, present)
-      model.choose(volunteers[person].choose(kept), person, kept)
-    }
-    :confirm(pick) => {
-      edit thing = model.things[Int(pick) % count]
-      reply = if thing.origin is :copied(_) {
-        cleo.post("/copies/{thing.id}/deletion", "")
-      } else {
-        lab.confirm(thing.id, thing.uses)
+        model.things[from].is_source() and given.any(use => model.things[at].to_rebuild.has(use))
+      thing = Thing { id: "", origin: :derived(from, from), uses: given }
+      model.add(lab.replace(model.things[at].id, model.ids([from])), is_valid, thing)
+      if is_valid {
+        model.things[at].to_rebuild.retain(use => not given.has(use))
       }
-
-      expect reply.status() == if thing.owed.is_empty() { 409 } else { 204 }
-      thing.owed.clear()
+    }
+    :waive(number) => {
+      at = model.pick(number, it => not it.to_rebuild.is_empty())
+      edit thing = model.things[at]
+      reply = lab.researcher.delete("/studies/{lab.study}/rebuilds/{thing.id}")
+      expect reply.status() == if thing.to_rebuild.is_empty() { 404 } else { 204 }
+      thing.to_rebuild.clear()
+    }
+    :share(number, is_for_dave, granted) => {
+      at = model.pick(number, it => it.is_dataset())
+      holder: Holder = if is_for_dave { :dave } else { :cleo }
+      needed = Use.all.filter(use => use == :share or listed(granted).has(use))
+      is_valid = model.things[at].is_dataset() and needed.all(use => model.allowed(at).has(use))
+      reply = lab.try_share(model.things[at].id, holder.name, listed(granted))
+      model.add(reply, is_valid, Thing { id: "", origin: :copied(at), uses: needed, holder })
+    }
+    :recall(number) => {
+      (at, now) = (model.pick(number, it => it.is_copy()), model.ends.size)
+      edit thing = model.things[at]
+      reply = lab.post("/copies/{thing.id}/recall", "")
+      expect reply.status() == if thing.is_copy() { 204 } else { 404 }
+      if thing.is_copy() { thing.lose(copy thing.uses, now) }
+    }
+    :choose(person, bits) => {
+      kept = listed(bits)
+      is_withdrawal = model.consents[person].any(use => not kept.has(use))
+      reply = world.volunteers[person].choose(kept)
+      expect reply.status() == 200 and reply.contains("receipt") == is_withdrawal
+      model.consents[person] = kept
+      if is_withdrawal { model.withdraw(reply.text_at("receipt.id"), person, kept) }
+    }
+    :record_withdrawal(person, bits) => {
+      kept = model.consents[person].filter(use => not listed(bits).has(use))
+      is_withdrawal = kept != model.consents[person]
+      body = json.object().put("participant", person + 1).put("withdraws", listed(bits))
+      reply = lab.post("/withdrawals", body.finish())
+      expect_created(reply, is_withdrawal)
+      model.consents[person] = kept
+      if is_withdrawal { model.withdraw(reply.text_at("id"), person, kept) }
+    }
+    :confirm(number, by) => {
+      at = model.pick(number, it => not it.owed.is_empty())
+      confirm(edit model.things[at], world, by)
+    }
+    :publish(number, use, steps_ago) => {
+      at = model.pick(number, it => it.is_dataset() or it.is_copy())
+      publish(edit model, world, at, use, steps_ago)
     }
   }
+
+  if model.things.size > count and model.things[count].is_dataset() {
+    numbers = model.people_in(count).map(person => "{person + 1}")
+    expect lab.upload(model.things[count].id, table_of(count, numbers)).status() == 204
+  }
+
+  wait(minute)
+  model.ends.push(Clock.now())
+  wait(minute)
 }
+
+// No two datasets have the same table.
+fn table_of(dataset: Size, people: [Text]) -> Text {
+  "participant,x{dataset}\n" + people.map(person => "{person},{dataset}\n").join("")
+}
+
+fn confirm(edit thing: Thing, world: World, by: Holder?) {
+  sender = by else thing.holder
+  reply = if sender == :rita {
+    world.lab.confirm(thing.id, thing.uses)
+  } else {
+    world.holders[Int(sender)].post("/copies/{thing.id}/deletion", "")
+  }
+
+  if sender != thing.holder {
+    expect reply.status() == if sender == :rita { 403 } else { 404 }
+    return
+  }
+
+  expect reply.status() == if thing.owed.is_empty() { 409 } else { 204 }
+  thing.owed.clear()
+}
+
+fn publish(edit model: Model, world: World, at: Size, use: Use, steps_ago: u8?) {
+  thing = model.things[at]
+  var body = json.object().put("title", "A").put("use", use), step = model.ends.size
+  if steps_ago is some(ago) {
+    step -= 1 + Int(ago) % step
+    body = body.put("published_at", time.format(model.ends[step]))
+  }
+
+  had_use =
+    model.allowed(at).has(use) or thing.lost_at.any(((lost, when)) => lost == use and step < when)
+  is_valid = had_use and (thing.is_dataset() or (thing.is_copy() and use != :share))
+  folder = if thing.is_copy() { "/copies" } else { "/studies/{world.lab.study}/datasets" }
+  reply = world.holders[Int(thing.holder)].post("{folder}/{thing.id}/publications", body.finish())
+  expect_created(reply, is_valid)
+  if is_valid {
+    model.talks.push(Talk { id: reply.text_at("id"), thing: at, step })
+  }
+}
+
+// ## What's compared
 
 fn compare(model: Model, world: World) {
   shown = world.lab.get("/items?limit=200")
-  for at in 0..model.things.size {
+  for at in model.indexes() {
     expect shown.json_at("items.{at}.uses") == json.encode(model.allowed(at))
+    expect shown.json_at("items.{at}.contributors") == numbers_of(model.people_in(at))
   }
 
-  ordered = model.things.filter(thing => not thing.owed.is_empty()).map(thing => thing.id)
-  expect ids_in(world.lab.get("/orders?limit=200"), "items") == ordered
+  ordered = model.indexes().filter(at => not model.things[at].owed.is_empty())
+  expect ids_in(world.lab.get("/orders?limit=200"), "items") == model.ids(ordered)
 
-  for request in model.requests {
-    receipt = world.volunteers[request.person].receipt(request.id)
-    left = request.waits_for.filter(at => model.things[at].exceeds(request.kept))
-    expect ids_in(receipt, "outstanding") == left.map(at => model.things[at].id)
-    expect receipt.int_at("finished.size") == request.waits_for.size - left.size
-    expect (receipt.text_at("status") == "complete") == left.is_empty()
+  for holder in [Holder.cleo, :dave] {
+    held = model.indexes().filter(at => model.things[at].holder == holder)
+    expect ids_in(world.holders[Int(holder)].get("/copies"), "items") == model.ids(held)
+  }
+
+  for request in model.requests { compare_receipt(model, world, request) }
+  compare_rebuilds(model, world.lab)
+}
+
+fn compare_receipt(model: Model, world: World, request: Request) {
+  receipt = world.volunteers[request.person].receipt(request.id)
+  left = request.waits_for.filter(at => model.things[at].exceeds(request.kept))
+  expect ids_in(receipt, "outstanding") == model.ids(left)
+  expect ids_in(receipt, "finished") == model.ids(request.waits_for.filter(at => not left.has(at)))
+  expect (receipt.text_at("status") == "complete") == left.is_empty()
+
+  earlier =
+    model.talks.filter(talk => talk.step < request.step and model.holds(talk.thing, request.person))
+  expect ids_in(receipt, "already_published") == earlier.map(talk => talk.id)
+}
+
+fn compare_rebuilds(model: Model, lab: Lab) {
+  waiting = model.indexes().filter(at => not model.due(at).is_empty())
+  expect ids_in(lab.get("/rebuilds?limit=200"), "items") == model.ids(waiting)
+  for at in waiting {
+    plans = lab.get("/rebuilds/{model.things[at].id}")
+    expect plans.int_at("plans.size") == model.due(at).size
+    for index, use in model.due(at) {
+      recordings = model.salvage(at, use)
+      left_out =
+        model.people_in(at).filter(person => not recordings.any(it => model.holds(it, person)))
+      expect plans.text_at("plans.{index}.use") == use.name
+      expect plans.json_at("plans.{index}.recordings") == json.encode(model.ids(recordings))
+      expect plans.json_at("plans.{index}.leave_out") == numbers_of(left_out)
+    }
   }
 }
+
+// Every table is asked for, for every use. A code has to mean one person to one collaborator.
+fn compare_downloads(model: Model, world: World) {
+  var meanings = Set<(Text, Holder, Person)>()
+  for at, thing in model.things {
+    people = model.people_in(at)
+    match thing.origin {
+      :recorded(_) => {}
+      :derived(_, _) => for use in Use.all {
+        csv = table_of(at, people.map(person => "{person + 1}"))
+        expect_table(world.lab.download(thing.id, use), model.allowed(at).has(use), csv)
+      }
+      :copied(dataset) => {
+        pairs = world.lab.get("/copies/{thing.id}/codes")
+        codes = List.filled_by(people.size, index => pairs.text_at("codes.{index}.code"))
+        for index, person in people { meanings.add((codes[index], thing.holder, person)) }
+        reply = world.holders[Int(thing.holder)].get("/copies/{thing.id}/table")
+        expect_table(reply, not thing.uses.is_empty(), table_of(dataset, codes))
+      }
+    }
+  }
+
+  expect Set.of(meanings.map(((code, _, _)) => code)).size == meanings.size
+  expect Set.of(meanings.map(((_, holder, person)) => (holder, person))).size == meanings.size
+}
+
+fn expect_table(reply: Reply, is_allowed: Bool, csv: Str) {
+  expect if is_allowed { reply.body == csv } else { is_refused(reply, 409, "not_permitted") }
+}
+
+fn numbers_of(people: [Person]) -> Text { json.encode(people.map(person => person + 1)) }
 
 fn ids_in(reply: Reply, list: Str) -> List<Text> {
   List.filled_by(reply.int_at("{list}.size"), at => reply.text_at("{list}.{at}.id"))
 }
 
-// Three recordings, two layers of datasets and a copy, so that a short run has something to affect.
+// Three recordings, two layers of datasets, two copies and a talk, so that a short run has
+// something to affect.
 const opening: List<Step> = [
   :record(0),
   :record(1),
   :record(2),
-  :derive(0, 1),
-  :derive(3, 2),
-  :share(4, true, false),
+  :derive(0, 4, none),
+  :derive(12, 8, none),
+  :share(4, false, 1),
+  :share(0, true, 5),
+  :publish(0, :present, none),
 ]
 
 type Steps = List<Step> where it.size <= 40
@@ -173,12 +373,14 @@ test "the server agrees with the model after every step" (steps: Steps) with sce
   with_server(() => {
     lab = open_lab()
     volunteers = ["vera", "walt", "yuki"].map(name => lab.recruit(name))
-    world = World { lab, volunteers, cleo: sign_up("cleo") }
+    world = World { lab, volunteers, holders: [lab.researcher, sign_up("cleo"), sign_up("dave")] }
     var model = Model {}
     for step in opening { take_step(edit model, world, step) }
     for step in steps {
       take_step(edit model, world, step)
       compare(model, world)
     }
+
+    compare_downloads(model, world)
   })
 }
