@@ -11,37 +11,47 @@ with scenarios
 
 fn set_up_customer(name: Str) -> Customer {
   (lab, spare) = (open_lab(name), log_in(name))
-  volunteer = lab.recruit("{name}-vera")
+  volunteer = lab.recruit("{name}-vera", full_name: "Vera")
 
   // The researcher is their own pilot, so that the first person has something on every route.
   _ = lab.post("/participants", json.object().put("account", name).put("name", "Pilot").finish())
+  pilot = Volunteer { client: lab.researcher, study: lab.study, participant: 2 }
+  _ = (pilot.choose([:analyze]), pilot.withdraw())
   dataset = lab.derive([lab.record(volunteer)])
+  for_talks = lab.derive([dataset], [:analyze, :present])
 
-  leaver = lab.recruit("{name}-walt")
+  leaver = lab.recruit("{name}-walt", full_name: "Walt")
   recording = lab.record(leaver)
   (merged, spare_merged) =
     (lab.derive([recording, dataset]), lab.derive([recording, dataset], [:analyze, :share]))
+  _ = lab.post("/withdrawals", `{"participant":3,"withdraws":["analyze","share"]}`)
   _ = leaver.receipt(leaver.withdraw())
   _ = lab.confirm(recording)
-  _ = lab.replace(merged, [dataset])
   _ = lab.get("/rebuilds/{spare_merged}")
   _ = lab.post("/withdrawals", `{"participant":1,"withdraws":["analyze"]}`)
   _ = lab.confirm(dataset, [:share, :present])
+  _ = lab.confirm(for_talks, [:present])
 
   collaborator = sign_up("{name}-cleo")
   recalled = lab.share(dataset, collaborator.name, [:present])
   _ = lab.post("/copies/{recalled}/recall", "")
   _ = collaborator.post("/copies/{recalled}/deletion", "")
-  given = lab.share(dataset, collaborator.name, [:share, :present])
+  given =
+    created(lab.try_share(dataset, collaborator.name, [:share, :present], title: "{name}'s gaze"))
   _ = lab.get("/copies/{given}/codes")
   _ = collaborator.get("/copies/{given}")
-  _ = lab.upload(dataset, "participant,x\n1,0.5\n")
+  _ = lab.upload(dataset, "participant,{name}\n1,0.5\n")
   _ = lab.download(dataset, :present)
   _ = collaborator.get("/copies/{given}/table")
 
   talk = json.object().put("title", "{name}'s talk").put("use", "present").finish()
   _ = lab.post("/datasets/{dataset}/publications", talk)
   _ = collaborator.post("/copies/{given}/publications", talk)
+  late = `{"title":"Poster","use":"present","published_at":"2027-01-01T00:00:00Z"}`
+  _ = collaborator.post("/copies/{given}/publications", late)
+  _ = lab.post("/datasets/{dataset}/publications", late)
+  _ = lab.try_share(dataset, name, [:present], title: "{name}'s own")
+  _ = lab.replace(merged, [dataset])
   Customer {
     people: [lab.researcher, volunteer.client, leaver.client, collaborator],
     refused: [(volunteer.client, "/studies/:study/*"), (collaborator, "/studies/:study/*")],
@@ -126,5 +136,15 @@ test "a collaborator can't learn a participant's name" {
     dataset = lab.derive([lab.record(vera)])
     _ = lab.upload(dataset, "participant\n1\n")
     _ = lab.share(dataset, "cleo")
+
+    // The test can't make these up. Each id in the scene adds much to its time, so there are few.
+    ordered = lab.share(dataset, "cleo")
+    _ = lab.post("/copies/{ordered}/recall", "")
+    expect cleo.post("/copies/{ordered}/deletion", "").status() == 204
+    study = "/studies/{lab.study}"
+    expect cleo.post("{study}/withdrawals", `{"participant":1,"withdraws":["share"]}`).status()
+      == 404
+    expect cleo.post("{study}/orders/{dataset}/confirmation", `{"keeps":[]}`).status() == 404
+    expect cleo.delete("{study}/rebuilds/{dataset}").status() == 404
   })
 }

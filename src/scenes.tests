@@ -42,10 +42,16 @@ pub fn Lab.post(self, path: Str, body: Str) -> Reply {
 
 pub data Volunteer { client: TestClient, study: Text, participant: Int }
 
-// Signs up a volunteer whose full name is "{account} Lindqvist", and who permits these uses.
-pub fn Lab.recruit(self, account: Str, permits: [Use] = [:analyze, :share, :present]) -> Volunteer {
+// Signs up a volunteer who permits these uses. Their name defaults to "{account} Lindqvist".
+pub fn Lab.recruit(
+  self,
+  account: Str,
+  permits: [Use] = [:analyze, :share, :present],
+  full_name: Str? = none,
+) -> Volunteer {
   client = sign_up(account)
-  body = json.object().put("account", account).put("name", "{account} Lindqvist").finish()
+  body =
+    json.object().put("account", account).put("name", full_name else "{account} Lindqvist").finish()
   participant = @post("/participants", body).int_at("participant")
   volunteer = Volunteer { client, study: @study, participant }
   expect volunteer.choose(permits).status() == 200
