@@ -184,6 +184,10 @@ fn Ledger.contributors_to(self, study: Str, sources: [Text]) -> List<Participant
     every id in sources { @is_traced(study, id, result) }
   }
 
+  claim if succeeds {
+    every id in sources { @items.row((study, id))?.kind != :shared_copy }
+  }
+
   var everyone = Set<Participant>()
   for done, id in sources {
     invariant every earlier in sources[..done] {
@@ -206,6 +210,12 @@ fn Ledger.contributors_to(self, study: Str, sources: [Text]) -> List<Participant
 // The uses that all of these sources have. Consent alone isn't enough for a new dataset, since a
 // use that a source has lost would come back in it once the volunteer permitted that again.
 fn Ledger.inherited_uses(self, study: Str, sources: [Text]) -> Uses {
+  claim if succeeds {
+    every id in sources {
+      @items.row((study, id)) is some(source) and result.is_within(source.uses)
+    }
+  }
+
   var inherited = all_uses
   for id in sources {
     source = @items.get((study, id)) else fail no_such_source()

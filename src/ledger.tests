@@ -384,3 +384,12 @@ test "the server agrees with the model after every step" (steps: Steps) with sce
     compare_downloads(model, world)
   })
 }
+
+// ## For state.tests
+
+// The ledger's methods can't break the rules about these rows, so the rules' tests write them here.
+pub fn put_item(edit ledger: Ledger, key: Key, item: Item) { ledger.items.put(key, item) }
+
+pub fn put_sources(edit ledger: Ledger, key: Key, sources: List<Text>?) {
+  if sources is some(ids) { ledger.sources.put(key, ids) } else { ledger.sources.remove(key) }
+}

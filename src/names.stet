@@ -60,8 +60,6 @@ pub fn Names.appear_in(self, text: Str) -> Bool {
 
 // A text was free of names when it was written, but someone may have been enrolled since.
 pub fn Names.screen(self, text: Str, stand_in: Str) -> Text {
-  claim result == if @appear_in(text) { stand_in } else { text }
-
   if @appear_in(text) { stand_in } else { text }
 }
 

@@ -53,7 +53,9 @@ pub State is saved_state.Stored {
       was is none and now?.researcher.id == tx.user_id
     })
 
-    tx.guard_rule("a study stays with the researcher who began it", stays_with_founder)
+    kept_stays_with_founder =
+      tx.keeps_rule("a study stays with the researcher who began it", stays_with_founder)
+    proved require kept_stays_with_founder
 
     enrolled_once = enrollments.all_changes(before.enrollments, ((_, study), was, now) => {
       was is none and now is some(participant) and not before.people.has((study, participant))
@@ -91,13 +93,41 @@ pub State is saved_state.Stored {
       now is some(item) and (was is none or (was is some(earlier) and only_shrank(earlier, item)))
     })
 
-    tx.guard_rule("an item keeps its contributors, and never regains a use", only_shrinks)
+    kept_only_shrinks =
+      tx.keeps_rule("an item keeps its contributors, and never regains a use", only_shrinks)
+    proved require kept_only_shrinks
+
+    // Every new item gets its row of sources in the same change.
+    sources_fixed = ledger.sources.all_changes(before.ledger.sources, (key, was, _) => {
+      was is none and not before.ledger.items.has(key) and ledger.items.has(key)
+    })
+      and ledger.items.all_changes(before.ledger.items, (key, was, _) => {
+        was is not none or ledger.sources.has(key)
+      })
+
+    kept_sources_fixed =
+      tx.keeps_rule("an item's sources are saved with it, and never change", sources_fixed)
+    proved require kept_sources_fixed
+
+    within_sources = ledger.sources.all_changes(before.ledger.sources, (key, _, now) => {
+      now is some(listed)
+        and ledger.items.get(key) is some(item)
+        and listed.is_empty() == (item.kind == :recording)
+        and listed.all(
+          id => before.ledger.items.get((key.0, id)) is some(source) and can_come_from(item, source)
+        )
+    })
+
+    kept_within_sources =
+      tx.keeps_rule("a new item has only uses that its sources have", within_sources)
+    proved require kept_within_sources
 
     holder_confirms = ledger.items.all_changes(before.ledger.items, (_, was, now) => {
       was is none or was?.held_for == now?.held_for or was?.holder.id == tx.user_id
     })
 
-    tx.guard_rule("only its holder can account for an item", holder_confirms)
+    kept_holder_confirms = tx.keeps_rule("only its holder can account for an item", holder_confirms)
+    proved require kept_holder_confirms
 
     no_table_left = ledger.items.all_changes(before.ledger.items, (key, _, now) => {
       not (now is some(item) and item.uses.is_empty() and shelf.has(key))
@@ -114,7 +144,8 @@ pub State is saved_state.Stored {
     tx.guard_rule("a publication is added by its item's holder, and then stays", by_holder)
 
     is_fixed = ledger.withdrawals.all_old_rows(before.ledger.withdrawals, _ => false)
-    tx.guard_rule("a withdrawal is never edited or removed", is_fixed)
+    kept_is_fixed = tx.keeps_rule("a withdrawal is never edited or removed", is_fixed)
+    proved require kept_is_fixed
 
     if not tx.skips_proof {
       proved require if before.ledger.is_sound() { ledger.is_sound() }
@@ -143,4 +174,8 @@ fn only_shrank(was: Item, now: Item) -> Bool {
     and now.contributors == was.contributors
     and now.uses.is_within(was.uses)
     and now.held_for.is_within(was.held_for)
+}
+
+fn can_come_from(item: Item, source: Item) -> Bool {
+  source.kind != :shared_copy and item.uses.is_within(source.uses)
 }

@@ -1,7 +1,7 @@
 // These tests break each rule in `State.rules` on purpose. The routes never do, so nothing else
 // would notice if a rule were weakened.
 
-import ./ledger { Choice, Entry }
+import ./ledger { Choice, Entry, put_item, put_sources }
 import ./permitted { all_uses, Uses }
 import ./sheets
 
@@ -97,6 +97,48 @@ test "an item never regains a use" {
     Item { ..item, uses: no_uses },
   )
   expect not only_shrank(item, Item { ..item, contributors: [] })
+}
+
+// "d" is a dataset that Rita made from "r".
+fn sample_with_dataset() -> State {
+  var state = sample()
+  holder = state.study("s").researcher
+  entry = Entry { study: "s", id: "d", title: "A", holder, at: Moment.epoch() }
+  state.ledger.add_dataset(entry, ["r"], none) catch _ { panic("Vera permits it") }
+  state
+}
+
+// The rule that Rita would break by this edit, if any.
+fn broken_by(make_edit: fn(edit State), before: State = sample_with_dataset()) -> Text? {
+  var after = copy before, tx = saved_state.fake_tx("rita", Moment.epoch())
+  make_edit(edit after)
+  saved_state.run_rules(before, after, edit tx)
+  tx.broken_rule.map(rule => copy Str(rule.text()))
+}
+
+test "an item's sources are saved with it, and never change" {
+  rule = "an item's sources are saved with it, and never change"
+  dataset = sample_with_dataset().ledger.item("s", "d")
+  sources: List<Text>? = each(none, some([]), some(["r", "r"]))
+  expect broken_by(state => put_sources(edit state.ledger, ("s", "d"), sources)) == rule
+  expect broken_by(state => put_item(edit state.ledger, ("s", "e"), dataset)) == rule
+  expect broken_by(state => put_sources(edit state.ledger, ("s", "e"), ["d"])) == rule
+}
+
+fn broken_by_dataset(given: Uses, sources: List<Text>) -> Text? {
+  broken_by(state => {
+    dataset = state.ledger.items.get(("s", "d")) else panic("the sample has it")
+    put_item(edit state.ledger, ("s", "e"), Item { ..dataset, uses: given, held_for: given })
+    put_sources(edit state.ledger, ("s", "e"), sources)
+  })
+}
+
+test "a new item has only uses that its sources have" {
+  rule = "a new item has only uses that its sources have"
+  expect broken_by_dataset(analysis, ["r", "d"]) is none
+  expect broken_by_dataset(all_uses, ["r", "d"]) == rule
+  expect broken_by_dataset(analysis, []) == rule
+  expect broken_by_dataset(analysis, ["e"]) == rule
 }
 
 test "a withdrawal is never edited or removed" {
