@@ -2,7 +2,7 @@
 part of ledger
 
 pub spec fn Ledger.is_sound(self) -> Bool {
-  @respects_consent() and @traces_sources() and @awaits_every_item()
+  @respects_consent() and @traces_sources() and @awaits_every_item() and @confirmations_agree()
 }
 
 // No item has a use that one of its contributors doesn't permit.
@@ -48,6 +48,35 @@ spec fn Ledger.awaits_every_item(self) -> Bool {
   }
 }
 
+// A receipt's status is read from `held_for`, and its lists from `confirmations`. This ties them.
+spec fn Ledger.confirmations_agree(self) -> Bool {
+  @keeps_its_word() and every key: Key {
+    if @withdrawals.row(key) is some(withdrawal) {
+      every id in withdrawal.affected {
+        @items.row((key.0, id)) is some(item) and is_confirmed_if_covered(item, withdrawal.kept)
+      }
+    }
+  }
+}
+
+// No item is held for more than its holder has confirmed.
+spec fn Ledger.keeps_its_word(self) -> Bool {
+  every key: Key {
+    if @items.row(key) is some(item) {
+      every confirmation in item.confirmations { item.held_for.is_within(confirmation.keeps) }
+    }
+  }
+}
+
+spec fn is_confirmed_if_covered(item: Item, kept: Uses) -> Bool {
+  not item.kind.is_covered(item.held_for, kept) or item.confirmations.last()?.keeps == item.held_for
+}
+
+// Whether this item is still held for more than `kept` allows.
+pub spec fn Ledger.is_held_beyond(self, study: Str, id: Str, kept: Uses) -> Bool {
+  @items.row((study, id)) is some(item) and not item.kind.is_covered(item.held_for, kept)
+}
+
 // How a withdrawal leaves a row of `items`. One that it doesn't affect is untouched.
 spec fn is_narrowed(was: Item?, now: Item?, is_affected: Bool, kept: Uses) -> Bool {
   if not is_affected { return now == was }
@@ -56,6 +85,7 @@ spec fn is_narrowed(was: Item?, now: Item?, is_affected: Bool, kept: Uses) -> Bo
     and item.kind == earlier.kind
     and item.contributors == earlier.contributors
     and item.held_for == earlier.held_for
+    and item.confirmations == earlier.confirmations
     and item.uses.is_within(earlier.uses)
     and item.kind.is_covered(item.uses, kept)
 }

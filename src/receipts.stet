@@ -51,30 +51,77 @@ pub fn receipt(state: State, study: Str, id: Str, withdrawal: Withdrawal) -> Rec
   claim (result.summary.value.status == :complete) == state.ledger.is_complete(study, withdrawal)
   claim (result.completed_at is not none) == state.ledger.is_complete(study, withdrawal)
 
-  var outstanding = List<Outstanding>(), finished = List<Finished>(), latest = withdrawal.at
-  for item_id in withdrawal.affected {
-    item = state.ledger.items.get((study, item_id)) else panic("an item is never removed")
-    if item.confirmation_for(withdrawal.kept) is some(confirmation) {
-      outcome: Outcome = if confirmation.keeps.is_empty() { :deleted } else { :restricted }
-      at = confirmation.at
-      finished.push(Finished {
-        id: item_id,
-        kind: item.kind,
-        holder: item.holder.name,
-        outcome,
-        at,
-      })
-
-      latest = max(latest, at)
-    } else {
-      outstanding.push(Outstanding { id: item_id, kind: item.kind, holder: item.holder.name })
-    }
+  // Each affected item is in exactly one list, and a complete receipt has nothing outstanding.
+  claim if state.ledger.is_sound() and state.ledger.withdrawals.row((study, id)) == withdrawal {
+    are_sorted_out(state.ledger, study, withdrawal, result.outstanding, result.finished)
+      and (result.summary.value.status == :complete) == result.outstanding.is_empty()
   }
 
+  (outstanding, finished) = sort_out(state.ledger, study, id, withdrawal)
   head = summary(state.ledger, study, id, withdrawal)
+  var latest = withdrawal.at
+  for done in finished { latest = max(latest, done.at) }
   completed_at = if head.status == :complete { some(latest) } else { none }
   already_published = published_before(state, study, id, withdrawal)
   Receipt { summary: format.Flat(head), completed_at, outstanding, finished, already_published }
+}
+
+// Of the items that a withdrawal waits for, those that are still held for a use that it took away
+// are outstanding, and the others are finished.
+spec fn are_sorted_out(
+  ledger: Ledger,
+  study: Str,
+  withdrawal: Withdrawal,
+  outstanding: [Outstanding],
+  finished: [Finished],
+) -> Bool {
+  outstanding.map(line => line.id)
+      == withdrawal.affected.filter(id => ledger.is_held_beyond(study, id, withdrawal.kept))
+    and finished.map(line => line.id)
+      == withdrawal.affected.filter(id => not ledger.is_held_beyond(study, id, withdrawal.kept))
+}
+
+fn sort_out(
+  ledger: Ledger,
+  study: Str,
+  id: Str,
+  withdrawal: Withdrawal,
+) -> (List<Outstanding>, List<Finished>) {
+  spec is_saved = ledger.is_sound() and ledger.withdrawals.row((study, id)) == withdrawal
+  claim if is_saved {
+    are_sorted_out(ledger, study, withdrawal, result.0, result.1)
+  }
+
+  var outstanding = List<Outstanding>(), finished = List<Finished>()
+  for done, item_id in withdrawal.affected {
+    invariant if is_saved {
+      outstanding.map(line => line.id) == withdrawal.affected[..done].filter(
+        it => ledger.is_held_beyond(study, it, withdrawal.kept)
+      )
+    }
+
+    invariant if is_saved {
+      finished.map(line => line.id) == withdrawal.affected[..done].filter(
+        it => not ledger.is_held_beyond(study, it, withdrawal.kept)
+      )
+    }
+
+    item = ledger.items.get((study, item_id)) else panic("an item is never removed")
+    (kind, holder) = (item.kind, item.holder.name)
+    confirmed = item.confirmation_for(withdrawal.kept)
+    prove if is_saved {
+      (confirmed is none) == ledger.is_held_beyond(study, item_id, withdrawal.kept)
+    }
+
+    if confirmed is some(confirmation) {
+      outcome: Outcome = if confirmation.keeps.is_empty() { :deleted } else { :restricted }
+      finished.push(Finished { id: item_id, kind, holder, outcome, at: confirmation.at })
+    } else {
+      outstanding.push(Outstanding { id: item_id, kind, holder })
+    }
+  }
+
+  (outstanding, finished)
 }
 
 // What was published from the volunteer's data, whether or not this withdrawal affects its item.
