@@ -59,6 +59,7 @@ pub fn Item.narrow(edit self, consent: Uses, now: Moment) {
   claim if @kind.is_covered(old @uses, consent) { @uses == old @uses }
   claim if consent.is_empty() { @uses.is_empty() }
   claim @held_for == old @held_for
+  claim @records_loss(old self, now)
   claim if @kind == :dataset { (old @uses).without(@uses).is_within(@to_rebuild) }
 
   if @kind.is_covered(@uses, consent) { return }
@@ -70,6 +71,13 @@ pub fn Item.narrow(edit self, consent: Uses, now: Moment) {
   @uses = @uses.without(lost)
   @losses.push(Loss { at: now, uses: lost })
   if @kind == :dataset { @to_rebuild = @to_rebuild.union(lost) }
+}
+
+// Whether this item's losses are those that it had `earlier`, and then what it has lost since.
+pub fn Item.records_loss(self, earlier: Item, at: Moment) -> Bool {
+  lost = earlier.uses.without(@uses)
+  if lost.is_empty() { return @losses == earlier.losses }
+  @losses.last() == Loss { at, uses: lost } and @losses[..@losses.size - 1] == earlier.losses
 }
 
 // Whether the item still had this use at that time, and has lost it since.

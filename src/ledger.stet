@@ -376,7 +376,7 @@ fn narrow_all(
   now: Moment,
 ) {
   claim every key: Key {
-    is_narrowed((old items).row(key), items.row(key), key.0 == study and ids.has(key.1), kept)
+    is_narrowed((old items).row(key), items.row(key), key.0 == study and ids.has(key.1), kept, now)
   }
 
   for id in ids {

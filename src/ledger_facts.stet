@@ -78,7 +78,7 @@ pub spec fn Ledger.is_held_beyond(self, study: Str, id: Str, kept: Uses) -> Bool
 }
 
 // How a withdrawal leaves a row of `items`. One that it doesn't affect is untouched.
-spec fn is_narrowed(was: Item?, now: Item?, is_affected: Bool, kept: Uses) -> Bool {
+spec fn is_narrowed(was: Item?, now: Item?, is_affected: Bool, kept: Uses, at: Moment) -> Bool {
   if not is_affected { return now == was }
   was is some(earlier)
     and now is some(item)
@@ -87,6 +87,7 @@ spec fn is_narrowed(was: Item?, now: Item?, is_affected: Bool, kept: Uses) -> Bo
     and item.held_for == earlier.held_for
     and item.confirmations == earlier.confirmations
     and item.uses.is_within(earlier.uses)
+    and item.records_loss(earlier, at)
     and item.kind.is_covered(item.uses, kept)
 }
 

@@ -57,6 +57,11 @@ pub fn receipt(state: State, study: Str, id: Str, withdrawal: Withdrawal) -> Rec
       and (result.summary.value.status == :complete) == result.outstanding.is_empty()
   }
 
+  claim every other: Text {
+    result.already_published.any(line => line.id == other)
+      == was_published(state, study, other, id, withdrawal)
+  }
+
   (outstanding, finished) = sort_out(state.ledger, study, id, withdrawal)
   head = summary(state.ledger, study, id, withdrawal)
   var latest = withdrawal.at
@@ -124,6 +129,21 @@ fn sort_out(
   (outstanding, finished)
 }
 
+// Whether this publication is from the volunteer's data, and was either registered before the
+// withdrawal or dated before it.
+spec fn was_published(
+  state: State,
+  study: Str,
+  id: Str,
+  withdrawal_id: Str,
+  withdrawal: Withdrawal,
+) -> Bool {
+  state.publications.row((study, id)) is some(publication)
+    and state.ledger.items.row((study, publication.item)) is some(item)
+    and item.contributors.has(withdrawal.participant)
+    and (id < withdrawal_id or publication.at < withdrawal.at)
+}
+
 // What was published from the volunteer's data, whether or not this withdrawal affects its item.
 fn published_before(
   state: State,
@@ -131,9 +151,21 @@ fn published_before(
   withdrawal_id: Str,
   withdrawal: Withdrawal,
 ) -> List<PublicationView> {
+  claim every id: Text {
+    result.any(line => line.id == id) == was_published(state, study, id, withdrawal_id, withdrawal)
+  }
+
   var found = List<PublicationView>()
-  for row in state.publications.all().under(study) {
-    (id, publication) = (row.key().1, row.value())
+  keys = state.publications.keys_in(:under(study))
+  for done, key in keys {
+    invariant every other: Text {
+      found.any(line => line.id == other)
+        == (keys[..done].has((study, other))
+          and was_published(state, study, other, withdrawal_id, withdrawal))
+    }
+
+    id = key.1
+    publication = state.publications.get(key) else panic("the key has just been listed")
     item = state.ledger.items.get((study, publication.item)) else panic("an item is never removed")
 
     // Ids keep their order even if the clock is set back. The time is for one registered late.

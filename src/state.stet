@@ -143,6 +143,28 @@ pub State is saved_state.Stored {
 
     tx.guard_rule("a publication is added by its item's holder, and then stays", by_holder)
 
+    was_allowed = publications.all_changes(before.publications, ((study, _), _, now) => {
+      now is some(publication) and publication.at <= tx.now and before.allows(study, publication)
+    })
+
+    kept_was_allowed =
+      tx.keeps_rule("a publication is for a use that its item allowed", was_allowed)
+    proved require kept_was_allowed
+
+    // A publication that's registered late is judged by these records.
+    losses_recorded = ledger.items.all_changes(before.ledger.items, (_, was, now) => {
+      now is some(item)
+        and if was is some(earlier) {
+          item.records_loss(earlier, tx.now)
+        } else {
+          item.losses.is_empty()
+        }
+    })
+
+    kept_losses_recorded =
+      tx.keeps_rule("an item records just what it loses, and when", losses_recorded)
+    proved require kept_losses_recorded
+
     is_fixed = ledger.withdrawals.all_old_rows(before.ledger.withdrawals, _ => false)
     kept_is_fixed = tx.keeps_rule("a withdrawal is never edited or removed", is_fixed)
     proved require kept_is_fixed
@@ -166,6 +188,19 @@ pub fn State.study(self, id: Str) -> Study {
 
 fn State.is_run_by(self, study: Str, account: Str) -> Bool {
   @studies.get(study)?.researcher.id == account
+}
+
+// Either the item has this use, which everyone in it permits, or it has lost it since the
+// publication's date. This doesn't call the routes' helpers, so that it can't share their mistakes.
+fn State.allows(self, study: Str, publication: Publication) -> Bool {
+  item = @ledger.items.get((study, publication.item)) else return false
+  use = publication.use
+  if item.kind == :shared_copy and use == :share { return false }
+  is_permitted = item.contributors.all(
+    participant => @ledger.consents.get((study, participant))?.has(use) == true
+  )
+  (item.uses.has(use) and is_permitted)
+    or item.losses.any(loss => loss.uses.has(use) and publication.at < loss.at)
 }
 
 fn only_shrank(was: Item, now: Item) -> Bool {

@@ -2,6 +2,7 @@
 // would notice if a rule were weakened.
 
 import ./ledger { Choice, Entry, put_item, put_sources }
+import ./items { Loss }
 import ./permitted { all_uses, Uses }
 import ./sheets
 
@@ -173,7 +174,42 @@ test "a dataset's table goes with its last use" {
 }
 
 test "a publication is added by its item's holder" {
-  talk = Publication { item: "r", title: "A", use: :present, by: "rita", at: Moment.epoch() }
+  talk = Publication { item: "r", title: "A", use: :analyze, by: "rita", at: Moment.epoch() }
   expect is_allowed("rita", state => state.publications.put(("s", "p"), talk))
   expect not is_allowed("otto", state => state.publications.put(("s", "p"), talk))
+}
+
+fn broken_by_talk(before: State, use: Use, at: Moment) -> Text? {
+  talk = Publication { item: "d", title: "A", use, by: "rita", at }
+  broken_by(state => state.publications.put(("s", "p"), talk), before)
+}
+
+test "a publication is for a use that its item allowed" {
+  rule = "a publication is for a use that its item allowed"
+  (now, earlier) = (Moment.epoch(), Moment.epoch() - 1s)
+  var state = sample_with_dataset()
+  expect broken_by_talk(state, :analyze, now) is none
+  expect broken_by_talk(state, :analyze, now + 1s) == rule
+  expect broken_by_talk(state, :present, earlier) == rule
+
+  choose(edit state, no_uses)
+  expect broken_by_talk(state, :analyze, earlier) is none
+  expect broken_by_talk(state, :analyze, now) == rule
+  expect broken_by_talk(state, :present, earlier) == rule
+}
+
+test "an item records just what it loses, and when" {
+  rule = "an item records just what it loses, and when"
+  dataset = sample_with_dataset().ledger.item("s", "d")
+  loss = Loss { at: Moment.epoch(), uses: analysis }
+  emptied = Item { ..dataset, uses: no_uses, losses: [loss] }
+  expect broken_by(state => put_item(edit state.ledger, ("s", "d"), emptied)) is none
+
+  wrong = each(
+    Item { ..dataset, losses: [loss] },
+    Item { ..emptied, losses: [] },
+    Item { ..emptied, losses: [Loss { ..loss, uses: all_uses }] },
+    Item { ..emptied, losses: [Loss { ..loss, at: loss.at + 1s }] },
+  )
+  expect broken_by(state => put_item(edit state.ledger, ("s", "d"), wrong)) == rule
 }
