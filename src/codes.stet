@@ -17,6 +17,19 @@ pub fn code(key: [u8], collaborator_id: Str, participant: Participant) -> Text {
   "c{codec.hex(mac[..10])}"  // The letter keeps a spreadsheet from reading it as a number.
 }
 
+// This collaborator's code for each of these participants, by their number as a table has it.
+pub fn by_number(
+  key: CodeKey,
+  collaborator_id: Str,
+  participants: [Participant],
+) -> Map<Text, Text> {
+  claim every participant in participants {
+    result.get("{participant}") == code(key, collaborator_id, participant)
+  }
+
+  Map.of(participants, participant => ("{participant}", code(key, collaborator_id, participant)))
+}
+
 test "no two codes are the same, for a full study with three collaborators" {
   key = List.filled(32, u8(7))
   var seen = Set<Text>()

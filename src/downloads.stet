@@ -7,6 +7,7 @@ import ./codes
 import ./names { Names }
 import ./permitted { Use }
 import ./sheets { Sheet }
+import ./shelf { Shelf }
 import ./state { database }
 
 const max_table_bytes = 16 << 20
@@ -47,6 +48,15 @@ fn download_dataset(
   id: Str,
   purpose: Purpose,
 ) {
+  claim before Shelf.download(_, _, from, item, use) {
+    from == study
+      and item == id
+      and use == purpose.use
+      and any access.researcher(_, by, _) returned granted {
+        by.id == caller.id and granted.study == study
+      }
+  }
+
   researcher = access.researcher(database.state(), caller, study)
   _ = database.state().ledger.item_of_kind(researcher.study, id, :dataset)
   columns = current_sheet(researcher.study, id, purpose.use).columns
@@ -54,6 +64,25 @@ fn download_dataset(
 }
 
 fn download_copy(caller: SignedIn<Text>, edit out: http.Stream, request: Request, id: Str) {
+  claim before Shelf.download(_, _, from, item, use) {
+    item == id and use == :share and any access.collaborator(_, by, held) returned granted {
+      by.id == caller.id and held == id and granted.study == from
+    }
+  }
+
+  // A collaborator is sent nothing but a header and recoded rows.
+  claim before http.BodyWriter.add(_, bytes) {
+    (last sheets.header returned line and bytes == line.bytes)
+      or (last sheets.recode returned rows and bytes == rows.bytes)
+  }
+
+  claim before sheets.recode(rows, _) { last Sheet.batch returned batch and rows == batch }
+  claim before sheets.recode(_, table_of_codes) {
+    last codes.by_number(_, collaborator_id, _) returned made
+      and collaborator_id == caller.id
+      and identical(made, table_of_codes)
+  }
+
   collaborator = access.collaborator(database.state(), caller, id)
   columns = database.read(request, state => {
     sheet = state.shelf.download(state.ledger, collaborator.study, id, :share)
@@ -61,10 +90,7 @@ fn download_copy(caller: SignedIn<Text>, edit out: http.Stream, request: Request
   })
 
   key = database.state().study(collaborator.study).code_key
-  own_codes = Map.of(collaborator.item.contributors, participant => {
-    ("{participant}", codes.code(key, caller.id, participant))
-  })
-
+  own_codes = codes.by_number(key, caller.id, collaborator.item.contributors)
   send(edit out, collaborator.study, id, :share, columns, batch => sheets.recode(batch, own_codes))
 }
 
@@ -84,6 +110,10 @@ fn send(
   columns: [Text],
   rewrite: fn(Str) -> Text,
 ) {
+  claim before Sheet.batch(sheet, _) {
+    last Shelf.download returned released and identical(released.value, sheet)
+  }
+
   out.send_with(http.download("{id}.csv", []), to => {
     to.add(sheets.header(columns))
     var sent = 0

@@ -103,8 +103,14 @@ pub fn Sheet.batch(self, from: Size) -> Text {
 
 // Replaces each row's participant number with its code. `codes` has one for each of them.
 pub fn recode(batch: Str, codes: Map<Text, Text>) -> Text {
+  claim result == batch.lines().flat_map(row => with_code(row, codes))
+
   var recoded = ""
-  for row in batch.lines() {
+  rows = batch.lines()
+  for done, row in rows {
+    invariant recoded == rows[..done].flat_map(earlier => with_code(earlier, codes))
+
+    spec before = recoded
     number = row.cut(',').0
     if number != "" {
       recoded.add(codes.get(number) else panic("every participant has a code"))
@@ -112,7 +118,15 @@ pub fn recode(batch: Str, codes: Map<Text, Text>) -> Text {
 
     recoded.add(row[number.size..])
     recoded.push('\n')
+    prove recoded == before.bytes + with_code(row, codes)
   }
 
   recoded
+}
+
+// A row that's nobody's stays as it is, and so does every cell but the first.
+spec fn with_code(row: Str, codes: Map<Text, Text>) -> [u8] {
+  number = row.cut(',').0
+  code = if number.is_empty() { "" } else { codes.get(number) else "" }
+  code.bytes + row.bytes[number.size..] + ['\n']
 }

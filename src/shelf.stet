@@ -16,6 +16,15 @@ pub fn Shelf.new() -> Shelf { Shelf {} }
 
 // A table is never replaced, so that a copy always means the same rows.
 pub fn Shelf.add(edit self, ledger: Ledger, study: Str, id: Str, take sheet: Frozen<Sheet>) {
+  claim @sheets.differs_only_at(old @sheets, (study, id))
+  claim if succeeds {
+    (old @sheets).row((study, id)) is none
+      and @sheets.row((study, id)) is some(saved)
+      and identical(saved, old sheet)
+      and ledger.items.row((study, id)) is some(item)
+      and every participant in saved.participants { item.contributors.has(participant) }
+  }
+
   dataset = ledger.item_of_kind(study, id, :dataset)
   if dataset.uses.is_empty() { fail not_permitted() }
   if @sheets.has((study, id)) {
@@ -47,11 +56,24 @@ pub fn Shelf.download(self, ledger: Ledger, study: Str, id: Str, use: Use) -> Fr
       and every participant in item.contributors { ledger.consent(study, participant).has(use) }
   }
 
+  // It's the right table, and one that's allowed is never refused.
+  spec stored = @sheets.row((study, dataset_behind(ledger, study, id)))
+  claim if succeeds { stored is some(sheet) and identical(sheet, result) }
+  claim if ledger.items.row((study, id)) is some(item)
+      and ledger.allowed_uses(study, item).has(use) {
+    succeeds == (stored is not none)
+  }
+
   item = ledger.item(study, id)
   if not ledger.allowed_uses(study, item).has(use) { fail not_permitted() }
   dataset = if item.kind == :shared_copy { ledger.sources_of(study, id)[0] } else { copy id }
   @sheets.get((study, dataset))
     else fail error.new(404, "The dataset has no table.", code: "no_table")
+}
+
+spec fn dataset_behind(ledger: Ledger, study: Str, id: Text) -> Text {
+  is_copy = ledger.items.row((study, id))?.kind == :shared_copy
+  if is_copy and ledger.sources.row((study, id)) is some([dataset, ..]) { dataset } else { id }
 }
 
 // The service's own copy needs no order. It goes as soon as the dataset has no use left.
