@@ -18,7 +18,7 @@ pub fn add_routes(edit router: http.Router<Text>) {
 }
 
 // A copy that's `suspended` has to be deleted, along with whatever was made from it.
-data CopyView is Json {
+pub data CopyView is Json {
   id: Text,
   title: Text,
   researcher: Text,
@@ -38,36 +38,59 @@ fn view(state: State, collaborator: Collaborator, names: Names) -> CopyView {
 }
 
 fn list(caller: SignedIn<Text>, request: Request, wanted: Wanted) -> Listing<CopyView> {
-  database.read(request, state => {
-    rows = state.copies.all().under(caller.id)
-    page = rows.page(wanted.from, wanted.limit, ((_, id), study) => (study, id))
+  database.read(request, state => held_by(state, caller, wanted))
+}
 
-    // A large study's names are slow to gather, so that's done once for each study.
-    var shown = List<CopyView>()
-    for study, held in page.items.group_by(((study, _)) => study) {
-      names = access.names_in(state, study)
-      shown.extend(
-        held.map(((_, id)) => view(state, access.collaborator(state, caller, id), names))
-      )
+pub fn held_by(state: State, caller: SignedIn<Text>, wanted: Wanted) -> Listing<CopyView> {
+  claim if succeeds {
+    every item in result.items { is_screened(state, caller.id, item) }
+  }
+
+  rows = state.copies.all().under(caller.id)
+  page = rows.page(wanted.from, wanted.limit, ((_, id), study) => (study, id))
+
+  // A large study's names are slow to gather, so that's done once for each study.
+  var shown = List<CopyView>()
+  for study in Set.of(page.items.map(((study, _)) => study)).keys() {
+    invariant every item in shown { is_screened(state, caller.id, item) }
+
+    names = access.names_in(state, study)
+    for (_, id) in page.items {
+      invariant every item in shown { is_screened(state, caller.id, item) }
+
+      if state.copies.get((caller.id, id)) != study { continue }
+      shown.push(view(state, access.collaborator(state, caller, id), names))
     }
+  }
 
-    Listing { items: shown.sorted_by(item => item.id[..]), next: page.next }
-  })
+  Listing { items: shown.sorted_by(item => item.id[..]), next: page.next }
+}
+
+// It's this account's copy, and its title is withheld unless no name is found in it.
+spec fn is_screened(state: State, account: Str, shown: CopyView) -> Bool {
+  state.copies.row((account, shown.id)) is some(study)
+    and (shown.title == "(withheld)"
+      or (state.ledger.items.row((study, shown.id))?.title == shown.title
+        and not access.names_in(state, study).appear_in(shown.title)))
 }
 
 fn show(caller: SignedIn<Text>, request: Request, id: Str) -> CopyView {
-  database.read(request, state => {
-    collaborator = access.collaborator(state, caller, id)
-    var shown = view(state, collaborator, access.names_in(state, collaborator.study))
-    if shown.status == :active {
-      key = state.study(collaborator.study).code_key
-      listed =
-        collaborator.item.contributors.map(participant => codes.code(key, caller.id, participant))
-      shown.participants = listed.sorted()  // In their numbers' order, two lists could be matched.
-    }
+  database.read(request, state => details(state, caller, id))
+}
 
-    shown
-  })
+pub fn details(state: State, caller: SignedIn<Text>, id: Str) -> CopyView {
+  claim if succeeds { result.id == id and is_screened(state, caller.id, result) }
+
+  collaborator = access.collaborator(state, caller, id)
+  var shown = view(state, collaborator, access.names_in(state, collaborator.study))
+  if shown.status == :active {
+    key = state.study(collaborator.study).code_key
+    listed =
+      collaborator.item.contributors.map(participant => codes.code(key, caller.id, participant))
+    shown.participants = listed.sorted()  // In their numbers' order, two lists could be matched.
+  }
+
+  shown
 }
 
 fn confirm_deletion(caller: SignedIn<Text>, request: Request, id: Str) -> Response {

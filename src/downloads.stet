@@ -2,13 +2,13 @@
 import error
 import server/http { Request, Response, SignedIn }
 import server/verbs { Verbs }
-import ./access
+import ./access { Collaborator }
 import ./codes
 import ./names { Names }
 import ./permitted { Use }
 import ./sheets { Sheet }
 import ./shelf { Shelf }
-import ./state { database }
+import ./state { database, State }
 
 const max_table_bytes = 16 << 20
 
@@ -76,6 +76,10 @@ fn download_copy(caller: SignedIn<Text>, edit out: http.Stream, request: Request
       or (last sheets.recode returned rows and bytes == rows.bytes)
   }
 
+  claim before sheets.header(shown) {
+    any shown_columns returned columns { shown == columns }
+  }
+
   claim before sheets.recode(rows, _) { last Sheet.batch returned batch and rows == batch }
   claim before sheets.recode(_, table_of_codes) {
     last codes.by_number(_, collaborator_id, _) returned made
@@ -84,22 +88,32 @@ fn download_copy(caller: SignedIn<Text>, edit out: http.Stream, request: Request
   }
 
   collaborator = access.collaborator(database.state(), caller, id)
-  columns = database.read(request, state => {
-    sheet = state.shelf.download(state.ledger, collaborator.study, id, :share)
-    screened(sheet.columns, access.names_in(state, collaborator.study))
-  })
-
+  columns = database.read(request, state => shown_columns(state, collaborator))
   key = database.state().study(collaborator.study).code_key
   own_codes = codes.by_number(key, caller.id, collaborator.item.contributors)
   send(edit out, collaborator.study, id, :share, columns, batch => sheets.recode(batch, own_codes))
 }
 
+pub fn shown_columns(state: State, collaborator: Collaborator) -> List<Text> {
+  claim if succeeds {
+    every at in 1..result.size {
+      result[at] == stand_in(at)
+        or not access.names_in(state, collaborator.study).appear_in(result[at])
+    }
+  }
+
+  sheet = state.shelf.download(state.ledger, collaborator.study, collaborator.id, :share)
+  screened(sheet.columns, access.names_in(state, collaborator.study))
+}
+
 // The first column's name is the service's own word, and not the researcher's.
 fn screened(columns: [Text], names: Names) -> List<Text> {
   List.filled_by(columns.size, at => {
-    if at == 0 { copy columns[at] } else { names.screen(columns[at], "withheld_{at + 1}") }
+    if at == 0 { copy columns[at] } else { names.screen(columns[at], stand_in(at)) }
   })
 }
+
+pub fn stand_in(column: Size) -> Text { "withheld_{column + 1}" }
 
 // Each batch is asked for afresh, so a withdrawal also breaks off a download that's under way.
 fn send(
@@ -113,6 +127,8 @@ fn send(
   claim before Sheet.batch(sheet, _) {
     last Shelf.download returned released and identical(released.value, sheet)
   }
+
+  claim before Sheet.batch(_, _) { Shelf.download.calls.size > Sheet.batch.calls.size }
 
   out.send_with(http.download("{id}.csv", []), to => {
     to.add(sheets.header(columns))

@@ -19,6 +19,7 @@ import ./copies
 import ./downloads
 import ./orders
 import ./participants
+import ./privacy
 import ./publications
 import ./rebuilds
 import ./sharing
@@ -29,6 +30,15 @@ import ./withdrawals
 // A participant's name can only be read for the researcher who runs their study, or to look for
 // it in a text.
 claim never uses private_rows.read_as except [access.read_person, access.names_in]
+
+// The first of these only answers the researcher. The others claim what they show, and privacy.stet
+// has more.
+claim never uses access.names_in except [
+  access.Researcher.check_nameless,
+  copies.held_by,
+  copies.details,
+  downloads.shown_columns,
+]
 
 fn add_routes(edit router: http.Router<Text>) {
   accounts.add_routes(edit router)
