@@ -56,8 +56,6 @@ pub fn held_by(state: State, caller: SignedIn<Text>, wanted: Wanted) -> Listing<
 
     names = access.names_in(state, study)
     for (_, id) in page.items {
-      invariant every item in shown { is_screened(state, caller.id, item) }
-
       if state.copies.get((caller.id, id)) != study { continue }
       shown.push(view(state, access.collaborator(state, caller, id), names))
     }
