@@ -85,26 +85,56 @@ A researcher begins with `POST /studies` `{title}`, and has `GET /studies` and `
 
 ## What's proved, and what isn't
 
-These are proved, taking the store and sign-in on trust. Most are in src/ledger_facts.stet.
-- Whoever is in a source is in everything registered as made from it, at any depth. No route can
-  leave a dataset or a copy with a use that one of those people doesn't permit.
-- A table is only released for a dataset or a copy whose contributors all permit the use that's
-  asked for. That the routes ask for the right use, and get the right table, is only tested.
-- A withdrawal waits for exactly the items that are held beyond the new consent, and its receipt
-  says `complete` exactly when none of them still is. The receipt's lists are only tested.
-- Once all of a volunteer's withdrawals are complete, no registered dataset or copy is held for a
-  use that they don't permit. If they permit nothing, their recordings are confirmed deleted too.
-- A stored name can only be read for the study's researcher, or to look for it in a text.
+The proofs take the store and sign-in on trust, and start from data that these routes saved. The
+numbers are those of the rules in NOTES.md.
 
-These are checked at every write, which is refused if it breaks one: only a volunteer widens their
-consent, an item never regains a use, only its holder accounts for an item, a dataset's table goes
-with its last use, and withdrawals and publications are never edited or removed.
+**Proved**
+- **Consent (1).** Whoever is in a source is in everything registered as made from it, at any depth.
+  An item's sources and contributors never change. No route can leave a dataset or a copy with a
+  use that one of those people doesn't permit.
+- **Downloads (1, 2).** A table is released only for a use that its item has and all its
+  contributors permit, and that's asked again for each batch of rows. It's the dataset's own table,
+  or for a copy that of its source. A researcher's download asks for the use in the request, and a
+  collaborator's for sharing. Reading a table from CSV and cutting it into batches are only tested.
+- **Receipts (2, 3).** A withdrawal waits for exactly the items that are held beyond the new consent,
+  and is never edited or removed. Each of those items is `outstanding` while it's still so held, and
+  `finished` otherwise. The status is `complete` exactly when nothing is outstanding. Only an item's
+  holder can account for it. A receipt's dates and outcomes, that a route shows the receipt that was
+  asked for, and the list of orders are only tested.
+- **Nothing is left (3).** Once all of a volunteer's withdrawals are complete, no registered dataset
+  or copy is held for a use that they don't permit. If they permit nothing, their recordings are
+  confirmed deleted too.
+- **Nothing comes back (4).** An item never regains a use, and a new one has only uses that all its
+  sources have. A dataset that an earlier version registered may have more than its sources.
+- **Names (5).** A stored name is only read for the study's researcher, or to look for it in a text.
+  A collaborator is shown no copy's title or column's name in which a name is found. Names make no
+  other difference to a copy's details or its header, or to a refusal of either. Finding a name is
+  only tested, and NOTES.md says what it misses. So is that names make no other difference to the
+  list of copies, and that the two routes which show copies add nothing of their own.
+- **Codes (5).** In every row that a collaborator downloads, a participant's number is replaced by a
+  code that's made for that collaborator, and the other cells are unchanged. That the codes last,
+  and differ between people, is only tested.
+- **Publications (6).** One is only saved for a use that its item allows, or lost after the
+  publication's date. A receipt lists exactly those from the volunteer's data that were registered
+  or dated before the withdrawal. That a valid one is accepted, and the details that a receipt shows
+  of each, are only tested.
+- **Studies (7).** A study stays with the researcher who began it.
 
-The rest is only tested: rebuild plans, participant codes, what a table or a title may hold, the
-list of publications, who may use each route, races, crashes, and breaking off a download that's
-under way. A slow model checks uses, orders and receipts on generated histories. test/largest.py
-runs the largest tables, and slow/full_study.sh a study at every limit.
+**Checked at every write,** which is refused if it breaks one: only a volunteer widens their
+consent, only the researcher enrolls someone or gives a copy, a dataset's table goes with its last
+use, and a publication is added by its item's holder and is never edited or removed.
+
+**Only tested:** rebuild plans, what a table may hold, who may use each route, races, crashes, and
+breaking off a download that's under way.
+- A slow model, with three volunteers and two collaborators, checks on generated histories what's
+  accepted and refused, and the uses, orders, receipts, rebuild plans, tables and codes that follow.
+- src/access.tests sends each write to a study as its owner, and as those who mustn't send it. That
+  includes registering a replacement, which the generated access test says that it can't finish. Its
+  other note is about publishing a copy for `share`, which is always refused.
+- A two-worlds test has a collaborator try the routes under two different names for a volunteer.
+- test/largest.py runs the largest tables, and slow/full_study.sh a study at every limit.
 
 The service can't see anyone's disk. It trusts the researcher to register each dataset's true
-sources, and each holder to delete what they say they have. Gaze data can itself identify a person,
-and two collaborators with the same rows could match them by their values.
+sources, and each holder to delete what they say they have, and to date a publication truly. Gaze
+data can itself identify a person, and two collaborators with the same rows could match them by
+their values.
