@@ -42,3 +42,16 @@ test "two words of any name are found in either order, whatever is between them"
   text = each("{first}{between}{last}", "{last}{between}{first}".upper_ascii())
   expect Names(["{first} {last}"]).appear_in("Pilot 2: {text}'s gaze")
 }
+
+test "a name is found without its strokes and apostrophes, and in Turkish capitals" {
+  names = Names(["Ayşe Yıldız", "Søren Wałęsa", "Đặng Thu", "Sam OʼDay"])
+  expect names.appear_in(each("YILDIZ gaze", "Yildiz", "Soren", "walesa", "Dang", "O'Day", "oday"))
+}
+
+test "a Japanese name with a mark of repetition or length is found in a sentence" {
+  expect Names(["佐々木 希", "ルーシー"]).appear_in(each("佐々木の注視点", "ルーシーの注視点"))
+}
+
+test "a Cyrillic initial isn't a name" {
+  expect not Names(["Пётр И. Чехов"]).appear_in("Взгляд и текст")
+}
