@@ -1,3 +1,5 @@
+import text_search
+
 test "any word of a name is found, however it's written" {
   names = Names(["José X. Berg-Li", "王芳"])
   expect names.appear_in(
@@ -54,4 +56,47 @@ test "a Japanese name with a mark of repetition or length is found in a sentence
 
 test "a Cyrillic initial isn't a name" {
   expect not Names(["Пётр И. Чехов"]).appear_in("Взгляд и текст")
+}
+
+// Every character in one of Unicode's categories. "L" is all of the letters.
+fn characters_in(category: Str) -> List<Char> {
+  var found = List<Char>()
+  ranges = unicode.category_ranges(category) else panic("it's a category")
+  for range in ranges.chunks(2) {
+    for code in range[0]..=range[1] { found.push(Char(u32(code))) }
+  }
+
+  found
+}
+
+test "a name with any cased letter is found in either case, and with or without its accents" {
+  missed = characters_in("LC").filter(letter => {
+    name = "Zq{letter}"
+    var written: List<Text> = [unicode.upper(name), unicode.lower(name), unicode.nfd(name)]
+
+    // Case folding spells ᾳ as αι, so what looks like its accent is a second letter.
+    if unicode.fold_full(name).char_count() == 3 { written.push(text_search.fold(name)) }
+    not written.all(text => Names([name]).appear_in("{text} gaze"))
+  })
+
+  expect missed == []
+}
+
+test "a name with any letter that has no case is found inside a sentence" {
+  set_time_limit(120s)
+  missed = (characters_in("Lo") + characters_in("Lm")).filter(letter => {
+    has_case = unicode.nfkd("{letter}").chars.any(c => unicode.is_upper(c) or unicode.is_lower(c))
+    not has_case and not Names(["山{letter}"]).appear_in("この山{letter}の注視点")
+  })
+
+  expect missed == []
+}
+
+test "no capital by itself is a name" {
+  refused = characters_in("Lu").filter(capital => {
+    is_one_letter = text_search.fold(unicode.fold_full("{capital}")).char_count() == 1  // not Æ
+    is_one_letter and Names(["Vera {capital}. Berg"]).appear_in("{capital}")
+  })
+
+  expect refused == []
 }
