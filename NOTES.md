@@ -49,10 +49,10 @@ SPEC.md is a short brief. These are the choices that its owner is most likely to
   for even if it was never downloaded.
 - A collaborator has one code for a participant throughout a study.
 - A copy's title and a table's column names are refused if they have a word, other than an initial,
-  from any participant's name. Case and accents are ignored. It's also found when run together, as
-  in `veraberg` or `gazeBerg`. Inside a longer word with no capital to mark it, a name has to have
+  from any participant's name. Case, accents and strokes (ø, ł) are ignored. It's also found when run
+  together, as in `veraberg` or `gazeBerg`. Inside a longer word with no capital to mark it, a name has to have
   at least six letters, or be in a script with no case.
-- That doesn't catch a nickname, an account's name, another spelling (`Soren` for Søren), or a short
+- That doesn't catch a nickname, an account's name, another spelling (`Mueller` for Müller), or a short
   name in a longer word (`vberg`). A collaborator sees the researcher's account's name, even if the
   researcher takes part too.
 - A table is uploaded once. A cell is a number, `NA`, `NaN` or empty. A row's participant has to be

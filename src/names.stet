@@ -1,4 +1,5 @@
 // Finding a participant's name in the few texts that a collaborator is shown.
+import text_search
 import unicode
 
 // A shorter name turns up in ordinary words by chance, as Ma Li does in "normalized".
@@ -30,7 +31,7 @@ pub fn Names.new(full_names: [Text]) -> Names {
 // The words of a name, and the ways in which people run them together.
 fn spellings(name: Str) -> List<Text> {
   // An initial is left out, or nobody could have a column called x.
-  words = words_of(name).filter(word => word.size > 1)
+  words = words_of(name).filter(word => word.char_count() > 1 or is_unspaced(word))
   var found = copy words
   for at in 1..words.size {
     found.push(words[at - 1] + words[at])
@@ -48,9 +49,9 @@ fn spellings(name: Str) -> List<Text> {
   found
 }
 
-// Some scripts put no space around a name.
+// A script that has no case may put no space around a name. The 々 of 佐々木 is a modifier.
 fn is_unspaced(word: Str) -> Bool {
-  word.chars.list().all(c => unicode.category(c) == :other_letter)
+  word.chars.all(c => unicode.category(c) is :other_letter | :modifier_letter)
 }
 
 pub fn Names.appear_in(self, text: Str) -> Bool {
@@ -75,12 +76,14 @@ fn Names.appear_inside(self, word: Str) -> Bool {
 
 // The runs of letters in a text, without their case or accents.
 fn words_of(text: Str) -> List<Text> {
+  // Unicode counts ø, ł and ı as letters of their own, and text_search knows better.
+  folded = text_search.fold(unicode.fold_full(unicode.nfkd(text)))
   var plain = ""
-  for c in unmarked(unicode.fold_full(text)) {
+  for c in unmarked(folded) {
     plain.push_char(if unicode.is_letter(c) { c } else { ' ' })
   }
 
-  plain.words().map(word => unicode.lower(word))
+  plain.words().map(word => copy word)
 }
 
 fn unmarked(text: Str) -> List<Char> {
