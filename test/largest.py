@@ -1,5 +1,6 @@
 #!/usr/bin/env python3
-"""Runs the built server on the largest tables, and withdraws while one is being downloaded.
+"""Runs the built server on the largest tables, and withdraws while one is being downloaded. Then a
+stranger tries to hold up other people's work.
 
 With --full, the study is also at its limits of participants, items, sources and publications.
 That takes over a minute, so slow/full_study.sh does it.
@@ -20,6 +21,7 @@ PARTICIPANTS, ITEMS, PUBLICATIONS = (1_000, 10_000, 2_000) if IS_FULL else (10, 
 WIDE_DATASETS = 489 if IS_FULL else 1  # Each has 1,000 sources, and a study can have 500,000.
 TABLE_BYTES, TABLES = 16 << 20, 16
 ALL_USES = ["analyze", "share", "present"]
+ACCOUNTS = {}  # each token's account
 
 
 def send(token, method, path, body=None, source="127.0.0.1"):
@@ -53,7 +55,9 @@ def repeat(count, step):
 
 def join(name, source="127.0.0.1"):
     login = {"name": name, "password": "a long password"}
-    return call(None, "POST", "/join", login, source=source)["token"]
+    token = call(None, "POST", "/join", login, source=source)["token"]
+    ACCOUNTS[token] = name
+    return token
 
 
 def long_name(seed):
@@ -133,10 +137,45 @@ def check_study():
     assert [len(plan["recordings"]) for plan in plans] == [PARTICIPANTS - 1] * 3
 
 
+def open_study(token):
+    """A study whose researcher is its first volunteer. Returns its id, and that of a dataset."""
+    study_id = call(token, "POST", "/studies", {"title": "Gaze"})["id"]
+    study = f"/studies/{study_id}"
+    call(token, "POST", f"{study}/participants", {"account": ACCOUNTS[token], "name": "Zq"})
+    call(token, "PUT", f"/consents/{study_id}", {"uses": ALL_USES})
+    recording = call(token, "POST", f"{study}/recordings", {"title": "t", "participant": 1})["id"]
+    dataset = call(token, "POST", f"{study}/datasets", {"title": "t", "sources": [recording]})["id"]
+    return study_id, dataset
+
+
+def check_costly_names():
+    """Each of these characters stands for five or six letters, and the words have many lengths."""
+    otto, vera = join("otto"), join("vera")
+    (study_id, dataset), (veras_study, _) = open_study(otto), open_study(vera)
+    study = f"/studies/{study_id}"
+
+    def enroll(at):
+        join(f"w{at}")
+        name = " ".join("㌖" * at + "ア" * size for size in range(1, 1 + min(6, 180 // (at + 6))))
+        call(otto, "POST", f"{study}/participants", {"account": f"w{at}", "name": name})
+
+    repeat(80, enroll)
+    header = ",".join(["participant"] + ["w" + "㌗" * 99] * 999).encode()
+    with ThreadPoolExecutor(1) as pool:
+        path = f"{study}/datasets/{dataset}/table"
+        upload = pool.submit(timed, "upload a costly header", otto, "PUT", path, header)
+        time.sleep(0.2)
+        began = time.monotonic()
+        call(vera, "PUT", f"/consents/{veras_study}", {"uses": []})
+        assert time.monotonic() - began < 3, "a stranger's upload held up a withdrawal"
+        upload.result()
+
+
 server = subprocess.Popen([os.environ["PROGRAM"]], stdout=subprocess.PIPE, stderr=open("log", "w"))
 try:
     server.stdout.readline()  # It prints a line once it's listening.
     check_study()
+    check_costly_names()
 finally:
     server.kill()
     server.wait()
