@@ -40,6 +40,10 @@ claim never uses access.names_in except [
   downloads.shown_columns,
 ]
 
+// Gathering names and looking for them takes as long as a stranger cares to make it. In a write,
+// every withdrawal would wait for that.
+claim before access.names_in(_, _) inside saved_state.Database.read { true }
+
 fn add_routes(edit router: http.Router<Text>) {
   accounts.add_routes(edit router)
   studies.add_routes(edit router)

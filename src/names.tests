@@ -100,3 +100,16 @@ test "no capital by itself is a name" {
 
   expect refused == []
 }
+
+// With only two letters, names often begin alike, and one is often the start of another.
+type Short = List<Bool> where it.size <= 8
+
+fn in_two_letters(bits: Short) -> Text {
+  bits.map(bit => if bit { "山" } else { "川" }).join("")
+}
+
+test "the search inside a word finds what a plain search does" (names: List<Short>, word: Short) {
+  spelled_names = names.filter(name => name.size > 1).map(name => in_two_letters(name))
+  text = "の{in_two_letters(word)}"
+  expect Names(spelled_names).appear_in(text) == spelled_names.any(name => text.contains(name))
+}
