@@ -35,16 +35,16 @@ pub fn names_in(state: State, study: Str) -> Names {
   )
 }
 
-// Fails if any of these texts, which a collaborator will see, has a participant's name in it.
-pub fn Researcher.check_nameless(self, state: State, texts: [Text]) {
+// Whether any of these texts, which a collaborator will see, has a participant's name in it. This
+// is asked before the write. If someone is enrolled in between, the text is withheld when it's
+// shown.
+pub fn Researcher.finds_name(self, state: State, texts: [Text]) -> Bool {
   known = names_in(state, @study)
-  if texts.any(text => known.appear_in(text)) {
-    fail error.new(
-      422,
-      "That has a word from a participant's name. Reword it.",
-      code: "names_someone",
-    )
-  }
+  texts.any(text => known.appear_in(text))
+}
+
+pub fn names_someone() -> error.Error {
+  error.new(422, "That has a word from a participant's name. Reword it.", code: "names_someone")
 }
 
 // A caller who takes part in this study.

@@ -31,9 +31,13 @@ fn upload(
   _ = access.researcher(database.state(), caller, study)  // A stranger's table isn't parsed.
   text = body.bytes.utf8() else fail error.new(422, "The table has to be UTF-8.", code: "bad_table")
   sheet = request.compute(() => Frozen.of(sheets.parse(text)))
+  has_name = database.read(request, state => {
+    access.researcher(state, caller, study).finds_name(state, sheet.columns[1..])
+  })
+
   database.write(request, caller, (state, _) => {
     researcher = access.researcher(state, caller, study)
-    researcher.check_nameless(state, sheet.columns[1..])
+    if has_name { fail access.names_someone() }
     state.shelf.add(state.ledger, researcher.study, id, sheet)
     http.empty(204)
   })

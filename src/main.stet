@@ -34,7 +34,7 @@ claim never uses private_rows.read_as except [access.read_person, access.names_i
 // The first of these only answers the researcher. The others claim what they show, and privacy.stet
 // has more.
 claim never uses access.names_in except [
-  access.Researcher.check_nameless,
+  access.Researcher.finds_name,
   copies.held_by,
   copies.details,
   downloads.shown_columns,

@@ -6,26 +6,20 @@ import unicode
 const distinctive_letters = 6
 
 // The ways to write a study's participants' names. Those in `inner` are also looked for inside
-// longer words.
-pub type Names {
-  whole: Set<Text> = Set(),
-  inner: Set<Text> = Set(),
-  inner_sizes: Set<Size> = Set(),
-}
+// longer words. They're sorted, and none is the start of another.
+pub type Names { whole: Set<Text>, inner: List<Text> }
 
 pub fn Names.new(full_names: [Text]) -> Names {
-  var names = Names {}
-  for name in Set.of(full_names) {
-    for spelling in spellings(name) {
-      names.whole.add(spelling)
-      if spelling.char_count() >= distinctive_letters or is_unspaced(spelling) {
-        names.inner.add(spelling)
-        names.inner_sizes.add(spelling.size)
-      }
-    }
+  var whole = Set<Text>(), inner = List<Text>()
+  for name in Set.of(full_names) { whole.extend(spellings(name)) }
+
+  distinctive = whole.filter(it => it.char_count() >= distinctive_letters or is_unspaced(it))
+  for spelling in distinctive.keys().sorted() {
+    is_redundant = inner.last() is some(shorter) and spelling.starts_with(shorter)
+    if not is_redundant { inner.push(spelling) }
   }
 
-  names
+  Names { whole, inner }
 }
 
 // The words of a name, and the ways in which people run them together.
@@ -65,10 +59,12 @@ pub fn Names.screen(self, text: Str, stand_in: Str) -> Text {
 }
 
 fn Names.appear_inside(self, word: Str) -> Bool {
-  for size in @inner_sizes {
-    for end in size..=word.size {
-      if word.slice(end - size, end) is some(part) and @inner.has(part) { return true }
-    }
+  for start in 0..word.size {
+    rest = word.slice(start, word.size) else continue  // It's inside a character.
+
+    // Only the last spelling that doesn't sort after `rest` can be its start.
+    after = @inner.partition_point(spelling => spelling <= rest)
+    if after > 0 and rest.starts_with(@inner[after - 1]) { return true }
   }
 
   false

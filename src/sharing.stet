@@ -21,9 +21,13 @@ pub fn add_routes(edit router: http.Router<Text>) {
 data NewCopy is Json { title: Title, dataset: Text, collaborator: Title, uses: List<Use> }
 
 fn share(caller: SignedIn<Text>, request: Request, study: Str, new: NewCopy) -> Response {
+  has_name = database.read(request, state => {
+    access.researcher(state, caller, study).finds_name(state, [new.title])
+  })
+
   database.write(request, caller, (state, tx) => {
     researcher = access.researcher(state, caller, study)
-    researcher.check_nameless(state, [new.title])
+    if has_name { fail access.names_someone() }
     member = accounts.named(tx, new.collaborator)
     holder = Account { id: member.id, name: member.name }
     entry = Entry { study: researcher.study, id: tx.new_id(), title: new.title, holder, at: tx.now }
