@@ -171,11 +171,35 @@ def check_costly_names():
         upload.result()
 
 
+def check_unwanted_copies():
+    """A stranger gives copies from full studies, whose names are each spelled out in 3,600 letters."""
+    mallory, dave = join("mallory"), join("dave")
+
+    def give(at):
+        study_id, dataset = open_study(mallory)
+        for number in range(PARTICIPANTS - 1):
+            person = {"account": f"v{number}", "name": "\ufdfa" * 199 + chr(0x4E00 + number)}
+            path = f"/studies/{study_id}/participants"
+            call(mallory, "POST", path, person, source=f"127.0.1.{1 + at}")
+        given = {"title": "t", "dataset": dataset, "collaborator": "dave", "uses": []}
+        return call(mallory, "POST", f"/studies/{study_id}/copies", given)["id"]
+
+    given, listed, cursor = sorted(repeat(20, give)), [], ""
+    while cursor is not None:
+        began = time.monotonic()
+        page = timed("unwanted copies", dave, "GET", f"/copies?from={cursor}")
+        assert time.monotonic() - began < 5, "a stranger's copies held up a collaborator's list"
+        listed, cursor = listed + [item["id"] for item in page["items"]], page["next"]
+    assert listed == given
+
+
 server = subprocess.Popen([os.environ["PROGRAM"]], stdout=subprocess.PIPE, stderr=open("log", "w"))
 try:
     server.stdout.readline()  # It prints a line once it's listening.
     check_study()
     check_costly_names()
+    if IS_FULL:
+        check_unwanted_copies()
 finally:
     server.kill()
     server.wait()
