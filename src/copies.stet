@@ -11,6 +11,9 @@ import ./paging { Listing, Wanted }
 import ./permitted { no_uses, Use }
 import ./state { database, State }
 
+// A large study's names are slow to gather, and anyone can give a copy from one.
+const max_studies_on_page = 5
+
 pub fn add_routes(edit router: http.Router<Text>) {
   router.read("GET /copies", list)
   router.read("GET /copies/:id", show)
@@ -45,6 +48,8 @@ pub fn held_by(state: State, caller: SignedIn<Text>, wanted: Wanted) -> Listing<
   claim if succeeds {
     every item in result.items { is_screened(state, caller.id, item) }
   }
+
+  claim access.names_in.calls.size <= max_studies_on_page
 
   rows = state.copies.all().under(caller.id)
   page = rows.page(wanted.from, wanted.limit, ((_, id), study) => (study, id))
