@@ -50,7 +50,7 @@ as $vera /consents/$id/receipts/$W | jq
 `POST /join` and `POST /login` take `{name, password}` and return a bearer token, which
 `POST /logout` ends. One account can be a researcher, a volunteer and a collaborator. Whatever isn't
 the caller's gets 404. A list is `{items, next}`, and takes `?limit=` (up to 200) and `?from=NEXT`.
-An error is `{error, message}`.
+A page may be short, so read on until `next` is null. An error is `{error, message}`.
 
 | A volunteer | |
 |-|-|

@@ -52,11 +52,11 @@ pub fn held_by(state: State, caller: SignedIn<Text>, wanted: Wanted) -> Listing<
   claim access.names_in.calls.size <= max_studies_on_page
 
   rows = state.copies.all().under(caller.id)
-  page = rows.page(wanted.from, wanted.limit, ((_, id), study) => (study, id))
+  (studies, size) = first_studies(rows.page(wanted.from, wanted.limit, (_, study) => study).items)
+  page = rows.page(wanted.from, max(size, 1), ((_, id), study) => (study, id))
 
-  // A large study's names are slow to gather, so that's done once for each study.
   var shown = List<CopyView>()
-  for study in Set.of(page.items.map(((study, _)) => study)).keys() {
+  for study in studies {
     invariant every item in shown { is_screened(state, caller.id, item) }
 
     names = access.names_in(state, study)
@@ -67,6 +67,20 @@ pub fn held_by(state: State, caller: SignedIn<Text>, wanted: Wanted) -> Listing<
   }
 
   Listing { items: shown.sorted_by(item => item.id[..]), next: page.next }
+}
+
+// Given the study of each copy, returns those that fit on a page, and how many copies that is.
+fn first_studies(of_copies: [Text]) -> (List<Text>, Size) {
+  claim result.0.size <= max_studies_on_page
+
+  var studies = List<Text>()
+  for at, study in of_copies {
+    if studies.has(study) { continue }
+    if studies.size == max_studies_on_page { return (studies, at) }
+    studies.push(study)
+  }
+
+  (studies, of_copies.size)
 }
 
 // It's this account's copy, and its title is withheld unless no name is found in it.

@@ -1,5 +1,5 @@
 import server/scenarios { kill, start }
-import ./scenes { created, is_refused, open_lab, sign_up, with_server }
+import ./scenes { created, is_refused, Lab, open_lab, sign_up, with_server }
 
 with scenarios
 
@@ -138,5 +138,29 @@ test "another lab sees neither a study's copies nor its tables" {
     expect otto.get("/copies").int_at("items.size") == 0
     expect otto.get("/copies/{given}/table").status() == 404
     expect otto.get("/studies/{lab.study}/datasets/{dataset}/table?use=analyze").status() == 404
+  })
+}
+
+test "copies from many studies are each listed once, in order, whatever the page's size" {
+  with_server(() => {
+    (first, cleo) = (open_lab(), sign_up("cleo"))
+    var datasets = List<(Lab, Text)>()
+    for at in 0..7 {
+      lab = Lab { ..first, study: created(first.researcher.post("/studies", `{"title":"A"}`)) }
+      datasets.push((lab, lab.derive([lab.record(lab.recruit("vera{at}"))])))
+    }
+
+    given = [0, 1, 0, 2, 3, 4, 1, 5, 6, 0].map(at => datasets[at].0.share(datasets[at].1, "cleo"))
+    (limit, sizes) = each((200, "[7,3]"), (7, "[7,3]"), (4, "[4,4,2]"))
+    var listed = List<Text>(), page_sizes = List<Int>(), from = ""
+    loop {
+      page = cleo.get("/copies?limit={limit}&from={from}")
+      page_sizes.push(page.int_at("items.size"))
+      for at in 0..page.int_at("items.size") { listed.push(page.text_at("items.{at}.id")) }
+      if page.json_at("next") == "null" { break }
+      from = page.text_at("next")
+    }
+
+    expect listed == given and json.encode(page_sizes) == sizes
   })
 }
