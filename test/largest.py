@@ -5,6 +5,7 @@ stranger tries to hold up other people's work.
 With --full, the study is also at its limits of participants, items, sources and publications.
 That takes over a minute, so slow/full_study.sh does it.
 """
+import contextlib
 import http.client
 import json
 import os
@@ -15,7 +16,7 @@ import sys
 import time
 from concurrent.futures import ThreadPoolExecutor
 
-PORT = int(os.environ["PORT"])
+PROGRAM, PORT = os.environ["PROGRAM"], int(os.environ["PORT"])
 IS_FULL = "--full" in sys.argv
 PARTICIPANTS, ITEMS, PUBLICATIONS = (1_000, 10_000, 2_000) if IS_FULL else (10, 1_300, 10)
 WIDE_DATASETS = 489 if IS_FULL else 1  # Each has 1,000 sources, and a study can have 500,000.
@@ -193,13 +194,48 @@ def check_unwanted_copies():
     assert listed == given
 
 
-server = subprocess.Popen([os.environ["PROGRAM"]], stdout=subprocess.PIPE, stderr=open("log", "w"))
-try:
-    server.stdout.readline()  # It prints a line once it's listening.
+def check_full_memory():
+    """A stranger stores all that they can, and a volunteer then withdraws from 500 datasets."""
+    rita, otto = join("rita"), join("otto")
+    (study_id, dataset), (ottos_study, ottos_dataset) = open_study(rita), open_study(otto)
+    study, consent = f"/studies/{study_id}", f"/consents/{study_id}"
+    derived = {"title": "t" * 200, "sources": [dataset]}
+    repeat(499, lambda _: call(rita, "POST", f"{study}/datasets", derived))
+
+    def store(table):
+        path = f"/studies/{ottos_study}/datasets"
+        made = send(otto, "POST", path, {"title": "t", "sources": [ottos_dataset]})
+        if made.status != 201:
+            return made.status
+        return send(otto, "PUT", f"{path}/{json.load(made)['id']}/table", table).status
+
+    for rows in [1_000_000, 10_000]:
+        while (status := store(b"participant,x\n" + b"1,0\n" * rows)) == 204:
+            pass
+    assert status == 507, status
+
+    receipt = timed("withdraw when full", rita, "PUT", consent, {"uses": ["analyze"]})["receipt"]
+    assert len(receipt["outstanding"]) == 500
+
+
+@contextlib.contextmanager
+def serving(**settings):
+    environment = {**os.environ, **settings}
+    with open("log", "a") as log:
+        server = subprocess.Popen([PROGRAM], stdout=subprocess.PIPE, stderr=log, env=environment)
+    try:
+        server.stdout.readline()  # It prints a line once it's listening.
+        yield
+    finally:
+        server.kill()
+        server.wait()
+
+
+with serving():
     check_study()
     check_costly_names()
     if IS_FULL:
         check_unwanted_copies()
-finally:
-    server.kill()
-    server.wait()
+
+with serving(DATA="crowded", STET_MEMORY="256M"):
+    check_full_memory()
