@@ -44,6 +44,17 @@ claim never uses access.names_in except [
 // every withdrawal would wait for that.
 claim before access.names_in(_, _) inside saved_state.Database.read { true }
 
+// Only these may save once the server is short of room. Each gives something up, or is a sign-in.
+claim never uses saved_state.Database.write except [
+  accounts.add_routes,
+  consents.choose,
+  copies.confirm_deletion,
+  orders.confirm,
+  rebuilds.waive,
+  sharing.recall,
+  withdrawals.record,
+]
+
 fn add_routes(edit router: http.Router<Text>) {
   accounts.add_routes(edit router)
   studies.add_routes(edit router)
