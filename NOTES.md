@@ -68,4 +68,6 @@ SPEC.md is a short brief. These are the choices that its owner is most likely to
 - A dataset has up to 1,000 sources. A table has up to 16 MiB and 1,000 columns. A title or a name
   has up to 200 characters, and a column's name up to 100.
 - A page of a collaborator's copies ends before it would reach a sixth study.
+- Once half of the server's memory is in use, nothing new can be registered and no consent can be
+  widened (507). The rest is kept for withdrawals and confirmations.
 - After 100 withdrawals a volunteer can't widen their consent, but can always narrow it.

@@ -8,6 +8,7 @@ import ./items { Kind, Participant, Status }
 import ./ledger { Entry, Ledger }
 import ./paging { Listing, Wanted }
 import ./permitted { Use, Uses }
+import ./room
 import ./state { database, Title }
 
 pub fn add_routes(edit router: http.Router<Text>) {
@@ -59,7 +60,7 @@ fn add_recording(
   study: Str,
   new: NewRecording,
 ) -> Response {
-  database.write(request, caller, (state, tx) => {
+  room.write(request, caller, (state, tx) => {
     researcher = access.researcher(state, caller, study)
     entry = entry_for(researcher, edit tx, new.title)
     state.ledger.add_recording(entry, new.participant)
@@ -78,7 +79,7 @@ data NewDataset is Json {
 }
 
 fn add_dataset(caller: SignedIn<Text>, request: Request, study: Str, new: NewDataset) -> Response {
-  database.write(request, caller, (state, tx) => {
+  room.write(request, caller, (state, tx) => {
     researcher = access.researcher(state, caller, study)
     entry = entry_for(researcher, edit tx, new.title)
     state.ledger.add_dataset(

@@ -7,6 +7,7 @@ import ./ledger { Choice }
 import ./paging { Listing, Wanted }
 import ./permitted { Use, Uses }
 import ./receipts { Receipt, Summary }
+import ./room
 import ./state { database }
 import ./withdrawals
 
@@ -41,6 +42,7 @@ data NewConsent is Json { uses: List<Use> }
 data Chosen is Json { uses: List<Use>, receipt: Receipt? }
 
 fn choose(caller: SignedIn<Text>, request: Request, study: Str, new: NewConsent) -> Response {
+  has_room = room.is_left()
   database.write(request, caller, (state, tx) => {
     volunteer = access.volunteer(state, caller, study)
     tx.allow_when_full()  // A withdrawal has to work on a full server.
@@ -52,6 +54,10 @@ fn choose(caller: SignedIn<Text>, request: Request, study: Str, new: NewConsent)
       by: :volunteer,
       at: tx.now,
     }
+
+    // Widening makes way for another withdrawal, so the two in turn could use up the room.
+    earlier = state.ledger.consent(choice.study, choice.participant)
+    if not has_room and not choice.uses.is_within(earlier) { fail room.none_left() }
 
     withdrawal = state.change_consent(choice)
     receipt = withdrawal.map(made => receipts.receipt(state, study, choice.id, made))

@@ -6,6 +6,7 @@ import ./access { Collaborator }
 import ./codes
 import ./names { Names }
 import ./permitted { Use }
+import ./room
 import ./sheets { Sheet }
 import ./shelf { Shelf }
 import ./state { database, State }
@@ -35,7 +36,7 @@ fn upload(
     access.researcher(state, caller, study).finds_name(state, sheet.columns[1..])
   })
 
-  database.write(request, caller, (state, _) => {
+  room.write(request, caller, (state, _) => {
     researcher = access.researcher(state, caller, study)
     if has_name { fail access.names_someone() }
     state.shelf.add(state.ledger, researcher.study, id, sheet)

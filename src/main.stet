@@ -22,6 +22,7 @@ import ./participants
 import ./privacy
 import ./publications
 import ./rebuilds
+import ./room
 import ./sharing
 import ./state { database }
 import ./studies
@@ -44,13 +45,14 @@ claim never uses access.names_in except [
 // every withdrawal would wait for that.
 claim before access.names_in(_, _) inside saved_state.Database.read { true }
 
-// Only these may save once the server is short of room. Each gives something up, or is a sign-in.
+// Whatever adds data goes through `room.write`. The others give something up, or are sign-ins.
 claim never uses saved_state.Database.write except [
   accounts.add_routes,
   consents.choose,
   copies.confirm_deletion,
   orders.confirm,
   rebuilds.waive,
+  room.write,
   sharing.recall,
   withdrawals.record,
 ]

@@ -8,6 +8,7 @@ import ./access
 import ./accounts
 import ./paging { Listing, Wanted }
 import ./permitted { Use }
+import ./room
 import ./state { database, Person, Title }
 
 pub fn add_routes(edit router: http.Router<Text>) {
@@ -20,7 +21,7 @@ data NewParticipant is Json { account: Title, name: Title }
 data ParticipantView is Json { participant: Int, account: Text, name: Text, uses: List<Use> }
 
 fn enroll(caller: SignedIn<Text>, request: Request, study: Str, new: NewParticipant) -> Response {
-  database.write(request, caller, (state, tx) => {
+  room.write(request, caller, (state, tx) => {
     researcher = access.researcher(state, caller, study)
     member = accounts.named(tx, new.account)
     if state.enrollments.has((member.id, study)) {

@@ -10,6 +10,7 @@ import ./items { Item }
 import ./ledger { not_permitted }
 import ./paging { Listing, Wanted }
 import ./permitted { Use }
+import ./room
 import ./state { database, Publication, State, Title }
 
 const max_publications = 2_000
@@ -37,7 +38,7 @@ fn publish_dataset(
   id: Str,
   new: NewPublication,
 ) -> Response {
-  database.write(request, caller, (state, tx) => {
+  room.write(request, caller, (state, tx) => {
     researcher = access.researcher(state, caller, study)
     dataset = state.ledger.item_of_kind(researcher.study, id, :dataset)
     publish(edit state, edit tx, study, id, dataset, new)
@@ -50,7 +51,7 @@ fn publish_copy(
   id: Str,
   new: NewPublication,
 ) -> Response {
-  database.write(request, caller, (state, tx) => {
+  room.write(request, caller, (state, tx) => {
     collaborator = access.collaborator(state, caller, id)
     if new.use == :share {
       fail error.conflict("A copy can't be passed on.", code: "not_permitted")

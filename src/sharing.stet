@@ -9,6 +9,7 @@ import ./codes
 import ./items { Account }
 import ./ledger { Entry }
 import ./permitted { Use, Uses }
+import ./room
 import ./state { database, Title }
 
 pub fn add_routes(edit router: http.Router<Text>) {
@@ -25,7 +26,7 @@ fn share(caller: SignedIn<Text>, request: Request, study: Str, new: NewCopy) -> 
     access.researcher(state, caller, study).finds_name(state, [new.title])
   })
 
-  database.write(request, caller, (state, tx) => {
+  room.write(request, caller, (state, tx) => {
     researcher = access.researcher(state, caller, study)
     if has_name { fail access.names_someone() }
     member = accounts.named(tx, new.collaborator)

@@ -7,6 +7,7 @@ import ./access
 import ./codes
 import ./items { Account }
 import ./paging { Listing, Wanted }
+import ./room
 import ./state { database, Study, Title }
 
 const max_studies = 20
@@ -21,7 +22,7 @@ data NewStudy is Json { title: Title }
 data StudyView is Json { id: Text, title: Text }
 
 fn begin(caller: SignedIn<Text>, request: Request, new: NewStudy) -> Response {
-  database.write(request, caller, (state, tx) => {
+  room.write(request, caller, (state, tx) => {
     if state.studies.count_by(it => it.researcher, tx.user_id) >= max_studies {
       fail error.conflict("An account can run {max_studies} studies.", code: "over_quota")
     }

@@ -216,6 +216,8 @@ def check_full_memory():
 
     receipt = timed("withdraw when full", rita, "PUT", consent, {"uses": ["analyze"]})["receipt"]
     assert len(receipt["outstanding"]) == 500
+    call(rita, "POST", f"{study}/orders/{dataset}/confirmation", {"keeps": ["analyze"]})
+    call(rita, "PUT", consent, {"uses": ALL_USES}, 507)
 
 
 @contextlib.contextmanager
