@@ -72,3 +72,30 @@ test "a clock that's set back neither hides a talk nor allows one" {
     expect is_refused(lab.post(path, talk), 409, "not_permitted")
   })
 }
+
+test "a collaborator who has lost their copy can't use up the study's publications" {
+  with_server(() => {
+    (lab, cleo, dave) = (open_lab(), sign_up("cleo"), sign_up("dave"))
+    vera = lab.recruit("vera")
+    dataset = lab.derive([lab.record(vera)])
+    cleos = [lab.share(dataset, "cleo", [:present]), lab.share(dataset, "cleo", [:present])]
+    daves = lab.share(dataset, "dave", [:present])
+    _ = lab.post("/copies/{cleos[0]}/recall", "")
+    for _ in 0..100 {
+      expect cleo.post("/copies/{cleos[0]}/publications", talk_on("2027-01-01")).status() == 201
+    }
+
+    for id in cleos {
+      reply = cleo.post("/copies/{id}/publications", talk_on("2027-01-01"))
+      expect is_refused(reply, 409, "over_quota")
+    }
+
+    // Dave has a share of his own, and the researcher may use all that's left.
+    expect dave.post("/copies/{daves}/publications", talk).status() == 201
+    for _ in 0..101 {
+      expect lab.post("/datasets/{dataset}/publications", talk).status() == 201
+    }
+
+    expect vera.receipt(vera.withdraw()).int_at("already_published.size") == 202
+  })
+}
