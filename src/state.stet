@@ -26,6 +26,16 @@ pub data Person { name: Title, account_name: Text }
 // `item` is the dataset or the copy that it drew on, and `by` is the name of that item's holder.
 pub data Publication { item: Text, title: Title, use: Use, by: Text, at: Moment }
 
+pub data PublicationIndexes { author: store.Index<(Text, Text)> }
+
+pub PublicationIndexes is store.Indexes<(Text, Text), Publication> {
+  fn add_keys(edit self, key: (Text, Text), publication: Publication) {
+    @author.add((key.0, publication.by))
+  }
+}
+
+pub const max_collaborator_publications = 100
+
 pub type State {
   pub studies: store.Table<Text, Study, store.InMemory, StudyIndexes> = store.Table(),
   // by study and participant
@@ -33,7 +43,9 @@ pub type State {
   pub enrollments: store.Table<(Text, Text), Participant> = store.Table(),  // by account and study
   // The study that each copy is from, by its holder's account and its id.
   pub copies: store.Table<(Text, Text), Text> = store.Table(),
-  pub publications: store.Table<(Text, Text), Publication> = store.Table(),  // by study and id
+  // by study and id
+  pub publications: store.Table<(Text, Text), Publication, store.InMemory, PublicationIndexes> =
+    store.Table(),
   pub ledger: Ledger = Ledger(),
   pub shelf: Shelf = Shelf(),
 }
@@ -150,6 +162,18 @@ pub State is saved_state.Stored {
     kept_was_allowed =
       tx.keeps_rule("a publication is for a use that its item allowed", was_allowed)
     proved require kept_was_allowed
+
+    // The study's quota is shared, and nothing ever frees it.
+    within_share = publications.all_changes(before.publications, ((study, _), _, now) => {
+      now is some(publication)
+        and (before.studies.get(study)?.researcher.name == publication.by
+          or publications.count_by(it => it.author, (study, publication.by))
+            <= max_collaborator_publications)
+    })
+
+    kept_within_share =
+      tx.keeps_rule("a collaborator keeps to their share of the publications", within_share)
+    proved require kept_within_share
 
     // A publication that's registered late is judged by these records.
     losses_recorded = ledger.items.all_changes(before.ledger.items, (_, was, now) => {

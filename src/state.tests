@@ -198,6 +198,15 @@ test "a publication is for a use that its item allowed" {
   expect broken_by_talk(state, :present, earlier) == rule
 }
 
+test "a collaborator keeps to their share of the publications" {
+  (by, earlier) = (each("rita", "cleo"), each(99, 100))
+  talk = Publication { item: "d", title: "A", use: :analyze, by, at: Moment.epoch() }
+  var before = sample_with_dataset()
+  for at in 0..earlier { before.publications.put(("s", "p{at}"), talk) }
+  broken = broken_by(state => state.publications.put(("s", "q"), talk), before)
+  expect (broken is none) == (by == "rita" or earlier < 100)
+}
+
 test "an item records just what it loses, and when" {
   rule = "an item records just what it loses, and when"
   dataset = sample_with_dataset().ledger.item("s", "d")
