@@ -64,7 +64,8 @@ SPEC.md is a short brief. These are the choices that its owner is most likely to
 
 **Limits**
 - An account runs up to 20 studies. A study has up to 1,000 participants, 10,000 items with 500,000
-  sources in all, 2,000 publications and 256 MiB of tables.
+  sources in all, 2,000 publications and 256 MiB of tables. Each collaborator may register 100 of
+  those publications.
 - A dataset has up to 1,000 sources. A table has up to 16 MiB and 1,000 columns. A title or a name
   has up to 200 characters, and a column's name up to 100.
 - A page of a collaborator's copies ends before it would reach a sixth study.

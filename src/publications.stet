@@ -11,7 +11,7 @@ import ./ledger { not_permitted }
 import ./paging { Listing, Wanted }
 import ./permitted { Use }
 import ./room
-import ./state { database, Publication, State, Title }
+import ./state { database, max_collaborator_publications, Publication, State, Title }
 
 const max_publications = 2_000
 
@@ -79,15 +79,18 @@ fn publish(
     fail error.conflict("A study can have {max_publications} publications.", code: "over_quota")
   }
 
-  id = tx.new_id()
-  publication = Publication {
-    item: item_id,
-    title: new.title,
-    use: new.use,
-    by: item.holder.name,
-    at,
+  by = item.holder.name
+  if by != state.study(study).researcher.name
+      and state.publications.count_by(it => it.author, (study, by))
+        >= max_collaborator_publications {
+    fail error.conflict(
+      "A collaborator can register {max_collaborator_publications} publications from a study.",
+      code: "over_quota",
+    )
   }
 
+  id = tx.new_id()
+  publication = Publication { item: item_id, title: new.title, use: new.use, by, at }
   state.publications.insert((study, id), publication)
   Created(view(id, publication)).respond()
 }
