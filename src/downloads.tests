@@ -62,3 +62,12 @@ test "a table is refused if it has a stranger's row or a name, or is the second"
     expect is_refused(lab.upload(dataset, "participant,x\n1,3\n"), 409, "table_exists")
   })
 }
+
+test "a table is refused if a second column would show collaborators the participants' numbers" {
+  with_server(() => {
+    lab = open_lab()
+    dataset = lab.derive([lab.record(lab.recruit("vera")), lab.record(lab.recruit("walt"))])
+    reply = lab.upload(dataset, "participant,x,participant\n1,0.25,1\n2,0.75,2\n")
+    expect is_refused(reply, 422, "bad_table")
+  })
+}
