@@ -49,3 +49,30 @@ test "any rows that are accepted can be recoded" (rows: Text) {
   codes = Map.of(sheet.participants, participant => ("{participant}", "c{participant}"))
   expect recode(sheet.rows, codes).count("\n") == sheet.rows.count("\n")
 }
+
+type People = List<Participant> where 1 <= it.size <= 20
+type Position = Int where 0 <= it <= 2
+
+test "a later participant column is refused exactly if it repeats every row's number" (
+  people: People,
+  before: Position,
+  differing: Participant?,
+) {
+  name = each("participant", "Participant", "participant.1", "PARTICIPANT_ID", "right_participant")
+  fraction = each("", ".0")
+  var text = "participant{",x".repeat(before)},{name}\n{",0".repeat(before)},NA\n"
+  for person in people {
+    text.add("{person}{",0".repeat(before)},{person}{fraction}\n")
+  }
+
+  if differing is some(person) {
+    text.add("{person}{",0".repeat(before)},{person + 1}\n")
+    expect parse(text).columns.last() == name
+  } else {
+    expect parse(text) fails error.Error { status: 422, .. }
+  }
+}
+
+test "a table of nobody's rows repeats nobody's number" {
+  expect parse("participant,participants\n,12\n").rows == ",12\n"
+}
