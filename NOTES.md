@@ -57,6 +57,7 @@ SPEC.md is a short brief. These are the choices that its owner is most likely to
   researcher takes part too.
 - A table is uploaded once. A cell is a number, `NA`, `NaN` or empty. A row's participant has to be
   a contributor, or be left empty. A column's name begins with a letter.
+- A table is refused if a later column has `participant` in its name and repeats every row's number.
 
 **Publications**
 - A receipt lists every earlier publication from the volunteer's data, whatever its use.

@@ -25,6 +25,12 @@ pub fn parse(text: Str) -> Sheet {
     )
   }
 
+  // Joining two tables often repeats the first column, and a repeat wouldn't be recoded.
+  var repeats = List<Size>()
+  for at in 1..columns.size {
+    if columns[at].lower_ascii().contains("participant") { repeats.push(at) }
+  }
+
   var participants = Set<Participant>(), rows = ""
   while next_row(edit reader) {
     if reader.row.size != columns.size {
@@ -38,6 +44,7 @@ pub fn parse(text: Str) -> Sheet {
         "the first cell has to be a participant's number, or empty",
       )
       participants.add(participant)
+      repeats.retain(at => reader.row[at].to_float() == F64(participant))
       rows.add_int(participant)
     }
 
@@ -51,6 +58,14 @@ pub fn parse(text: Str) -> Sheet {
     }
 
     rows.push('\n')
+  }
+
+  if not participants.is_empty() and repeats.first() is some(at) {
+    fail error.new(
+      422,
+      "Column {at + 1} repeats the participants' numbers. Remove it.",
+      code: "bad_table",
+    )
   }
 
   Sheet { columns, participants: participants.keys(), rows }
