@@ -164,3 +164,16 @@ test "copies from many studies are each listed once, in order, whatever the page
     expect listed == given and json.encode(page_sizes) == sizes
   })
 }
+
+test "codes give away neither a participant's number nor their place in another study" {
+  with_server(() => {
+    (lab, other, cleo) = (open_lab(), open_lab("otto"), sign_up("cleo"))
+    recordings = List.filled_by(8, at => lab.record(lab.recruit("vera{at}")))
+    shown = cleo.get("/copies/{lab.share(lab.derive(recordings), "cleo")}")
+    listed = List.filled_by(8, at => shown.text_at("participants.{at}"))
+    expect listed.is_sorted()
+
+    elsewhere = other.share(other.derive([other.record(other.recruit("walt"))]), "cleo")
+    expect not listed.has(cleo.get("/copies/{elsewhere}").text_at("participants.0"))
+  })
+}

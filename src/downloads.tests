@@ -1,4 +1,4 @@
-import server/scenarios { power_loss, start }
+import server/scenarios { count_files_containing, hour, power_loss, start, wait }
 import ./scenes { is_refused, open_lab, sign_up, with_server }
 
 with scenarios
@@ -69,5 +69,25 @@ test "a table is refused if a second column would show collaborators the partici
     dataset = lab.derive([lab.record(lab.recruit("vera")), lab.record(lab.recruit("walt"))])
     reply = lab.upload(dataset, "participant,x,participant\n1,0.25,1\n2,0.75,2\n")
     expect is_refused(reply, 422, "bad_table")
+  })
+}
+
+test "a withdrawn table leaves the store's files within an hour, even after a crash" {
+  with_server(() => {
+    lab = open_lab()
+    vera = lab.recruit("vera")
+    measurement = "0.7182818284590452"
+    _ = lab.upload(lab.derive([lab.record(vera)]), "participant,x\n1,{measurement}\n")
+    wait(hour)  // A new store is soon rewritten anyway.
+    expect count_files_containing(measurement) > 0
+
+    _ = vera.withdraw()
+    if each(false, true) {
+      power_loss()
+      start([])
+    }
+
+    wait(hour)
+    expect count_files_containing(measurement) == 0
   })
 }
