@@ -3,6 +3,26 @@
 ## Open questions
 SPEC.md is a short brief. These are the choices that its owner is most likely to want changed.
 
+- **Who may run a study?** Anyone who signs up, and they may enroll any account or give it a copy.
+  One account can store 5 GiB of tables, so a stranger can stop everyone from registering anything.
+  Memory is kept for withdrawals, but a full disk, or a flood of withdrawals from the stranger's own
+  volunteers, could still get a large one refused. The alternative is to approve each researcher.
+- **May collaborators be able to match their codes?** Today they can. Rows keep the order in which
+  they were uploaded, which is usually that of the numbers, and a column such as `subject` may hold
+  the number itself. Sorting rows by code and refusing such columns would stop those two, but would
+  reorder the data and refuse some honest tables. Equal measurements would still match.
+- **Is a screen for names enough?** It misses a nickname, an account's name, another spelling
+  (`Mueller` for Müller), a short name in a longer word (`vberg`, `Veras`), and part of a name that
+  was enrolled with no space (小明 of 王小明). A looser match would refuse ordinary words, as "the" for
+  Tao He. The sure way is to show collaborators no text that a researcher wrote.
+- **May one person be both a collaborator and a volunteer in a study?** Yes, and as a volunteer they
+  see the study's title and those of its publications, which aren't screened. Screening them would
+  let that person test names, by publishing titles and reading their receipt. Likewise a collaborator
+  sees the researcher's account's name, even if the researcher takes part too. The alternative is to
+  refuse a second role.
+- **Does a recording lose a withdrawn use for good?** No. It gets no order while its volunteer permits
+  anything, and serves that use again if they permit it again. The alternative is to treat it as a
+  dataset, so that the researcher confirms each restriction, and a new use needs a new recording.
 - **What if a collaborator never answers?** Only whoever holds a copy can confirm its deletion, so
   the withdrawal stays open. The researcher can't vouch for them.
 - **Does a withdrawal wait for rebuilds?** No. It waits until every affected recording, dataset and
@@ -11,7 +31,8 @@ SPEC.md is a short brief. These are the choices that its owner is most likely to
   dataset can be made for talks alone, from a volunteer who allows only talks.
 - **Can a dataset have a use that its source lacks?** No, whether the source lost it or was
   registered without it. Otherwise a withdrawn use could come back through another dataset. To get
-  that use, go back to the recordings.
+  that use, go back to the recordings. A dataset that an earlier version registered with such a use
+  keeps it, for as long as everyone in it permits that. It could be taken away at the next start.
 - **What if someone is enrolled whose name is already in a title or a column?** They're enrolled,
   and from then on collaborators see `(withheld)` for that title, and `withheld_3` for a third column.
   One who saw the old text can guess that it names a newcomer, who is never in that copy. Refusing
@@ -50,11 +71,8 @@ SPEC.md is a short brief. These are the choices that its owner is most likely to
 - A collaborator has one code for a participant throughout a study.
 - A copy's title and a table's column names are refused if they have a word, other than an initial,
   from any participant's name. Case, accents and strokes (ø, ł) are ignored. It's also found when run
-  together, as in `veraberg` or `gazeBerg`. Inside a longer word with no capital to mark it, a name has to have
-  at least six letters, or be in a script with no case.
-- That doesn't catch a nickname, an account's name, another spelling (`Mueller` for Müller), or a short
-  name in a longer word (`vberg`). A collaborator sees the researcher's account's name, even if the
-  researcher takes part too.
+  together, as in `veraberg` or `gazeBerg`. Inside a longer word with no capital to mark it, a name
+  has to have at least six letters, or be in a script with no case.
 - A table is uploaded once. A cell is a number, `NA`, `NaN` or empty. A row's participant has to be
   a contributor, or be left empty. A column's name begins with a letter.
 - A table is refused if a later column has `participant` in its name and repeats every row's number.

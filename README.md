@@ -12,6 +12,7 @@ the volunteer gets a receipt. NOTES.md has the open questions, the finer rules a
 
 It listens on http://127.0.0.1:8080 and keeps its data in data/. `HOST`, `PORT` and `DATA` change
 those, and `HOSTS` lists the names that it answers to. The data isn't encrypted, so encrypt the disk.
+It's all held in memory too, and may take half of `STET_MEMORY`, which defaults to the machine's.
 
 This follows one volunteer from consent to a complete withdrawal. It needs curl and jq.
 
@@ -91,7 +92,8 @@ numbers are those of the rules in NOTES.md.
 **Proved**
 - **Consent (1).** Whoever is in a source is in everything registered as made from it, at any depth.
   An item's sources and contributors never change. No route can leave a dataset or a copy with a
-  use that one of those people doesn't permit.
+  use that one of those people doesn't permit. That a route saves the sources or the consent that it
+  was sent is only tested.
 - **Downloads (1, 2).** A table is released only for a use that its item has and all its
   contributors permit, and that's asked again for each batch of rows. It's the dataset's own table,
   or for a copy that of its source. A researcher's download asks for the use in the request, and a
@@ -104,35 +106,42 @@ numbers are those of the rules in NOTES.md.
 - **Nothing is left (3).** Once all of a volunteer's withdrawals are complete, no registered dataset
   or copy is held for a use that they don't permit. If they permit nothing, their recordings are
   confirmed deleted too.
-- **Nothing comes back (4).** An item never regains a use, and a new one has only uses that all its
-  sources have. A dataset that an earlier version registered may have more than its sources.
+- **Nothing comes back (4).** A dataset or a copy never regains a use, and a new one has only uses
+  that all its sources have. A recording that's to be deleted stays so, but one that's kept serves
+  whatever its volunteer permits today. A dataset that an earlier version registered may have more
+  uses than its sources.
 - **Names (5).** A stored name is only read for the study's researcher, or to look for it in a text.
   A collaborator is shown no copy's title or column's name in which a name is found. Names make no
   other difference to a copy's details or its header, or to a refusal of either. Finding a name is
   only tested, and NOTES.md says what it misses. So is that names make no other difference to the
   list of copies, and that the two routes which show copies add nothing of their own.
-- **Codes (5).** In every row that a collaborator downloads, a participant's number is replaced by a
-  code that's made for that collaborator, and the other cells are unchanged. That the codes last,
-  and differ between people, is only tested.
+- **Codes (5).** In every row that a collaborator downloads, the number in the first cell is replaced
+  by a code that's made for that collaborator. The other cells are unchanged, even if one holds that
+  number. That the codes last, and differ between people and between studies, is only tested.
 - **Publications (6).** One is only saved for a use that its item allows, or lost after the
   publication's date. A receipt lists exactly those from the volunteer's data that were registered
   or dated before the withdrawal. That a valid one is accepted, and the details that a receipt shows
-  of each, are only tested.
+  of each, are only tested. No collaborator registers more than their share.
 - **Studies (7).** A study stays with the researcher who began it.
+- **Fair use.** Names are never gathered during a write, and a page of copies gathers those of at
+  most five studies. Apart from sign-ins, consents, withdrawals, recalls, confirmations and waivers,
+  no route calls `database.write` except through `room.write`. That this leaves room for a
+  withdrawal is only tested.
 
 **Checked at every write,** which is refused if it breaks one: only a volunteer widens their
 consent, only the researcher enrolls someone or gives a copy, a dataset's table goes with its last
 use, and a publication is added by its item's holder and is never edited or removed.
 
-**Only tested:** rebuild plans, what a table may hold, who may use each route, races, crashes, and
-breaking off a download that's under way.
+**Only tested:** rebuild plans, what a table may hold, who may use each route, races, crashes,
+erasing a withdrawn table, and breaking off a download that's under way.
 - A slow model, with three volunteers and two collaborators, checks on generated histories what's
   accepted and refused, and the uses, orders, receipts, rebuild plans, tables and codes that follow.
 - src/access.tests sends each write to a study as its owner, and as those who mustn't send it. That
   includes registering a replacement, which the generated access test says that it can't finish. Its
   other note is about publishing a copy for `share`, which is always refused.
 - A two-worlds test has a collaborator try the routes under two different names for a volunteer.
-- test/largest.py runs the largest tables, and slow/full_study.sh a study at every limit.
+- test/largest.py runs the largest tables, and a stranger who slows down or fills up the server.
+  slow/full_study.sh adds a study at every limit.
 
 The service can't see anyone's disk. It trusts the researcher to register each dataset's true
 sources, and each holder to delete what they say they have, and to date a publication truly. Gaze

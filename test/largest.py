@@ -1,6 +1,6 @@
 #!/usr/bin/env python3
 """Runs the built server on the largest tables, and withdraws while one is being downloaded. Then a
-stranger tries to hold up other people's work.
+stranger tries to hold up other people's work, and fills the memory.
 
 With --full, the study is also at its limits of participants, items, sources and publications.
 That takes over a minute, so slow/full_study.sh does it.
