@@ -91,3 +91,37 @@ test "a withdrawn table leaves the store's files within an hour, even after a cr
     expect count_files_containing(measurement) == 0
   })
 }
+
+test "a copy's rows come in the order of its codes, however they were uploaded" {
+  with_server(() => {
+    (lab, cleo) = (open_lab(), sign_up("cleo"))
+    recordings = lab.record_three()
+    uploads = [
+      "participant,x\n1,0.4\n,0.25\n2,0.2\n3,0.3\n1,0.1\n,0.05\n",
+      "participant,x\n,0.25\n3,0.3\n1,0.4\n,0.05\n1,0.1\n2,0.2\n",
+    ]
+
+    var given = List<Text>()
+    for csv in uploads {
+      dataset = lab.derive(recordings)
+      expect lab.upload(dataset, csv).status() == 204
+      given.push(lab.share(dataset, "cleo"))
+      expect lab.download(dataset, :analyze).body == csv
+    }
+
+    (pairs, details) = (lab.get("/copies/{given[0]}/codes"), cleo.get("/copies/{given[0]}"))
+    var groups = Map<Text, Text>()
+    for at, rows in ["#,0.4\n#,0.1\n", "#,0.2\n", "#,0.3\n"] {
+      code = pairs.text_at("codes.{at}.code")
+      groups[code] = rows.replace("#", code)
+    }
+
+    listed = List.filled_by(3, at => copy groups[details.text_at("participants.{at}")])
+    expected = "participant,x\n{listed.join("")},0.25\n,0.05\n"
+    for id in given { expect cleo.get("/copies/{id}/table").body == expected }
+
+    power_loss()
+    start([])
+    for id in given { expect cleo.get("/copies/{id}/table").body == expected }
+  })
+}

@@ -128,3 +128,13 @@ pub fn Lab.replace(self, dataset: Str, sources: [Text]) -> Reply {
     .put("replaces", dataset)
   @post("/datasets", body.finish())
 }
+
+// Enrolls participants 1, 2 and 3, who permit every use, and returns a recording of each.
+pub fn Lab.record_three(self) -> List<Text> {
+  people: List<(Text, Text)> = [
+    ("vberg", "Vera Berg"),
+    ("omar77", "Umar Haddad"),
+    ("lkim", "Lena Kim"),
+  ]
+  people.map(((account, name)) => @record(@recruit(account, full_name: name[..])))
+}
