@@ -19,7 +19,8 @@ test "the researcher downloads numbers, and a collaborator their own codes" {
     pairs = lab.get("/copies/{given}/codes")
     (veras, walts) = (pairs.text_at("codes.0.code"), pairs.text_at("codes.1.code"))
     download = cleo.get("/copies/{given}/table")
-    expect download.body == "participant,x,y\n{veras},0.25,0.5\n{walts},0.75,NA\n,0.5,0.5\n"
+    rows = ["{veras},0.25,0.5\n", "{walts},0.75,NA\n"].sorted()
+    expect download.body == "participant,x,y\n{rows.join("")},0.5,0.5\n"
     expect download.header("cache-control").contains("no-store")
     expect cleo.get("/studies/{lab.study}/datasets/{dataset}/table?use=analyze").status() == 404
   })
@@ -123,5 +124,41 @@ test "a copy's rows come in the order of its codes, however they were uploaded" 
     power_loss()
     start([])
     for id in given { expect cleo.get("/copies/{id}/table").body == expected }
+  })
+}
+
+// Whose each row is, where 0 is nobody.
+type Owner = Int where 0 <= it <= 3
+type Owners = List<Owner> where it.size <= 30
+
+test "each collaborator gets exactly the dataset's rows, placed by their own codes" (
+  owners: Owners,
+  has_values: Bool,
+) {
+  with_server(() => {
+    lab = open_lab()
+    dataset = lab.derive(lab.record_three())
+    header = if has_values { "participant,x\n" } else { "participant\n" }
+    rows = List.filled_by(owners.size, at => {
+      (owners[at], if has_values { ",{owners.size - at}\n" } else { "\n" })
+    })
+
+    // A blank line would be skipped, so an empty cell is quoted.
+    lines = rows.map(((owner, rest)) => if owner == 0 { "\"\"{rest}" } else { "{owner}{rest}" })
+    expect lab.upload(dataset, "{header}{lines.join("")}").status() == 204
+
+    for name in ["cleo", "carl"] {
+      (collaborator, given) = (sign_up(name), lab.share(dataset, name))
+      pairs = lab.get("/copies/{given}/codes")
+      groups = List.filled_by(3, at => (pairs.text_at("codes.{at}.code"), at + 1))
+      var expected = copy header
+      for (code, person) in groups.sorted() + [("", 0)] {
+        for (owner, rest) in rows {
+          if owner == person { expected.add("{code}{rest}") }
+        }
+      }
+
+      expect collaborator.get("/copies/{given}/table").body == expected
+    }
   })
 }

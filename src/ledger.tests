@@ -334,7 +334,7 @@ fn compare_downloads(model: Model, world: World) {
         codes = List.filled_by(people.size, index => pairs.text_at("codes.{index}.code"))
         for index, person in people { meanings.add((codes[index], thing.holder, person)) }
         reply = world.holders[Int(thing.holder)].get("/copies/{thing.id}/table")
-        expect_table(reply, not thing.uses.is_empty(), table_of(dataset, codes))
+        expect_table(reply, not thing.uses.is_empty(), table_of(dataset, codes.sorted()))
       }
     }
   }
