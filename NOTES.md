@@ -7,10 +7,9 @@ SPEC.md is a short brief. These are the choices that its owner is most likely to
   One account can store 5 GiB of tables, so a stranger can stop everyone from registering anything.
   Memory is kept for withdrawals, but a full disk, or a flood of withdrawals from the stranger's own
   volunteers, could still get a large one refused. The alternative is to approve each researcher.
-- **May collaborators be able to match their codes?** Today they can. Rows keep the order in which
-  they were uploaded, which is usually that of the numbers, and a column such as `subject` may hold
-  the number itself. Sorting rows by code and refusing such columns would stop those two, but would
-  reorder the data and refuse some honest tables. Equal measurements would still match.
+- **May collaborators be able to match their codes?** Today they can. A column such as `subject` may
+  hold the number itself. Refusing such columns would stop that, but would refuse some honest
+  tables. Equal measurements would still match.
 - **Is a screen for names enough?** It misses a nickname, an account's name, another spelling
   (`Mueller` for Müller), a short name in a longer word (`vberg`, `Veras`), and part of a name that
   was enrolled with no space (小明 of 王小明). A looser match would refuse ordinary words, as "the" for
@@ -46,6 +45,8 @@ SPEC.md is a short brief. These are the choices that its owner is most likely to
 5. A collaborator never sees my name, and knows me by a code that nobody else is given.
 6. My receipt lists what was published from my data before I withdrew.
 7. Nobody sees or changes a study, a consent or a copy that isn't theirs.
+8. A copy's table has exactly its dataset's rows, and where my rows stand among other people's
+   depends only on that collaborator's codes.
 
 ## Other rules
 **Consent**

@@ -62,7 +62,7 @@ A page may be short, so read on until `next` is null. An error is `{error, messa
 | A collaborator | |
 |-|-|
 | `GET /copies`, `…/:id` | Their copies. One that's `suspended` has to be deleted, with all that was made from it |
-| `GET /copies/:id/table` | The table, with their own participant codes |
+| `GET /copies/:id/table` | The table, with their own participant codes. It's grouped in ascending order of those, as the copy's `participants` are, and nobody's rows come last. Each group keeps its uploaded order |
 | `POST /copies/:id/deletion` | Confirms that a suspended copy is deleted |
 | `POST /copies/:id/publications` `{title, use, published_at?}` | Registers a talk or a paper |
 
@@ -97,7 +97,8 @@ numbers are those of the rules in NOTES.md.
 - **Downloads (1, 2).** A table is released only for a use that its item has and all its
   contributors permit, and that's asked again for each batch of rows. It's the dataset's own table,
   or for a copy that of its source. A researcher's download asks for the use in the request, and a
-  collaborator's for sharing. Reading a table from CSV and cutting it into batches are only tested.
+  collaborator's for sharing. Reading a table from CSV, grouping a copy's rows (8) and cutting a
+  table into batches are only tested.
 - **Receipts (2, 3).** A withdrawal waits for exactly the items that are held beyond the new consent,
   and is never edited or removed. Each of those items is `outstanding` while it's still so held, and
   `finished` otherwise. The status is `complete` exactly when nothing is outstanding. Only an item's
@@ -140,8 +141,8 @@ erasing a withdrawn table, and breaking off a download that's under way.
   includes registering a replacement, which the generated access test says that it can't finish. Its
   other note is about publishing a copy for `share`, which is always refused.
 - A two-worlds test has a collaborator try the routes under two different names for a volunteer.
-- test/largest.py runs the largest tables, and a stranger who slows down or fills up the server.
-  slow/full_study.sh adds a study at every limit.
+- test/largest.py runs the largest tables, stalled downloads, and a stranger who slows down or fills
+  up the server. slow/full_study.sh adds a study at every limit.
 
 The service can't see anyone's disk. It trusts the researcher to register each dataset's true
 sources, and each holder to delete what they say they have, and to date a publication truly. Gaze

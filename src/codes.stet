@@ -30,6 +30,16 @@ pub fn by_number(
   Map.of(participants, participant => ("{participant}", code(key, collaborator_id, participant)))
 }
 
+// These participants, in ascending order of this collaborator's codes. In an order that they
+// shared, two collaborators could match their codes by position.
+pub fn in_order(
+  key: CodeKey,
+  collaborator_id: Str,
+  participants: [Participant],
+) -> List<Participant> {
+  participants.sorted_by(participant => code(key, collaborator_id, participant))
+}
+
 test "no two codes are the same, for a full study with three collaborators" {
   key = List.filled(32, u8(7))
   var seen = Set<Text>()

@@ -4,6 +4,8 @@ import server/http { Request, Response, SignedIn }
 import server/verbs { Verbs }
 import ./access { Collaborator }
 import ./codes
+import ./grouping { Grouping }
+import ./items { Participant }
 import ./names { Names }
 import ./permitted { Use }
 import ./room
@@ -12,6 +14,9 @@ import ./shelf { Shelf }
 import ./state { database, State }
 
 const max_table_bytes = 16 << 20
+
+// A copy's download holds this much of its table at once, and reads all of it for each such part.
+const part_bytes = 1 << 20
 
 pub fn add_routes(edit router: http.Router<Text>) {
   router.with(http.Options { max_body: max_table_bytes, cpu: 5s }, group => {
@@ -65,7 +70,7 @@ fn download_dataset(
   researcher = access.researcher(database.state(), caller, study)
   _ = database.state().ledger.item_of_kind(researcher.study, id, :dataset)
   columns = current_sheet(researcher.study, id, purpose.use).columns
-  send(edit out, researcher.study, id, purpose.use, columns, batch => copy batch)
+  send_as_uploaded(edit out, researcher.study, id, purpose.use, columns)
 }
 
 fn download_copy(caller: SignedIn<Text>, edit out: http.Stream, request: Request, id: Str) {
@@ -85,18 +90,26 @@ fn download_copy(caller: SignedIn<Text>, edit out: http.Stream, request: Request
     any shown_columns returned columns { shown == columns }
   }
 
-  claim before sheets.recode(rows, _) { last Sheet.batch returned batch and rows == batch }
+  claim before sheets.recode(rows, _) { last sheets.next_batch returned batch and rows == batch }
   claim before sheets.recode(_, table_of_codes) {
     last codes.by_number(_, collaborator_id, _) returned made
       and collaborator_id == caller.id
       and identical(made, table_of_codes)
   }
 
+  // The rows are grouped in the order of the caller's own codes.
+  claim before Grouping.new(_, order) {
+    last codes.in_order(_, collaborator_id, _) returned sorted
+      and collaborator_id == caller.id
+      and order == sorted
+  }
+
   collaborator = access.collaborator(database.state(), caller, id)
   columns = database.read(request, state => shown_columns(state, collaborator))
   key = database.state().study(collaborator.study).code_key
   own_codes = codes.by_number(key, caller.id, collaborator.item.contributors)
-  send(edit out, collaborator.study, id, :share, columns, batch => sheets.recode(batch, own_codes))
+  order = codes.in_order(key, caller.id, collaborator.item.contributors)
+  send_grouped(edit out, request, collaborator, columns, order, own_codes)
 }
 
 pub fn shown_columns(state: State, collaborator: Collaborator) -> List<Text> {
@@ -121,30 +134,78 @@ fn screened(columns: [Text], names: Names) -> List<Text> {
 pub fn stand_in(column: Size) -> Text { "withheld_{column + 1}" }
 
 // Each batch is asked for afresh, so a withdrawal also breaks off a download that's under way.
-fn send(
-  edit out: http.Stream,
-  study: Str,
-  id: Str,
-  use: Use,
-  columns: [Text],
-  rewrite: fn(Str) -> Text,
-) {
-  claim before Sheet.batch(sheet, _) {
-    last Shelf.download returned released and identical(released.value, sheet)
+fn send_as_uploaded(edit out: http.Stream, study: Str, id: Str, use: Use, columns: [Text]) {
+  claim before sheets.next_batch(rows, _) {
+    last Shelf.download returned released and rows == released.rows
   }
 
-  claim before Sheet.batch(_, _) { Shelf.download.calls.size > Sheet.batch.calls.size }
+  claim before sheets.next_batch(_, _) { Shelf.download.calls.size > sheets.next_batch.calls.size }
 
   out.send_with(http.download("{id}.csv", []), to => {
     to.add(sheets.header(columns))
     var sent = 0
     loop {
-      batch = current_sheet(study, id, use).batch(sent)
+      batch = sheets.next_batch(current_sheet(study, id, use).rows, sent)
       if batch.is_empty() { break }
-      to.add(rewrite(batch))
+      to.add(batch)
       sent += batch.size
     }
   })
+}
+
+fn send_grouped(
+  edit out: http.Stream,
+  request: Request,
+  collaborator: Collaborator,
+  columns: [Text],
+  order: [Participant],
+  own_codes: Map<Text, Text>,
+) {
+  claim before send_part(_, _, part, _) {
+    any gather_part returned gathered { part == gathered }
+  }
+
+  (grouping, size) = database.read(request, state => {
+    sheet = state.shelf.download(state.ledger, collaborator.study, collaborator.id, :share)
+    (Grouping(sheet.rows, order), sheet.rows.size)
+  })
+
+  out.send_with(http.download("{collaborator.id}.csv", []), to => {
+    to.add(sheets.header(columns))
+    for from in 0..size by part_bytes {
+      part = database.read(request, state => gather_part(state, collaborator, grouping, from))
+      send_part(edit to, collaborator, part, own_codes)
+    }
+  })
+}
+
+fn gather_part(state: State, collaborator: Collaborator, grouping: Grouping, from: Size) -> Text {
+  claim if succeeds {
+    last Shelf.download returned released
+      and result == grouping.part(released.rows, from, part_bytes)
+  }
+
+  sheet = state.shelf.download(state.ledger, collaborator.study, collaborator.id, :share)
+  grouping.part(sheet.rows, from, part_bytes)
+}
+
+// These rows were gathered a while ago, so the table is asked for again before each batch of them.
+fn send_part(
+  edit to: http.BodyWriter,
+  collaborator: Collaborator,
+  part: Str,
+  own_codes: Map<Text, Text>,
+) {
+  claim before sheets.next_batch(rows, _) { rows == part and last Shelf.download returned _ }
+  claim before sheets.next_batch(_, _) { Shelf.download.calls.size > sheets.next_batch.calls.size }
+
+  var sent = 0
+  while sent < part.size {
+    _ = current_sheet(collaborator.study, collaborator.id, :share)
+    batch = sheets.next_batch(part, sent)
+    to.add(sheets.recode(batch, own_codes))
+    sent += batch.size
+  }
 }
 
 fn current_sheet(study: Str, id: Str, use: Use) -> Frozen<Sheet> {

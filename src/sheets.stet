@@ -109,9 +109,9 @@ pub fn header(columns: [Text]) -> Text {
 
 const batch_bytes = 32_768
 
-// The next batch of whole rows, from this offset in `rows`. It's empty at the end.
-pub fn Sheet.batch(self, from: Size) -> Text {
-  rest = @rows[from..]
+// The next batch of whole rows, from this offset. It's empty at the end.
+pub fn next_batch(rows: Str, from: Size) -> Text {
+  rest = rows[from..]
   if rest.size <= batch_bytes { return rest }
   rest[..batch_bytes + rest.bytes[batch_bytes..].find_or_end('\n') + 1]
 }

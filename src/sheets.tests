@@ -35,7 +35,7 @@ test "batches hold whole rows, and add up to the table" {
   sheet = parse("participant,x\n" + "1,2.5\n".repeat(each(0, 5_461, 5_462, 20_000)))
   var joined = ""
   loop {
-    batch = sheet.batch(joined.size)
+    batch = next_batch(sheet.rows, joined.size)
     if batch.is_empty() { break }
     expect batch.ends_with("\n")
     joined.add(batch)

@@ -1,6 +1,7 @@
 #!/usr/bin/env python3
 """Runs the built server on the largest tables, and withdraws while one is being downloaded. Then a
-stranger tries to hold up other people's work, and fills the memory.
+stranger tries to hold up other people's work, a collaborator stalls many downloads, and a stranger
+fills the memory.
 
 With --full, the study is also at its limits of participants, items, sources and publications.
 That takes over a minute, so slow/full_study.sh does it.
@@ -149,6 +150,42 @@ def open_study(token):
     return study_id, dataset
 
 
+def check_grouping():
+    """The largest table, with its rows mixed. Many downloads of it stall, and others run at once."""
+    rita, cleo = join("rita"), join("cleo")
+    study_id, _ = open_study(rita)
+    study, consent = f"/studies/{study_id}", f"/consents/{study_id}"
+    for at in range(1, PARTICIPANTS):
+        token = join(f"v{at}", f"127.0.0.{2 + at % 4}")
+        call(rita, "POST", f"{study}/participants", {"account": f"v{at}", "name": "Zq"})
+        call(token, "PUT", consent, {"uses": ALL_USES})
+
+    def add(what, **fields):
+        return call(rita, "POST", f"{study}/{what}", {"title": "t", **fields})["id"]
+
+    numbers = range(1, PARTICIPANTS + 1)
+    dataset = add("datasets", sources=[add("recordings", participant=it) for it in numbers])
+    given = add("copies", dataset=dataset, collaborator="cleo", uses=[])
+    owners = random.Random(1).choices(["", *map(str, numbers)], k=TABLE_BYTES // 4)
+    table = "participant,x\n" + "".join(f"{owner},{at % 97}\n" for at, owner in enumerate(owners))
+    table = table[: table.rindex("\n", 0, TABLE_BYTES) + 1]
+    call(rita, "PUT", f"{study}/datasets/{dataset}/table", table.encode())
+
+    pairs = call(rita, "GET", f"{study}/copies/{given}/codes")["codes"]
+    codes = {"": "", **{str(pair["participant"]): pair["code"] for pair in pairs}}
+    groups = {code: [] for code in call(cleo, "GET", f"/copies/{given}")["participants"] + [""]}
+    for row in table.splitlines()[1:]:
+        owner, value = row.split(",")
+        groups[codes[owner]].append(f"{codes[owner]},{value}\n")
+    expected = ("participant,x\n" + "".join(map("".join, groups.values()))).encode()
+
+    path = f"/copies/{given}/table"
+    stalled = [send(cleo, "GET", path) for _ in range(30)]
+    assert all(response.status == 200 for response in stalled)
+    assert all(repeat(4, lambda _: timed("download mixed rows", cleo, "GET", path) == expected))
+    add("datasets", sources=[dataset])  # Half of the memory is still free.
+
+
 def check_costly_names():
     """Each of these characters stands for five or six letters, and the words have many lengths."""
     otto, vera = join("otto"), join("vera")
@@ -238,6 +275,9 @@ with serving():
     check_costly_names()
     if IS_FULL:
         check_unwanted_copies()
+
+with serving(DATA="mixed", STET_MEMORY="256M"):
+    check_grouping()
 
 with serving(DATA="crowded", STET_MEMORY="256M"):
     check_full_memory()
