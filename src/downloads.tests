@@ -162,3 +162,27 @@ test "each collaborator gets exactly the dataset's rows, placed by their own cod
     }
   })
 }
+
+test "a table is refused if a column of any name holds the participants' numbers" {
+  with_server(() => {
+    lab = open_lab()
+    recordings = lab.record_three()
+    dataset = lab.derive(recordings)
+    refused: List<(Text, Int)> = [
+      ("participant,x,subject\n1,0.1,1\n2,0.2,2.0\n3,0.3,3\n3,0.4,NA\n,0.25,9\n", 3),
+      ("participant,participant_2\n1,1\n2,2\n3,3\n3,NA\n", 2),
+      ("participant,participant_2\n1,1\n", 2),
+    ]
+
+    for (csv, column) in refused {
+      reply = lab.upload(dataset, csv)
+      expect is_refused(reply, 422, "bad_table")
+      expect reply.text_at("message")
+        == "Column {column} repeats the participants' numbers. Remove it."
+    }
+
+    expect lab.upload(dataset, "participant,trial\n1,1\n2,2\n3,3\n3,4\n").status() == 204
+    only_two = "participant,group\n1,1\n2,2\n2,2\n3,NA\n"
+    expect lab.upload(lab.derive(recordings), only_two).status() == 204
+  })
+}
