@@ -76,3 +76,53 @@ test "a later participant column is refused exactly if it repeats every row's nu
 test "a table of nobody's rows repeats nobody's number" {
   expect parse("participant,participants\n,12\n").rows == ",12\n"
 }
+
+// What a cell has in it, beside its row's number. A u8 picks the way to write that.
+type Cell = own(u8) | missing(u8) | other(u8)
+type Owner = Int where 0 <= it <= 4  // 0 is nobody.
+type Rows = List<(Owner, [u8; 3])> where it.size <= 12
+
+// Other numbers are rare, or hardly any column would be refused.
+fn cell_from(pick: u8) -> Cell {
+  match pick % 16 {
+    0..=11 => :own(pick / 16)
+    12..=14 => :missing(pick / 16)
+    else => :other(pick / 16)
+  }
+}
+
+fn Cell.written(self, number: Int) -> Text {
+  match self {
+    :own(way) => ["{number}", "{number}.0", "+0{number}", "{number}0e-1"][way % 4]
+    :missing(way) => ["NA", "NaN", ""][way % 3]
+    :other(way) => ["{number + 1}", "{number}.5", "-{number}", "0"][way % 4]
+  }
+}
+
+test "a table is refused for exactly the leftmost column that gives the numbers away" (
+  rows: Rows,
+  is_named: [Bool; 3],
+) {
+  names = is_named.map(it => if it { "participant_2" } else { "subject" })
+  var text = "participant,{names.join(",")}\n"
+  for (owner, picks) in rows {
+    cells = picks.map(pick => cell_from(pick).written(owner))
+    text.add("{if owner == 0 { "" } else { "{owner}" }},{cells.join(",")}\n")
+  }
+
+  refused = [0, 1, 2].filter(at => {
+    cells = rows.filter(row => row.0 != 0).map(((owner, picks)) => (owner, cell_from(picks[at])))
+    own = cells.filter(it => it.1 is :own(_))
+    people = Set.of(own.map(it => it.0)).size
+    (people >= 3 and not cells.any(it => it.1 is :other(_)))
+      or (is_named[at] and people > 0 and own.size == cells.size)
+  })
+
+  if refused.first() is some(at) {
+    expect parse(text) fails e
+      and e.status == 422
+      and e.reason == "Column {at + 2} repeats the participants' numbers. Remove it."
+  } else {
+    expect parse(text).rows.count("\n") == rows.size
+  }
+}
