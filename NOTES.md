@@ -7,9 +7,6 @@ SPEC.md is a short brief. These are the choices that its owner is most likely to
   One account can store 5 GiB of tables, so a stranger can stop everyone from registering anything.
   Memory is kept for withdrawals, but a full disk, or a flood of withdrawals from the stranger's own
   volunteers, could still get a large one refused. The alternative is to approve each researcher.
-- **May collaborators be able to match their codes?** Today they can. A column such as `subject` may
-  hold the number itself. Refusing such columns would stop that, but would refuse some honest
-  tables. Equal measurements would still match.
 - **Is a screen for names enough?** It misses a nickname, an account's name, another spelling
   (`Mueller` for Müller), a short name in a longer word (`vberg`, `Veras`), and part of a name that
   was enrolled with no space (小明 of 王小明). A looser match would refuse ordinary words, as "the" for
@@ -77,6 +74,9 @@ SPEC.md is a short brief. These are the choices that its owner is most likely to
 - A table is uploaded once. A cell is a number, `NA`, `NaN` or empty. A row's participant has to be
   a contributor, or be left empty. A column's name begins with a letter.
 - A table is refused if a later column has `participant` in its name and repeats every row's number.
+- It's also refused if any later column holds the row's own number for at least three participants,
+  and no other number in a participant's row. `2.0` is 2, and `NA`, `NaN` and empty cells are
+  ignored. The refusal names the leftmost such column. Saved tables aren't checked again.
 
 **Publications**
 - A receipt lists every earlier publication from the volunteer's data, whatever its use.

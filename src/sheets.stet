@@ -25,11 +25,8 @@ pub fn parse(text: Str) -> Sheet {
     )
   }
 
-  // Joining two tables often repeats the first column, and a repeat wouldn't be recoded.
-  var repeats = List<Size>()
-  for at in 1..columns.size {
-    if columns[at].lower_ascii().contains("participant") { repeats.push(at) }
-  }
+  var suspects = List<Suspect>()
+  for at in 1..columns.size { suspects.push(Suspect(at, columns[at])) }
 
   var participants = Set<Participant>(), rows = ""
   while next_row(edit reader) {
@@ -44,7 +41,8 @@ pub fn parse(text: Str) -> Sheet {
         "the first cell has to be a participant's number, or empty",
       )
       participants.add(participant)
-      repeats.retain(at => reader.row[at].to_float() == F64(participant))
+      for edit suspect in suspects { suspect.see(participant, reader.row[suspect.column]) }
+      suspects.retain(suspect => not suspect.has_other_number)
       rows.add_int(participant)
     }
 
@@ -60,15 +58,45 @@ pub fn parse(text: Str) -> Sheet {
     rows.push('\n')
   }
 
-  if not participants.is_empty() and repeats.first() is some(at) {
+  if suspects.first_where(suspect => suspect.is_repeat()) is some(repeat) {
     fail error.new(
       422,
-      "Column {at + 1} repeats the participants' numbers. Remove it.",
+      "Column {repeat.column + 1} repeats the participants' numbers. Remove it.",
       code: "bad_table",
     )
   }
 
   Sheet { columns, participants: participants.keys(), rows }
+}
+
+// With fewer, a trial's or a group's number too often matches by chance.
+const telling_matches = 3
+
+// A later column, which may turn out to repeat the first. A repeat wouldn't be recoded.
+type Suspect {
+  column: Size,
+  is_named_alike: Bool,
+  matched: List<Participant> = [],  // the first few whose own numbers it holds
+  has_gap: Bool = false,
+  has_other_number: Bool = false,
+}
+
+fn Suspect.new(column: Size, name: Str) -> Suspect {
+  Suspect { column, is_named_alike: name.lower_ascii().contains("participant") }
+}
+
+fn Suspect.see(edit self, participant: Participant, cell: Str) {
+  match cell.to_float() {
+    none => @has_gap = true
+    some(number) if number != F64(participant) => @has_other_number = true
+    some(_) => if @matched.size < telling_matches { @matched.push_unique(participant) }
+  }
+}
+
+// Joining two tables often repeats the first column whole, under a name like its own.
+fn Suspect.is_repeat(self) -> Bool {
+  needed = if @is_named_alike and not @has_gap { 1 } else { telling_matches }
+  not @has_other_number and @matched.size >= needed
 }
 
 fn next_row(edit reader: csv.Reader) -> Bool {
