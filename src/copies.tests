@@ -177,3 +177,37 @@ test "codes give away neither a participant's number nor their place in another 
     expect not listed.has(cleo.get("/copies/{elsewhere}").text_at("participants.0"))
   })
 }
+
+test "a title or a column is refused if it has a participant's whole account name" {
+  with_server(() => {
+    (lab, cleo) = (open_lab(), sign_up("cleo"))
+    dataset = lab.derive(lab.record_three())
+    _ = lab.recruit("p04", full_name: "Ann Holt")
+    for title in ["Gaze without vberg", "OMAR77 excluded"] {
+      expect is_refused(lab.try_share(dataset, "cleo", title: title), 422, "names_someone")
+    }
+
+    expect is_refused(lab.upload(dataset, "participant,vberg_offset\n1,2\n"), 422, "names_someone")
+    for title in ["omar", "omar778", "vbergs", "p04", "From rita to cleo"] {
+      given = created(lab.try_share(dataset, "cleo", title: title))
+      expect cleo.get("/copies/{given}").text_at("title") == title
+    }
+  })
+}
+
+test "a title or a column with an account that's enrolled later is withheld from then on" {
+  with_server(() => {
+    (lab, cleo) = (open_lab(), sign_up("cleo"))
+    dataset = lab.derive(lab.record_three())
+    expect lab.upload(dataset, "participant,x,jdoe9_x\n,1,2\n").status() == 204
+    given = created(lab.try_share(dataset, "cleo", title: "Before jdoe9"))
+    _ = lab.recruit("jdoe9", full_name: "Joan Smith")
+    expect cleo.get("/copies/{given}").text_at("title") == "(withheld)"
+    expect cleo.get("/copies").text_at("items.0.title") == "(withheld)"
+    expect cleo.get("/copies/{given}/table").body == "participant,x,withheld_3\n,1,2\n"
+
+    // The researcher's account is shown even if she takes part.
+    expect lab.post("/participants", `{"account":"rita","name":"Rita Moe"}`).status() == 201
+    expect cleo.get("/copies/{given}").text_at("researcher") == "rita"
+  })
+}
