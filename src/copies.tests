@@ -211,3 +211,55 @@ test "a title or a column with an account that's enrolled later is withheld from
     expect cleo.get("/copies/{given}").text_at("researcher") == "rita"
   })
 }
+
+// Each is a character, and the same in its other case. The first five are letters or digits.
+const alphabet: List<(Text, Text)> = [
+  ("k", "K"),
+  ("Ж", "ж"),
+  ("é", "É"),
+  ("7", "7"),
+  ("٣", "٣"),
+  ("_", "_"),
+  (".", "."),
+]
+
+type Letter = Int where 0 <= it <= 6
+type AccountName = List<Letter> where 3 <= it.size <= 6
+type Beside = List<Letter> where it.size <= 2
+
+fn stands_alone(account: [Letter], text: [Letter]) -> Bool {
+  for start in 0..=text.size - account.size {
+    end = start + account.size
+    is_apart = (start == 0 or text[start - 1] >= 5) and (end == text.size or text[end] >= 5)
+    if is_apart and text[start..end] == account { return true }
+  }
+
+  false
+}
+
+test "a text is withheld and refused exactly if a long enough account name stands alone in it" (
+  account: AccountName,
+  before: Beside,
+  after: Beside,
+  is_cut_short: Bool,
+) {
+  letters = before + account[..account.size - if is_cut_short { 1 } else { 0 }] + after
+  name = account.map(letter => copy alphabet[letter].0).join("")
+  text = "x " + letters.map(letter => copy alphabet[letter].1).join("")
+  is_found = account.size >= 4 and stands_alone(account, letters)
+  with_server(() => {
+    (lab, cleo) = (open_lab(), sign_up("cleo"))
+    dataset = lab.derive([lab.record(lab.recruit("vera"))])
+    (csv, spare) = ("participant,{text}\n", lab.derive([dataset]))
+    expect lab.upload(dataset, csv).status() == 204
+    given = created(lab.try_share(dataset, "cleo", title: text))
+
+    _ = lab.recruit(name, full_name: "Joan Smith")
+    expect cleo.get("/copies/{given}").text_at("title")
+      == if is_found { "(withheld)" } else { text }
+    expect cleo.get("/copies/{given}/table").body
+      == if is_found { "participant,withheld_2\n" } else { csv }
+    expect lab.try_share(dataset, "cleo", title: text).status() == if is_found { 422 } else { 201 }
+    expect lab.upload(spare, csv).status() == if is_found { 422 } else { 204 }
+  })
+}
