@@ -7,8 +7,8 @@ SPEC.md is a short brief. These are the choices that its owner is most likely to
   One account can store 5 GiB of tables, so a stranger can stop everyone from registering anything.
   Memory is kept for withdrawals, but a full disk, or a flood of withdrawals from the stranger's own
   volunteers, could still get a large one refused. The alternative is to approve each researcher.
-- **Is a screen for names enough?** It misses a nickname, an account's name, another spelling
-  (`Mueller` for Müller), a short name in a longer word (`vberg`, `Veras`), and part of a name that
+- **Is a screen for names enough?** It misses a nickname, another spelling
+  (`Mueller` for Müller), a short name in a longer word (`Veras`), and part of a name that
   was enrolled with no space (小明 of 王小明). A looser match would refuse ordinary words, as "the" for
   Tao He. The sure way is to show collaborators no text that a researcher wrote.
 - **May one person be both a collaborator and a volunteer in a study?** Yes, and as a volunteer they
@@ -39,7 +39,8 @@ SPEC.md is a short brief. These are the choices that its owner is most likely to
 2. The moment I narrow my consent, the affected downloads stop, and each affected item has an order.
 3. My receipt says "complete" only when every affected item is accounted for by whoever holds it.
 4. Only I can widen my consent, and doing so brings back nothing that was withdrawn.
-5. A collaborator never sees my name, and knows me by a code that nobody else is given.
+5. A collaborator never sees my name, and knows me by a code that nobody else is given. They're
+   shown no title or column in which my name or my account name is found.
 6. My receipt lists what was published from my data before I withdrew.
 7. Nobody sees or changes a study, a consent or a copy that isn't theirs.
 8. A copy's table has exactly its dataset's rows, and where my rows stand among other people's
@@ -71,6 +72,9 @@ SPEC.md is a short brief. These are the choices that its owner is most likely to
   from any participant's name. Case, accents and strokes (ø, ł) are ignored. It's also found when run
   together, as in `veraberg` or `gazeBerg`. Inside a longer word with no capital to mark it, a name
   has to have at least six letters, or be in a script with no case.
+- They're also refused if they have a participant's whole account name, in any case, with no letter
+  or digit directly before or after it. An account name of under four characters doesn't count.
+- The service's own words aren't screened: `participant`, `(withheld)` and the like of `withheld_3`.
 - A table is uploaded once. A cell is a number, `NA`, `NaN` or empty. A row's participant has to be
   a contributor, or be left empty. A column's name begins with a letter.
 - A table is refused if a later column has `participant` in its name and repeats every row's number.

@@ -112,7 +112,8 @@ numbers are those of the rules in NOTES.md.
   whatever its volunteer permits today. A dataset that an earlier version registered may have more
   uses than its sources.
 - **Names (5).** A stored name is only read for the study's researcher, or to look for it in a text.
-  A collaborator is shown no copy's title or column's name in which a name is found. Names make no
+  A collaborator is shown no copy's title or column's name in which a name is found. Here a name is
+  a participant's enrolled name or their account's. Names make no
   other difference to a copy's details or its header, or to a refusal of either. Finding a name is
   only tested, and NOTES.md says what it misses. So is that names make no other difference to the
   list of copies, and that the two routes which show copies add nothing of their own.

@@ -30,14 +30,13 @@ pub fn read_person(researcher: Researcher, stored: Private<Person>) -> Person? {
 // What's returned can only say whether a text has a name in it, so it's for any caller's request.
 pub fn names_in(state: State, study: Str) -> Names {
   reader = private_rows.read_as(study)
-  Names(
-    state.people.all().under(study).values().filter_map(stored => copy stored.read(reader)?.name)
-  )
+  people = state.people.all().under(study).values().filter_map(stored => copy stored.read(reader))
+  Names(people.map(person => copy person.name), people.map(person => copy person.account_name))
 }
 
-// Whether any of these texts, which a collaborator will see, has a participant's name in it. This
-// is asked before the write. If someone is enrolled in between, the text is withheld when it's
-// shown.
+// Whether any of these texts, which a collaborator will see, has a participant's name or account in
+// it. This is asked before the write. If someone is enrolled in between, the text is withheld when
+// it's shown.
 pub fn Researcher.finds_name(self, state: State, texts: [Text]) -> Bool {
   known = names_in(state, @study)
   texts.any(text => known.appear_in(text))

@@ -36,11 +36,13 @@ fn set_up_customer(name: Str) -> Customer {
   recalled = lab.share(dataset, collaborator.name, [:present])
   _ = lab.post("/copies/{recalled}/recall", "")
   _ = collaborator.post("/copies/{recalled}/deletion", "")
+
+  // The pilot's account name would be refused in a copy's title or a column, if it stood alone.
   given =
-    created(lab.try_share(dataset, collaborator.name, [:share, :present], title: "{name}'s gaze"))
+    created(lab.try_share(dataset, collaborator.name, [:share, :present], title: "{name}s gaze"))
   _ = lab.get("/copies/{given}/codes")
   _ = collaborator.get("/copies/{given}")
-  _ = lab.upload(dataset, "participant,{name}\n1,0.5\n")
+  expect lab.upload(dataset, "participant,{name}s\n1,0.5\n").status() == 204
   _ = lab.download(dataset, :present)
   _ = collaborator.get("/copies/{given}/table")
 
@@ -50,7 +52,7 @@ fn set_up_customer(name: Str) -> Customer {
   late = `{"title":"Poster","use":"present","published_at":"2027-01-01T00:00:00Z"}`
   _ = collaborator.post("/copies/{given}/publications", late)
   _ = lab.post("/datasets/{dataset}/publications", late)
-  _ = lab.try_share(dataset, name, [:present], title: "{name}'s own")
+  _ = created(lab.try_share(dataset, name, [:present], title: "{name}s own"))
   _ = lab.replace(merged, [dataset])
   Customer {
     people: [lab.researcher, volunteer.client, leaver.client, collaborator],

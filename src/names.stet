@@ -1,25 +1,25 @@
-// Finding a participant's name in the few texts that a collaborator is shown.
+// Finding a participant's name, or their account's, in the few texts that a collaborator is shown.
 import text_search
 import unicode
 
 // A shorter name turns up in ordinary words by chance, as Ma Li does in "normalized".
 const distinctive_letters = 6
 
-// The ways to write a study's participants' names. Those in `inner` are also looked for inside
-// longer words. They're sorted, and none is the start of another.
-pub type Names { whole: Set<Text>, inner: List<Text> }
+const min_account_chars = 4
 
-pub fn Names.new(full_names: [Text]) -> Names {
-  var whole = Set<Text>(), inner = List<Text>()
+// The ways to write a study's participants' names. Those in `inner` are also looked for inside
+// longer words. `accounts` has their accounts' names, as `with_edges` writes them.
+pub type Names { whole: Set<Text>, inner: Needles, accounts: Needles }
+
+pub fn Names.new(full_names: [Text], account_names: [Text] = []) -> Names {
+  var whole = Set<Text>()
   for name in Set.of(full_names) { whole.extend(spellings(name)) }
 
   distinctive = whole.filter(it => it.char_count() >= distinctive_letters or is_unspaced(it))
-  for spelling in distinctive.keys().sorted() {
-    is_redundant = inner.last() is some(shorter) and spelling.starts_with(shorter)
-    if not is_redundant { inner.push(spelling) }
-  }
-
-  Names { whole, inner }
+  accounts = account_names
+    .filter(name => name.char_count() >= min_account_chars)
+    .map(name => with_edges(name))
+  Names { whole, inner: Needles(distinctive.keys()), accounts: Needles(accounts) }
 }
 
 // The words of a name, and the ways in which people run them together.
@@ -49,8 +49,9 @@ fn is_unspaced(word: Str) -> Bool {
 }
 
 pub fn Names.appear_in(self, text: Str) -> Bool {
-  words_of(text).any(word => @whole.has(word) or @appear_inside(word))
+  words_of(text).any(word => @whole.has(word) or @inner.appear_in(word))
     or words_of(split_at_capitals(text)).any(word => @whole.has(word))
+    or @accounts.appear_in(with_edges(text))
 }
 
 // A text was free of names when it was written, but someone may have been enrolled since.
@@ -58,16 +59,52 @@ pub fn Names.screen(self, text: Str, stand_in: Str) -> Text {
   if @appear_in(text) { stand_in } else { text }
 }
 
-fn Names.appear_inside(self, word: Str) -> Bool {
-  for start in 0..word.size {
-    rest = word.slice(start, word.size) else continue  // It's inside a character.
+// Texts to look for anywhere inside another. They're sorted, and none is the start of another.
+type Needles { sorted: List<Text> }
 
-    // Only the last spelling that doesn't sort after `rest` can be its start.
-    after = @inner.partition_point(spelling => spelling <= rest)
-    if after > 0 and rest.starts_with(@inner[after - 1]) { return true }
+fn Needles.new(texts: [Text]) -> Needles {
+  var sorted = List<Text>()
+  for needle in texts.sorted() {
+    is_redundant = sorted.last() is some(shorter) and needle.starts_with(shorter)
+    if not is_redundant { sorted.push(needle) }
+  }
+
+  Needles { sorted }
+}
+
+fn Needles.appear_in(self, text: Str) -> Bool {
+  for start in 0..text.size {
+    rest = text.slice(start, text.size) else continue  // It's inside a character.
+
+    // Only the last needle that doesn't sort after `rest` can be its start.
+    after = @sorted.partition_point(needle => needle <= rest)
+    if after > 0 and rest.starts_with(@sorted[after - 1]) { return true }
   }
 
   false
+}
+
+// No account's name has this character.
+const edge = "\n"
+
+// A text without its case, and with an edge at each end and on each side of whatever isn't a letter
+// or a digit. So one such text is inside another just where no letter or digit is next to it.
+fn with_edges(text: Str) -> Text {
+  var edged = copy edge
+  for c in without_case(text).chars {
+    if unicode.is_letter(c) or unicode.is_digit(c) {
+      edged.push_char(c)
+    } else {
+      edged.add("{edge}{c}{edge}")
+    }
+  }
+
+  edged + edge
+}
+
+// Folding alone wouldn't pair the Turkish ı with I, or İ with i.
+fn without_case(text: Str) -> Text {
+  unicode.nfc(unicode.fold_full(unicode.upper(unicode.nfd(text))).replace("i\u{307}", "i"))
 }
 
 // The runs of letters in a text, without their case or accents.

@@ -113,3 +113,57 @@ test "the search inside a word finds what a plain search does" (names: List<Shor
   text = "の{in_two_letters(word)}"
   expect Names(spelled_names).appear_in(text) == spelled_names.any(name => text.contains(name))
 }
+
+test "an account's name is found with its punctuation, and only where it stands alone" {
+  names =
+    Names([], ["v.berg", "_kim_", "ann@lab.org", "yıldız", "ipek", "straße", "josé", "王小明王"])
+  expect names.appear_in(
+    each(
+      "(V.Berg)",
+      "x__kim_",
+      "to ann@lab.org.",
+      "YILDIZ",
+      "İPEK",
+      "STRASSE",
+      "jose\u{301}",
+      "「王小明王」",
+    )
+  )
+  expect not names.appear_in(
+    each(
+      "v berg",
+      "vberg",
+      "x_kim_",
+      "_kim_2",
+      "ann",
+      "İv.berg",
+      "e\u{301}ipek",
+      "jose",
+      "の王小明王",
+    )
+  )
+}
+
+test "an account's name with any cased letter is found in either case, but not beside that letter" {
+  missed = characters_in("LC").filter(letter => {
+    name = "zq{letter}7"
+    written = [unicode.upper(name), unicode.lower(name), unicode.nfd(name)]
+    not written.all(text => Names([], [name]).appear_in("{text} gaze"))
+      or Names([], ["vberg"]).appear_in("vberg{letter}")
+  })
+
+  expect missed == []
+}
+
+type Bits = List<Bool> where it.size <= 6
+
+test "the search for accounts finds what a plain search does" (
+  accounts: List<Bits>,
+  bits: List<Bool>,
+) {
+  names = accounts.map(account => account.map(bit => if bit { "a" } else { "-" }).join(""))
+  text = bits.map(bit => if bit { "A" } else { "-" }).join("")
+  padded = "-{text.lower_ascii()}-"
+  expect Names([], names).appear_in(text)
+    == names.any(name => name.size >= 4 and padded.contains("-{name}-"))
+}
