@@ -1,3 +1,4 @@
+import json
 import server/scenarios { kill, start }
 import ./scenes { is_refused, open_lab, sign_up, with_server }
 
@@ -28,5 +29,30 @@ test "an account runs up to 20 studies, which are listed in pages" {
     next = rita.get("/studies?limit=15").text_at("next")
     rest = rita.get("/studies?limit=15&from={next}")
     expect rest.int_at("items.size") == 5 and rest.json_at("next") == "null"
+  })
+}
+
+const study_key = "correct-horse-battery"
+
+fn with_key(key: Str) -> Text { json.object().put("title", "Gaze").put("key", key).finish() }
+
+test "once a key is set, a study needs it to begin, and one that's begun goes on without it" {
+  with_server(() => {
+    (lab, otto) = (open_lab(), sign_up("otto"))
+    start(["STUDY_KEY={study_key}"])
+    for client in [lab.researcher, otto] {
+      before = client.get("/studies").body
+      for body in [`{"title":"Gaze"}`, with_key("correct-horse-batter")] {
+        expect is_refused(client.post("/studies", body), 403, "not_approved")
+      }
+
+      expect client.get("/studies").body == before
+      expect client.post("/studies", with_key(study_key)).status() == 201
+    }
+
+    start(["STUDY_KEY=another key, as long"])
+    expect is_refused(otto.post("/studies", with_key(study_key)), 403, "not_approved")
+    vera = lab.recruit("vera")
+    expect vera.receipt(vera.withdraw()).text_at("status") == "complete"
   })
 }
