@@ -56,3 +56,41 @@ test "once a key is set, a study needs it to begin, and one that's begun goes on
     expect vera.receipt(vera.withdraw()).text_at("status") == "complete"
   })
 }
+
+// What a caller might send as the key.
+type Attempt = right | missing | prefix(u8) | padded(Text, Text) | capitals | any_json(json.Tree)
+
+fn Attempt.body(self) -> Text {
+  match self {
+    :right => with_key(study_key)
+    :missing => `{"title":"Gaze"}`
+    :prefix(size) => with_key(study_key[..Int(size) % study_key.size])
+    :padded(before, after) => with_key("{before}{study_key}{after}")
+    :capitals => with_key(study_key.upper_ascii())
+    :any_json(value) => "\{\"title\":\"Gaze\",\"key\":{value.json()}}"
+  }
+}
+
+type Attempts = List<Attempt> where it.size <= 10
+
+test "a study is saved exactly if no key is set, or the very one is sent" (
+  is_set: Bool,
+  attempts: Attempts,
+) {
+  with_server(() => {
+    if is_set { start(["STUDY_KEY={study_key}"]) }
+    otto = sign_up("otto")
+    var begun = 0
+    for attempt in attempts {
+      reply = otto.post("/studies", attempt.body())
+      if not is_set or attempt.body() == with_key(study_key) {
+        expect reply.status() == 201
+        begun += 1
+      } else {
+        expect is_refused(reply, 403, "not_approved")
+      }
+
+      expect otto.get("/studies").int_at("items.size") == begun
+    }
+  })
+}
