@@ -3,10 +3,6 @@
 ## Open questions
 SPEC.md is a short brief. These are the choices that its owner is most likely to want changed.
 
-- **Who may run a study?** Anyone who signs up, and they may enroll any account or give it a copy.
-  One account can store 5 GiB of tables, so a stranger can stop everyone from registering anything.
-  Memory is kept for withdrawals, but a full disk, or a flood of withdrawals from the stranger's own
-  volunteers, could still get a large one refused. The alternative is to approve each researcher.
 - **Is a screen for names enough?** It misses a nickname, another spelling
   (`Mueller` for Müller), a short name in a longer word (`Veras`), and part of a name that
   was enrolled with no space (小明 of 王小明). A looser match would refuse ordinary words, as "the" for
@@ -45,8 +41,14 @@ SPEC.md is a short brief. These are the choices that its owner is most likely to
 7. Nobody sees or changes a study, a consent or a copy that isn't theirs.
 8. A copy's table has exactly its dataset's rows, and where my rows stand among other people's
    depends only on that collaborator's codes.
+9. Where `STUDY_KEY` is set, nobody begins a study without it. It's never shown, logged or saved.
 
 ## Other rules
+**Studies**
+- With no `STUDY_KEY`, anyone may begin a study, and `key` is ignored, whatever JSON it is.
+- With one, a `POST /studies` that repeats an `idempotency-key` gets 409 `already_done`, and not its
+  first reply. Telling a repeat apart would mean saving a hash of the key.
+
 **Consent**
 - A researcher can enroll any account, or give it a copy. An enrollment permits nothing at first.
 - A withdrawal that the researcher records can only take uses away.

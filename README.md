@@ -14,6 +14,10 @@ It listens on http://127.0.0.1:8080 and keeps its data in data/. `HOST`, `PORT` 
 those, and `HOSTS` lists the names that it answers to. The data isn't encrypted, so encrypt the disk.
 It's all held in memory too, and may take half of `STET_MEMORY`, which defaults to the machine's.
 
+**Set `STUDY_KEY` on any server that others can reach,** and hand it to your researchers. Without it,
+anyone who signs up can begin a study and fill the server. It needs at least 16 characters, or the
+server won't start. Only beginning a study takes it, so you can change it at any restart.
+
 This follows one volunteer from consent to a complete withdrawal. It needs curl and jq.
 
 ```sh
@@ -66,7 +70,8 @@ A page may be short, so read on until `next` is null. An error is `{error, messa
 | `POST /copies/:id/deletion` | Confirms that a suspended copy is deleted |
 | `POST /copies/:id/publications` `{title, use, published_at?}` | Registers a talk or a paper |
 
-A researcher begins with `POST /studies` `{title}`, and has `GET /studies` and `GET /studies/:study`.
+A researcher begins with `POST /studies` `{title, key?}`, and has `GET /studies` and
+`GET /studies/:study`. Where `STUDY_KEY` is set, a missing or wrong `key` gets 403 `not_approved`.
 
 | A researcher, under `/studies/:study` | |
 |-|-|
@@ -125,6 +130,10 @@ numbers are those of the rules in NOTES.md.
   or dated before the withdrawal. That a valid one is accepted, and the details that a receipt shows
   of each, are only tested. No collaborator registers more than their share.
 - **Studies (7).** A study stays with the researcher who began it.
+- **The key (9).** On a server that has a key, `POST /studies` writes nothing unless the key that it
+  was sent is exactly that one, and no other route makes the secret for a new study's codes. Reading
+  the key from the setting and from the body is only tested, and so is that it's never shown, logged
+  or saved.
 - **Fair use.** Names are never gathered during a write, and a page of copies gathers those of at
   most five studies. Apart from sign-ins, consents, withdrawals, recalls, confirmations and waivers,
   no route calls `database.write` except through `room.write`. That this leaves room for a

@@ -6,5 +6,7 @@ limits src/main.stet
   may read $BACKUP_SENT
   // `including` lets an operator link a subfolder to another disk, which they name in MORE_DATA.
   may edit ($DATA or data) including $MORE_DATA
+  // STUDY_KEY is never shown, logged or saved.
+  only src/study_key may use settings.Secret.expose
   // A change that called this would be left out of the proof that the ledger stays sound.
   nobody may use saved_state.Tx.skip_proof

@@ -1,6 +1,7 @@
 // Who may do what. Handlers get their keys from the values made here, and don't test the caller
 // themselves. Whatever isn't the caller's gets 404, as if it didn't exist.
 import error
+import settings
 import server/http { SignedIn }
 import server/private_rows { Private }
 import ./items { Account, Item, Participant }
@@ -8,6 +9,18 @@ import ./ledger { Withdrawal }
 import ./names { Names }
 import ./permitted { Uses }
 import ./state { Person, State }
+import ./study_key { StudyKey }
+
+// Refuses a caller who may not begin a study.
+pub fn check_approved(sent_key: Text?) {
+  claim last StudyKey.admits(_, sent) returned is_admitted
+    and sent == sent_key
+    and succeeds == is_admitted
+
+  if not settings.Given<StudyKey>.get().admits(sent_key) {
+    fail error.new(403, "Beginning a study needs this server's key.", code: "not_approved")
+  }
+}
 
 // A caller who runs this study.
 pub check Researcher { pub readonly study: Text, pub readonly account: Account }

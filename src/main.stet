@@ -14,6 +14,7 @@ import server/saved_state
 import ./access
 import ./accounts
 import ./catalog
+import ./codes
 import ./consents
 import ./copies
 import ./downloads
@@ -26,6 +27,7 @@ import ./room
 import ./sharing
 import ./state { database }
 import ./studies
+import ./study_key
 import ./withdrawals
 
 // A participant's name can only be read for the researcher who runs their study, or to look for
@@ -57,6 +59,9 @@ claim never uses saved_state.Database.write except [
   withdrawals.record,
 ]
 
+// A new study needs a key for its codes, and only the route that asks for STUDY_KEY makes one.
+claim never uses codes.new_key except [studies.begin]
+
 fn add_routes(edit router: http.Router<Text>) {
   accounts.add_routes(edit router)
   studies.add_routes(edit router)
@@ -80,7 +85,8 @@ fn sign_in(request: http.SignInRequest) -> auth.SignIn<Text> {
 // A withdrawn table mustn't stay in the store's files for the usual day.
 const store_options = saved_state.Options { erase_within: 1h }
 
-// HOSTS lists the names that the server answers to, and DATA is the folder for its data.
+// HOSTS lists the names that the server answers to, and DATA is the folder for its data. If
+// STUDY_KEY is set, beginning a study needs it.
 pub fn main() {
   system.private_file_modes()  // so that this machine's other users can't read what it saves
   host = settings.host("HOST") else "127.0.0.1"
@@ -89,7 +95,8 @@ pub fn main() {
 
   // Check the settings first, since opening the data may upgrade it, and that can't be undone.
   http_config.validate(host)
-  with saved_state.Store = database.open(store_options) {
+  key = study_key.from_settings()
+  with settings.Given = settings.give(key), saved_state.Store = database.open(store_options) {
     cores.each(config.core_count(port), _ => {
       http.serve(
         host,

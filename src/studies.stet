@@ -1,6 +1,7 @@
 // A researcher's studies.
 import error
-import json { Json }
+import json { Json, RawJson }
+import settings
 import server/http { Created, Reply, Request, Response, SignedIn }
 import server/verbs { Verbs }
 import ./access
@@ -9,19 +10,31 @@ import ./items { Account }
 import ./paging { Listing, Wanted }
 import ./room
 import ./state { database, Study, Title }
+import ./study_key { StudyKey }
 
 const max_studies = 20
 
 pub fn add_routes(edit router: http.Router<Text>) {
-  router.write("POST /studies", begin)
+  // A request with an idempotency key would have its hash saved, and the study key is part of that.
+  has_secret = settings.Given<StudyKey>.get().is_set()
+  router.with(http.Options { sensitive: has_secret }, group => group.write("POST /studies", begin))
+
   router.read("GET /studies", list)
   router.read("GET /studies/:study", show)
 }
 
-data NewStudy is Json { title: Title }
+// `key` may be any JSON, since it's ignored on a server that has none.
+data NewStudy is Json { title: Title, key: RawJson? = none }
 data StudyView is Json { id: Text, title: Text }
 
+fn NewStudy.sent_key(self) -> Text? { json.try_decode<Text>((try @key).text()) }
+
 fn begin(caller: SignedIn<Text>, request: Request, new: NewStudy) -> Response {
+  claim before room.write(_, _, _) {
+    any access.check_approved(sent) returned _ { sent == new.sent_key() }
+  }
+
+  access.check_approved(new.sent_key())
   room.write(request, caller, (state, tx) => {
     if state.studies.count_by(it => it.researcher, tx.user_id) >= max_studies {
       fail error.conflict("An account can run {max_studies} studies.", code: "over_quota")
