@@ -1,34 +1,7 @@
 # Notes
 
 ## Open questions
-SPEC.md is a short brief. These are the choices that its owner is most likely to want changed.
-
-- **Is a screen for names enough?** It misses a nickname, another spelling
-  (`Mueller` for Müller), a short name in a longer word (`Veras`), and part of a name that
-  was enrolled with no space (小明 of 王小明). A looser match would refuse ordinary words, as "the" for
-  Tao He. The sure way is to show collaborators no text that a researcher wrote.
-- **May one person be both a collaborator and a volunteer in a study?** Yes, and as a volunteer they
-  see the study's title and those of its publications, which aren't screened. Screening them would
-  let that person test names, by publishing titles and reading their receipt. Likewise a collaborator
-  sees the researcher's account's name, even if the researcher takes part too. The alternative is to
-  refuse a second role.
-- **Does a recording lose a withdrawn use for good?** No. It gets no order while its volunteer permits
-  anything, and serves that use again if they permit it again. The alternative is to treat it as a
-  dataset, so that the researcher confirms each restriction, and a new use needs a new recording.
-- **What if a collaborator never answers?** Only whoever holds a copy can confirm its deletion, so
-  the withdrawal stays open. The researcher can't vouch for them.
-- **Does a withdrawal wait for rebuilds?** No. It waits until every affected recording, dataset and
-  copy is deleted or out of the withdrawn use. A rebuild serves the researcher, and may come later.
-- **Does sharing or a talk need consent to analysis too?** No, the three uses are independent. So a
-  dataset can be made for talks alone, from a volunteer who allows only talks.
-- **Can a dataset have a use that its source lacks?** No, whether the source lost it or was
-  registered without it. Otherwise a withdrawn use could come back through another dataset. To get
-  that use, go back to the recordings. A dataset that an earlier version registered with such a use
-  keeps it, for as long as everyone in it permits that. It could be taken away at the next start.
-- **What if someone is enrolled whose name is already in a title or a column?** They're enrolled,
-  and from then on collaborators see `(withheld)` for that title, and `withheld_3` for a third column.
-  One who saw the old text can guess that it names a newcomer, who is never in that copy. Refusing
-  the enrollment would give nothing away, but would shut that volunteer out of the study.
+None.
 
 ## Rules that must always hold
 1. My data is used only in ways that I allow today, however many datasets it has passed through.
@@ -51,6 +24,9 @@ SPEC.md is a short brief. These are the choices that its owner is most likely to
 
 **Consent**
 - A researcher can enroll any account, or give it a copy. An enrollment permits nothing at first.
+- The three uses are independent, so neither sharing nor a talk needs consent to analysis.
+- A dataset has no use that a source lacks. One that an earlier version registered with such a use
+  keeps it, for as long as everyone in it permits that.
 - A withdrawal that the researcher records can only take uses away.
 - The volunteer's name and receipts are kept after a full withdrawal, as the record of it. Accounts
   can't be deleted, and passwords can't be reset.
@@ -58,31 +34,40 @@ SPEC.md is a short brief. These are the choices that its owner is most likely to
 
 **What a withdrawal affects**
 - A recording is to be deleted only when its volunteer permits nothing. Until then it serves
-  whatever they permit, including uses that they add later.
+  whatever they permit, including uses that they add later or permit again.
 - A dataset loses the withdrawn uses for good, and keeps its others. With none left it's to be
   deleted, nothing more can be made from it, and its table is removed. That leaves the store's files
   within an hour, but not their backups.
 - A copy is to be deleted if its holder was granted a withdrawn use, or if sharing is withdrawn.
 - A withdrawal also waits for an item that an earlier withdrawal or a recall has already suspended.
-- A rebuild is ordered for each lost use that one of the dataset's recordings still allows.
+- Only a copy's holder can confirm its deletion. If they never answer, the withdrawal stays open.
+- A rebuild is ordered for each lost use that one of the dataset's recordings still allows. A
+  withdrawal doesn't wait for it.
 
 **Copies and tables**
 - Only a dataset can be copied, and a copy can't be passed on or be a source. It has to be accounted
   for even if it was never downloaded.
 - A collaborator has one code for a participant throughout a study.
-- A copy's title and a table's column names are refused if they have a word, other than an initial,
-  from any participant's name. Case, accents and strokes (ø, ł) are ignored. It's also found when run
-  together, as in `veraberg` or `gazeBerg`. Inside a longer word with no capital to mark it, a name
-  has to have at least six letters, or be in a script with no case.
-- They're also refused if they have a participant's whole account name, in any case, with no letter
-  or digit directly before or after it. An account name of under four characters doesn't count.
-- The service's own words aren't screened: `participant`, `(withheld)` and the like of `withheld_3`.
 - A table is uploaded once. A cell is a number, `NA`, `NaN` or empty. A row's participant has to be
   a contributor, or be left empty. A column's name begins with a letter.
 - A table is refused if a later column has `participant` in its name and repeats every row's number.
 - It's also refused if any later column holds the row's own number for at least three participants,
   and no other number in a participant's row. `2.0` is 2, and `NA`, `NaN` and empty cells are
   ignored. The refusal names the leftmost such column. Saved tables aren't checked again.
+
+**Names**
+- A copy's title and a table's column names are refused if they have a word, other than an initial,
+  from any participant's name. Case, accents and strokes (ø, ł) are ignored. It's also found when run
+  together, as in `veraberg` or `gazeBerg`. Inside a longer word with no capital to mark it, a name
+  has to have at least six letters, or be in a script with no case.
+- They're also refused if they have a participant's whole account name, in any case, with no letter
+  or digit directly before or after it. An account name of under four characters doesn't count.
+- Someone whose name or account name is already in a title or a column can still be enrolled. From
+  then on collaborators see `(withheld)` for that title, and `withheld_3` for a third column.
+- The service's own words aren't screened: `participant`, `(withheld)` and the like of `withheld_3`.
+- One person may be both a collaborator and a volunteer in a study. As a volunteer they see its title
+  and those of its publications, which aren't screened.
+- A collaborator sees the researcher's account name, even if the researcher takes part too.
 
 **Publications**
 - A receipt lists every earlier publication from the volunteer's data, whatever its use.

@@ -3,7 +3,7 @@
 An HTTP service that follows each volunteer's consent through recordings, derived datasets and
 shared copies. A volunteer permits any of three uses: `analyze`, `share` and `present` (in talks).
 When they narrow that, the affected downloads stop, the service orders deletions and rebuilds, and
-the volunteer gets a receipt. NOTES.md has the open questions, the finer rules and the limits.
+the volunteer gets a receipt. NOTES.md has the finer rules and the quotas.
 
 ## Running it
 
@@ -118,10 +118,10 @@ numbers are those of the rules in NOTES.md.
   uses than its sources.
 - **Names (5).** A stored name is only read for the study's researcher, or to look for it in a text.
   A collaborator is shown no copy's title or column's name in which a name is found. Here a name is
-  a participant's enrolled name or their account's. Names make no
-  other difference to a copy's details or its header, or to a refusal of either. Finding a name is
-  only tested, and NOTES.md says what it misses. So is that names make no other difference to the
-  list of copies, and that the two routes which show copies add nothing of their own.
+  a participant's enrolled name or their account's. Names make no other difference to a copy's
+  details or its header, or to a refusal of either. Gathering a study's names and finding one are
+  only tested. So is that names make no other difference to the list of copies, and that the two
+  routes which show copies add nothing of their own.
 - **Codes (5).** In every row that a collaborator downloads, the number in the first cell is replaced
   by a code that's made for that collaborator. The other cells are unchanged, even if one holds that
   number. That the codes last, and differ between people and between studies, is only tested.
@@ -154,7 +154,16 @@ erasing a withdrawn table, and breaking off a download that's under way.
 - test/largest.py runs the largest tables, stalled downloads, and a stranger who slows down or fills
   up the server. slow/full_study.sh adds a study at every limit.
 
-The service can't see anyone's disk. It trusts the researcher to register each dataset's true
-sources, and each holder to delete what they say they have, and to date a publication truly. Gaze
-data can itself identify a person, and two collaborators with the same rows could match them by
-their values.
+## Limits that remain
+- The service can't see anyone's disk. It trusts the researcher to register each dataset's true
+  sources, and each holder to delete what they say they have, and to date a publication truly.
+- Gaze data can itself identify a person. Two collaborators can still match their copies by equal
+  measurements, or by a column that's only derived from the numbers, such as the number plus 100.
+  So they can by the numbers themselves, in a column that NOTES.md's rules let through or in a table
+  that was saved before those rules.
+- The screen for names misses nicknames, other spellings (`Mueller` for Müller), a short name in a
+  longer word (`Veras`), and part of a name that was enrolled with no space (小明 of 王小明).
+- A collaborator who saw a title or a column before it was withheld can guess that it names a
+  newcomer, who is never in that copy.
+- Whoever can begin a study can fill the server's memory or its disk. Memory is kept for
+  withdrawals, but a full disk, or a flood of withdrawals, could still get a large one refused.
