@@ -140,7 +140,7 @@ test "each collaborator gets exactly the dataset's rows, placed by their own cod
     dataset = lab.derive(lab.record_three())
     header = if has_values { "participant,x\n" } else { "participant\n" }
     rows = List.filled_by(owners.size, at => {
-      (owners[at], if has_values { ",{owners.size - at}\n" } else { "\n" })
+      (owners[at], if has_values { ",{owners.size - at}.5\n" } else { "\n" })
     })
 
     // A blank line would be skipped, so an empty cell is quoted.
