@@ -15,6 +15,14 @@ None.
 8. A copy's table has exactly its dataset's rows, and where my rows stand among other people's
    depends only on that collaborator's codes.
 9. Where `STUDY_KEY` is set, nobody begins a study without it. It's never shown, logged or saved.
+10. A rebuilt table has exactly the remaining people's rows, and none from anyone who has withdrawn
+    one of its uses.
+11. The service keeps my rows of a dataset only for a use that I haven't withdrawn. Kept rows never
+    get a withdrawal refused.
+12. A run completes no order, and accounts for nothing on my receipt.
+
+In 10 and 11, and under "Separable datasets", someone has *withdrawn* a use if they took it away
+after that dataset was registered, even if they've permitted it again.
 
 ## Other rules
 **Studies**
@@ -37,7 +45,7 @@ None.
   whatever they permit, including uses that they add later or permit again.
 - A dataset loses the withdrawn uses for good, and keeps its others. With none left it's to be
   deleted, nothing more can be made from it, and its table is removed. That leaves the store's files
-  within an hour, but not their backups.
+  within an hour, but not their backups. A separable one's rows may be kept, as below.
 - A copy is to be deleted if its holder was granted a withdrawn use, or if sharing is withdrawn.
 - A withdrawal also waits for an item that an earlier withdrawal or a recall has already suspended.
 - Only a copy's holder can confirm its deletion. If they never answer, the withdrawal stays open.
@@ -54,6 +62,24 @@ None.
 - It's also refused if any later column holds the row's own number for at least three participants,
   and no other number in a participant's row. `2.0` is 2, and `NA`, `NaN` and empty cells are
   ignored. The refusal names the leftmost such column. Saved tables aren't checked again.
+
+**Separable datasets**
+- A separable dataset's source datasets are separable too, and its table has no row that's nobody's.
+  Only a dataset's details have `separable`, and not a recording's or a copy's.
+- Once it has no use left, a participant's rows are kept while its rebuild is open for a use that
+  they haven't withdrawn, even if its deletion is confirmed. A withdrawal, a waiver or a replacement
+  that ends this removes them, and they leave the store's files within an hour.
+- Kept rows and their header count toward the 256 MiB. The header is kept while a run could keep
+  anyone, so if those who remain had no rows, the new table is just the header.
+- A run's dataset has the old title, and the remaining people's recordings, oldest first. Its uses
+  are those that the old one was registered with, less any that someone remaining has withdrawn. Its
+  rows keep their uploaded order. Neither its table nor its copies' titles are checked again.
+- A run replaces each copy that a withdrawal ended, deleted or not, if the new dataset has all the
+  uses that it was given. A copy is replaced once at most, and never once it's been recalled.
+  Recalling a copy that's already been replaced doesn't recall its replacement.
+- A run is judged by the study as it would be afterwards: the rows that it frees don't count, and
+  each new copy is an item with one source. A full server's 507 comes after every refusal but
+  `over_quota`.
 
 **Names**
 - A copy's title and a table's column names are refused if they have a word, other than an initial,
