@@ -30,6 +30,7 @@ pub data ItemView is Json {
   uses: List<Use>,
   status: Status,
   replaced_by: List<Text>,
+  separable: Bool?,  // only for a dataset
 }
 
 pub fn view(ledger: Ledger, study: Str, id: Str) -> ItemView {
@@ -45,6 +46,7 @@ pub fn view(ledger: Ledger, study: Str, id: Str) -> ItemView {
     uses: ledger.allowed_uses(study, item).list(),
     status: item.status(),
     replaced_by: item.replacements,
+    separable: if item.kind == :dataset { some(item.is_separable) } else { none },
   }
 }
 
@@ -76,6 +78,7 @@ data NewDataset is Json {
   sources: Sources,
   uses: List<Use>? = none,
   replaces: Text? = none,
+  separable: Bool = false,
 }
 
 fn add_dataset(caller: SignedIn<Text>, request: Request, study: Str, new: NewDataset) -> Response {
@@ -86,6 +89,7 @@ fn add_dataset(caller: SignedIn<Text>, request: Request, study: Str, new: NewDat
       entry,
       Set.of(new.sources).keys(),
       new.uses.map(listed => Uses.of(listed)),
+      new.separable,
     )
     if new.replaces is some(old_id) { state.ledger.note_replacement(study, old_id, entry.id) }
     Created(view(state.ledger, study, entry.id)).respond()

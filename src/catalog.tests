@@ -69,3 +69,19 @@ test "a dataset needs sources from its own study" {
     expect lab.try_derive([]).status() == 400
   })
 }
+
+test "a dataset is separable only if it's said to be, and all its source datasets are" {
+  with_server(() => {
+    lab = open_lab()
+    recordings = lab.record_three()
+    (separable, pooled) = (lab.derive_separable(recordings), lab.derive(recordings))
+    expect lab.get("/items/{separable}").json_at("separable") == "true"
+    expect lab.get("/items/{pooled}").json_at("separable") == "false"
+    expect not lab.get("/items/{recordings[0]}").contains("separable")
+
+    expect lab.try_derive([separable]).json_at("separable") == "false"
+    expect lab.try_derive_separable([separable, recordings[0]]).json_at("separable") == "true"
+    expect is_refused(lab.try_derive_separable([separable, pooled]), 422, "not_separable")
+    expect is_refused(lab.try_derive_separable(["missing"]), 422, "no_such_source")
+  })
+}

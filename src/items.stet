@@ -27,6 +27,7 @@ pub data Item {
   confirmations: List<Confirmation> = [],
   to_rebuild: Uses = no_uses,  // what a dataset has lost, and has no replacement for
   replacements: List<Text> = [],
+  is_separable: Bool = false,  // Each of a dataset's rows is from its own participant's data alone.
 } where uses.is_within(held_for)
 
 pub data Loss { at: Moment, uses: Uses }

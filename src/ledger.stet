@@ -106,7 +106,13 @@ pub fn Ledger.add_recording(edit self, entry: Entry, participant: Participant) {
 }
 
 // With no `wanted` uses, the dataset is for all that its contributors permit and its sources have.
-pub fn Ledger.add_dataset(edit self, entry: Entry, sources: [Text], wanted: Uses?) {
+pub fn Ledger.add_dataset(
+  edit self,
+  entry: Entry,
+  sources: [Text],
+  wanted: Uses?,
+  is_separable: Bool = false,
+) {
   claim if (old self).is_sound() { @is_sound() }
   claim if succeeds { @sources.row((entry.study, entry.id)) == sources }
 
@@ -119,6 +125,10 @@ pub fn Ledger.add_dataset(edit self, entry: Entry, sources: [Text], wanted: Uses
   }
 
   contributors = @contributors_to(entry.study, sources)
+  if is_separable and not sources.all(id => @can_be_separated(entry.study, id)) {
+    fail error.new(422, "Its source datasets have to be separable too.", code: "not_separable")
+  }
+
   common = @common_uses(entry.study, contributors)
   inherited = @inherited_uses(entry.study, sources)
   chosen = wanted else common.intersection(inherited)
@@ -130,7 +140,11 @@ pub fn Ledger.add_dataset(edit self, entry: Entry, sources: [Text], wanted: Uses
     )
   }
 
-  @register(entry, :dataset, contributors, chosen, sources)
+  @register(entry, :dataset, contributors, chosen, sources, is_separable)
+}
+
+fn Ledger.can_be_separated(self, study: Str, id: Str) -> Bool {
+  @items.get((study, id)) is some(source) and (source.kind == :recording or source.is_separable)
 }
 
 // Closes the old dataset's rebuild, for the uses that the new one has.
@@ -232,6 +246,7 @@ fn Ledger.register(
   contributors: [Participant],
   initial: Uses,
   sources: [Text],
+  is_separable: Bool = false,
 ) {
   if @items.count_under(entry.study) >= max_items {
     fail error.conflict("A study can have {max_items} items.", code: "over_quota")
@@ -245,6 +260,7 @@ fn Ledger.register(
     contributors,
     uses: initial,
     held_for: initial,
+    is_separable,
   }
 
   @items.insert((entry.study, entry.id), item)

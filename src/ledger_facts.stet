@@ -84,6 +84,7 @@ spec fn is_narrowed(was: Item?, now: Item?, is_affected: Bool, kept: Uses, at: M
     and now is some(item)
     and item.kind == earlier.kind
     and item.contributors == earlier.contributors
+    and item.is_separable == earlier.is_separable
     and item.held_for == earlier.held_for
     and item.confirmations == earlier.confirmations
     and item.uses.is_within(earlier.uses)

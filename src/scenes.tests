@@ -80,6 +80,15 @@ pub fn Lab.derive(self, sources: [Text], wanted: List<Use>? = none) -> Text {
   created(@try_derive(sources, wanted))
 }
 
+pub fn Lab.try_derive_separable(self, sources: [Text]) -> Reply {
+  body = json.object().put("title", "{@name}'s samples").put("sources", copy sources)
+  @post("/datasets", body.put("separable", true).finish())
+}
+
+pub fn Lab.derive_separable(self, sources: [Text]) -> Text {
+  created(@try_derive_separable(sources))
+}
+
 // What an item may be used for, as JSON.
 pub fn Lab.uses_of(self, id: Str) -> Text { @get("/items/{id}").json_at("uses") }
 

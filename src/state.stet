@@ -231,6 +231,7 @@ fn only_shrank(was: Item, now: Item) -> Bool {
   now.kind == was.kind
     and now.holder == was.holder
     and now.contributors == was.contributors
+    and now.is_separable == was.is_separable
     and now.uses.is_within(was.uses)
     and now.held_for.is_within(was.held_for)
 }

@@ -98,6 +98,7 @@ test "an item never regains a use" {
     Item { ..item, uses: no_uses },
   )
   expect not only_shrank(item, Item { ..item, contributors: [] })
+  expect not only_shrank(item, Item { ..item, is_separable: true })
 }
 
 // "d" is a dataset that Rita made from "r".
