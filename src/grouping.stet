@@ -1,11 +1,7 @@
 // A table's rows in the order that a collaborator gets them. They're gathered a part at a time,
 // since a whole second table for each slow download could use up the server's memory.
 import ./items { max_participants, Participant }
-
-// Whose a row is: a participant's number, or `nobody`.
-type Owner = Int where 0 <= it <= max_participants
-
-const nobody = 0
+import ./sheets { each_row, nobody, Owner }
 
 // `starts` is where each owner's rows begin in the grouped table, in bytes.
 pub type Grouping { owners: List<Owner>, starts: List<Size> }
@@ -39,20 +35,4 @@ pub fn Grouping.part(self, rows: Str, from: Size, size: Size) -> Text {
   var part = ""
   for owner in @owners { part.add(groups[owner]) }
   part
-}
-
-// Each row comes with its line feed. This runs once for each part, so it's a plain loop over bytes.
-inline fn each_row(rows: Str, visit: fn(Owner, Str)) {
-  var start = 0
-  while start < rows.size {
-    var at = start, owner = nobody
-    while rows[at].is_digit() {
-      owner = owner * 10 + Int(rows[at] - '0')
-      at += 1
-    }
-
-    end = at + rows.bytes[at..].find_or_end('\n') + 1
-    visit(owner, rows[start..end])
-    start = end
-  }
 }

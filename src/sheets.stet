@@ -3,7 +3,7 @@
 import csv
 import error
 import unicode
-import ./items { Participant }
+import ./items { max_participants, Participant }
 
 const max_columns = 1_000
 
@@ -133,6 +133,27 @@ pub fn header(columns: [Text]) -> Text {
   var line = ""
   csv.add_exact_row(edit line, columns, ',', :lf)
   line
+}
+
+// Whose a row is: a participant's number, or `nobody`.
+pub type Owner = Int where 0 <= it <= max_participants
+
+pub const nobody = 0
+
+// Each row comes with its line feed. A download runs this many times, so it's a plain loop.
+pub inline fn each_row<E>(rows: Str, visit: fn(Owner, Str) fails E) {
+  var start = 0
+  while start < rows.size {
+    var at = start, owner = nobody
+    while rows[at].is_digit() {
+      owner = owner * 10 + Int(rows[at] - '0')
+      at += 1
+    }
+
+    end = at + rows.bytes[at..].find_or_end('\n') + 1
+    visit(owner, rows[start..end])
+    start = end
+  }
 }
 
 const batch_bytes = 32_768

@@ -79,8 +79,8 @@ test "a table of nobody's rows repeats nobody's number" {
 
 // What a cell has in it, beside its row's number. A u8 picks the way to write that.
 type Cell = own(u8) | missing(u8) | other(u8)
-type Owner = Int where 0 <= it <= 4  // 0 is nobody.
-type Rows = List<(Owner, [u8; 3])> where it.size <= 12
+type DrawnOwner = Int where 0 <= it <= 4  // 0 is nobody.
+type Rows = List<(DrawnOwner, [u8; 3])> where it.size <= 12
 
 // Other numbers are rare, or hardly any column would be refused.
 fn cell_from(pick: u8) -> Cell {
