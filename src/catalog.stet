@@ -91,7 +91,7 @@ fn add_dataset(caller: SignedIn<Text>, request: Request, study: Str, new: NewDat
       new.uses.map(listed => Uses.of(listed)),
       new.separable,
     )
-    if new.replaces is some(old_id) { state.ledger.note_replacement(study, old_id, entry.id) }
+    if new.replaces is some(old_id) { state.note_replacement(study, old_id, entry.id) }
     Created(view(state.ledger, study, entry.id)).respond()
   })
 }

@@ -8,6 +8,7 @@ import ./grouping { Grouping }
 import ./items { Participant }
 import ./names { Names }
 import ./permitted { Use }
+import ./portions
 import ./room
 import ./sheets { Sheet }
 import ./shelf { Shelf }
@@ -37,6 +38,11 @@ fn upload(
   _ = access.researcher(database.state(), caller, study)  // A stranger's table isn't parsed.
   text = body.bytes.utf8() else fail error.new(422, "The table has to be UTF-8.", code: "bad_table")
   sheet = request.compute(() => Frozen.of(sheets.parse(text)))
+  split = database.read(request, state => {
+    dataset = state.ledger.items.get((study, id)) else return []
+    if dataset.is_separable { portions.split(sheet, dataset.contributors) } else { [] }
+  })
+
   has_name = database.read(request, state => {
     access.researcher(state, caller, study).finds_name(state, sheet.columns[1..])
   })
@@ -44,7 +50,7 @@ fn upload(
   room.write(request, caller, (state, _) => {
     researcher = access.researcher(state, caller, study)
     if has_name { fail access.names_someone() }
-    state.shelf.add(state.ledger, researcher.study, id, sheet)
+    state.shelf.add(state.ledger, researcher.study, id, sheet, split)
     http.empty(204)
   })
 }

@@ -86,6 +86,9 @@ pub fn Item.lost_after(self, use: Use, at: Moment) -> Bool {
   @losses.any(loss => loss.uses.has(use) and at < loss.at)
 }
 
+// The uses that a dataset has, or is to be rebuilt for. This only shrinks.
+pub fn Item.wanted_for(self) -> Uses { @uses.union(@to_rebuild) }
+
 // To `restrict` an item is to give up some of its uses, as by taking it out of one's slides.
 pub type Action = delete | restrict
 pub Action is Json

@@ -97,7 +97,7 @@ fn recordings_behind(ledger: Ledger, study: Str, id: Str) -> List<Text> {
 fn waive(caller: SignedIn<Text>, request: Request, study: Str, id: Str) -> Response {
   database.write(request, caller, (state, _) => {
     researcher = access.researcher(state, caller, study)
-    state.ledger.waive_rebuild(researcher.study, id)
+    state.waive_rebuild(researcher.study, id)
     http.empty(204)
   })
 }

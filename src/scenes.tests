@@ -1,6 +1,6 @@
 // Steps that the scenes share. A scene runs the real server on a simulated network, disk and clock.
 import json
-import server/scenarios { Reply, TestClient, anonymous, as_user }
+import server/scenarios { Reply, TestClient, anonymous, as_user, stored_rows }
 import ./main
 import ./permitted { Use }
 
@@ -146,4 +146,48 @@ pub fn Lab.record_three(self) -> List<Text> {
     ("lkim", "Lena Kim"),
   ]
   people.map(((account, name)) => @record(@recruit(account, full_name: name[..])))
+}
+
+// Vera, Umar and Lena are participants 1, 2 and 3, and permit every use. `dataset` is separable, is
+// made from their recordings, and has the table `samples`. Cleo has a copy for analysis, and Carl a
+// later one for talks too.
+pub data Trio {
+  lab: Lab,
+  vera: Volunteer,
+  umar: Volunteer,
+  lena: Volunteer,
+  cleo: TestClient,
+  carl: TestClient,
+  recordings: List<Text>,
+  dataset: Text,
+  cleos: Text,
+  carls: Text,
+}
+
+pub const samples = "participant,x\n2,0.2\n1,0.4\n3,0.3\n2,0.6\n1,0.1\n"
+
+pub fn open_trio(csv: Str = samples) -> Trio {
+  (lab, cleo, carl) = (open_lab(), sign_up("cleo"), sign_up("carl"))
+  (vera, umar, lena) = (lab.recruit("vera"), lab.recruit("umar"), lab.recruit("lena"))
+  recordings: List<Text> = [lab.record(vera), lab.record(umar), lab.record(lena)]
+  dataset = lab.derive_separable(recordings)
+  expect lab.upload(dataset, csv).status() == 204
+  (cleos, carls) = (lab.share(dataset, "cleo"), lab.share(dataset, "carl", [:analyze, :present]))
+  Trio { lab, vera, umar, lena, cleo, carl, recordings, dataset, cleos, carls }
+}
+
+pub fn Lab.waive(self, dataset: Str) -> Reply {
+  @researcher.delete("/studies/{@study}/rebuilds/{dataset}")
+}
+
+// The participants who have a portion of this dataset in the store.
+pub fn kept_in(dataset: Str) -> List<Int> {
+  stored_rows("shelf.portions").filter(row => row.key.contains(dataset)).map(row => {
+    json.parse(row.value).at("participant").int() catch _ { panic("a portion has a participant") }
+  })
+}
+
+// Whether the store has any part of this dataset's table.
+pub fn is_shelved(dataset: Str) -> Bool {
+  stored_rows().any(row => row.table.starts_with("shelf") and row.key.contains(dataset))
 }

@@ -2,20 +2,50 @@
 // which asks the ledger each time.
 import error
 import server/store
+import ./history { History }
 import ./ledger { Ledger, not_permitted }
-import ./permitted { Use }
+import ./permitted { Use, Uses }
+import ./portions { Portion }
 import ./sheets { Sheet }
 
 const max_study_bytes = 256 << 20
 
-// By study and dataset. A Frozen sheet is shared with a download, and not copied for it.
-pub type Shelf { sheets: store.Table<(Text, Text), Frozen<Sheet>> = store.Table() }
+// A study, a dataset and a participant.
+pub type PortionKey = (Text, Text, Int)
+
+pub type Shelf {
+  // By study and dataset. A Frozen sheet is shared with a download, and not copied for it.
+  sheets: store.Table<(Text, Text), Frozen<Sheet>> = store.Table(),
+  // A separable table is also saved in portions, which outlast its sheet. A withdrawal then only
+  // has to remove some. If it had to rewrite a study's tables, it could be refused for its size.
+  portions: store.Table<PortionKey, Frozen<Portion>, store.InMemory, PortionIndexes> =
+    store.Table(),
+  // The columns of each table that has a portion left.
+  headers: store.Table<(Text, Text), List<Text>> = store.Table(),
+}
+
 pub Shelf is store.Tables
+
+pub data PortionIndexes { dataset: store.Index<(Text, Text)> }
+
+pub PortionIndexes is store.Indexes<PortionKey, Frozen<Portion>> {
+  fn add_keys(edit self, key: PortionKey, portion: Frozen<Portion>) {
+    @dataset.add_amount((key.0, key.1), portion.size)
+  }
+}
 
 pub fn Shelf.new() -> Shelf { Shelf {} }
 
-// A table is never replaced, so that a copy always means the same rows.
-pub fn Shelf.add(edit self, ledger: Ledger, study: Str, id: Str, take sheet: Frozen<Sheet>) {
+// A table is never replaced, so that a copy always means the same rows. A separable one comes
+// with the portions that it was `split` into.
+pub fn Shelf.add(
+  edit self,
+  ledger: Ledger,
+  study: Str,
+  id: Str,
+  take sheet: Frozen<Sheet>,
+  split: [Frozen<Portion>] = [],
+) {
   claim @sheets.differs_only_at(old @sheets, (study, id))
   claim if succeeds {
     (old @sheets).row((study, id)) is none
@@ -40,12 +70,27 @@ pub fn Shelf.add(edit self, ledger: Ledger, study: Str, id: Str, take sheet: Fro
     )
   }
 
-  stored = @sheets.all().under(study).values().sum(other => other.size())
-  if stored + sheet.size() > max_study_bytes {
+  if @bytes_in(study) + sheet.size() > max_study_bytes {
     fail error.conflict("A study can have 256 MiB of tables.", code: "over_quota")
   }
 
   @sheets.insert((study, id), sheet)
+  if dataset.is_separable {
+    @headers.insert((study, id), sheet.columns)
+    for portion in split { @portions.insert((study, id, portion.participant), portion) }
+  }
+}
+
+// A table counts once: as its sheet while it has one, and then as what's kept of it.
+fn Shelf.bytes_in(self, study: Str) -> Int {
+  var total = @sheets.all().under(study).values().sum(sheet => sheet.size())
+  for header in @headers.all().under(study) {
+    if @sheets.has(header.key()) { continue }
+    total += header.read(columns => columns.sum(name => name.size))
+    total += @portions.sum_by(it => it.dataset, header.key())
+  }
+
+  total
 }
 
 // The table of a dataset, or of the dataset that a copy was made from.
@@ -81,6 +126,31 @@ pub fn Shelf.discard_unusable(edit self, ledger: Ledger, study: Str, ids: [Text]
   for id in ids {
     if ledger.items.get((study, id))?.uses.is_empty() == true { @sheets.remove((study, id)) }
   }
+}
+
+// After a withdrawal. Nobody else's rows can go then, since what a dataset loses is to be rebuilt.
+pub fn Shelf.discard_withdrawn(edit self, ledger: Ledger, study: Str, participant: Int) {
+  history = History(ledger, study, participant)
+  for (_, id) in ledger.items.keys_in(:under(study)) {
+    if @portions.has((study, id, participant)) {
+      @discard_if_unwanted(ledger, (study, id, participant), history.since(id))
+    }
+  }
+}
+
+// After a dataset's rebuild is closed for some uses, by a waiver or a replacement.
+pub fn Shelf.discard_unwanted(edit self, ledger: Ledger, study: Str, id: Str) {
+  for key in @portions.keys_in(:under((study, id))) {
+    @discard_if_unwanted(ledger, key, History(ledger, study, key.2).since(id))
+  }
+}
+
+fn Shelf.discard_if_unwanted(edit self, ledger: Ledger, key: PortionKey, withdrawn: Uses) {
+  dataset = (key.0, key.1)
+  wanted = ledger.items.read(dataset, it => it.wanted_for()) else panic("an item is never removed")
+  if not wanted.is_within(withdrawn) { return }
+  @portions.remove(key)
+  if @portions.count_under(dataset) == 0 { @headers.remove(dataset) }
 }
 
 pub fn Shelf.has(self, key: (Text, Text)) -> Bool { @sheets.has(key) }

@@ -202,7 +202,18 @@ pub State is saved_state.Stored {
 pub fn State.change_consent(edit self, choice: Choice) -> Withdrawal? {
   withdrawal = try @ledger.change_consent(choice)
   @shelf.discard_unusable(@ledger, choice.study, withdrawal.affected)
+  @shelf.discard_withdrawn(@ledger, choice.study, choice.participant)
   withdrawal
+}
+
+pub fn State.note_replacement(edit self, study: Str, old_id: Str, new_id: Str) {
+  @ledger.note_replacement(study, old_id, new_id)
+  @shelf.discard_unwanted(@ledger, study, old_id)
+}
+
+pub fn State.waive_rebuild(edit self, study: Str, id: Str) {
+  @ledger.waive_rebuild(study, id)
+  @shelf.discard_unwanted(@ledger, study, id)
 }
 
 // For a study's id that was read from another row.
