@@ -31,6 +31,8 @@ test "each write works for its owner, and from anyone else is refused and change
     veras = lab.record(vera)
     (dataset, merged) = (lab.derive([veras]), lab.derive([veras, lab.record(walt)]))
     spare = lab.derive([merged])
+    separable = lab.derive_separable([veras, lab.record(walt)])
+    _ = lab.upload(separable, "participant\n1\n2\n")
     (given, ordered) = (lab.share(dataset, "cleo"), lab.share(merged, "cleo"))
     _ = lab.share(dataset, "dave")
     _ = walt.withdraw([:present])
@@ -50,6 +52,7 @@ test "each write works for its owner, and from anyone else is refused and change
       Write(rita, "POST", "{study}/copies", shared.finish()),
       Write(rita, "POST", "{study}/copies/{given}/recall", ""),
       Write(rita, "POST", "{study}/orders/{merged}/confirmation", `{"keeps":["present"]}`),
+      Write(rita, "POST", "{study}/rebuilds/{separable}/run", `{}`),
       Write(rita, "DELETE", "{study}/rebuilds/{spare}", ""),
       Write(rita, "POST", "{study}/withdrawals", `{"participant":1,"withdraws":["share"]}`),
       Write(cleo, "POST", "/copies/{ordered}/publications", late),

@@ -70,7 +70,9 @@ fn add_recording(
   })
 }
 
-type Sources = List<Text> where 1 <= it.size <= 1_000, "must have 1 to 1,000 ids"
+pub const max_dataset_sources = 1_000
+
+type Sources = List<Text> where 1 <= it.size <= max_dataset_sources, "must have 1 to 1,000 ids"
 
 // Without `uses`, the dataset is for all that its sources allow.
 data NewDataset is Json {

@@ -86,6 +86,12 @@ pub fn Item.lost_after(self, use: Use, at: Moment) -> Bool {
   @losses.any(loss => loss.uses.has(use) and at < loss.at)
 }
 
+pub fn Item.registered_uses(self) -> Uses {
+  var registered = @uses
+  for loss in @losses { registered = registered.union(loss.uses) }
+  registered
+}
+
 // The uses that a dataset has, or is to be rebuilt for. This only shrinks.
 pub fn Item.wanted_for(self) -> Uses { @uses.union(@to_rebuild) }
 

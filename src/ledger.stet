@@ -275,7 +275,7 @@ pub fn Ledger.confirm(edit self, study: Str, id: Str, by: Str, keeps: Uses, now:
   @items.put((study, id), item)
 }
 
-fn no_rebuild() -> error.Error {
+pub fn no_rebuild() -> error.Error {
   error.conflict("There's no such dataset to rebuild for these uses.", code: "no_rebuild")
 }
 

@@ -24,6 +24,7 @@ import ./privacy
 import ./publications
 import ./rebuilds
 import ./room
+import ./runs
 import ./sharing
 import ./state { database }
 import ./studies
@@ -74,6 +75,7 @@ fn add_routes(edit router: http.Router<Text>) {
   copies.add_routes(edit router)
   downloads.add_routes(edit router)
   rebuilds.add_routes(edit router)
+  runs.add_routes(edit router)
   publications.add_routes(edit router)
   router.health("/healthz", () => true)
 }

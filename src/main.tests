@@ -54,6 +54,12 @@ fn set_up_customer(name: Str) -> Customer {
   _ = lab.post("/datasets/{dataset}/publications", late)
   _ = created(lab.try_share(dataset, name, [:present], title: "{name}s own"))
   _ = lab.replace(merged, [dataset])
+
+  _ = pilot.choose([:share, :present])
+  separable = lab.derive_separable([lab.record(volunteer), lab.record(pilot)])
+  expect lab.upload(separable, "participant,{name}s\n1,0.5\n2,0.25\n").status() == 204
+  _ = pilot.withdraw([:share])
+  _ = created(lab.run(separable, [:present]))
   Customer {
     people: [lab.researcher, volunteer.client, leaver.client, collaborator],
     refused: [(volunteer.client, "/studies/:study/*"), (collaborator, "/studies/:study/*")],
@@ -148,5 +154,6 @@ test "a collaborator can't learn a participant's name" {
       == 404
     expect cleo.post("{study}/orders/{dataset}/confirmation", `{"keeps":[]}`).status() == 404
     expect cleo.delete("{study}/rebuilds/{dataset}").status() == 404
+    expect cleo.post("{study}/rebuilds/{dataset}/run", `{}`).status() == 404
   })
 }

@@ -1,5 +1,6 @@
 // The datasets that have to be made again for the uses that they lost, and what to make them from.
 // A rebuild is closed by registering a dataset that `replaces` the old one, or by waiving it.
+// runs.stet makes that dataset for the researcher, if the old one is separable.
 import error
 import json { Json }
 import server/http { Request, Response, SignedIn }
@@ -42,6 +43,10 @@ fn Salvage.left_in(self, id: Str) -> Uses { @by_item.get(id) else panic("it has 
 // There's nothing to rebuild for a use that nobody in the dataset still allows.
 fn Salvage.due(self, id: Str, item: Item) -> Uses { item.to_rebuild.intersection(@left_in(id)) }
 
+pub fn listed_uses(ledger: Ledger, study: Str, id: Str, item: Item) -> Uses {
+  Salvage(ledger, study).due(id, item)
+}
+
 data Rebuild is Json { id: Text, title: Text, uses: List<Use> }
 
 // Each dataset comes after its sources, so this is an order to work in.
@@ -81,7 +86,7 @@ fn show(caller: SignedIn<Text>, request: Request, study: Str, id: Str) -> Plans 
   })
 }
 
-fn recordings_behind(ledger: Ledger, study: Str, id: Str) -> List<Text> {
+pub fn recordings_behind(ledger: Ledger, study: Str, id: Str) -> List<Text> {
   var recordings = List<Text>(), seen = Set<Text>(), waiting: List<Text> = [id]
   while waiting.pop() is some(next) {
     sources = ledger.sources_of(study, next)

@@ -176,6 +176,12 @@ pub fn open_trio(csv: Str = samples) -> Trio {
   Trio { lab, vera, umar, lena, cleo, carl, recordings, dataset, cleos, carls }
 }
 
+pub fn Lab.run(self, dataset: Str, wanted: List<Use>? = none) -> Reply {
+  var body = json.object()
+  if wanted is some(listed) { body = body.put("uses", listed) }
+  @post("/rebuilds/{dataset}/run", body.finish())
+}
+
 pub fn Lab.waive(self, dataset: Str) -> Reply {
   @researcher.delete("/studies/{@study}/rebuilds/{dataset}")
 }

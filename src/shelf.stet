@@ -81,6 +81,20 @@ pub fn Shelf.add(
   }
 }
 
+// Gives a dataset its own contributors' rows of the one that it has just replaced.
+pub fn Shelf.rebuild(edit self, ledger: Ledger, study: Str, old_id: Str, new_id: Str) {
+  columns = @headers.get((study, old_id)) else fail no_table()
+  remaining = ledger.item(study, new_id).contributors.map(participant => {
+    @portions.get((study, old_id, participant))
+      else panic("whoever remains has had their rows kept")
+  })
+
+  @discard_unwanted(ledger, study, old_id)  // This comes first, since it makes room.
+  @add(ledger, study, new_id, Frozen.of(portions.join(columns, remaining)), remaining)
+}
+
+pub fn Shelf.has_portions(self, study: Str, id: Str) -> Bool { @headers.has((study, id)) }
+
 // A table counts once: as its sheet while it has one, and then as what's kept of it.
 fn Shelf.bytes_in(self, study: Str) -> Int {
   var total = @sheets.all().under(study).values().sum(sheet => sheet.size())
@@ -112,8 +126,11 @@ pub fn Shelf.download(self, ledger: Ledger, study: Str, id: Str, use: Use) -> Fr
   item = ledger.item(study, id)
   if not ledger.allowed_uses(study, item).has(use) { fail not_permitted() }
   dataset = if item.kind == :shared_copy { ledger.sources_of(study, id)[0] } else { copy id }
-  @sheets.get((study, dataset))
-    else fail error.new(404, "The dataset has no table.", code: "no_table")
+  @sheets.get((study, dataset)) else fail no_table()
+}
+
+pub fn no_table() -> error.Error {
+  error.new(404, "The dataset has no table.", code: "no_table")
 }
 
 spec fn dataset_behind(ledger: Ledger, study: Str, id: Text) -> Text {

@@ -1,0 +1,103 @@
+// Running a separable dataset's rebuild, by dropping the rows of those who have withdrawn.
+import error
+import json { Json }
+import server/http { Created, Reply, Request, Response, SignedIn }
+import server/saved_state { Tx }
+import server/verbs { Verbs }
+import ./access
+import ./catalog { max_dataset_sources }
+import ./history { History }
+import ./items { Item, Participant }
+import ./ledger { Entry, Ledger, no_rebuild }
+import ./permitted { Use, Uses }
+import ./rebuilds
+import ./room
+import ./shelf
+import ./state { database, State }
+
+pub fn add_routes(edit router: http.Router<Text>) {
+  router.with(http.Options { cpu: 5s }, group => {
+    group.write("POST /studies/:study/rebuilds/:id/run", run)
+  })
+}
+
+// Without `uses`, it's for all that the rebuild lists.
+data NewRun is Json { uses: List<Use>? = none }
+data RunView is Json { id: Text, uses: List<Use>, left_out: List<Participant> }
+
+fn run(caller: SignedIn<Text>, request: Request, study: Str, id: Str, new: NewRun) -> Response {
+  asked = new.uses.map(listed => Uses.of(listed))
+
+  // These refusals come before a full server's.
+  if not room.is_left() {
+    _ = database.read(request, state => {
+      decide(state, access.researcher(state, caller, study).study, id, asked)
+    })
+  }
+
+  room.write(request, caller, (state, tx) => {
+    researcher = access.researcher(state, caller, study)
+    Created(carry_out(edit state, edit tx, researcher.study, id, asked)).respond()
+  })
+}
+
+fn carry_out(edit state: State, edit tx: Tx, study: Str, id: Str, asked: Uses?) -> RunView {
+  selection = decide(state, study, id, asked)
+  sources = recordings_of(state.ledger, study, id, selection.remaining)
+  if sources.size > max_dataset_sources {
+    fail error.conflict("A dataset can have {max_dataset_sources} sources.", code: "over_quota")
+  }
+
+  Item { title, holder, .. } = state.ledger.item(study, id)
+  entry = Entry { study, id: tx.new_id(), title, holder, at: tx.now }
+  state.ledger.add_dataset(entry, sources, selection.uses, is_separable: true)
+  state.ledger.note_replacement(study, id, entry.id)
+  state.shelf.rebuild(state.ledger, study, id, entry.id)
+  RunView { id: entry.id, uses: selection.uses.list(), left_out: selection.left_out }
+}
+
+// Who is in the new dataset, and what it's for.
+data Selection { remaining: Set<Participant>, left_out: List<Participant>, uses: Uses }
+
+fn decide(state: State, study: Str, id: Str, asked: Uses?) -> Selection {
+  dataset = state.ledger.item(study, id)
+  listed = rebuilds.listed_uses(state.ledger, study, id, dataset)
+  if listed.is_empty() { fail error.not_found() }
+  if not dataset.is_separable {
+    fail error.new(422, "The dataset isn't separable. Rebuild it by hand.", code: "not_separable")
+  }
+
+  wanted = asked else listed
+  if wanted.is_empty() or not wanted.is_within(listed) { fail no_rebuild() }
+
+  selection = select(state.ledger, study, id, dataset, wanted)
+  if selection.remaining.is_empty() {
+    fail error.conflict("Everyone has withdrawn one of those uses.", code: "nobody_left")
+  }
+
+  if not state.shelf.has_portions(study, id) { fail shelf.no_table() }
+  selection
+}
+
+fn select(ledger: Ledger, study: Str, id: Str, dataset: Item, wanted: Uses) -> Selection {
+  var remaining = Set<Participant>(), left_out = List<Participant>()
+  var allowed = dataset.registered_uses()
+  for participant in dataset.contributors {
+    withdrawn = History(ledger, study, participant).since(id)
+    if withdrawn.intersection(wanted).is_empty() {
+      _ = remaining.add(participant)
+      allowed = allowed.without(withdrawn)
+    } else {
+      left_out.push(participant)
+    }
+  }
+
+  Selection { remaining, left_out, uses: allowed }
+}
+
+fn recordings_of(ledger: Ledger, study: Str, id: Str, people: Set<Participant>) -> List<Text> {
+  rebuilds.recordings_behind(ledger, study, id).filter(recording => {
+    ledger.items.get((study, recording)) is some(item)
+      and item.contributors.all(it => people.has(it))
+  })
+}

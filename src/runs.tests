@@ -1,0 +1,145 @@
+import json
+import server/scenarios { stored_rows }
+import ./scenes {
+  created, is_refused, is_shelved, kept_in, Lab, open_trio, samples, Trio, with_server,
+}
+
+with scenarios
+
+const without_vera = "participant,x\n2,0.2\n3,0.3\n2,0.6\n"
+
+// Checks a run's reply, and returns the new dataset's id.
+fn rebuilt(reply: scenarios.Reply, allowed: [Use], left_out: [Int]) -> Text {
+  id = created(reply)
+  expect reply.json_at("uses") == json.encode(copy allowed)
+  expect reply.json_at("left_out") == json.encode(copy left_out)
+  id
+}
+
+fn all_shown(lab: Lab) -> List<Text> {
+  ["/items", "/rebuilds", "/orders", "/withdrawals"].map(path => lab.get(path).body)
+}
+
+test "a run drops the rows of whoever has withdrawn, and accounts for nothing" {
+  with_server(() => {
+    Trio { lab, vera, recordings, dataset, cleos, carls, .. } = open_trio()
+    withdrawal = vera.withdraw()
+    expect is_refused(lab.download(dataset, :analyze), 409, "not_permitted")
+    orders = lab.get("/orders").body
+
+    reply = lab.run(dataset)
+    id = rebuilt(reply, Use.all, [1])
+    details = lab.get("/items/{id}")
+    expect details.json_at("sources") == json.encode(copy recordings[1..])
+    expect details.text_at("title") == "rita's samples" and details.json_at("separable") == "true"
+    expect lab.download(id, :analyze).body == without_vera
+    expect lab.get("/items/{dataset}").json_at("replaced_by") == "[\"{id}\"]"
+    expect lab.get("/rebuilds").int_at("items.size") == 0 and lab.run(dataset).status() == 404
+    expect not is_shelved(dataset)
+
+    receipt = vera.receipt(withdrawal)
+    expect receipt.text_at("status") == "open" and receipt.int_at("outstanding.size") == 4
+    for at, item in [recordings[0], dataset, cleos, carls] {
+      expect receipt.text_at("outstanding.{at}.id") == item
+    }
+
+    expect lab.get("/orders").body == orders
+  })
+}
+
+test "a run leaves the old dataset and its copies the uses that they still have" {
+  with_server(() => {
+    Trio { lab, vera, cleo, dataset, cleos, .. } = open_trio()
+    _ = vera.withdraw([:analyze, :share])
+    reply = lab.run(dataset, [:share])
+    expect is_refused(reply, 409, "no_rebuild")
+    _ = rebuilt(lab.run(dataset), Use.all, [1])
+    expect cleo.get("/copies/{cleos}").text_at("status") == "active"
+    expect cleo.get("/copies/{cleos}/table").body.lines().size == 1 + 5
+    expect lab.download(dataset, :analyze).body == samples
+  })
+}
+
+test "a run for some uses loses those that someone remaining has withdrawn, and leaves them open" {
+  with_server(() => {
+    Trio { lab, vera, umar, dataset, .. } = open_trio()
+    _ = (vera.withdraw([:analyze, :present]), umar.withdraw([:analyze, :share]))
+    first = lab.run(dataset, [:share])
+    _ = rebuilt(first, [:analyze, :share], [1])
+    expect lab.get("/rebuilds").json_at("items.0.uses") == `["present"]`
+
+    second = lab.run(dataset)
+    id = rebuilt(second, [:analyze, :present], [2])
+    expect lab.download(id, :present).body == "participant,x\n1,0.4\n3,0.3\n1,0.1\n"
+  })
+}
+
+test "a withdrawal counts though the use is permitted again, unless it came before the dataset" {
+  with_server(() => {
+    Trio { lab, vera, umar, recordings, dataset, .. } = open_trio()
+    _ = (vera.withdraw([:share, :present]), vera.choose(Use.all))
+    expect lab.get("/rebuilds/{dataset}").json_at("plans.0.leave_out") == "[]"
+    reply = lab.run(dataset)
+    _ = rebuilt(reply, Use.all, [1])
+
+    later = lab.derive_separable(recordings)
+    _ = (lab.upload(later, samples), umar.withdraw())
+    _ = rebuilt(lab.run(later), Use.all, [2])
+  })
+}
+
+test "when each has withdrawn a different use, their rows are kept for the others" {
+  with_server(() => {
+    Trio { lab, vera, umar, lena, dataset, .. } = open_trio()
+    _ = vera.withdraw([:share, :present])
+    _ = umar.withdraw([:analyze, :present])
+    _ = lena.withdraw([:analyze, :share])
+    before = all_shown(lab)
+    expect is_refused(lab.run(dataset), 409, "nobody_left") and all_shown(lab) == before
+
+    first = lab.run(dataset, [:analyze])
+    for_analysis = rebuilt(first, [:analyze], [1])
+    _ = lena.withdraw()
+    expect kept_in(dataset) == [1, 2] and kept_in(for_analysis) == [2]
+    expect not stored_rows().any(row => row.value.contains(",0.3"))
+
+    second = lab.run(dataset, [:share])
+    id = rebuilt(second, [:share, :present], [2, 3])
+    expect lab.download(id, :share).body == "participant,x\n1,0.4\n1,0.1\n"
+  })
+}
+
+test "a run gets the first refusal that applies, and changes nothing" {
+  with_server(() => {
+    Trio { lab, vera, umar, lena, cleo, recordings, dataset, cleos, .. } = open_trio()
+    (pooled, bare) = (lab.derive(recordings), lab.derive_separable([dataset]))
+    expect is_refused(lab.run(pooled, []), 404, "not_found")
+    _ = vera.withdraw()
+
+    before = all_shown(lab)
+    expect is_refused(Lab { ..lab, researcher: cleo }.run(dataset), 404, "not_found")
+    for id in [recordings[0], cleos, "missing"] { expect is_refused(lab.run(id), 404, "not_found") }
+    expect is_refused(lab.run(pooled), 422, "not_separable")
+    expect is_refused(lab.run(pooled, []), 422, "not_separable")
+    expect is_refused(lab.run(bare, []), 409, "no_rebuild")
+    expect is_refused(lab.run(bare), 404, "no_table")
+    expect all_shown(lab) == before
+
+    // Nobody permits talks now, so that use isn't listed.
+    _ = (umar.withdraw([:analyze]), lena.withdraw([:share]))
+    expect is_refused(lab.run(bare, [:analyze, :present]), 409, "no_rebuild")
+    expect is_refused(lab.run(bare), 409, "nobody_left")
+  })
+}
+
+test "a rebuilt table isn't checked again, and may have no rows" {
+  (csv, expected) = each(
+    ("participant,trial\n1,7\n", "participant,trial\n"),
+    ("participant,participant_2\n1,7\n2,2\n", "participant,participant_2\n2,2\n"),
+  )
+  with_server(() => {
+    Trio { lab, vera, dataset, .. } = open_trio(csv)
+    _ = (vera.withdraw(), lab.recruit("tom", full_name: "Tom Trial"))
+    expect lab.download(created(lab.run(dataset)), :analyze).body == expected
+  })
+}
