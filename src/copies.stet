@@ -27,6 +27,7 @@ pub data CopyView is Json {
   researcher: Text,
   uses: List<Use>,
   status: Status,
+  replaced_by: List<Text>,
   participants: List<Text>? = none,  // their codes, which a list of copies leaves out
 }
 
@@ -37,6 +38,7 @@ fn view(state: State, collaborator: Collaborator, names: Names) -> CopyView {
     researcher: state.study(collaborator.study).researcher.name,
     uses: collaborator.allowed_uses(state).list(),
     status: collaborator.item.status(),
+    replaced_by: collaborator.item.replacements,
   }
 }
 

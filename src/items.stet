@@ -28,6 +28,8 @@ pub data Item {
   to_rebuild: Uses = no_uses,  // what a dataset has lost, and has no replacement for
   replacements: List<Text> = [],
   is_separable: Bool = false,  // Each of a dataset's rows is from its own participant's data alone.
+  is_recalled: Bool = false,   // The researcher has recalled this copy, perhaps after it had ended.
+  replaces: Text? = none,      // the copy that this one was given in place of
 } where uses.is_within(held_for)
 
 pub data Loss { at: Moment, uses: Uses }
@@ -90,6 +92,15 @@ pub fn Item.registered_uses(self) -> Uses {
   var registered = @uses
   for loss in @losses { registered = registered.union(loss.uses) }
   registered
+}
+
+// Whether this copy is to be given again, from a rebuilt dataset that has these uses.
+pub fn Item.is_replaceable(self, allowed: Uses) -> Bool {
+  @kind == :shared_copy
+    and @uses.is_empty()
+    and not @is_recalled
+    and @replacements.is_empty()
+    and @registered_uses().is_within(allowed)
 }
 
 // The uses that a dataset has, or is to be rebuilt for. This only shrinks.

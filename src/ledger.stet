@@ -116,14 +116,7 @@ pub fn Ledger.add_dataset(
   claim if (old self).is_sound() { @is_sound() }
   claim if succeeds { @sources.row((entry.study, entry.id)) == sources }
 
-  if @sources.all().under(entry.study).map(row => row.value().size).sum() + sources.size
-      > max_sources {
-    fail error.conflict(
-      "A study's items can have {max_sources} sources in all.",
-      code: "over_quota",
-    )
-  }
-
+  @check_source_quota(entry.study, sources.size)
   contributors = @contributors_to(entry.study, sources)
   if is_separable and not sources.all(id => @can_be_separated(entry.study, id)) {
     fail error.new(422, "Its source datasets have to be separable too.", code: "not_separable")
@@ -141,6 +134,15 @@ pub fn Ledger.add_dataset(
   }
 
   @register(entry, :dataset, contributors, chosen, sources, is_separable)
+}
+
+pub fn Ledger.check_source_quota(self, study: Str, added: Size) {
+  if @sources.all().under(study).map(row => row.value().size).sum() + added > max_sources {
+    fail error.conflict(
+      "A study's items can have {max_sources} sources in all.",
+      code: "over_quota",
+    )
+  }
 }
 
 fn Ledger.can_be_separated(self, study: Str, id: Str) -> Bool {
@@ -183,12 +185,42 @@ pub fn Ledger.add_copy(edit self, entry: Entry, dataset_id: Str, granted: Uses) 
   @register(entry, :shared_copy, dataset.contributors, needed, [dataset_id])
 }
 
+// This dataset's copies that are to be given again, oldest first.
+pub fn Ledger.replaceable_copies(self, study: Str, dataset_id: Str, allowed: Uses) -> List<Text> {
+  @items.keys_in(:under(study)).map(key => copy key.1).filter(id => {
+    @items.get((study, id))?.is_replaceable(allowed) == true
+      and @sources_of(study, id) == [dataset_id]
+  })
+}
+
+// Gives the old copy's holder a copy of this dataset, with the same title and uses.
+pub fn Ledger.replace_copy(
+  edit self,
+  study: Str,
+  old_id: Str,
+  new_id: Str,
+  dataset_id: Str,
+  at: Moment,
+) {
+  claim if (old self).is_sound() { @is_sound() }
+
+  var replaced = @item(study, old_id)
+  dataset = @item_of_kind(study, dataset_id, :dataset)
+  if not replaced.is_replaceable(dataset.uses) { fail not_permitted() }
+  entry = Entry { study, id: new_id, title: replaced.title, holder: replaced.holder, at }
+  given = replaced.registered_uses()
+  @register(entry, :shared_copy, dataset.contributors, given, [dataset_id], replaces: old_id)
+  replaced.replacements.push(new_id)
+  @items.put((study, old_id), replaced)
+}
+
 // Orders a copy's deletion, though no consent has changed.
 pub fn Ledger.recall(edit self, study: Str, id: Str, now: Moment) {
   claim if (old self).is_sound() { @is_sound() }
 
   var item = @item_of_kind(study, id, :shared_copy)
   item.narrow(no_uses, now)
+  item.is_recalled = true
   @items.put((study, id), item)
 }
 
@@ -247,6 +279,7 @@ fn Ledger.register(
   initial: Uses,
   sources: [Text],
   is_separable: Bool = false,
+  replaces: Text? = none,
 ) {
   if @items.count_under(entry.study) >= max_items {
     fail error.conflict("A study can have {max_items} items.", code: "over_quota")
@@ -261,6 +294,7 @@ fn Ledger.register(
     uses: initial,
     held_for: initial,
     is_separable,
+    replaces,
   }
 
   @items.insert((entry.study, entry.id), item)

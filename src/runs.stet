@@ -1,4 +1,5 @@
-// Running a separable dataset's rebuild, by dropping the rows of those who have withdrawn.
+// Running a separable dataset's rebuild, by dropping the rows of those who have withdrawn, and
+// giving its copies out again.
 import error
 import json { Json }
 import server/http { Created, Reply, Request, Response, SignedIn }
@@ -23,7 +24,7 @@ pub fn add_routes(edit router: http.Router<Text>) {
 
 // Without `uses`, it's for all that the rebuild lists.
 data NewRun is Json { uses: List<Use>? = none }
-data RunView is Json { id: Text, uses: List<Use>, left_out: List<Participant> }
+data RunView is Json { id: Text, uses: List<Use>, left_out: List<Participant>, copies: List<Text> }
 
 fn run(caller: SignedIn<Text>, request: Request, study: Str, id: Str, new: NewRun) -> Response {
   asked = new.uses.map(listed => Uses.of(listed))
@@ -53,7 +54,30 @@ fn carry_out(edit state: State, edit tx: Tx, study: Str, id: Str, asked: Uses?) 
   state.ledger.add_dataset(entry, sources, selection.uses, is_separable: true)
   state.ledger.note_replacement(study, id, entry.id)
   state.shelf.rebuild(state.ledger, study, id, entry.id)
-  RunView { id: entry.id, uses: selection.uses.list(), left_out: selection.left_out }
+  copies = replace_copies(edit state, edit tx, study, id, entry.id)
+  RunView { id: entry.id, uses: selection.uses.list(), left_out: selection.left_out, copies }
+}
+
+fn replace_copies(
+  edit state: State,
+  edit tx: Tx,
+  study: Str,
+  old_dataset: Str,
+  new_dataset: Str,
+) -> List<Text> {
+  allowed = state.ledger.item(study, new_dataset).uses
+  ended = state.ledger.replaceable_copies(study, old_dataset, allowed)
+  state.ledger.check_source_quota(study, ended.size)
+
+  var given = List<Text>()
+  for old_id in ended {
+    id = tx.new_id()
+    state.ledger.replace_copy(study, old_id, id, new_dataset, tx.now)
+    state.copies.insert((state.ledger.item(study, id).holder.id, id), study)
+    given.push(id)
+  }
+
+  given
 }
 
 // Who is in the new dataset, and what it's for.

@@ -1,5 +1,5 @@
 import json
-import server/scenarios { stored_rows }
+import server/scenarios { kill, start, stored_rows }
 import ./scenes {
   created, is_refused, is_shelved, kept_in, Lab, open_trio, samples, Trio, with_server,
 }
@@ -16,6 +16,13 @@ fn rebuilt(reply: scenarios.Reply, allowed: [Use], left_out: [Int]) -> Text {
   id
 }
 
+// Who holds each of a run's new copies.
+fn holders(lab: Lab, reply: scenarios.Reply) -> List<Text> {
+  List.filled_by(reply.int_at("copies.size"), at => {
+    lab.get("/items/{reply.text_at("copies.{at}")}").text_at("holder")
+  })
+}
+
 fn all_shown(lab: Lab) -> List<Text> {
   ["/items", "/rebuilds", "/orders", "/withdrawals"].map(path => lab.get(path).body)
 }
@@ -29,6 +36,7 @@ test "a run drops the rows of whoever has withdrawn, and accounts for nothing" {
 
     reply = lab.run(dataset)
     id = rebuilt(reply, Use.all, [1])
+    expect holders(lab, reply) == ["cleo", "carl"]
     details = lab.get("/items/{id}")
     expect details.json_at("sources") == json.encode(copy recordings[1..])
     expect details.text_at("title") == "rita's samples" and details.json_at("separable") == "true"
@@ -51,9 +59,11 @@ test "a run leaves the old dataset and its copies the uses that they still have"
   with_server(() => {
     Trio { lab, vera, cleo, dataset, cleos, .. } = open_trio()
     _ = vera.withdraw([:analyze, :share])
-    reply = lab.run(dataset, [:share])
-    expect is_refused(reply, 409, "no_rebuild")
-    _ = rebuilt(lab.run(dataset), Use.all, [1])
+    expect is_refused(lab.run(dataset, [:share]), 409, "no_rebuild")
+    reply = lab.run(dataset)
+    _ = rebuilt(reply, Use.all, [1])
+    expect holders(lab, reply) == ["carl"]
+    expect cleo.get("/copies/{cleos}").json_at("replaced_by") == "[]"
     expect cleo.get("/copies/{cleos}").text_at("status") == "active"
     expect cleo.get("/copies/{cleos}/table").body.lines().size == 1 + 5
     expect lab.download(dataset, :analyze).body == samples
@@ -62,14 +72,16 @@ test "a run leaves the old dataset and its copies the uses that they still have"
 
 test "a run for some uses loses those that someone remaining has withdrawn, and leaves them open" {
   with_server(() => {
-    Trio { lab, vera, umar, dataset, .. } = open_trio()
+    Trio { lab, vera, umar, dataset, carls, .. } = open_trio()
     _ = (vera.withdraw([:analyze, :present]), umar.withdraw([:analyze, :share]))
     first = lab.run(dataset, [:share])
     _ = rebuilt(first, [:analyze, :share], [1])
+    expect holders(lab, first) == ["cleo"]
     expect lab.get("/rebuilds").json_at("items.0.uses") == `["present"]`
 
     second = lab.run(dataset)
     id = rebuilt(second, [:analyze, :present], [2])
+    expect holders(lab, second) == [] and lab.get("/items/{carls}").json_at("replaced_by") == "[]"
     expect lab.download(id, :present).body == "participant,x\n1,0.4\n3,0.3\n1,0.1\n"
   })
 }
@@ -81,6 +93,7 @@ test "a withdrawal counts though the use is permitted again, unless it came befo
     expect lab.get("/rebuilds/{dataset}").json_at("plans.0.leave_out") == "[]"
     reply = lab.run(dataset)
     _ = rebuilt(reply, Use.all, [1])
+    expect holders(lab, reply) == ["cleo", "carl"]
 
     later = lab.derive_separable(recordings)
     _ = (lab.upload(later, samples), umar.withdraw())
@@ -105,6 +118,7 @@ test "when each has withdrawn a different use, their rows are kept for the other
 
     second = lab.run(dataset, [:share])
     id = rebuilt(second, [:share, :present], [2, 3])
+    expect holders(lab, first) == [] and holders(lab, second) == []
     expect lab.download(id, :share).body == "participant,x\n1,0.4\n1,0.1\n"
   })
 }
@@ -141,5 +155,52 @@ test "a rebuilt table isn't checked again, and may have no rows" {
     Trio { lab, vera, dataset, .. } = open_trio(csv)
     _ = (vera.withdraw(), lab.recruit("tom", full_name: "Tom Trial"))
     expect lab.download(created(lab.run(dataset)), :analyze).body == expected
+  })
+}
+
+test "kept rows and a recall outlast a kill, and the recalled copy isn't replaced" {
+  with_server(() => {
+    Trio { lab, vera, umar, dataset, carls, .. } = open_trio()
+    _ = vera.withdraw()
+    expect lab.confirm(dataset).status() == 204
+    expect lab.post("/copies/{carls}/recall", "").status() == 204
+    kill()
+    start([])
+    _ = umar.withdraw()
+
+    if each(false, true) {
+      expect lab.waive(dataset).status() == 204
+      expect lab.run(dataset).status() == 404 and not is_shelved(dataset)
+    } else {
+      reply = lab.run(dataset)
+      id = rebuilt(reply, Use.all, [1, 2])
+      expect lab.download(id, :analyze).body == "participant,x\n3,0.3\n"
+      expect holders(lab, reply) == ["cleo"]
+    }
+  })
+}
+
+test "a copy is replaced once, even if it's been deleted, and not if it was recalled earlier" {
+  with_server(() => {
+    Trio { lab, vera, umar, carl, dataset, cleos, carls, .. } = open_trio()
+    _ = lab.post("/copies/{cleos}/recall", "")
+    _ = vera.withdraw([:analyze, :share])
+    expect carl.post("/copies/{carls}/deletion", "").status() == 204
+    reply = lab.run(dataset)
+    expect holders(lab, reply) == ["carl"]
+
+    given = reply.text_at("copies.0")
+    details = carl.get("/copies/{given}")
+    expect details.text_at("title") == "Gaze table" and details.int_at("participants.size") == 2
+    expect details.json_at("uses") == `["analyze","present"]`
+    expect lab.get("/items/{given}").text_at("sources.0") == created(reply)
+
+    _ = vera.withdraw([:share])
+    _ = umar.withdraw([:share, :present])
+    again = lab.run(dataset)
+    _ = rebuilt(again, Use.all, [1, 2])
+    expect holders(lab, again) == []
+    expect lab.get("/items/{carls}").json_at("replaced_by") == "[\"{given}\"]"
+    expect carl.get("/copies").json_at("items.0.replaced_by") == "[\"{given}\"]"
   })
 }

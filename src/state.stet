@@ -125,9 +125,12 @@ pub State is saved_state.Stored {
       now is some(listed)
         and ledger.items.get(key) is some(item)
         and listed.is_empty() == (item.kind == :recording)
-        and listed.all(
-          id => before.ledger.items.get((key.0, id)) is some(source) and can_come_from(item, source)
-        )
+        and listed.all(id => {
+          // A run gives copies of the dataset that it registers. Any other source is older.
+          (item.kind == :shared_copy or before.ledger.items.has((key.0, id)))
+            and ledger.items.get((key.0, id)) is some(source)
+            and can_come_from(item, source)
+        })
     })
 
     kept_within_sources =
