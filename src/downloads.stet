@@ -111,7 +111,15 @@ fn download_copy(caller: SignedIn<Text>, edit out: http.Stream, request: Request
   }
 
   collaborator = access.collaborator(database.state(), caller, id)
-  columns = database.read(request, state => shown_columns(state, collaborator))
+  columns = database.read(request, state => {
+    shown = shown_columns(state, collaborator)  // A suspended copy gets this one's refusal.
+    if not state.ledger.are_earlier_copies_deleted(collaborator.study, collaborator.item) {
+      fail error.conflict("First delete the copies that this one replaces.", code: "delete_first")
+    }
+
+    shown
+  })
+
   key = database.state().study(collaborator.study).code_key
   own_codes = codes.by_number(key, caller.id, collaborator.item.contributors)
   order = codes.in_order(key, caller.id, collaborator.item.contributors)

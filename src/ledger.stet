@@ -214,6 +214,18 @@ pub fn Ledger.replace_copy(
   @items.put((study, old_id), replaced)
 }
 
+// Whether every copy that this one replaces, directly or not, is confirmed as deleted.
+pub fn Ledger.are_earlier_copies_deleted(self, study: Str, item: Item) -> Bool {
+  var next = copy item.replaces
+  while next is some(id) {
+    earlier = @items.get((study, id)) else panic("an item is never removed")
+    if earlier.status() != :deleted { return false }
+    next = earlier.replaces
+  }
+
+  true
+}
+
 // Orders a copy's deletion, though no consent has changed.
 pub fn Ledger.recall(edit self, study: Str, id: Str, now: Moment) {
   claim if (old self).is_sound() { @is_sound() }

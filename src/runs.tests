@@ -204,3 +204,38 @@ test "a copy is replaced once, even if it's been deleted, and not if it was reca
     expect carl.get("/copies").json_at("items.0.replaced_by") == "[\"{given}\"]"
   })
 }
+
+test "a new copy's table waits until every copy that it replaces is deleted" {
+  with_server(() => {
+    Trio { lab, vera, umar, cleo, carl, dataset, cleos, carls, .. } = open_trio()
+    _ = vera.withdraw()
+    first = lab.run(dataset)
+    (cleos_second, carls_second) = (first.text_at("copies.0"), first.text_at("copies.1"))
+    details = cleo.get("/copies/{cleos}")
+    expect details.text_at("status") == "suspended"
+    expect details.json_at("replaced_by") == "[\"{cleos_second}\"]"
+    expect is_refused(cleo.get("/copies/{cleos_second}/table"), 409, "delete_first")
+
+    expect cleo.post("/copies/{cleos}/deletion", "").status() == 204
+    pairs = lab.get("/copies/{cleos}/codes")
+    (umars, lenas) = (pairs.text_at("codes.1.code"), pairs.text_at("codes.2.code"))
+    rows = ["{umars},0.2\n{umars},0.6\n", "{lenas},0.3\n"].sorted()
+    expect cleo.get("/copies/{cleos_second}/table").body == "participant,x\n{rows.join("")}"
+
+    _ = umar.withdraw()
+    expect is_refused(carl.get("/copies/{carls_second}/table"), 409, "not_permitted")
+    second = lab.run(created(first))
+    _ = rebuilt(second, Use.all, [2])
+    expect holders(lab, second) == ["cleo", "carl"]
+
+    carls_third = second.text_at("copies.1")
+    earlier = [carls_second, carls]
+    for at in each([0, 1], [1, 0]) {
+      expect is_refused(carl.get("/copies/{carls_third}/table"), 409, "delete_first")
+      expect carl.post("/copies/{earlier[at]}/deletion", "").status() == 204
+    }
+
+    code = lab.get("/copies/{carls}/codes").text_at("codes.2.code")
+    expect carl.get("/copies/{carls_third}/table").body == "participant,x\n{code},0.3\n"
+  })
+}
