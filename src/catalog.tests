@@ -80,8 +80,9 @@ test "a dataset is separable only if it's said to be, and all its source dataset
     expect not lab.get("/items/{recordings[0]}").contains("separable")
 
     expect lab.try_derive([separable]).json_at("separable") == "false"
-    expect lab.try_derive_separable([separable, recordings[0]]).json_at("separable") == "true"
-    expect is_refused(lab.try_derive_separable([separable, pooled]), 422, "not_separable")
-    expect is_refused(lab.try_derive_separable(["missing"]), 422, "no_such_source")
+    expect lab.try_derive([separable, recordings[0]], is_separable: true).json_at("separable")
+      == "true"
+    expect is_refused(lab.try_derive([separable, pooled], is_separable: true), 422, "not_separable")
+    expect is_refused(lab.try_derive(["missing"], is_separable: true), 422, "no_such_source")
   })
 }

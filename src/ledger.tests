@@ -3,7 +3,7 @@
 import json
 import time
 import server/scenarios { minute, Reply, TestClient, wait }
-import ./scenes { is_refused, Lab, open_lab, sign_up, Volunteer, with_server }
+import ./scenes { created, is_refused, kept_in, Lab, open_lab, sign_up, Volunteer, with_server }
 
 type Person = Int where 0 <= it <= 2
 type Holder = rita | cleo | dave
@@ -16,9 +16,10 @@ fn listed(bits: Bits) -> List<Use> { Use.all.filter(use => (bits >> Int(use)) % 
 // A u8 picks one of the items so far, as `Model.pick` says.
 type Step =
   | record(Person)
-  | derive(u8, u8, wanted: Bits?)
+  | derive(u8, u8, wanted: Bits?, is_separable: Bool)
   | replace(replaced: u8, source: u8)
   | waive(u8)
+  | run(u8, wanted: Bits?)
   | share(u8, is_for_dave: Bool, granted: Bits)
   | recall(u8)
   | choose(Person, kept: Bits)
@@ -26,7 +27,7 @@ type Step =
   | confirm(u8, by: Holder?)  // by its own holder, if none
   | publish(u8, Use, steps_ago: u8?)
 
-type Origin = recorded(Person) | derived(Size, Size) | copied(Size)
+type Origin = recorded(Person) | derived(List<Size>) | copied(Size)
 
 // The model's time is a count of its steps.
 data Thing {
@@ -37,9 +38,23 @@ data Thing {
   owed: List<Use> = [],  // what it has lost, and its holder hasn't confirmed
   lost_at: List<(Use, Int)> = [],
   to_rebuild: List<Use> = [],
+  is_separable: Bool = false,
+  is_recalled: Bool = false,
+  first_uses: List<Use> = [],
+  step: Int = 0,
+  replaces: Size? = none,
+  is_from_run: Bool = false,
 }
 
-data Request { id: Text, person: Person, kept: List<Use>, waits_for: List<Size>, step: Int }
+data Request {
+  id: Text,
+  person: Person,
+  withdrawn: List<Use>,
+  kept: List<Use>,
+  waits_for: List<Size>,
+  step: Int,
+}
+
 data Talk { id: Text, thing: Size, step: Int }
 
 type Model {
@@ -53,8 +68,8 @@ type Model {
 fn Model.ancestors(self, at: Size) -> List<Size> {
   match @things[at].origin {
     :recorded(_) => [at]
-    :derived(a, b) =>
-      (@ancestors(a) + @ancestors(b)).sorted().chunks_by(it => it).map(run => run[0])
+    :derived(sources) =>
+      sources.flat_map(source => @ancestors(source)).sorted().chunks_by(it => it).map(run => run[0])
     :copied(source) => @ancestors(source)
   }
 }
@@ -81,6 +96,29 @@ fn Model.due(self, at: Size) -> List<Use> {
   Use.all.filter(use => @things[at].to_rebuild.has(use) and not @salvage(at, use).is_empty())
 }
 
+// Whether this person has taken the use away since that dataset was registered.
+fn Model.has_withdrawn(self, at: Size, person: Person, use: Use) -> Bool {
+  @requests.any(it => it.person == person and it.step > @things[at].step and it.withdrawn.has(use))
+}
+
+fn Model.replacements(self, at: Size) -> List<Size> {
+  @indexes().filter(other => @things[other].replaces == at)
+}
+
+// The dataset whose table was uploaded, which this one's was rebuilt from.
+fn Model.uploaded(self, at: Size) -> Size {
+  if @things[at].is_from_run and @things[at].replaces is some(earlier) {
+    @uploaded(earlier)
+  } else {
+    at
+  }
+}
+
+fn Model.must_delete_first(self, at: Size) -> Bool {
+  @things[at].replaces is some(earlier)
+    and (not @things[earlier].owed.is_empty() or @must_delete_first(earlier))
+}
+
 fn Model.indexes(self) -> List<Size> { List.filled_by(@things.size, at => at) }
 
 fn Model.ids(self, chosen: [Size]) -> List<Text> { chosen.map(at => @things[at].id) }
@@ -92,7 +130,7 @@ fn Model.pick(self, number: u8, suits: fn(Thing) -> Bool) -> Size {
   choices[Int(number) % (choices.size * 4) / 4]
 }
 
-fn Thing.is_dataset(self) -> Bool { @origin is :derived(_, _) }
+fn Thing.is_dataset(self) -> Bool { @origin is :derived(_) }
 fn Thing.is_copy(self) -> Bool { @origin is :copied(_) }
 fn Thing.is_source(self) -> Bool { not @is_copy() and not @uses.is_empty() }
 
@@ -118,10 +156,14 @@ fn expect_created(reply: Reply, is_valid: Bool) {
 
 fn Model.add(edit self, reply: Reply, is_valid: Bool, take thing: Thing) {
   expect_created(reply, is_valid)
-  if is_valid { @things.push(Thing { ..thing, id: reply.text_at("id") }) }
+  if is_valid { @register(reply.text_at("id"), thing) }
 }
 
-fn Model.withdraw(edit self, id: Str, person: Person, kept: [Use]) {
+fn Model.register(edit self, id: Str, thing: Thing) {
+  @things.push(Thing { ..thing, id, first_uses: thing.uses, step: @ends.size })
+}
+
+fn Model.withdraw(edit self, id: Str, person: Person, withdrawn: [Use], kept: [Use]) {
   step = @ends.size
   waits_for = @indexes().filter(at => @holds(at, person) and @things[at].exceeds(kept))
   for at in waits_for {
@@ -129,7 +171,7 @@ fn Model.withdraw(edit self, id: Str, person: Person, kept: [Use]) {
     thing.lose(thing.uses.filter(use => not thing.is_dataset() or not kept.has(use)), step)
   }
 
-  @requests.push(Request { id, person, kept, waits_for, step })
+  @requests.push(Request { id, person, withdrawn, kept, waits_for, step })
 }
 
 // ## The steps
@@ -145,7 +187,7 @@ fn take_step(edit model: Model, world: World, step: Step) {
       thing = Thing { id: "", origin: :recorded(person), uses: listed(7) }
       model.add(reply, not model.consents[person].is_empty(), thing)
     }
-    :derive(first, second, wanted) => {
+    :derive(first, second, wanted, is_separable) => {
       (a, b) = (model.pick(first, it => it.is_source()), model.pick(second, it => it.is_source()))
       common = model.allowed(a).filter(use => model.allowed(b).has(use))
       asked = wanted.map(bits => listed(bits))
@@ -153,8 +195,10 @@ fn take_step(edit model: Model, world: World, step: Step) {
       is_valid = [a, b].all(at => model.things[at].is_source())
         and not given.is_empty()
         and given.all(use => common.has(use))
-      thing = Thing { id: "", origin: :derived(a, b), uses: given }
-      model.add(lab.try_derive(model.ids([a, b]), asked), is_valid, thing)
+        and (not is_separable
+          or [a, b].all(at => model.things[at].is_separable or not model.things[at].is_dataset()))
+      thing = Thing { id: "", origin: :derived([a, b]), uses: given, is_separable }
+      model.add(lab.try_derive(model.ids([a, b]), asked, is_separable), is_valid, thing)
     }
     :replace(replaced, source) => {
       at = model.pick(replaced, it => not it.to_rebuild.is_empty())
@@ -162,7 +206,7 @@ fn take_step(edit model: Model, world: World, step: Step) {
       given = model.allowed(from)
       is_valid =
         model.things[from].is_source() and given.any(use => model.things[at].to_rebuild.has(use))
-      thing = Thing { id: "", origin: :derived(from, from), uses: given }
+      thing = Thing { id: "", origin: :derived([from]), uses: given, replaces: at }
       model.add(lab.replace(model.things[at].id, model.ids([from])), is_valid, thing)
       if is_valid {
         model.things[at].to_rebuild.retain(use => not given.has(use))
@@ -174,6 +218,10 @@ fn take_step(edit model: Model, world: World, step: Step) {
       reply = lab.researcher.delete("/studies/{lab.study}/rebuilds/{thing.id}")
       expect reply.status() == if thing.to_rebuild.is_empty() { 404 } else { 204 }
       thing.to_rebuild.clear()
+    }
+    :run(number, wanted) => {
+      at = model.pick(number, it => it.is_separable and not it.to_rebuild.is_empty())
+      run(edit model, lab, at, wanted.map(bits => listed(bits)))
     }
     :share(number, is_for_dave, granted) => {
       at = model.pick(number, it => it.is_dataset())
@@ -189,23 +237,28 @@ fn take_step(edit model: Model, world: World, step: Step) {
       reply = lab.post("/copies/{thing.id}/recall", "")
       expect reply.status() == if thing.is_copy() { 204 } else { 404 }
       if thing.is_copy() { thing.lose(copy thing.uses, now) }
+      thing.is_recalled = thing.is_copy()
     }
     :choose(person, bits) => {
       kept = listed(bits)
-      is_withdrawal = model.consents[person].any(use => not kept.has(use))
+      withdrawn = model.consents[person].filter(use => not kept.has(use))
+      is_withdrawal = not withdrawn.is_empty()
       reply = world.volunteers[person].choose(kept)
       expect reply.status() == 200 and reply.contains("receipt") == is_withdrawal
       model.consents[person] = kept
-      if is_withdrawal { model.withdraw(reply.text_at("receipt.id"), person, kept) }
+      if is_withdrawal {
+        model.withdraw(reply.text_at("receipt.id"), person, withdrawn, kept)
+      }
     }
     :record_withdrawal(person, bits) => {
       kept = model.consents[person].filter(use => not listed(bits).has(use))
-      is_withdrawal = kept != model.consents[person]
+      withdrawn = model.consents[person].filter(use => not kept.has(use))
+      is_withdrawal = not withdrawn.is_empty()
       body = json.object().put("participant", person + 1).put("withdraws", listed(bits))
       reply = lab.post("/withdrawals", body.finish())
       expect_created(reply, is_withdrawal)
       model.consents[person] = kept
-      if is_withdrawal { model.withdraw(reply.text_at("id"), person, kept) }
+      if is_withdrawal { model.withdraw(reply.text_at("id"), person, withdrawn, kept) }
     }
     :confirm(number, by) => {
       at = model.pick(number, it => not it.owed.is_empty())
@@ -217,7 +270,7 @@ fn take_step(edit model: Model, world: World, step: Step) {
     }
   }
 
-  if model.things.size > count and model.things[count].is_dataset() {
+  if model.things.size > count and model.things[count].is_dataset() and step is not :run(_, _) {
     numbers = model.people_in(count).map(person => "{person + 1}")
     expect lab.upload(model.things[count].id, table_of(count, numbers)).status() == 204
   }
@@ -227,7 +280,60 @@ fn take_step(edit model: Model, world: World, step: Step) {
   wait(minute)
 }
 
-// No two datasets have the same table.
+fn run(edit model: Model, lab: Lab, at: Size, asked: List<Use>?) {
+  dataset = model.things[at]
+  reply = lab.run(dataset.id, asked)
+  wanted = asked else model.due(at)
+  left_out =
+    model.people_in(at).filter(person => wanted.any(use => model.has_withdrawn(at, person, use)))
+  remaining = model.people_in(at).filter(person => not left_out.has(person))
+  refusals: List<(Bool, Int, Text)> = [
+    (model.due(at).is_empty(), 404, "not_found"),
+    (not dataset.is_separable, 422, "not_separable"),
+    (wanted.is_empty() or wanted.any(use => not model.due(at).has(use)), 409, "no_rebuild"),
+    (remaining.is_empty(), 409, "nobody_left"),
+  ]
+
+  if refusals.first_where(it => it.0) is some((_, status, code)) {
+    expect is_refused(reply, status, code)
+    return
+  }
+
+  given = dataset.first_uses.filter(
+    use => not remaining.any(person => model.has_withdrawn(at, person, use))
+  )
+  expect reply.json_at("uses") == json.encode(given)
+  expect reply.json_at("left_out") == numbers_of(left_out)
+  sources = model.ancestors(at).filter(it => remaining.any(person => model.holds(it, person)))
+  rebuilt = model.things.size
+  model.things[at].to_rebuild.retain(use => not given.has(use))
+  model.register(created(reply), Thing {
+    id: "",
+    origin: :derived(sources),
+    uses: given,
+    is_separable: true,
+    replaces: at,
+    is_from_run: true,
+  })
+
+  ended = model.indexes().filter(other => {
+    thing = model.things[other]
+    thing.origin == :copied(at)
+      and thing.uses.is_empty()
+      and not thing.is_recalled
+      and model.replacements(other).is_empty()
+      and thing.first_uses.all(use => given.has(use))
+  })
+
+  expect reply.int_at("copies.size") == ended.size
+  for index, other in ended {
+    (holder, granted) = (model.things[other].holder, model.things[other].first_uses)
+    thing = Thing { id: "", origin: :copied(rebuilt), uses: granted, holder, replaces: other }
+    model.register(reply.text_at("copies.{index}"), thing)
+  }
+}
+
+// No two datasets are given the same table.
 fn table_of(dataset: Size, people: [Text]) -> Text {
   "participant,x{dataset}\n" + people.map(person => "{person},{dataset}\n").join("")
 }
@@ -275,6 +381,12 @@ fn compare(model: Model, world: World) {
   for at in model.indexes() {
     expect shown.json_at("items.{at}.uses") == json.encode(model.allowed(at))
     expect shown.json_at("items.{at}.contributors") == numbers_of(model.people_in(at))
+    expect shown.json_at("items.{at}.replaced_by") == json.encode(model.ids(model.replacements(at)))
+    if model.things[at].is_from_run {
+      expect shown.json_at("items.{at}.sources") == json.encode(model.ids(model.ancestors(at)))
+    }
+
+    if model.things[at].is_dataset() { compare_kept_rows(model, at) }
   }
 
   ordered = model.indexes().filter(at => not model.things[at].owed.is_empty())
@@ -287,6 +399,16 @@ fn compare(model: Model, world: World) {
 
   for request in model.requests { compare_receipt(model, world, request) }
   compare_rebuilds(model, world.lab)
+}
+
+fn compare_kept_rows(model: Model, at: Size) {
+  thing = model.things[at]
+  kept = model.people_in(at).filter(person => {
+    is_to_rebuild = thing.to_rebuild.any(use => not model.has_withdrawn(at, person, use))
+    thing.is_separable and (not thing.uses.is_empty() or is_to_rebuild)
+  })
+
+  expect json.encode(kept_in(thing.id)) == numbers_of(kept)
 }
 
 fn compare_receipt(model: Model, world: World, request: Request) {
@@ -325,8 +447,8 @@ fn compare_downloads(model: Model, world: World) {
     people = model.people_in(at)
     match thing.origin {
       :recorded(_) => {}
-      :derived(_, _) => for use in Use.all {
-        csv = table_of(at, people.map(person => "{person + 1}"))
+      :derived(_) => for use in Use.all {
+        csv = table_of(model.uploaded(at), people.map(person => "{person + 1}"))
         expect_table(world.lab.download(thing.id, use), model.allowed(at).has(use), csv)
       }
       :copied(dataset) => {
@@ -334,7 +456,12 @@ fn compare_downloads(model: Model, world: World) {
         codes = List.filled_by(people.size, index => pairs.text_at("codes.{index}.code"))
         for index, person in people { meanings.add((codes[index], thing.holder, person)) }
         reply = world.holders[Int(thing.holder)].get("/copies/{thing.id}/table")
-        expect_table(reply, not thing.uses.is_empty(), table_of(dataset, codes.sorted()))
+        if not thing.uses.is_empty() and model.must_delete_first(at) {
+          expect is_refused(reply, 409, "delete_first")
+        } else {
+          csv = table_of(model.uploaded(dataset), codes.sorted())
+          expect_table(reply, not thing.uses.is_empty(), csv)
+        }
       }
     }
   }
@@ -355,27 +482,51 @@ fn ids_in(reply: Reply, list: Str) -> List<Text> {
 
 // Three recordings, two layers of datasets, two copies and a talk, so that a short run has
 // something to affect.
-const opening: List<Step> = [
-  :record(0),
-  :record(1),
-  :record(2),
-  :derive(0, 4, none),
-  :derive(12, 8, none),
-  :share(4, false, 1),
-  :share(0, true, 5),
-  :publish(0, :present, none),
-]
+fn opening(is_separable: Bool) -> List<Step> {
+  [
+    :record(0),
+    :record(1),
+    :record(2),
+    :derive(0, 4, none, is_separable),
+    :derive(12, 8, none, is_separable),
+    :share(4, false, 1),
+    :share(0, true, 5),
+    :publish(0, :present, none),
+  ]
+}
 
 type Steps = List<Step> where it.size <= 40
 
-test "the server agrees with the model after every step" (steps: Steps) with scenarios {
+test "the server agrees with the model after every step" (steps: Steps, is_separable: Bool)
+    with scenarios {
   set_time_limit(5m)
+  compare_history(steps, is_separable)
+}
+
+// Few of those histories have a run that's accepted, so here each follows a small withdrawal.
+data Round { person: Person, withdraws: Use, other: Step, dataset: u8, is_for_all: Bool }
+type Rounds = List<Round> where it.size <= 8
+
+test "the server agrees with the model through many runs" (rounds: Rounds) with scenarios {
+  set_time_limit(5m)
+  var steps = List<Step>()
+  for round in rounds {
+    bits: Bits = 1 << Int(round.withdraws)
+    steps.push(:record_withdrawal(round.person, bits))
+    steps.push(round.other)
+    steps.push(:run(round.dataset, if round.is_for_all { none } else { some(bits) }))
+  }
+
+  compare_history(steps, is_separable: true)
+}
+
+fn compare_history(steps: [Step], is_separable: Bool) {
   with_server(() => {
     lab = open_lab()
     volunteers = ["vera", "walt", "yuki"].map(name => lab.recruit(name))
     world = World { lab, volunteers, holders: [lab.researcher, sign_up("cleo"), sign_up("dave")] }
     var model = Model {}
-    for step in opening { take_step(edit model, world, step) }
+    for step in opening(is_separable) { take_step(edit model, world, step) }
     for step in steps {
       take_step(edit model, world, step)
       compare(model, world)

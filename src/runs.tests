@@ -1,4 +1,5 @@
 import json
+import tasks
 import server/scenarios { kill, start, stored_rows }
 import ./scenes {
   created, is_refused, is_shelved, kept_in, Lab, open_trio, samples, Trio, with_server,
@@ -39,7 +40,7 @@ test "a run drops the rows of whoever has withdrawn, and accounts for nothing" {
     expect holders(lab, reply) == ["cleo", "carl"]
     details = lab.get("/items/{id}")
     expect details.json_at("sources") == json.encode(copy recordings[1..])
-    expect details.text_at("title") == "rita's samples" and details.json_at("separable") == "true"
+    expect details.text_at("title") == "rita's fixations" and details.json_at("separable") == "true"
     expect lab.download(id, :analyze).body == without_vera
     expect lab.get("/items/{dataset}").json_at("replaced_by") == "[\"{id}\"]"
     expect lab.get("/rebuilds").int_at("items.size") == 0 and lab.run(dataset).status() == 404
@@ -237,5 +238,42 @@ test "a new copy's table waits until every copy that it replaces is deleted" {
 
     code = lab.get("/copies/{carls}/codes").text_at("codes.2.code")
     expect carl.get("/copies/{carls_third}/table").body == "participant,x\n{code},0.3\n"
+  })
+}
+
+// With `only: []` there are no faults, and just the order of the server's tasks changes.
+test "of two runs that race with a withdrawal, one is saved, and it keeps no withdrawn row" {
+  with_server(() => {
+    Trio { lab, vera, umar, dataset, .. } = open_trio()
+    _ = vera.withdraw()
+    replies = simulate(only: [], () => tasks.map_index(3, at => {
+      if at == 2 { umar.choose([]) } else { lab.run(dataset) }
+    }))
+
+    runs = replies[..2].sorted_by(reply => reply.status())
+    id = created(runs[0])
+    expect runs[1].status() == 404 and kept_in(id) == [3] and not is_shelved(dataset)
+    is_left_out = runs[0].json_at("left_out") == "[1,2]"
+    for item in [id, runs[0].text_at("copies.0"), runs[0].text_at("copies.1")] {
+      expect replies[2].contains(item) == not is_left_out
+      expect lab.status_of(item) == if is_left_out { "active" } else { "suspended" }
+    }
+  })
+}
+
+// This runs with a crash, a power loss, a full disk or a failed sync, at each write in turn.
+test "whatever fails, a run is saved whole or not at all" {
+  with_server(() => {
+    Trio { lab, vera, carl, dataset, .. } = open_trio()
+    _ = vera.withdraw()
+    reply = simulate(() => lab.run(dataset))
+
+    is_saved = lab.get("/rebuilds").int_at("items.size") == 0
+    if reply.end is :status(201) { expect is_saved }
+    expect lab.get("/items").int_at("items.size") == if is_saved { 9 } else { 6 }
+    expect lab.run(dataset).status() == if is_saved { 404 } else { 201 }
+    id = lab.get("/items/{dataset}").text_at("replaced_by.0")
+    expect lab.download(id, :analyze).body == without_vera
+    expect carl.get("/copies").int_at("items.size") == 2
   })
 }

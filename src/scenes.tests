@@ -70,8 +70,14 @@ pub fn Lab.record(self, volunteer: Volunteer) -> Text {
   created(@post("/recordings", body))
 }
 
-pub fn Lab.try_derive(self, sources: [Text], wanted: List<Use>? = none) -> Reply {
+pub fn Lab.try_derive(
+  self,
+  sources: [Text],
+  wanted: List<Use>? = none,
+  is_separable: Bool = false,
+) -> Reply {
   var body = json.object().put("title", "{@name}'s fixations").put("sources", copy sources)
+  if is_separable { body = body.put("separable", true) }
   if wanted is some(listed) { body = body.put("uses", listed) }
   @post("/datasets", body.finish())
 }
@@ -80,13 +86,8 @@ pub fn Lab.derive(self, sources: [Text], wanted: List<Use>? = none) -> Text {
   created(@try_derive(sources, wanted))
 }
 
-pub fn Lab.try_derive_separable(self, sources: [Text]) -> Reply {
-  body = json.object().put("title", "{@name}'s samples").put("sources", copy sources)
-  @post("/datasets", body.put("separable", true).finish())
-}
-
 pub fn Lab.derive_separable(self, sources: [Text]) -> Text {
-  created(@try_derive_separable(sources))
+  created(@try_derive(sources, is_separable: true))
 }
 
 // What an item may be used for, as JSON.
