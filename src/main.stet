@@ -84,8 +84,9 @@ fn sign_in(request: http.SignInRequest) -> auth.SignIn<Text> {
   members.identify_caller(request, database.members())
 }
 
-// A withdrawn table mustn't stay in the store's files for the usual day.
-const store_options = saved_state.Options { erase_within: 1h }
+// A withdrawn table mustn't stay in the store's files for the usual day. The largest run writes
+// about 70 MiB: a table, its portions, and thousands of copies.
+const store_options = saved_state.Options { erase_within: 1h, max_change_bytes: 128 << 20 }
 
 // HOSTS lists the names that the server answers to, and DATA is the folder for its data. If
 // STUDY_KEY is set, beginning a study needs it.

@@ -10,29 +10,25 @@ import ./sheets { Sheet }
 
 const max_study_bytes = 256 << 20
 
-// A study, a dataset and a participant.
-pub type PortionKey = (Text, Text, Int)
+// A study, a participant and a dataset. In that order, what a withdrawal removes lies together, and
+// the store needs little memory to do it.
+type PortionKey = (Text, Int, Text)
+
+// How many portions a table has left, and what they and its header would take as a Sheet.
+data Tally { portions: Size, bytes: Size }
 
 pub type Shelf {
   // By study and dataset. A Frozen sheet is shared with a download, and not copied for it.
   sheets: store.Table<(Text, Text), Frozen<Sheet>> = store.Table(),
-  // A separable table is also saved in portions, which outlast its sheet. A withdrawal then only
-  // has to remove some. If it had to rewrite a study's tables, it could be refused for its size.
-  portions: store.Table<PortionKey, Frozen<Portion>, store.InMemory, PortionIndexes> =
-    store.Table(),
-  // The columns of each table that has a portion left.
-  headers: store.Table<(Text, Text), List<Text>> = store.Table(),
+  // A separable table is also saved in portions, which outlast its sheet. So a withdrawal only has
+  // to remove some. If it had to rewrite a study's tables, it could be refused for its size.
+  portions: store.Table<PortionKey, Frozen<Portion>> = store.Table(),
+  // These two are for each table that has a portion left. A header is too large to rewrite.
+  headers: store.Table<(Text, Text), Frozen<List<Text>>> = store.Table(),
+  tallies: store.Table<(Text, Text), Tally> = store.Table(),
 }
 
 pub Shelf is store.Tables
-
-pub data PortionIndexes { dataset: store.Index<(Text, Text)> }
-
-pub PortionIndexes is store.Indexes<PortionKey, Frozen<Portion>> {
-  fn add_keys(edit self, key: PortionKey, portion: Frozen<Portion>) {
-    @dataset.add_amount((key.0, key.1), portion.size)
-  }
-}
 
 pub fn Shelf.new() -> Shelf { Shelf {} }
 
@@ -76,8 +72,9 @@ pub fn Shelf.add(
 
   @sheets.insert((study, id), sheet)
   if dataset.is_separable {
-    @headers.insert((study, id), sheet.columns)
-    for portion in split { @portions.insert((study, id, portion.participant), portion) }
+    @headers.insert((study, id), Frozen.of(sheet.columns))
+    @tallies.insert((study, id), Tally { portions: split.size, bytes: sheet.size() })
+    for portion in split { @portions.insert((study, portion.participant, id), portion) }
   }
 }
 
@@ -85,7 +82,7 @@ pub fn Shelf.add(
 pub fn Shelf.rebuild(edit self, ledger: Ledger, study: Str, old_id: Str, new_id: Str) {
   columns = @headers.get((study, old_id)) else fail no_table()
   remaining = ledger.item(study, new_id).contributors.map(participant => {
-    @portions.get((study, old_id, participant))
+    @portions.get((study, participant, old_id))
       else panic("whoever remains has had their rows kept")
   })
 
@@ -98,10 +95,8 @@ pub fn Shelf.has_portions(self, study: Str, id: Str) -> Bool { @headers.has((stu
 // A table counts once: as its sheet while it has one, and then as what's kept of it.
 fn Shelf.bytes_in(self, study: Str) -> Int {
   var total = @sheets.all().under(study).values().sum(sheet => sheet.size())
-  for header in @headers.all().under(study) {
-    if @sheets.has(header.key()) { continue }
-    total += header.read(columns => columns.sum(name => name.size))
-    total += @portions.sum_by(it => it.dataset, header.key())
+  for tally in @tallies.all().under(study) {
+    if not @sheets.has(tally.key()) { total += tally.value().bytes }
   }
 
   total
@@ -148,26 +143,35 @@ pub fn Shelf.discard_unusable(edit self, ledger: Ledger, study: Str, ids: [Text]
 // After a withdrawal. Nobody else's rows can go then, since what a dataset loses is to be rebuilt.
 pub fn Shelf.discard_withdrawn(edit self, ledger: Ledger, study: Str, participant: Int) {
   history = History(ledger, study, participant)
-  for (_, id) in ledger.items.keys_in(:under(study)) {
-    if @portions.has((study, id, participant)) {
-      @discard_if_unwanted(ledger, (study, id, participant), history.since(id))
-    }
+  for key in @portions.keys_in(:under((study, participant))) {
+    @discard_if_unwanted(ledger, key, history.since(key.2))
   }
 }
 
 // After a dataset's rebuild is closed for some uses, by a waiver or a replacement.
 pub fn Shelf.discard_unwanted(edit self, ledger: Ledger, study: Str, id: Str) {
-  for key in @portions.keys_in(:under((study, id))) {
-    @discard_if_unwanted(ledger, key, History(ledger, study, key.2).since(id))
+  for participant in ledger.item(study, id).contributors {
+    key: PortionKey = (study, participant, id)
+    if @portions.has(key) {
+      @discard_if_unwanted(ledger, key, History(ledger, study, participant).since(id))
+    }
   }
 }
 
 fn Shelf.discard_if_unwanted(edit self, ledger: Ledger, key: PortionKey, withdrawn: Uses) {
-  dataset = (key.0, key.1)
+  dataset = (key.0, key.2)
   wanted = ledger.items.read(dataset, it => it.wanted_for()) else panic("an item is never removed")
   if not wanted.is_within(withdrawn) { return }
+
+  portion = @portions.get(key) else panic("the portion has just been found")
+  tally = @tallies.get(dataset) else panic("every portion is tallied")
   @portions.remove(key)
-  if @portions.count_under(dataset) == 0 { @headers.remove(dataset) }
+  if tally.portions == 1 {
+    @headers.remove(dataset)
+    @tallies.remove(dataset)
+  } else {
+    @tallies.put(dataset, Tally { portions: tally.portions - 1, bytes: tally.bytes - portion.size })
+  }
 }
 
 pub fn Shelf.has(self, key: (Text, Text)) -> Bool { @sheets.has(key) }

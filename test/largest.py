@@ -1,7 +1,7 @@
 #!/usr/bin/env python3
 """Runs the built server on the largest tables, and withdraws while one is being downloaded. Then a
 stranger tries to hold up other people's work, a collaborator stalls many downloads, and a stranger
-fills the memory.
+fills the memory. Last, a study that's full of separable tables is withdrawn from and rebuilt.
 
 With --full, the study is also at its limits of participants, items, sources and publications.
 That takes over a minute, so slow/full_study.sh does it.
@@ -257,6 +257,142 @@ def check_full_memory():
     call(rita, "PUT", consent, {"uses": ALL_USES}, 507)
 
 
+class SeparableStudy:
+    """A study in which each of these volunteers permits every use, and has a recording."""
+
+    def __init__(self, researcher, volunteers):
+        self.researcher, self.volunteers, self.recordings = researcher, volunteers, []
+        self.id = call(researcher, "POST", "/studies", {"title": "Gaze"})["id"]
+        self.path = f"/studies/{self.id}"
+        for number, token in enumerate(volunteers, 1):
+            self.call("POST", "participants", {"account": ACCOUNTS[token], "name": "Zq"})
+            call(token, "PUT", f"/consents/{self.id}", {"uses": ALL_USES})
+            self.recordings.append(self.add("recordings", participant=number))
+
+    def call(self, method, path, body=None, status=None):
+        return call(self.researcher, method, f"{self.path}/{path}", body, status)
+
+    def add(self, what, **fields):
+        return self.call("POST", what, {"title": "\U0001d54f" * 200, **fields})["id"]
+
+    def derive(self, table, sources=None, status=None):
+        dataset = self.add("datasets", sources=sources or self.recordings, separable=True)
+        self.call("PUT", f"datasets/{dataset}/table", table, status)
+        return dataset
+
+    def share(self, dataset):
+        return self.add("copies", dataset=dataset, collaborator=ACCOUNTS[self.researcher], uses=[])
+
+    def withdraw(self, number):
+        token = self.volunteers[number - 1]
+        timed("withdraw from kept rows", token, "PUT", f"/consents/{self.id}", {"uses": []})
+
+    def run(self, dataset, status=201):
+        path = f"{self.path}/rebuilds/{dataset}/run"
+        return timed(f"run ({status})", self.researcher, "POST", path, {}, status)
+
+    def table(self, dataset):
+        return self.call("GET", f"datasets/{dataset}/table?use=analyze")
+
+
+def table_of(owners):
+    return ("participant\n" + "".join(f"{owner}\n" for owner in owners)).encode()
+
+
+def check_kept_tables(rita, volunteers):
+    """256 MiB of the shortest rows, which is more than one change to the store could rewrite."""
+    study = SeparableStudy(rita, volunteers[:3])
+    pairs = (TABLE_BYTES - 16) // 4
+    rest = b"2\n3\n" * pairs
+    table = b"participant\n1\n" + rest
+    datasets = [study.derive(table) for _ in range(TABLES)]
+
+    # While the old table has a use, there's no room for the new one.
+    call(volunteers[0], "PUT", f"/consents/{study.id}", {"uses": ["analyze"]})
+    assert study.run(datasets[0], 409)["error"] == "over_quota"
+    study.withdraw(1)
+    spare = study.derive(table_of([2] * 1_000), study.recordings[1:], 409)  # Kept rows count.
+    assert study.table(study.run(datasets[0])["id"]) == b"participant\n" + rest
+    study.withdraw(2)
+    assert study.table(study.run(datasets[1])["id"]) == b"participant\n" + b"3\n" * pairs
+    study.derive(table_of([3] * 1_000), study.recordings[2:])
+    assert study.run(spare, 404)["error"] == "no_table"
+
+
+def check_largest_run(rita, volunteers):
+    """The table whose portions are largest. In a full study, its copies take all the items left."""
+    study = SeparableStudy(rita, volunteers)
+    owners = [1, 2, 3, 4, 5, 6, 7, 8, 9, 9, 9] * ((TABLE_BYTES - 15) // 22)
+    dataset = study.derive(table_of([10] + owners))
+    count = (ITEMS - PARTICIPANTS - 2) // 2
+    copies = sorted(repeat(count + 1, lambda _: study.share(dataset)))
+    study.withdraw(10)
+    if IS_FULL:
+        assert study.run(dataset, 409)["error"] == "over_quota"
+
+    for recalled in copies[-2:]:
+        study.call("POST", f"copies/{recalled}/recall")
+    made = study.run(dataset)
+    assert len(made["copies"]) == count - 1
+    assert study.call("GET", f"items/{copies[-3]}")["replaced_by"] == made["copies"][-1:]
+    assert study.table(made["id"]) == table_of(owners)
+
+
+def check_rebuilt_sources(rita, volunteers):
+    """A run lists the recordings that the old dataset reached through others."""
+    study = SeparableStudy(rita, volunteers[:3])
+    many = repeat(999, lambda _: study.add("recordings", participant=3))
+    middle = study.derive(table_of([]), many)
+    dataset = study.derive(table_of([1, 2, 3]), study.recordings + [middle])
+    given = study.share(dataset)
+    study.withdraw(1)
+    assert study.run(dataset, 409)["error"] == "over_quota"
+    study.withdraw(2)
+    if IS_FULL:  # This leaves room for the new dataset's 1,000 sources, and not its copy's one.
+        repeat(498, lambda _: study.add("datasets", sources=many))
+        study.add("datasets", sources=many[: 499_000 - 499 * 999 - 5])
+        assert study.run(dataset, 409)["error"] == "over_quota"
+        study.call("POST", f"copies/{given}/recall")
+    sources = study.call("GET", f"items/{study.run(dataset)['id']}")["sources"]
+    assert sources == study.recordings[2:] + sorted(many)
+
+
+def check_many_kept_tables(rita, volunteers):
+    """Small tables fill the memory, and two withdrawals each remove a portion of every one."""
+    study = SeparableStudy(rita, volunteers)
+    table = table_of(range(1, len(volunteers) + 1))
+    dataset = study.derive(table)
+    derived = {"title": "t", "sources": [dataset], "separable": True}
+    while (reply := send(rita, "POST", f"{study.path}/datasets", derived)).status == 201:
+        path = f"{study.path}/datasets/{json.load(reply)['id']}/table"
+        assert send(rita, "PUT", path, table).status in (204, 507)
+    assert reply.status == 507, reply.status
+
+    study.withdraw(1)
+    study.withdraw(2)
+    study.call("DELETE", f"rebuilds/{dataset}")
+
+
+def check_run_when_full(rita, volunteers):
+    """Kept rows fill the memory. A run is refused, and a withdrawal isn't."""
+    study = SeparableStudy(rita, volunteers[:3])
+    dataset = study.derive(table_of([1, 2, 3]))
+    study.withdraw(1)
+    derived = {"title": "t", "sources": study.recordings[1:], "separable": True}
+    for rows in [500_000, 10_000]:
+        table = table_of([2, 3] * rows)
+        while (reply := send(rita, "POST", f"{study.path}/datasets", derived)).status == 201:
+            send(rita, "PUT", f"{study.path}/datasets/{json.load(reply)['id']}/table", table)
+    study.run(dataset, 507)
+    study.run(study.recordings[0], 404)
+    study.withdraw(2)
+    study.withdraw(3)
+
+
+def join_volunteers(count):
+    return repeat(count, lambda at: join(f"v{at}", f"127.0.0.{2 + at % 4}"))
+
+
 @contextlib.contextmanager
 def serving(**settings):
     environment = {**os.environ, **settings}
@@ -281,3 +417,16 @@ with serving(DATA="mixed", STET_MEMORY="256M"):
 
 with serving(DATA="crowded", STET_MEMORY="256M"):
     check_full_memory()
+
+with serving(DATA="separable"):
+    people = join("rita"), join_volunteers(PARTICIPANTS)
+    check_kept_tables(*people)
+    check_largest_run(*people)
+    check_rebuilt_sources(*people)
+
+with serving(DATA="kept", STET_MEMORY="256M"):
+    check_run_when_full(join("rita"), join_volunteers(3))
+
+if IS_FULL:
+    with serving(DATA="portions", STET_MEMORY="128M"):
+        check_many_kept_tables(join("rita"), join_volunteers(22))
