@@ -113,6 +113,7 @@ pub fn Ledger.add_dataset(
   wanted: Uses?,
   is_separable: Bool = false,
 ) {
+  require not sources.is_empty()
   claim if (old self).is_sound() { @is_sound() }
   claim if succeeds { @sources.row((entry.study, entry.id)) == sources }
 
@@ -203,6 +204,7 @@ pub fn Ledger.replace_copy(
   at: Moment,
 ) {
   claim if (old self).is_sound() { @is_sound() }
+  claim @only_adds_copies_to(old self)
 
   var replaced = @item(study, old_id)
   dataset = @item_of_kind(study, dataset_id, :dataset)

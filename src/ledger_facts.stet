@@ -92,6 +92,46 @@ spec fn is_narrowed(was: Item?, now: Item?, is_affected: Bool, kept: Uses, at: M
     and item.kind.is_covered(item.uses, kept)
 }
 
+// Nothing has changed since `earlier`, except that copies have been given in place of others.
+pub spec fn Ledger.only_adds_copies_to(self, earlier: Ledger) -> Bool {
+  every key: Key {
+    if earlier.items.row(key) is none and @items.row(key) is not none {
+      earlier.sources.row(key) is none and @is_new_copy(key)
+    } else {
+      @sources.row(key) == earlier.sources.row(key)
+        and is_only_replaced(earlier.items.row(key), @items.row(key))
+    }
+  }
+}
+
+spec fn Ledger.is_new_copy(self, key: Key) -> Bool {
+  @items.row(key) is some(item)
+    and item.kind == :shared_copy
+    and item.losses.is_empty()
+    and @sources.row(key) is some([id])
+    and @items.row((key.0, id)) is some(source)
+    and source.kind == :dataset
+    and item.uses.is_within(source.uses)
+}
+
+spec fn is_only_replaced(was: Item?, now: Item?) -> Bool {
+  earlier = was else return now is none
+  now is some(item) and item == Item { ..earlier, replacements: item.replacements }
+}
+
+// Every item that there was `earlier` has the same order, and the same place on every receipt.
+pub spec fn Ledger.settles_nothing_since(self, earlier: Ledger) -> Bool {
+  identical(@withdrawals, earlier.withdrawals) and every key: Key {
+    if earlier.items.row(key) is some(was) {
+      @items.row(key) is some(item)
+        and item.kind == was.kind
+        and item.uses == was.uses
+        and item.held_for == was.held_for
+        and item.confirmations == was.confirmations
+    }
+  }
+}
+
 // ## What that means for a volunteer
 
 // Each item in `chain` was made from the one before it.

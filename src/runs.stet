@@ -43,6 +43,9 @@ fn run(caller: SignedIn<Text>, request: Request, study: Str, id: Str, new: NewRu
 }
 
 fn carry_out(edit state: State, edit tx: Tx, study: Str, id: Str, asked: Uses?) -> RunView {
+  claim if (old state).ledger.is_sound() { state.ledger.is_sound() }
+  claim state.ledger.settles_nothing_since((old state).ledger)
+
   selection = decide(state, study, id, asked)
   sources = recordings_of(state.ledger, study, id, selection.remaining)
   if sources.size > max_dataset_sources {
@@ -65,12 +68,18 @@ fn replace_copies(
   old_dataset: Str,
   new_dataset: Str,
 ) -> List<Text> {
+  claim if (old state).ledger.is_sound() { state.ledger.is_sound() }
+  claim state.ledger.only_adds_copies_to((old state).ledger)
+
   allowed = state.ledger.item(study, new_dataset).uses
   ended = state.ledger.replaceable_copies(study, old_dataset, allowed)
   state.ledger.check_source_quota(study, ended.size)
 
   var given = List<Text>()
   for old_id in ended {
+    invariant if (old state).ledger.is_sound() { state.ledger.is_sound() }
+    invariant state.ledger.only_adds_copies_to((old state).ledger)
+
     id = tx.new_id()
     state.ledger.replace_copy(study, old_id, id, new_dataset, tx.now)
     state.copies.insert((state.ledger.item(study, id).holder.id, id), study)
