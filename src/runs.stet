@@ -7,7 +7,7 @@ import server/saved_state { Tx }
 import server/verbs { Verbs }
 import ./access
 import ./catalog { max_dataset_sources }
-import ./history { History }
+import ./history { has_withdrawn, History }
 import ./items { Item, Participant }
 import ./ledger { Entry, Ledger, no_rebuild }
 import ./permitted { Use, Uses }
@@ -46,6 +46,14 @@ fn carry_out(edit state: State, edit tx: Tx, study: Str, id: Str, asked: Uses?) 
   claim if (old state).ledger.is_sound() { state.ledger.is_sound() }
   claim state.ledger.settles_nothing_since((old state).ledger)
 
+  // Nobody in the new dataset has withdrawn one of its uses.
+  claim if succeeds {
+    state.ledger.items.row((study, result.id)) is some(made)
+      and every participant in made.contributors {
+        not withdrew_any((old state).ledger, study, participant, id, made.uses)
+      }
+  }
+
   selection = decide(state, study, id, asked)
   sources = recordings_of(state.ledger, study, id, selection.remaining)
   if sources.size > max_dataset_sources {
@@ -55,6 +63,10 @@ fn carry_out(edit state: State, edit tx: Tx, study: Str, id: Str, asked: Uses?) 
   Item { title, holder, .. } = state.ledger.item(study, id)
   entry = Entry { study, id: tx.new_id(), title, holder, at: tx.now }
   state.ledger.add_dataset(entry, sources, selection.uses, is_separable: true)
+  if state.ledger.item(study, entry.id).contributors != selection.remaining {
+    panic("everyone in a dataset has a recording behind it")
+  }
+
   state.ledger.note_replacement(study, id, entry.id)
   state.shelf.rebuild(state.ledger, study, id, entry.id)
   copies = replace_copies(edit state, edit tx, study, id, entry.id)
@@ -90,7 +102,7 @@ fn replace_copies(
 }
 
 // Who is in the new dataset, and what it's for.
-data Selection { remaining: Set<Participant>, left_out: List<Participant>, uses: Uses }
+data Selection { remaining: List<Participant>, left_out: List<Participant>, uses: Uses }
 
 fn decide(state: State, study: Str, id: Str, asked: Uses?) -> Selection {
   dataset = state.ledger.item(study, id)
@@ -113,12 +125,28 @@ fn decide(state: State, study: Str, id: Str, asked: Uses?) -> Selection {
 }
 
 fn select(ledger: Ledger, study: Str, id: Str, dataset: Item, wanted: Uses) -> Selection {
-  var remaining = Set<Participant>(), left_out = List<Participant>()
+  // It leaves out exactly those who have withdrawn a wanted use, and keeps the others.
+  claim every participant: Participant {
+    result.left_out.has(participant)
+      == (dataset.contributors.has(participant)
+        and withdrew_any(ledger, study, participant, id, wanted))
+  }
+
+  claim every participant: Participant {
+    result.remaining.has(participant)
+      == (dataset.contributors.has(participant) and not result.left_out.has(participant))
+  }
+
+  claim every participant in result.remaining {
+    not withdrew_any(ledger, study, participant, id, result.uses)
+  }
+
+  var remaining = List<Participant>(), left_out = List<Participant>()
   var allowed = dataset.registered_uses()
   for participant in dataset.contributors {
     withdrawn = History(ledger, study, participant).since(id)
     if withdrawn.intersection(wanted).is_empty() {
-      _ = remaining.add(participant)
+      remaining.push(participant)
       allowed = allowed.without(withdrawn)
     } else {
       left_out.push(participant)
@@ -128,7 +156,13 @@ fn select(ledger: Ledger, study: Str, id: Str, dataset: Item, wanted: Uses) -> S
   Selection { remaining, left_out, uses: allowed }
 }
 
-fn recordings_of(ledger: Ledger, study: Str, id: Str, people: Set<Participant>) -> List<Text> {
+spec fn withdrew_any(ledger: Ledger, study: Str, participant: Int, id: Str, among: Uses) -> Bool {
+  any use: Use {
+    among.has(use) and has_withdrawn(ledger, study, participant, id, use)
+  }
+}
+
+fn recordings_of(ledger: Ledger, study: Str, id: Str, people: [Participant]) -> List<Text> {
   rebuilds.recordings_behind(ledger, study, id).filter(recording => {
     ledger.items.get((study, recording)) is some(item)
       and item.contributors.all(it => people.has(it))

@@ -80,6 +80,19 @@ pub fn Shelf.add(
 
 // Gives a dataset its own contributors' rows of the one that it has just replaced.
 pub fn Shelf.rebuild(edit self, ledger: Ledger, study: Str, old_id: Str, new_id: Str) {
+  claim before portions.join(_, joined) {
+    ledger.items.row((study, new_id)) is some(item)
+      and joined.size == item.contributors.size
+      and every at, participant in item.contributors {
+        (old self).portions.row((study, participant, old_id)) is some(kept)
+          and identical(kept, joined[at])
+      }
+  }
+
+  claim if succeeds {
+    last portions.join returned sheet and @sheets.row((study, new_id))?.rows == sheet.rows
+  }
+
   columns = @headers.get((study, old_id)) else fail no_table()
   remaining = ledger.item(study, new_id).contributors.map(participant => {
     @portions.get((study, participant, old_id))
