@@ -19,6 +19,18 @@ pub spec fn has_withdrawn(
   }
 }
 
+pub spec fn withdrew_any(
+  ledger: Ledger,
+  study: Str,
+  participant: Int,
+  id: Str,
+  among: Uses,
+) -> Bool {
+  any use: Use {
+    among.has(use) and has_withdrawn(ledger, study, participant, id, use)
+  }
+}
+
 // Each of their withdrawals' ids, and the uses that it took away.
 pub type History { taken: List<(Text, Uses)> }
 

@@ -89,6 +89,7 @@ spec fn is_narrowed(was: Item?, now: Item?, is_affected: Bool, kept: Uses, at: M
     and item.confirmations == earlier.confirmations
     and item.uses.is_within(earlier.uses)
     and item.records_loss(earlier, at)
+    and (item.kind != :dataset or item.wanted_for() == earlier.wanted_for())
     and item.kind.is_covered(item.uses, kept)
 }
 

@@ -7,7 +7,7 @@ import server/saved_state { Tx }
 import server/verbs { Verbs }
 import ./access
 import ./catalog { max_dataset_sources }
-import ./history { has_withdrawn, History }
+import ./history { History, withdrew_any }
 import ./items { Item, Participant }
 import ./ledger { Entry, Ledger, no_rebuild }
 import ./permitted { Use, Uses }
@@ -44,6 +44,7 @@ fn run(caller: SignedIn<Text>, request: Request, study: Str, id: Str, new: NewRu
 
 fn carry_out(edit state: State, edit tx: Tx, study: Str, id: Str, asked: Uses?) -> RunView {
   claim if (old state).ledger.is_sound() { state.ledger.is_sound() }
+  claim if succeeds and (old state).keeps_only_wanted() { state.keeps_only_wanted() }
   claim state.ledger.settles_nothing_since((old state).ledger)
 
   // Nobody in the new dataset has withdrawn one of its uses.
@@ -55,22 +56,36 @@ fn carry_out(edit state: State, edit tx: Tx, study: Str, id: Str, asked: Uses?) 
   }
 
   selection = decide(state, study, id, asked)
+  new_id = tx.new_id()
+  replace_dataset(edit state, study, id, new_id, selection, tx.now)
+  copies = replace_copies(edit state, edit tx, study, id, new_id)
+  RunView { id: new_id, uses: selection.uses.list(), left_out: selection.left_out, copies }
+}
+
+fn replace_dataset(
+  edit state: State,
+  study: Str,
+  id: Str,
+  new_id: Str,
+  selection: Selection,
+  at: Moment,
+) {
+  claim if succeeds and (old state).keeps_only_wanted() { state.keeps_only_wanted() }
+
   sources = recordings_of(state.ledger, study, id, selection.remaining)
   if sources.size > max_dataset_sources {
     fail error.conflict("A dataset can have {max_dataset_sources} sources.", code: "over_quota")
   }
 
   Item { title, holder, .. } = state.ledger.item(study, id)
-  entry = Entry { study, id: tx.new_id(), title, holder, at: tx.now }
+  entry = Entry { study, id: new_id, title, holder, at }
   state.ledger.add_dataset(entry, sources, selection.uses, is_separable: true)
-  if state.ledger.item(study, entry.id).contributors != selection.remaining {
+  if state.ledger.item(study, new_id).contributors != selection.remaining {
     panic("everyone in a dataset has a recording behind it")
   }
 
-  state.ledger.note_replacement(study, id, entry.id)
-  state.shelf.rebuild(state.ledger, study, id, entry.id)
-  copies = replace_copies(edit state, edit tx, study, id, entry.id)
-  RunView { id: entry.id, uses: selection.uses.list(), left_out: selection.left_out, copies }
+  state.ledger.note_replacement(study, id, new_id)
+  state.shelf.rebuild(state.ledger, study, id, new_id)
 }
 
 fn replace_copies(
@@ -81,6 +96,7 @@ fn replace_copies(
   new_dataset: Str,
 ) -> List<Text> {
   claim if (old state).ledger.is_sound() { state.ledger.is_sound() }
+  claim if (old state).keeps_only_wanted() { state.keeps_only_wanted() }
   claim state.ledger.only_adds_copies_to((old state).ledger)
 
   allowed = state.ledger.item(study, new_dataset).uses
@@ -154,12 +170,6 @@ fn select(ledger: Ledger, study: Str, id: Str, dataset: Item, wanted: Uses) -> S
   }
 
   Selection { remaining, left_out, uses: allowed }
-}
-
-spec fn withdrew_any(ledger: Ledger, study: Str, participant: Int, id: Str, among: Uses) -> Bool {
-  any use: Use {
-    among.has(use) and has_withdrawn(ledger, study, participant, id, use)
-  }
 }
 
 fn recordings_of(ledger: Ledger, study: Str, id: Str, people: [Participant]) -> List<Text> {

@@ -1,8 +1,10 @@
 // The datasets' tables. They're private to this module, so their rows leave only by `download`,
 // which asks the ledger each time.
+part shelf_facts
+
 import error
 import server/store
-import ./history { History }
+import ./history { has_withdrawn, History }
 import ./ledger { Ledger, not_permitted }
 import ./permitted { Use, Uses }
 import ./portions { Portion }
@@ -30,7 +32,11 @@ pub type Shelf {
 
 pub Shelf is store.Tables
 
-pub fn Shelf.new() -> Shelf { Shelf {} }
+pub fn Shelf.new() -> Shelf {
+  claim result.keeps_only_wanted(Ledger())
+
+  Shelf {}
+}
 
 // A table is never replaced, so that a copy always means the same rows. A separable one comes
 // with the portions that it was `split` into.
@@ -42,6 +48,7 @@ pub fn Shelf.add(
   take sheet: Frozen<Sheet>,
   split: [Frozen<Portion>] = [],
 ) {
+  claim if (old self).keeps_only_wanted(ledger) { @keeps_only_wanted(ledger) }
   claim @sheets.differs_only_at(old @sheets, (study, id))
   claim if succeeds {
     (old @sheets).row((study, id)) is none
@@ -74,12 +81,25 @@ pub fn Shelf.add(
   if dataset.is_separable {
     @headers.insert((study, id), Frozen.of(sheet.columns))
     @tallies.insert((study, id), Tally { portions: split.size, bytes: sheet.size() })
-    for portion in split { @portions.insert((study, portion.participant, id), portion) }
+    for portion in split {
+      invariant if (old self).keeps_only_wanted(ledger) { @keeps_only_wanted(ledger) }
+
+      withdrawn = History(ledger, study, portion.participant).since(id)
+      if not dataset.contributors.has(portion.participant) or dataset.uses.is_within(withdrawn) {
+        panic("a portion is a contributor's, and they permit their dataset's uses")
+      }
+
+      @portions.insert((study, portion.participant, id), portion)
+    }
   }
 }
 
 // Gives a dataset its own contributors' rows of the one that it has just replaced.
 pub fn Shelf.rebuild(edit self, ledger: Ledger, study: Str, old_id: Str, new_id: Str) {
+  claim if succeeds and (old self).keeps_only_wanted_outside(ledger, study, old_id) {
+    @keeps_only_wanted(ledger)
+  }
+
   claim before portions.join(_, joined) {
     ledger.items.row((study, new_id)) is some(item)
       and joined.size == item.contributors.size
@@ -155,15 +175,39 @@ pub fn Shelf.discard_unusable(edit self, ledger: Ledger, study: Str, ids: [Text]
 
 // After a withdrawal. Nobody else's rows can go then, since what a dataset loses is to be rebuilt.
 pub fn Shelf.discard_withdrawn(edit self, ledger: Ledger, study: Str, participant: Int) {
+  claim every key: PortionKey {
+    if @holds(key) {
+      (old self).holds(key)
+        and ((key.0, key.1) != (study, participant) or has_use_left(ledger, key))
+    }
+  }
+
   history = History(ledger, study, participant)
-  for key in @portions.keys_in(:under((study, participant))) {
+  keys = @portions.keys_in(:under((study, participant)))
+  for done, key in keys {
+    invariant every other: PortionKey {
+      if @holds(other) {
+        (old self).holds(other) and (not keys[..done].has(other) or has_use_left(ledger, other))
+      }
+    }
+
     @discard_if_unwanted(ledger, key, history.since(key.2))
   }
 }
 
 // After a dataset's rebuild is closed for some uses, by a waiver or a replacement.
 pub fn Shelf.discard_unwanted(edit self, ledger: Ledger, study: Str, id: Str) {
-  for participant in ledger.item(study, id).contributors {
+  claim if succeeds and (old self).keeps_only_wanted_outside(ledger, study, id) {
+    @keeps_only_wanted(ledger)
+  }
+
+  contributors = ledger.item(study, id).contributors
+  for done, participant in contributors {
+    invariant every other: PortionKey { not @holds(other) or (old self).holds(other) }
+    invariant every earlier in contributors[..done] {
+      not @holds((study, earlier, id)) or has_use_left(ledger, (study, earlier, id))
+    }
+
     key: PortionKey = (study, participant, id)
     if @portions.has(key) {
       @discard_if_unwanted(ledger, key, History(ledger, study, participant).since(id))

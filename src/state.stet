@@ -198,11 +198,16 @@ pub State is saved_state.Stored {
 
     if not tx.skips_proof {
       proved require if before.ledger.is_sound() { ledger.is_sound() }
+      proved require if before.keeps_only_wanted() { after.keeps_only_wanted() }
     }
   }
 }
 
+pub spec fn State.keeps_only_wanted(self) -> Bool { @shelf.keeps_only_wanted(@ledger) }
+
 pub fn State.change_consent(edit self, choice: Choice) -> Withdrawal? {
+  claim if succeeds and (old self).keeps_only_wanted() { @keeps_only_wanted() }
+
   withdrawal = try @ledger.change_consent(choice)
   @shelf.discard_unusable(@ledger, choice.study, withdrawal.affected)
   @shelf.discard_withdrawn(@ledger, choice.study, choice.participant)
@@ -210,11 +215,15 @@ pub fn State.change_consent(edit self, choice: Choice) -> Withdrawal? {
 }
 
 pub fn State.note_replacement(edit self, study: Str, old_id: Str, new_id: Str) {
+  claim if succeeds and (old self).keeps_only_wanted() { @keeps_only_wanted() }
+
   @ledger.note_replacement(study, old_id, new_id)
   @shelf.discard_unwanted(@ledger, study, old_id)
 }
 
 pub fn State.waive_rebuild(edit self, study: Str, id: Str) {
+  claim if succeeds and (old self).keeps_only_wanted() { @keeps_only_wanted() }
+
   @ledger.waive_rebuild(study, id)
   @shelf.discard_unwanted(@ledger, study, id)
 }
