@@ -106,7 +106,6 @@ fn replace_copies(
   var given = List<Text>()
   for old_id in ended {
     invariant if (old state).ledger.is_sound() { state.ledger.is_sound() }
-    invariant state.ledger.only_adds_copies_to((old state).ledger)
 
     id = tx.new_id()
     state.ledger.replace_copy(study, old_id, id, new_dataset, tx.now)

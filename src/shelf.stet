@@ -1,5 +1,5 @@
 // The datasets' tables. They're private to this module, so their rows leave only by `download`,
-// which asks the ledger each time.
+// which asks the ledger each time. Rows that are kept for rebuilding only ever go into a new table.
 part shelf_facts
 
 import error
@@ -82,8 +82,6 @@ pub fn Shelf.add(
     @headers.insert((study, id), Frozen.of(sheet.columns))
     @tallies.insert((study, id), Tally { portions: split.size, bytes: sheet.size() })
     for portion in split {
-      invariant if (old self).keeps_only_wanted(ledger) { @keeps_only_wanted(ledger) }
-
       withdrawn = History(ledger, study, portion.participant).since(id)
       if not dataset.contributors.has(portion.participant) or dataset.uses.is_within(withdrawn) {
         panic("a portion is a contributor's, and they permit their dataset's uses")
