@@ -13,6 +13,7 @@ the volunteer gets a receipt. NOTES.md has the finer rules and the quotas.
 It listens on http://127.0.0.1:8080 and keeps its data in data/. `HOST`, `PORT` and `DATA` change
 those, and `HOSTS` lists the names that it answers to. The data isn't encrypted, so encrypt the disk.
 It's all held in memory too, and may take half of `STET_MEMORY`, which defaults to the machine's.
+A separable table is held twice, whole and by participant, with 200 bytes more for each contributor.
 
 **Set `STUDY_KEY` on any server that others can reach,** and hand it to your researchers. Without it,
 anyone who signs up can begin a study and fill the server. It needs at least 16 characters, or the
@@ -65,8 +66,8 @@ A page may be short, so read on until `next` is null. An error is `{error, messa
 
 | A collaborator | |
 |-|-|
-| `GET /copies`, `…/:id` | Their copies. One that's `suspended` has to be deleted, with all that was made from it |
-| `GET /copies/:id/table` | The table, with their own participant codes. It's grouped in ascending order of those, as the copy's `participants` are, and nobody's rows come last. Each group keeps its uploaded order |
+| `GET /copies`, `…/:id` | Their copies. One that's `suspended` has to be deleted, with all that was made from it. Its `replaced_by` lists the copy that a run gave in its place |
+| `GET /copies/:id/table` | The table, with their own participant codes. It's grouped in ascending order of those, as the copy's `participants` are, and nobody's rows come last. Each group keeps its uploaded order. A replacement gets 409 `delete_first` until every copy that it replaces, directly or not, is confirmed deleted |
 | `POST /copies/:id/deletion` | Confirms that a suspended copy is deleted |
 | `POST /copies/:id/publications` `{title, use, published_at?}` | Registers a talk or a paper |
 
@@ -77,7 +78,7 @@ A researcher begins with `POST /studies` `{title, key?}`, and has `GET /studies`
 |-|-|
 | `POST /participants` `{account, name}`, `GET /participants` | Enrolls a volunteer's account, and gives them a number |
 | `POST /recordings` `{title, participant}` | Registers a recording, whose file stays with the researcher |
-| `POST /datasets` `{title, sources, uses?, replaces?}` | Registers a dataset made from recordings and datasets. Its `uses` default to all that every source allows |
+| `POST /datasets` `{title, sources, uses?, replaces?, separable?}` | Registers a dataset made from recordings and datasets. Its `uses` default to all that every source allows. `separable` is the researcher's word that each row is from its own participant's data alone |
 | `PUT /datasets/:id/table`, `GET /datasets/:id/table?use=` | Its CSV. The first column is `participant`, with their number, and the other cells are numbers |
 | `POST /copies` `{title, dataset, collaborator, uses}` | Gives a copy to a collaborator's account |
 | `GET /copies/:id/codes`, `POST /copies/:id/recall` | Says whom its codes stand for, or orders its deletion |
@@ -88,6 +89,13 @@ A researcher begins with `POST /studies` `{title, key?}`, and has `GET /studies`
 | `POST /orders/:id/confirmation` `{keeps}` | Confirms an order, by repeating its `keeps` |
 | `GET /rebuilds`, `…/:id` | The datasets to rebuild, sources first. For each: which recordings to use, and whom to leave out |
 | `DELETE /rebuilds/:id` | Waives a rebuild. Registering a dataset that `replaces` the old one also closes it |
+| `POST /rebuilds/:id/run` `{uses?}` | Rebuilds a separable dataset, and gives its ended copies out again. Replies `{id, uses, left_out, copies}` |
+
+A run is for all the uses that the rebuild lists, unless it's given some. It leaves out whoever has
+withdrawn one of those since the dataset was registered. Unlike a plan, it does so even if they've
+permitted it again. The others' rows are kept for this, after the old dataset's downloads have
+stopped. A refused run changes nothing, and gets the first of 404, 422 `not_separable`,
+409 `no_rebuild`, 409 `nobody_left`, 404 `no_table`, and 507 or 409 `over_quota`.
 
 ## What's proved, and what isn't
 
@@ -134,36 +142,52 @@ numbers are those of the rules in NOTES.md.
   was sent is exactly that one, and no other route makes the secret for a new study's codes. Reading
   the key from the setting and from the body is only tested, and so is that it's never shown, logged
   or saved.
+- **Runs (10, 12).** A run picks out exactly those who have withdrawn a use that it's for, and nobody
+  in its dataset has withdrawn one of that dataset's uses. That the dataset has just the remaining
+  people is checked on every run. Its table is joined from just its contributors' kept rows.
+  Splitting a table by participant and joining it again are only tested. A run changes no withdrawal,
+  and leaves each older item's uses, order and confirmations as they were.
+- **Kept rows (11).** No route leaves a participant's rows kept for rebuilding unless their dataset
+  has a use, or an open rebuild for one, that they haven't withdrawn. For a new table, that's checked
+  as it's saved. That rows are kept for as long as they should be, count toward the limit, and don't
+  get a withdrawal refused is only tested.
 - **Fair use.** Names are never gathered during a write, and a page of copies gathers those of at
   most five studies. Apart from sign-ins, consents, withdrawals, recalls, confirmations and waivers,
   no route calls `database.write` except through `room.write`. That this leaves room for a
   withdrawal is only tested.
 
 **Checked at every write,** which is refused if it breaks one: only a volunteer widens their
-consent, only the researcher enrolls someone or gives a copy, a dataset's table goes with its last
-use, and a publication is added by its item's holder and is never edited or removed.
+consent, only the researcher enrolls someone or gives a copy, a dataset's whole table goes with its
+last use, and a publication is added by its item's holder and is never edited or removed.
 
 **Only tested:** rebuild plans, what a table may hold, who may use each route, races, crashes,
-erasing a withdrawn table, and breaking off a download that's under way.
+erasing a withdrawn table or kept rows, and breaking off a download that's under way. So are a run's
+refusals and sources, that it keeps every use that it can, which copies it replaces, and
+`delete_first`.
 - A slow model, with three volunteers and two collaborators, checks on generated histories what's
-  accepted and refused, and the uses, orders, receipts, rebuild plans, tables and codes that follow.
+  accepted and refused, and the uses, orders, receipts, rebuild plans, runs, kept rows, tables and
+  codes that follow.
 - src/access.tests sends each write to a study as its owner, and as those who mustn't send it. That
   includes registering a replacement, which the generated access test says that it can't finish. Its
   other note is about publishing a copy for `share`, which is always refused.
 - A two-worlds test has a collaborator try the routes under two different names for a volunteer.
-- test/largest.py runs the largest tables, stalled downloads, and a stranger who slows down or fills
-  up the server. slow/full_study.sh adds a study at every limit.
+- test/largest.py runs the largest tables and rebuilds, stalled downloads, and a stranger who slows
+  down or fills up the server. slow/full_study.sh adds a study at every limit.
 
 ## Limits that remain
 - The service can't see anyone's disk. It trusts the researcher to register each dataset's true
-  sources, and each holder to delete what they say they have, and to date a publication truly.
+  sources and whether it's separable, and each holder to delete what they say they have, and to date
+  a publication truly.
 - Gaze data can itself identify a person. Two collaborators can still match their copies by equal
   measurements, or by a column that's only derived from the numbers, such as the number plus 100.
   So they can by the numbers themselves, in a column that NOTES.md's rules let through or in a table
-  that was saved before those rules.
+  that was saved before those rules. A rebuilt table isn't checked against them again.
+- A collaborator can tell which of their codes a replacement leaves out.
+- Kept rows record their places in the uploaded table, so the store shows where removed rows stood.
 - The screen for names misses nicknames, other spellings (`Mueller` for Müller), a short name in a
   longer word (`Veras`), and part of a name that was enrolled with no space (小明 of 王小明).
 - A collaborator who saw a title or a column before it was withheld can guess that it names a
   newcomer, who is never in that copy.
 - Whoever can begin a study can fill the server's memory or its disk. Memory is kept for
-  withdrawals, but a full disk, or a flood of withdrawals, could still get a large one refused.
+  withdrawals, but a full disk, or a flood of withdrawals, could still get a large one refused. So
+  could a `STET_MEMORY` under 128M, if the withdrawal affects thousands of items.
