@@ -1,7 +1,10 @@
 # Notes
 
 ## Open questions
-None.
+- **What should an undo do if a withdrawal also calls for the copy's deletion?** The ticket lists no
+  refusal for that, but making the copy active would break rules 1, 2 and 4. So it gets 409
+  `not_permitted`, and the copy stays recalled, which means that no run replaces it. The other choice
+  is to lift just the recall and leave the copy suspended, but then 204 wouldn't mean that it's back.
 
 ## Rules that must always hold
 1. My data is used only in ways that I allow today, however many datasets it has passed through.
@@ -20,6 +23,9 @@ None.
 11. The service keeps my rows of a dataset only for a use that I haven't withdrawn. Kept rows never
     get a withdrawal refused.
 12. A run completes no order, and accounts for nothing on my receipt.
+13. Only a study's researcher can undo a recall in it.
+14. A copy whose deletion has been confirmed stays deleted.
+15. Undoing a recall changes no other item or order.
 
 In 10 and 11, and under "Separable datasets", someone has *withdrawn* a use if they took it away
 after that dataset was registered, even if they've permitted it again.
@@ -62,6 +68,16 @@ after that dataset was registered, even if they've permitted it again.
 - It's also refused if any later column holds the row's own number for at least three participants,
   and no other number in a participant's row. `2.0` is 2, and `NA`, `NaN` and empty cells are
   ignored. The refusal names the leftmost such column. Saved tables aren't checked again.
+
+**Undoing a recall**
+- It's refused if a withdrawal, before or after the recall, took away one of the copy's uses, even if
+  the volunteer has permitted that again. A withdrawal of any other use makes no difference.
+- An undone recall leaves no trace, so a publication may be dated while it lasted, and a run may
+  later replace the copy.
+- On a full server, the 507 comes after the 404 for someone else's study, and before the other
+  refusals, as it does for giving a copy.
+- Versions from before runs didn't mark a copy as recalled. Such a copy counts as recalled while it's
+  suspended and no withdrawal affects it.
 
 **Separable datasets**
 - A separable dataset's source datasets are separable too, and its table has no row that's nobody's.
