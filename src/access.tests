@@ -51,6 +51,7 @@ test "each write works for its owner, and from anyone else is refused and change
       Write(rita, "POST", "{study}/datasets/{merged}/publications", late),
       Write(rita, "POST", "{study}/copies", shared.finish()),
       Write(rita, "POST", "{study}/copies/{given}/recall", ""),
+      Write(rita, "DELETE", "{study}/copies/{given}/recall", ""),
       Write(rita, "POST", "{study}/orders/{merged}/confirmation", `{"keeps":["present"]}`),
       Write(rita, "POST", "{study}/rebuilds/{separable}/run", `{}`),
       Write(rita, "DELETE", "{study}/rebuilds/{spare}", ""),

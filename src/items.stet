@@ -14,7 +14,8 @@ pub Kind is Json { shared_copy as "copy" }
 pub data Account { id: Text, name: Text }
 
 // A withdrawal takes a use out of `uses` at once. It stays in `held_for` until the holder confirms
-// that they've given it up, so an order is open for as long as the two differ. Both only shrink.
+// that they've given it up, so an order is open for as long as the two differ. Both only shrink,
+// except that undoing a copy's recall gives it back the uses that it's still held for.
 pub data Item {
   kind: Kind,
   title: Text,

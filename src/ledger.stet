@@ -238,6 +238,34 @@ pub fn Ledger.recall(edit self, study: Str, id: Str, now: Moment) {
   @items.put((study, id), item)
 }
 
+// Leaves a copy as it was before it was recalled.
+pub fn Ledger.undo_recall(edit self, study: Str, id: Str) {
+  claim if (old self).is_sound() { @is_sound() }
+
+  item = @item_of_kind(study, id, :shared_copy)
+  [dataset_id] = @sources_of(study, id) else panic("a copy has one source")
+
+  // A withdrawal leaves no mark on a copy that's already suspended, and its volunteer may permit
+  // the use again. But the copy's dataset has lost that use for good.
+  is_permitted = item.held_for.is_within(@allowed_uses(study, @item(study, dataset_id)))
+
+  // Versions from before runs didn't set `is_recalled`.
+  is_old_recall = item.status() == :suspended and is_permitted
+  if not item.is_recalled and not is_old_recall {
+    fail error.conflict("The copy isn't recalled.", code: "not_recalled")
+  }
+
+  if item.status() == :deleted {
+    fail error.conflict("Its holder has confirmed deleting it.", code: "already_deleted")
+  }
+
+  if not is_permitted {
+    fail error.conflict("A withdrawal has also ordered its deletion.", code: "not_permitted")
+  }
+
+  @items.put((study, id), Item { ..item, uses: item.held_for, losses: [], is_recalled: false })
+}
+
 // Everyone whose data is in any of these sources. It fails unless a dataset may be made from them.
 fn Ledger.contributors_to(self, study: Str, sources: [Text]) -> List<Participant> {
   claim if succeeds {

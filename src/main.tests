@@ -60,6 +60,8 @@ fn set_up_customer(name: Str) -> Customer {
   expect lab.upload(separable, "participant,{name}s\n1,0.5\n2,0.25\n").status() == 204
   _ = pilot.withdraw([:share])
   _ = created(lab.run(separable, [:present]))
+  lab.recall(given)
+  expect lab.undo_recall(given).status() == 204
   Customer {
     people: [lab.researcher, volunteer.client, leaver.client, collaborator],
     refused: [(volunteer.client, "/studies/:study/*"), (collaborator, "/studies/:study/*")],

@@ -123,6 +123,12 @@ pub fn Lab.share(self, dataset: Str, collaborator: Str, granted: [Use] = [:analy
   created(@try_share(dataset, collaborator, granted))
 }
 
+pub fn Lab.recall(self, id: Str) { expect @post("/copies/{id}/recall", "").status() == 204 }
+
+pub fn Lab.undo_recall(self, id: Str) -> Reply {
+  @researcher.delete("/studies/{@study}/copies/{id}/recall")
+}
+
 pub fn Lab.upload(self, dataset: Str, csv: Str) -> Reply {
   @researcher.put("/studies/{@study}/datasets/{dataset}/table", csv, :text)
 }

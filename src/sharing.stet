@@ -16,6 +16,7 @@ pub fn add_routes(edit router: http.Router<Text>) {
   router.write("POST /studies/:study/copies", share)
   router.read("GET /studies/:study/copies/:id/codes", show_codes)
   router.write("POST /studies/:study/copies/:id/recall", recall)
+  router.write("DELETE /studies/:study/copies/:id/recall", undo_recall)
 }
 
 // `uses` is what the collaborator may do with it. They see this title, and not the dataset's.
@@ -60,6 +61,15 @@ fn recall(caller: SignedIn<Text>, request: Request, study: Str, id: Str) -> Resp
     researcher = access.researcher(state, caller, study)
     tx.allow_when_full()
     state.ledger.recall(researcher.study, id, tx.now)
+    http.empty(204)
+  })
+}
+
+fn undo_recall(caller: SignedIn<Text>, request: Request, study: Str, id: Str) -> Response {
+  _ = access.researcher(database.state(), caller, study)  // This comes before a full server's 507.
+  room.write(request, caller, (state, _) => {
+    researcher = access.researcher(state, caller, study)
+    state.ledger.undo_recall(researcher.study, id)
     http.empty(204)
   })
 }

@@ -5,8 +5,8 @@ import server/saved_state { Tx }
 import server/store
 import ./codes { CodeKey }
 import ./items { Account, Item, Participant }
-import ./ledger { Choice, Ledger, Withdrawal }
-import ./permitted { no_uses, Use }
+import ./ledger { Choice, Key, Ledger, Withdrawal }
+import ./permitted { no_uses, Use, Uses }
 import ./shelf { Shelf }
 
 pub type Title = Text
@@ -101,13 +101,25 @@ pub State is saved_state.Stored {
 
     tx.guard_rule("only the researcher gives a copy, and only to its holder", given_to_holder)
 
-    only_shrinks = ledger.items.all_changes(before.ledger.items, (_, was, now) => {
-      now is some(item) and (was is none or (was is some(earlier) and only_shrank(earlier, item)))
+    only_shrinks = ledger.items.all_changes(before.ledger.items, (key, was, now) => {
+      item = now else return false
+      earlier = was else return true
+      only_shrank(earlier, item)
+        or (is_restored(earlier, item) and before.source_has(key, item.uses))
     })
 
-    kept_only_shrinks =
-      tx.keeps_rule("an item keeps its contributors, and never regains a use", only_shrinks)
+    kept_only_shrinks = tx.keeps_rule(
+      "an item keeps its contributors, and never regains a withdrawn use",
+      only_shrinks,
+    )
     proved require kept_only_shrinks
+
+    undone_by_researcher = ledger.items.all_changes(before.ledger.items, ((study, _), was, now) => {
+      not (was is some(earlier) and now is some(item) and is_restored(earlier, item))
+        or before.is_run_by(study, tx.user_id)
+    })
+
+    tx.guard_rule("only the researcher undoes a recall", undone_by_researcher)
 
     // Every new item gets its row of sources in the same change.
     sources_fixed = ledger.sources.all_changes(before.ledger.sources, (key, was, _) => {
@@ -182,7 +194,7 @@ pub State is saved_state.Stored {
     losses_recorded = ledger.items.all_changes(before.ledger.items, (_, was, now) => {
       now is some(item)
         and if was is some(earlier) {
-          item.records_loss(earlier, tx.now)
+          item.records_loss(earlier, tx.now) or is_restored(earlier, item)
         } else {
           item.losses.is_empty()
         }
@@ -257,6 +269,21 @@ fn only_shrank(was: Item, now: Item) -> Bool {
     and now.is_separable == was.is_separable
     and now.uses.is_within(was.uses)
     and now.held_for.is_within(was.held_for)
+    and (now.is_recalled or not was.is_recalled)
+}
+
+// Whether a suspended copy has been put back as it was given.
+fn is_restored(was: Item, now: Item) -> Bool {
+  was.kind == :shared_copy
+    and was.status() == :suspended
+    and now.status() == :active
+    and now == Item { ..was, uses: was.held_for, losses: [], is_recalled: false }
+}
+
+fn State.source_has(self, key: Key, needed: Uses) -> Bool {
+  @ledger.sources.get(key) is some([id])
+    and @ledger.items.get((key.0, id)) is some(source)
+    and needed.is_within(source.uses)
 }
 
 fn can_come_from(item: Item, source: Item) -> Bool {

@@ -3,7 +3,7 @@
 
 import ./ledger { Choice, Entry, put_item, put_sources }
 import ./items { Loss }
-import ./permitted { all_uses, Uses }
+import ./permitted { all_uses }
 import ./sheets
 
 const analysis = Uses { analyze: true }
@@ -89,7 +89,7 @@ test "only its holder can account for an item" {
 }
 
 // The ledger has no method that could break this rule, so this tests it on single items.
-test "an item never regains a use" {
+test "apart from an undone recall, an item never regains a use" {
   item = sample().ledger.item("s", "r")
   expect only_shrank(item, Item { ..item, uses: no_uses })
   expect not only_shrank(Item { ..item, uses: no_uses }, item)
@@ -222,4 +222,58 @@ test "an item records just what it loses, and when" {
     Item { ..emptied, losses: [Loss { ..loss, at: loss.at + 1s }] },
   )
   expect broken_by(state => put_item(edit state.ledger, ("s", "d"), wrong)) == rule
+}
+
+// "c" is Cleo's copy of "d", which Rita has recalled.
+fn sample_with_recall() -> State {
+  var state = sample()
+  choose(edit state, all_uses)
+  holder = state.study("s").researcher
+  entry = Entry { study: "s", id: "d", title: "A", holder, at: Moment.epoch() }
+  state.ledger.add_dataset(entry, ["r"], none)
+  cleos = Entry { ..entry, id: "c", holder: Account { id: "cleo", name: "cleo" } }
+  state.ledger.add_copy(cleos, "d", analysis)
+  state.ledger.recall("s", "c", Moment.epoch())
+  state
+}
+
+fn restored(item: Item) -> Item {
+  given = item.registered_uses()
+  Item { ..item, uses: given, held_for: given, losses: [], is_recalled: false }
+}
+
+test "only the researcher undoes a recall" {
+  (before, account) = (sample_with_recall(), each("rita", "cleo", "vera"))
+  var after = copy before, tx = saved_state.fake_tx(account, Moment.epoch())
+  after.ledger.undo_recall("s", "c")
+  saved_state.run_rules(before, after, edit tx)
+  expect (tx.broken_rule is none) == (account == "rita")
+}
+
+test "a copy only comes back as it was given, and not once it's deleted or withdrawn" {
+  rule = "an item keeps its contributors, and never regains a withdrawn use"
+  var before = sample_with_recall()
+  recalled = before.ledger.item("s", "c")
+  var item = restored(recalled)
+  expect broken_by(state => put_item(edit state.ledger, ("s", "c"), item), before) is none
+
+  match each(0..4) {
+    0 => item = Item { ..item, uses: all_uses, held_for: all_uses }
+    1 => item = Item { ..recalled, is_recalled: false }
+    2 => before.ledger.confirm("s", "c", "cleo", no_uses, Moment.epoch())
+    else => {
+      choose(edit before, analysis)
+      choose(edit before, all_uses)
+    }
+  }
+
+  expect broken_by(state => put_item(edit state.ledger, ("s", "c"), item), before) == rule
+}
+
+test "a recall that was saved without its mark can be undone" {
+  var state = sample_with_recall()
+  recalled = state.ledger.item("s", "c")
+  put_item(edit state.ledger, ("s", "c"), Item { ..recalled, is_recalled: false })
+  state.ledger.undo_recall("s", "c")
+  expect state.ledger.item("s", "c") == restored(recalled)
 }

@@ -1,0 +1,164 @@
+import json
+import time
+import server/scenarios { kill, minute, start, stored_rows, wait }
+import ./scenes { created, is_refused, Lab, open_lab, open_trio, Trio, with_server }
+
+with scenarios
+
+const three_rows = "participant,x\n2,0.2\n1,0.4\n3,0.3\n"
+
+fn ledger_rows() -> List<Text> {
+  stored_rows().filter(row => row.table.starts_with("ledger")).map(row => "{row.key} {row.value}")
+}
+
+fn expect_refused_undo(lab: Lab, id: Str, code: Str) {
+  before = ledger_rows()
+  expect is_refused(lab.undo_recall(id), 409, code)
+  expect not before.is_empty() and ledger_rows() == before
+}
+
+// A talk that's dated after all that has happened so far, and before all that follows.
+fn talk_given_now() -> Text {
+  wait(minute)
+  at = time.format(Clock.now())
+  wait(minute)
+  json.object().put("title", "A talk").put("use", "present").put("published_at", at).finish()
+}
+
+test "an undo puts that copy back as it was, and outlasts a kill" {
+  with_server(() => {
+    Trio { lab, cleo, cleos, carls, .. } = open_trio(three_rows)
+    (details, csv) = (cleo.get("/copies/{cleos}"), cleo.get("/copies/{cleos}/table"))
+    expect details.status() == 200 and csv.status() == 200
+    lab.recall(cleos)
+    lab.recall(carls)
+    expect lab.undo_recall(cleos).status() == 204
+    kill()
+    start([])
+
+    expect cleo.get("/copies/{cleos}").body == details.body
+    expect cleo.get("/copies/{cleos}/table").body == csv.body
+    expect lab.status_of(cleos) == "active" and lab.uses_of(cleos) == `["analyze","share"]`
+    orders = lab.get("/orders")
+    expect orders.int_at("items.size") == 1
+    expect orders.text_at("items.0.id") == carls and orders.text_at("items.0.action") == "delete"
+    expect is_refused(cleo.post("/copies/{cleos}/deletion", ""), 409, "no_order")
+  })
+}
+
+test "one undo takes back any number of recalls, and the copy can be recalled again" {
+  with_server(() => {
+    Trio { lab, cleos, .. } = open_trio(three_rows)
+    before = ledger_rows()
+    expect_refused_undo(lab, cleos, "not_recalled")
+    lab.recall(cleos)
+    lab.recall(cleos)
+    expect lab.undo_recall(cleos).status() == 204 and lab.status_of(cleos) == "active"
+    expect_refused_undo(lab, cleos, "not_recalled")
+
+    lab.recall(cleos)
+    orders = lab.get("/orders")
+    expect lab.status_of(cleos) == "suspended"
+    expect orders.text_at("items.0.id") == cleos and orders.text_at("items.0.action") == "delete"
+    expect lab.undo_recall(cleos).status() == 204 and ledger_rows() == before
+  })
+}
+
+test "a copy whose deletion is confirmed stays deleted" {
+  with_server(() => {
+    Trio { lab, cleo, cleos, .. } = open_trio(three_rows)
+    lab.recall(cleos)
+    expect cleo.post("/copies/{cleos}/deletion", "").status() == 204
+    expect_refused_undo(lab, cleos, "already_deleted")
+    expect lab.status_of(cleos) == "deleted"
+    expect is_refused(cleo.get("/copies/{cleos}/table"), 409, "not_permitted")
+  })
+}
+
+test "only the researcher undoes a recall, and only of that study's copy" {
+  with_server(() => {
+    Trio { lab, vera, cleo, dataset, cleos, .. } = open_trio(three_rows)
+    lab.recall(cleos)
+    for client in [cleo, vera.client, open_lab("otto").researcher] {
+      expect client.delete("/studies/{lab.study}/copies/{cleos}/recall").status() == 404
+    }
+
+    other = Lab { ..lab, study: created(lab.researcher.post("/studies", `{"title":"Other"}`)) }
+    expect lab.undo_recall(dataset).status() == 404 and other.undo_recall(cleos).status() == 404
+    expect lab.status_of(cleos) == "suspended"
+  })
+}
+
+test "after an undo, a talk can be dated while the copy was recalled" {
+  with_server(() => {
+    Trio { lab, vera, carl, carls, .. } = open_trio(three_rows)
+    lab.recall(carls)
+    (path, talk) = ("/copies/{carls}/publications", talk_given_now())
+    expect is_refused(carl.post(path, talk), 409, "not_permitted")
+    expect lab.undo_recall(carls).status() == 204
+    id = created(carl.post(path, talk))
+    expect vera.receipt(vera.withdraw()).text_at("already_published.0.id") == id
+  })
+}
+
+test "a run replaces a copy whose recall was undone" {
+  with_server(() => {
+    Trio { lab, vera, dataset, cleos, carls, .. } = open_trio(three_rows)
+    lab.recall(cleos)
+    lab.recall(carls)
+    expect lab.undo_recall(cleos).status() == 204
+    _ = vera.withdraw()
+    reply = lab.run(dataset)
+    expect reply.json_at("left_out") == "[1]" and reply.int_at("copies.size") == 1
+    expect lab.get("/items/{reply.text_at("copies.0")}").text_at("holder") == "cleo"
+    expect lab.get("/items/{cleos}").json_at("replaced_by") == reply.json_at("copies")
+  })
+}
+
+test "no undo brings back a copy that a withdrawal waits for, even once it's permitted again" {
+  with_server(() => {
+    Trio { lab, vera, cleo, cleos, .. } = open_trio(three_rows)
+    kept: List<Use> = each([], [:analyze, :present], [:share, :present])
+    is_recalled_first = each(true, false)
+    if is_recalled_first { lab.recall(cleos) }
+    withdrawal = vera.withdraw(kept)
+    if not is_recalled_first {
+      expect_refused_undo(lab, cleos, "not_recalled")
+      lab.recall(cleos)
+    }
+
+    expect_refused_undo(lab, cleos, "not_permitted")
+    expect vera.choose(Use.all).status() == 200
+    expect_refused_undo(lab, cleos, "not_permitted")
+    expect is_refused(cleo.get("/copies/{cleos}/table"), 409, "not_permitted")
+    expect vera.receipt(withdrawal).json_at("outstanding").contains(cleos)
+
+    expect cleo.post("/copies/{cleos}/deletion", "").status() == 204
+    expect_refused_undo(lab, cleos, "already_deleted")
+  })
+}
+
+test "a withdrawal that doesn't affect a copy doesn't stop its undo" {
+  with_server(() => {
+    Trio { lab, vera, cleo, cleos, carls, .. } = open_trio(three_rows)
+    lab.recall(cleos)
+    lab.recall(carls)
+    _ = (vera.withdraw([:analyze, :share]), lab.recruit("walt").withdraw())
+    expect lab.undo_recall(cleos).status() == 204
+    expect cleo.get("/copies/{cleos}/table").status() == 200
+    expect_refused_undo(lab, carls, "not_permitted")
+  })
+}
+
+test "a replaced copy stays ended, and its replacement still waits for it after an undo" {
+  with_server(() => {
+    Trio { lab, vera, cleo, dataset, cleos, .. } = open_trio(three_rows)
+    _ = vera.withdraw()
+    second = lab.run(dataset).text_at("copies.0")
+    lab.recall(cleos)
+    lab.recall(second)
+    expect_refused_undo(lab, cleos, "not_permitted")
+    expect lab.undo_recall(second).status() == 204
+    expect is_refused(cleo.get("/copies/{second}/table"), 409, "delete_first")
+  })
+}
