@@ -22,6 +22,7 @@ type Step =
   | run(u8, wanted: Bits?)
   | share(u8, is_for_dave: Bool, granted: Bits)
   | recall(u8)
+  | undo_recall(u8)
   | choose(Person, kept: Bits)
   | record_withdrawal(Person, withdraws: Bits)
   | confirm(u8, by: Holder?)  // by its own holder, if none
@@ -239,6 +240,7 @@ fn take_step(edit model: Model, world: World, step: Step) {
       if thing.is_copy() { thing.lose(copy thing.uses, now) }
       thing.is_recalled = thing.is_copy()
     }
+    :undo_recall(number) => undo_recall(edit model, lab, model.pick(number, it => it.is_recalled))
     :choose(person, bits) => {
       kept = listed(bits)
       withdrawn = model.consents[person].filter(use => not kept.has(use))
@@ -278,6 +280,31 @@ fn take_step(edit model: Model, world: World, step: Step) {
   wait(minute)
   model.ends.push(Clock.now())
   wait(minute)
+}
+
+fn undo_recall(edit model: Model, lab: Lab, at: Size) {
+  thing = model.things[at]
+  reply = lab.undo_recall(thing.id)
+  refusals: List<(Bool, Int, Text)> = [
+    (not thing.is_copy(), 404, "not_found"),
+    (not thing.is_recalled, 409, "not_recalled"),
+    (thing.owed.is_empty(), 409, "already_deleted"),
+    (model.requests.any(request => request.waits_for.has(at)), 409, "not_permitted"),
+  ]
+
+  if refusals.first_where(it => it.0) is some((_, status, code)) {
+    expect is_refused(reply, status, code)
+    return
+  }
+
+  expect reply.status() == 204
+  model.things[at] = Thing {
+    ..thing,
+    uses: thing.first_uses,
+    owed: [],
+    lost_at: [],
+    is_recalled: false,
+  }
 }
 
 fn run(edit model: Model, lab: Lab, at: Size, asked: List<Use>?) {
@@ -515,6 +542,24 @@ test "the server agrees with the model through many runs" (rounds: Rounds) with 
     steps.push(:record_withdrawal(round.person, bits))
     steps.push(round.other)
     steps.push(:run(round.dataset, if round.is_for_all { none } else { some(bits) }))
+  }
+
+  compare_history(steps, is_separable: true)
+}
+
+// Nor do many have an undo of a recalled copy, so here each comes a few steps after a recall.
+type Interlude = List<Step> where it.size <= 3
+data Regret { recalled: u8, between: Interlude, undone: u8 }
+type Regrets = List<Regret> where it.size <= 6
+
+test "the server agrees with the model through many undone recalls" (regrets: Regrets)
+    with scenarios {
+  set_time_limit(5m)
+  var steps = List<Step>()
+  for regret in regrets {
+    steps.push(:recall(regret.recalled))
+    steps.extend(regret.between)
+    steps.push(:undo_recall(regret.undone))
   }
 
   compare_history(steps, is_separable: true)

@@ -1,4 +1,5 @@
 import json
+import tasks
 import time
 import server/scenarios { kill, minute, start, stored_rows, wait }
 import ./scenes { created, is_refused, Lab, open_lab, open_trio, Trio, with_server }
@@ -160,5 +161,52 @@ test "a replaced copy stays ended, and its replacement still waits for it after 
     expect_refused_undo(lab, cleos, "not_permitted")
     expect lab.undo_recall(second).status() == 204
     expect is_refused(cleo.get("/copies/{second}/table"), 409, "delete_first")
+  })
+}
+
+// With `only: []` there are no faults, and just the order of the server's tasks changes.
+test "of an undo and a confirmation that race, exactly one is accepted" {
+  with_server(() => {
+    Trio { lab, cleo, cleos, .. } = open_trio(three_rows)
+    lab.recall(cleos)
+    replies = simulate(only: [], () => tasks.map_index(2, at => {
+      if at == 0 { lab.undo_recall(cleos) } else { cleo.post("/copies/{cleos}/deletion", "") }
+    }))
+
+    if replies[0].status() == 204 {
+      expect is_refused(replies[1], 409, "no_order") and lab.status_of(cleos) == "active"
+    } else {
+      expect is_refused(replies[0], 409, "already_deleted")
+      expect replies[1].status() == 204 and lab.status_of(cleos) == "deleted"
+    }
+  })
+}
+
+test "a withdrawal that races with an undo ends the copy, and waits for it" {
+  with_server(() => {
+    Trio { lab, vera, cleos, .. } = open_trio(three_rows)
+    lab.recall(cleos)
+    replies = simulate(only: [], () => tasks.map_index(2, at => {
+      if at == 0 { lab.undo_recall(cleos) } else { vera.choose([]) }
+    }))
+
+    expect replies[0].status() == 204 or is_refused(replies[0], 409, "not_permitted")
+    expect lab.status_of(cleos) == "suspended"
+    expect replies[1].json_at("receipt.outstanding").contains(cleos)
+  })
+}
+
+// This runs with a crash, a power loss, a full disk or a failed sync, at each write in turn.
+test "whatever fails, an undo is saved whole or not at all" {
+  with_server(() => {
+    Trio { lab, cleos, .. } = open_trio(three_rows)
+    as_given = ledger_rows()
+    lab.recall(cleos)
+    as_recalled = ledger_rows()
+    reply = simulate(() => lab.undo_recall(cleos))
+
+    is_saved = lab.status_of(cleos) == "active"
+    if reply.end is :status(204) { expect is_saved }
+    expect ledger_rows() == if is_saved { as_given } else { as_recalled }
   })
 }
