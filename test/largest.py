@@ -118,6 +118,8 @@ def check_study():
     call(rita, "PUT", f"{study}/datasets/{last['id']}/table", table, 409)
     assert timed("download", rita, "GET", f"{study}/datasets/{merged}/table?use=analyze") == table
     code = timed("codes", rita, "GET", f"{study}/copies/{given}/codes")["codes"][0]["code"]
+    call(rita, "POST", f"{study}/copies/{given}/recall")
+    timed("undo a recall", rita, "DELETE", f"{study}/copies/{given}/recall")
     recoded = timed("download a copy", cleo, "GET", f"/copies/{given}/table")
     assert recoded == b"participant,x\n" + f"{code},0\n".encode() * rows
 
@@ -238,6 +240,8 @@ def check_full_memory():
     study, consent = f"/studies/{study_id}", f"/consents/{study_id}"
     derived = {"title": "t" * 200, "sources": [dataset]}
     repeat(499, lambda _: call(rita, "POST", f"{study}/datasets", derived))
+    shared = {"title": "t", "dataset": ottos_dataset, "collaborator": "rita", "uses": []}
+    given = call(otto, "POST", f"/studies/{ottos_study}/copies", shared)["id"]
 
     def store(table):
         path = f"/studies/{ottos_study}/datasets"
@@ -255,6 +259,12 @@ def check_full_memory():
     assert len(receipt["outstanding"]) == 500
     call(rita, "POST", f"{study}/orders/{dataset}/confirmation", {"keeps": ["analyze"]})
     call(rita, "PUT", consent, {"uses": ALL_USES}, 507)
+
+    recall = f"/studies/{ottos_study}/copies/{given}/recall"
+    call(otto, "POST", recall, status=204)
+    call(otto, "DELETE", recall, status=507)
+    call(rita, "DELETE", recall, status=404)
+    assert call(rita, "GET", f"/copies/{given}")["status"] == "suspended"
 
 
 class SeparableStudy:
