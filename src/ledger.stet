@@ -241,13 +241,23 @@ pub fn Ledger.recall(edit self, study: Str, id: Str, now: Moment) {
 // Leaves a copy as it was before it was recalled.
 pub fn Ledger.undo_recall(edit self, study: Str, id: Str) {
   claim if (old self).is_sound() { @is_sound() }
+  claim if fails { identical(self, old self) }
+  claim identical(self, Ledger { ..old self, items: @items })
+  claim @items.differs_only_at(old @items, (study, id))
+  claim if succeeds {
+    (old @items).row((study, id))?.status() == :suspended
+      and @items.row((study, id)) is some(restored)
+      and restored.status() == :active
+      and not restored.is_recalled
+  }
 
   item = @item_of_kind(study, id, :shared_copy)
   [dataset_id] = @sources_of(study, id) else panic("a copy has one source")
 
-  // A withdrawal leaves no mark on a copy that's already suspended, and its volunteer may permit
-  // the use again. But the copy's dataset has lost that use for good.
-  is_permitted = item.held_for.is_within(@allowed_uses(study, @item(study, dataset_id)))
+  // Consent alone isn't enough, since a volunteer may have withdrawn a use and permitted it again.
+  // That leaves no mark on a copy that was already suspended, but its dataset has lost the use.
+  is_permitted = item.held_for.is_within(@common_uses(study, item.contributors))
+    and item.held_for.is_within(@item(study, dataset_id).uses)
 
   // Versions from before runs didn't set `is_recalled`.
   is_old_recall = item.status() == :suspended and is_permitted
@@ -255,7 +265,7 @@ pub fn Ledger.undo_recall(edit self, study: Str, id: Str) {
     fail error.conflict("The copy isn't recalled.", code: "not_recalled")
   }
 
-  if item.status() == :deleted {
+  if item.status() != :suspended {
     fail error.conflict("Its holder has confirmed deleting it.", code: "already_deleted")
   }
 

@@ -83,8 +83,10 @@ spec fn is_narrowed(was: Item?, now: Item?, is_affected: Bool, kept: Uses, at: M
   was is some(earlier)
     and now is some(item)
     and item.kind == earlier.kind
+    and item.holder == earlier.holder
     and item.contributors == earlier.contributors
     and item.is_separable == earlier.is_separable
+    and item.is_recalled == earlier.is_recalled
     and item.held_for == earlier.held_for
     and item.confirmations == earlier.confirmations
     and item.uses.is_within(earlier.uses)
