@@ -62,6 +62,7 @@ pub fn Item.narrow(edit self, consent: Uses, now: Moment) {
   claim @kind.is_covered(@uses, consent) and @uses.is_within(old @uses)
   claim if @kind.is_covered(old @uses, consent) { @uses == old @uses }
   claim if consent.is_empty() { @uses.is_empty() }
+  claim if @kind != :dataset { @uses.is_empty() or @uses == old @uses }
   claim @held_for == old @held_for
   claim @records_loss(old self, now)
   claim if @kind == :dataset { (old @uses).without(@uses).is_within(@to_rebuild) }

@@ -2,7 +2,12 @@
 part of ledger
 
 pub spec fn Ledger.is_sound(self) -> Bool {
-  @respects_consent() and @traces_sources() and @awaits_every_item() and @confirmations_agree()
+  @respects_consent()
+    and @traces_sources()
+    and @awaits_every_item()
+    and @confirmations_agree()
+    and @copies_match_datasets()
+    and @withdrawn_copies_stay_ended()
 }
 
 // No item has a use that one of its contributors doesn't permit.
@@ -72,6 +77,38 @@ spec fn is_confirmed_if_covered(item: Item, kept: Uses) -> Bool {
   not item.kind.is_covered(item.held_for, kept) or item.confirmations.last()?.keeps == item.held_for
 }
 
+// A copy has the same people as its dataset, and keeps all of its uses or none.
+spec fn Ledger.copies_match_datasets(self) -> Bool {
+  every key: Key {
+    if @items.row(key) is some(item) and item.kind == :shared_copy {
+      @sources.row(key) is some([id])
+        and @items.row((key.0, id)) is some(dataset)
+        and dataset.kind == :dataset
+        and dataset.contributors == item.contributors
+        and (item.uses.is_empty() or item.uses == item.held_for)
+    }
+  }
+}
+
+// A copy that's on a receipt has no use. Until it's deleted, it's held for one that its dataset has
+// lost, which is how an undo can tell.
+spec fn Ledger.withdrawn_copies_stay_ended(self) -> Bool {
+  every key: Key {
+    if @withdrawals.row(key) is some(withdrawal) {
+      every id in withdrawal.affected { @is_ended_if_copy(key.0, id) }
+    }
+  }
+}
+
+spec fn Ledger.is_ended_if_copy(self, study: Str, id: Str) -> Bool {
+  item = @items.row((study, id)) else return false
+  item.kind != :shared_copy
+    or (item.uses.is_empty()
+      and @sources.row((study, id)) is some([dataset_id])
+      and @items.row((study, dataset_id)) is some(dataset)
+      and (item.held_for.is_empty() or not item.held_for.is_within(dataset.uses)))
+}
+
 // Whether this item is still held for more than `kept` allows.
 pub spec fn Ledger.is_held_beyond(self, study: Str, id: Str, kept: Uses) -> Bool {
   @items.row((study, id)) is some(item) and not item.kind.is_covered(item.held_for, kept)
@@ -92,6 +129,7 @@ spec fn is_narrowed(was: Item?, now: Item?, is_affected: Bool, kept: Uses, at: M
     and item.uses.is_within(earlier.uses)
     and item.records_loss(earlier, at)
     and (item.kind != :dataset or item.wanted_for() == earlier.wanted_for())
+    and (item.kind == :dataset or item.uses.is_empty() or item.uses == earlier.uses)
     and item.kind.is_covered(item.uses, kept)
 }
 
@@ -183,4 +221,13 @@ pub proof fn complete_means_nothing_is_left(
 
   claim item.kind == :recording or item.held_for.is_within(ledger.consent(study, participant))
   claim if ledger.consent(study, participant).is_empty() { item.status() == :deleted }
+}
+
+// Once a copy is on a volunteer's receipt, it's never active again, whatever they permit later and
+// whichever recalls are undone.
+pub proof fn withdrawn_copy_never_returns(ledger: Ledger, key: Key, id: Text, item: Item) {
+  require ledger.is_sound()
+  require ledger.withdrawals.row(key) is some(withdrawal) and withdrawal.affected.has(id)
+  require ledger.items.row((key.0, id)) == item and item.kind == :shared_copy
+  claim item.status() is :suspended | :deleted
 }
