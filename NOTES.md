@@ -91,7 +91,7 @@ after that dataset was registered, even if they've permitted it again.
   are those that the old one was registered with, less any that someone remaining has withdrawn. Its
   rows keep their uploaded order. Neither its table nor its copies' titles are checked again.
 - A run replaces each copy that a withdrawal ended, deleted or not, if the new dataset has all the
-  uses that it was given. A copy is replaced once at most, and never once it's been recalled.
+  uses that it was given. A copy is replaced once at most, and never while it's recalled.
   Recalling a copy that's already been replaced doesn't recall its replacement.
 - A run is judged by the study as it would be afterwards: the rows that it frees don't count, and
   each new copy is an item with one source. A full server's 507 comes after every refusal but
@@ -122,6 +122,6 @@ after that dataset was registered, even if they've permitted it again.
 - A dataset has up to 1,000 sources. A table has up to 16 MiB and 1,000 columns. A title or a name
   has up to 200 characters, and a column's name up to 100.
 - A page of a collaborator's copies ends before it would reach a sixth study.
-- Once half of the server's memory is in use, nothing new can be registered and no consent can be
-  widened (507). The rest is kept for withdrawals and confirmations.
+- Once half of the server's memory is in use, nothing new can be registered, no consent can be
+  widened and no recall can be undone (507). The rest is kept for withdrawals and confirmations.
 - After 100 withdrawals a volunteer can't widen their consent, but can always narrow it.

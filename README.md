@@ -82,6 +82,7 @@ A researcher begins with `POST /studies` `{title, key?}`, and has `GET /studies`
 | `PUT /datasets/:id/table`, `GET /datasets/:id/table?use=` | Its CSV. The first column is `participant`, with their number, and the other cells are numbers |
 | `POST /copies` `{title, dataset, collaborator, uses}` | Gives a copy to a collaborator's account |
 | `GET /copies/:id/codes`, `POST /copies/:id/recall` | Says whom its codes stand for, or orders its deletion |
+| `DELETE /copies/:id/recall` | Undoes a recall. The copy is `active` again, as it was given, and the order to delete it is gone |
 | `GET /items`, `…/:id` | Recordings, datasets and copies, with their contributors and allowed uses |
 | `POST /datasets/:id/publications` `{title, use, published_at?}`, `GET /publications` | Talks, papers and data releases |
 | `POST /withdrawals` `{participant, withdraws}`, `GET /withdrawals`, `…/:id` | Records a withdrawal for a volunteer, and shows the receipts |
@@ -90,6 +91,10 @@ A researcher begins with `POST /studies` `{title, key?}`, and has `GET /studies`
 | `GET /rebuilds`, `…/:id` | The datasets to rebuild, sources first. For each: which recordings to use, and whom to leave out |
 | `DELETE /rebuilds/:id` | Waives a rebuild. Registering a dataset that `replaces` the old one also closes it |
 | `POST /rebuilds/:id/run` `{uses?}` | Rebuilds a separable dataset, and gives its ended copies out again. Replies `{id, uses, left_out, copies}` |
+
+A refused undo changes nothing, and gets the first of 404, 409 `not_recalled`, 409 `already_deleted`
+and 409 `not_permitted`. The last means that a withdrawal also calls for the copy's deletion. On a
+full server an undo gets 507.
 
 A run is for all the uses that the rebuild lists, unless it's given some. It leaves out whoever has
 withdrawn one of those since the dataset was registered. Unlike a plan, it does so even if they've
@@ -120,10 +125,14 @@ numbers are those of the rules in NOTES.md.
 - **Nothing is left (3).** Once all of a volunteer's withdrawals are complete, no registered dataset
   or copy is held for a use that they don't permit. If they permit nothing, their recordings are
   confirmed deleted too.
-- **Nothing comes back (4).** A dataset or a copy never regains a use, and a new one has only uses
-  that all its sources have. A recording that's to be deleted stays so, but one that's kept serves
-  whatever its volunteer permits today. A dataset that an earlier version registered may have more
-  uses than its sources.
+- **Nothing comes back (4).** A dataset never regains a use, and a copy that's on a receipt is never
+  active again. A new dataset or copy has only uses that all its sources have. A recording that's to
+  be deleted stays so, but one that's kept serves whatever its volunteer permits today. A dataset
+  that an earlier version registered may have more uses than its sources.
+- **Undoing a recall (14, 15).** No route brings back a copy whose deletion is confirmed. An undo
+  makes a suspended copy active, with its old title, holder and people. It changes no consent,
+  withdrawal or other item, and so no other order. That a valid undo is accepted, and which refusal
+  any other gets, are only tested.
 - **Names (5).** A stored name is only read for the study's researcher, or to look for it in a text.
   A collaborator is shown no copy's title or column's name in which a name is found. Here a name is
   a participant's enrolled name or their account's. Names make no other difference to a copy's
@@ -157,8 +166,9 @@ numbers are those of the rules in NOTES.md.
   withdrawal is only tested.
 
 **Checked at every write,** which is refused if it breaks one: only a volunteer widens their
-consent, only the researcher enrolls someone or gives a copy, a dataset's whole table goes with its
-last use, and a publication is added by its item's holder and is never edited or removed.
+consent, only the researcher enrolls someone, gives a copy or undoes a recall (13), a dataset's whole
+table goes with its last use, and a publication is added by its item's holder and is never edited or
+removed.
 
 **Only tested:** rebuild plans, what a table may hold, who may use each route, races, crashes,
 erasing a withdrawn table or kept rows, and breaking off a download that's under way. So are a run's
