@@ -107,21 +107,25 @@ stopped. A refused run changes nothing, and gets the first of 404, 422 `not_sepa
 The proofs take the store and sign-in on trust, and start from data that these routes saved. The
 numbers are those of the rules in NOTES.md.
 
+The proofs go by the service's records. It's only tested that those match what was asked for: a
+dataset's sources, a volunteer's consent, the uses that a withdrawal takes away, and the uses that a
+run is for.
+
 **Proved**
 - **Consent (1).** Whoever is in a source is in everything registered as made from it, at any depth.
   An item's sources and contributors never change. No route can leave a dataset or a copy with a
-  use that one of those people doesn't permit. That a route saves the sources or the consent that it
-  was sent is only tested.
+  use that one of those people doesn't permit.
 - **Downloads (1, 2).** A table is released only for a use that its item has and all its
   contributors permit, and that's asked again for each batch of rows. It's the dataset's own table,
   or for a copy that of its source. A researcher's download asks for the use in the request, and a
   collaborator's for sharing. Reading a table from CSV, grouping a copy's rows (8) and cutting a
   table into batches are only tested.
-- **Receipts (2, 3).** A withdrawal waits for exactly the items that are held beyond the new consent,
-  and is never edited or removed. Each of those items is `outstanding` while it's still so held, and
-  `finished` otherwise. The status is `complete` exactly when nothing is outstanding. Only an item's
-  holder can account for it. A receipt's dates and outcomes, that a route shows the receipt that was
-  asked for, and the list of orders are only tested.
+- **Receipts (2, 3).** A withdrawal waits for exactly those of the volunteer's datasets and copies
+  that someone holds for a use that's no longer permitted. If nothing is permitted, it waits for
+  their recordings too. Each item is `outstanding` until its holder, and nobody else, confirms
+  giving up those uses, and then it's `finished`. The status is `complete` exactly when nothing is
+  outstanding. A receipt's dates and outcomes, that a route shows the receipt that was asked for,
+  and the list of orders are only tested.
 - **Nothing is left (3).** Once all of a volunteer's withdrawals are complete, no registered dataset
   or copy is held for a use that they don't permit. If they permit nothing, their recordings are
   confirmed deleted too.
@@ -141,39 +145,41 @@ numbers are those of the rules in NOTES.md.
   routes which show copies add nothing of their own.
 - **Codes (5).** In every row that a collaborator downloads, the number in the first cell is replaced
   by a code that's made for that collaborator. The other cells are unchanged, even if one holds that
-  number. That the codes last, and differ between people and between studies, is only tested.
+  number. The codes themselves are only tested: that they stay the same, and that no two
+  collaborators, participants or studies share one.
 - **Publications (6).** One is only saved for a use that its item allows, or lost after the
   publication's date. A receipt lists exactly those from the volunteer's data that were registered
   or dated before the withdrawal. That a valid one is accepted, and the details that a receipt shows
   of each, are only tested. No collaborator registers more than their share.
-- **Studies (7).** A study stays with the researcher who began it.
+- **Studies (7).** A study stays with the researcher who began it. Keeping other people out of a
+  study, a consent or a copy is only tested, apart from the checks at every write below.
 - **The key (9).** On a server that has a key, `POST /studies` writes nothing unless the key that it
   was sent is exactly that one, and no other route makes the secret for a new study's codes. Reading
   the key from the setting and from the body is only tested, and so is that it's never shown, logged
   or saved.
-- **Runs (10, 12).** A run picks out exactly those who have withdrawn a use that it's for, and nobody
-  in its dataset has withdrawn one of that dataset's uses. That the dataset has just the remaining
-  people is checked on every run. Its table is joined from just its contributors' kept rows.
-  Splitting a table by participant and joining it again are only tested. A run changes no withdrawal,
-  and leaves each older item's uses, order and confirmations as they were.
-- **Kept rows (11).** No route leaves a participant's rows kept for rebuilding unless their dataset
-  has a use, or an open rebuild for one, that they haven't withdrawn. For a new table, that's checked
-  as it's saved. That rows are kept for as long as they should be, count toward the limit, and don't
-  get a withdrawal refused is only tested.
-- **Fair use.** Names are never gathered during a write, and a page of copies gathers those of at
-  most five studies. Apart from sign-ins, consents, withdrawals, recalls, confirmations and waivers,
-  no route calls `database.write` except through `room.write`. That this leaves room for a
-  withdrawal is only tested.
+- **Runs (10, 12).** A run chooses to leave out exactly those who are recorded as withdrawing a use
+  that it's for. That the new dataset has just the others is checked on every run. Nobody in it is
+  recorded as withdrawing one of its uses, and its table is made from just their kept rows.
+  Splitting a table by participant and joining it again are only tested. A run changes no
+  withdrawal, and leaves each older item's uses, order and confirmations as they were.
+- **Kept rows (11).** A participant's rows are kept for rebuilding only while their dataset has a
+  use, or is to be rebuilt for one, that they aren't recorded as withdrawing. For a new table,
+  that's checked as it's saved. That rows are kept for as long as they should be, count toward the
+  limit, and don't get a withdrawal refused is only tested.
+- **Fair use.** A study's names are never gathered during a write, where a withdrawal would have to
+  wait. A page of copies gathers those of at most five studies. Every write goes through the check
+  for a full server, apart from sign-ins, consents, withdrawals, recalls, confirmations and waivers.
+  It isn't proved that this leaves room for a withdrawal, and it doesn't always (see the last limit
+  below).
 
 **Checked at every write,** which is refused if it breaks one: only a volunteer widens their
 consent, only the researcher enrolls someone, gives a copy or undoes a recall (13), a dataset's whole
 table goes with its last use, and a publication is added by its item's holder and is never edited or
 removed.
 
-**Only tested:** rebuild plans, what a table may hold, who may use each route, races, crashes,
-erasing a withdrawn table or kept rows, and breaking off a download that's under way. So are a run's
-refusals and sources, that it keeps every use that it can, which copies it replaces, and
-`delete_first`.
+**Only tested:** rebuild plans, what a table may hold, races, crashes, erasing withdrawn rows from
+the store's files, and breaking off a download that's under way. So are a run's refusals and
+sources, that it keeps every use that it can, which copies it replaces, and `delete_first`.
 - A slow model, with three volunteers and two collaborators, checks on generated histories what's
   accepted and refused, and the uses, orders, receipts, rebuild plans, runs, kept rows, tables and
   codes that follow.
@@ -199,5 +205,6 @@ refusals and sources, that it keeps every use that it can, which copies it repla
 - A collaborator who saw a title or a column before it was withheld can guess that it names a
   newcomer, who is never in that copy.
 - Whoever can begin a study can fill the server's memory or its disk. Memory is kept for
-  withdrawals, but a full disk, or a flood of withdrawals, could still get a large one refused. So
-  could a `STET_MEMORY` under 128M, if the withdrawal affects thousands of items.
+  withdrawals, but a full disk, or a flood of withdrawals, could still get a large one refused.
+- A withdrawal that affects thousands of items can also be refused on a small server that isn't full.
+  That's an open bug, in REVIEWS.md. It was seen with a `STET_MEMORY` of up to 330M, and not at 512M.
