@@ -59,3 +59,80 @@ I saw each of these. None breaks a rule as it's written, but each could hurt som
 - Withdrawn rows left the store's files within a minute, and another volunteer's kept row stayed.
 
 I didn't try a full disk, or a clock that's set back.
+
+## 2027-01-07, a second review, at aa755dd
+
+### Bug 1: runs that are sent together use up the memory that's kept for withdrawals
+**Input.** Start with `STET_MEMORY=512M`. Enroll 100 volunteers, who each permit every use and have a
+recording. Make a dataset D from all the recordings, upload `participant,x / 2,0.5` to it, give Cleo a
+copy for `analyze`, and register 4,000 more datasets from D. Make 49 separable datasets from all the
+recordings. Give each a 2 MB table, `participant,x,y` and then 1,000 rows of `N,0.123456,0.65432` for
+each volunteer N. Volunteer 1 withdraws `present`. The researcher sends all 49 runs at once, with
+`{}`. When they've all replied, volunteer 2 logs in, and uses their older token to withdraw everything.
+
+**Right answer.** Runs get 507 once half of the memory is in use, since NOTES.md keeps the rest for
+withdrawals. The login and the withdrawal get 200, and Cleo's download stops (rules 1, 2 and 11).
+
+**What it did.** 43 runs got 201, which took the server to 384 of its 512 MB. The withdrawal got 507
+`memory`, and the researcher's `POST /withdrawals` got 507 too. Cleo still downloaded volunteer 2's
+row. `POST /login` got 507 for both the volunteer and the researcher. A restart changed none of that.
+It happened in four tries of four. Unlike the first review's bug, it depends on the runs overlapping,
+and the lockout needs no large study.
+
+| Datasets from D | Runs | Accepted | Login | Withdrawal, with an older token |
+|-|-|-|-|-|
+| 4,000 | 49, one at a time | 7 | 200 | 200 |
+| 4,000 | 49, eight at a time | 14 | 200 | 200 |
+| 4,000 | 49 at once | 43 | 507 | 507 |
+| 1,000 | 50 at once | 43 | 507 | 200 |
+| 0 | 50 at once | 44 | 507 | not tried |
+
+### Bug 2: an Arabic, Hebrew or Hindi initial counts as a name, inside any word
+**Input.** Give Cleo a copy called `ملف` (file), whose table has the column `زمن` (time). Then enroll
+someone as `أحمد م. علي` (Ahmad M. Ali). Cleo reads her copy, and the researcher uses that title and
+that column again.
+
+**Right answer.** Both are shown and accepted. NOTES.md screens "a word, other than an initial", and
+they are shown for `أحمد علي`, as `time` and `m` are for `Ahmad M. Ali`.
+
+**What it did.** Cleo saw `(withheld)` and a `withheld_` column. The new copy and the new table got 422
+`names_someone`, just for having the letter م. The same goes for `זמן` (time) with `שרה מ. כהן`, and
+for `अंक` (score) with `के. शर्मा`. Some words are caught that have no word of the name at all, even
+an initial: `क्रम` (order) with `राम शर्मा`, and `파일` (file) with `이 수진`.
+
+### For the owner to decide
+I saw each of these. The first review's five are still open.
+1. **A stranger can fill the server by signing up, even with `STUDY_KEY` set.** At 128M, about 8,000
+   accounts with 20 sessions each got the researcher 507 for a new recording, also after a restart.
+   That took seven minutes from 14 addresses. Accounts can't be deleted. Volunteers could still log in.
+2. **Recalling a copy that's been replaced gets 204, and leaves the replacement** (a gap that NOTES.md
+   names). Cleo confirmed deleting the old one, and then downloaded the new one.
+3. **A paper that appears after its copy was suspended can never be on a receipt.** One volunteer
+   withdrew only `present`, which suspended Cleo's copy. Her paper for `analyze`, which everyone still
+   permitted, got 409 `not_permitted`. The next volunteer to withdraw was shown nothing published.
+4. **A wrong id in `replaces` closes that rebuild for good.** A dataset with no table, made from a new
+   recording of one volunteer, was accepted in place of a separable one. A run on that then got 404.
+5. **An ordinary word in a name blocks ordinary columns.** `Min Park` blocks `pupil_min`,
+   `Ms Vera Berg` blocks `time_ms`, and `이 수진` blocks `데이터` (data). Copies that were already given
+   lose those columns' names, and no route corrects an enrolled name.
+6. **A column of other people's numbers gets through.** Cleo got the `partner` column of
+   `participant,partner,x / 1,2,.5 / 2,1,.6 / 3,4,.7 / 4,3,.8` as it was. Any collaborator would get the
+   same numbers, so two could match their codes.
+7. **A data file that's cut short after a kill can undo a withdrawal.** With its last 100 bytes of data
+   gone, the server logged one line, started, and gave Cleo the withdrawn row again. After a clean
+   stop, the same cut keeps it from starting. README.md doesn't say how to copy or back up the data.
+
+### Tried, with nothing else found
+- A simulated full disk. As README.md warns, it can refuse a withdrawal, which worked once there was
+  room, and outlasted a power failure. A clock set back two days at each of two restarts, between
+  withdrawals and runs.
+- An empty or missing data file, data reached through a link, and a second server on the same data.
+  Data that the first version (3afde1b) saved, followed through to complete withdrawals.
+- A kill just after a withdrawal. The withdrawn rows still left the files within two minutes.
+- Uploads cut short. Downloads broken off by a recall, SIGTERM and a kill, over HTTP/1.1 and 1.0, all of
+  which curl reported as failed. `HEAD` and `Range`. Twenty more odd tables.
+- About 40 titles against names in seven scripts, with odd apostrophes and full-width letters.
+- 1,000 volunteers and 8,900 datasets, after 500 withdrawals with every order confirmed: lists, a run,
+  a waiver and a replacement. The slowest was a page of 200 withdrawals, at 2 s. A restart took 18 s.
+- Chains of runs until the server was full, and then a restart. Single 8 to 16 MB runs on small
+  servers. At 128M a 16 MB separable table is refused (507), and at 192M it's accepted and rebuilt.
