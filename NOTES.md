@@ -1,11 +1,5 @@
 # Notes
 
-## Open questions
-- **What should an undo do if a withdrawal also calls for the copy's deletion?** The ticket lists no
-  refusal for that, but making the copy active would break rules 1, 2 and 4. So it gets 409
-  `not_permitted`, and the copy stays recalled, which means that no run replaces it. The other choice
-  is to lift just the recall and leave the copy suspended, but then 204 wouldn't mean that it's back.
-
 ## Rules that must always hold
 1. My data is used only in ways that I allow today, however many datasets it has passed through.
 2. The moment I narrow my consent, the affected downloads stop, and each affected item has an order.
@@ -71,7 +65,8 @@ after that dataset was registered, even if they've permitted it again.
 
 **Undoing a recall**
 - It's refused if a withdrawal, before or after the recall, took away one of the copy's uses, even if
-  the volunteer has permitted that again. A withdrawal of any other use makes no difference.
+  the volunteer has permitted that again. The copy stays recalled, so no run replaces it. A
+  withdrawal of any other use makes no difference.
 - An undone recall leaves no trace, so a publication may be dated while it lasted, and a run may
   later replace the copy.
 - On a full server, the 507 comes after the 404 for someone else's study, and before the other
