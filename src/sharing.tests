@@ -12,6 +12,14 @@ fn ledger_rows() -> List<Text> {
   stored_rows().filter(row => row.table.starts_with("ledger")).map(row => "{row.key} {row.value}")
 }
 
+fn expect_already_replaced(lab: Lab, id: Str) {
+  before = ledger_rows()
+  reply = lab.post("/copies/{id}/recall", "")
+  expect is_refused(reply, 409, "already_replaced")
+  expect reply.text_at("message").contains("Recall its replacement")
+  expect not before.is_empty() and ledger_rows() == before
+}
+
 fn expect_refused_undo(lab: Lab, id: Str, code: Str) {
   before = ledger_rows()
   expect is_refused(lab.undo_recall(id), 409, code)
@@ -24,6 +32,35 @@ fn talk_given_now() -> Text {
   at = time.format(Clock.now())
   wait(minute)
   json.object().put("title", "A talk").put("use", "present").put("published_at", at).finish()
+}
+
+test "a replaced copy can't be recalled, whatever the status of either copy" {
+  with_server(() => {
+    Trio { lab, vera, cleo, dataset, cleos, .. } = open_trio(three_rows)
+    _ = vera.withdraw()
+    second = lab.run(dataset).text_at("copies.0")
+    expect_already_replaced(lab, cleos)
+    expect_refused_undo(lab, cleos, "not_recalled")
+    expect lab.status_of(second) == "active"
+    expect cleo.post("/studies/{lab.study}/copies/{cleos}/recall", "").status() == 404
+
+    expect cleo.post("/copies/{cleos}/deletion", "").status() == 204
+    expect_already_replaced(lab, cleos)
+    lab.recall(second)
+    expect is_refused(cleo.get("/copies/{second}/table"), 409, "not_permitted")
+    expect_already_replaced(lab, cleos)
+    expect lab.post("/copies/{dataset}/recall", "").status() == 404
+  })
+}
+
+test "an ended copy can be recalled until it's replaced, and then never is" {
+  with_server(() => {
+    Trio { lab, vera, dataset, cleos, carls, .. } = open_trio(three_rows)
+    _ = vera.withdraw()
+    lab.recall(cleos)
+    lab.recall(carls)
+    expect lab.run(dataset).json_at("copies") == "[]"
+  })
 }
 
 test "an undo puts that copy back as it was, and outlasts a kill" {
