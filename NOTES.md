@@ -20,6 +20,8 @@
 13. Only a study's researcher can undo a recall in it.
 14. A copy whose deletion has been confirmed stays deleted.
 15. Undoing a recall changes no other item or order.
+16. After a recall, neither that copy nor a replacement for it can be downloaded, unless the
+    researcher undoes it.
 
 In 10 and 11, and under "Separable datasets", someone has *withdrawn* a use if they took it away
 after that dataset was registered, even if they've permitted it again.

@@ -232,14 +232,7 @@ fn take_step(edit model: Model, world: World, step: Step) {
       reply = lab.try_share(model.things[at].id, holder.name, listed(granted))
       model.add(reply, is_valid, Thing { id: "", origin: :copied(at), uses: needed, holder })
     }
-    :recall(number) => {
-      (at, now) = (model.pick(number, it => it.is_copy()), model.ends.size)
-      edit thing = model.things[at]
-      reply = lab.post("/copies/{thing.id}/recall", "")
-      expect reply.status() == if thing.is_copy() { 204 } else { 404 }
-      if thing.is_copy() { thing.lose(copy thing.uses, now) }
-      thing.is_recalled = thing.is_copy()
-    }
+    :recall(number) => recall(edit model, lab, model.pick(number, it => it.is_copy()))
     :undo_recall(number) => undo_recall(edit model, lab, model.pick(number, it => it.is_recalled))
     :choose(person, bits) => {
       kept = listed(bits)
@@ -280,6 +273,21 @@ fn take_step(edit model: Model, world: World, step: Step) {
   wait(minute)
   model.ends.push(Clock.now())
   wait(minute)
+}
+
+fn recall(edit model: Model, lab: Lab, at: Size) {
+  reply = lab.post("/copies/{model.things[at].id}/recall", "")
+  if not model.things[at].is_copy() {
+    expect reply.status() == 404
+  } else if not model.replacements(at).is_empty() {
+    expect is_refused(reply, 409, "already_replaced")
+  } else {
+    expect reply.status() == 204
+    now = model.ends.size
+    edit thing = model.things[at]
+    thing.lose(copy thing.uses, now)
+    thing.is_recalled = true
+  }
 }
 
 fn undo_recall(edit model: Model, lab: Lab, at: Size) {

@@ -219,6 +219,20 @@ test "of an undo and a confirmation that race, exactly one is accepted" {
   })
 }
 
+test "of a recall and a run that race, either the recall is refused or the copy isn't replaced" {
+  with_server(() => {
+    Trio { lab, vera, dataset, cleos, .. } = open_trio(three_rows)
+    _ = vera.withdraw()
+    replies = simulate(only: [], () => tasks.map_index(2, at => {
+      if at == 0 { lab.post("/copies/{cleos}/recall", "") } else { lab.run(dataset) }
+    }))
+
+    is_replaced = lab.get("/items/{cleos}").int_at("replaced_by.size") == 1
+    expect replies[0].status() == if is_replaced { 409 } else { 204 }
+    expect replies[1].status() == 201
+  })
+}
+
 test "a withdrawal that races with an undo ends the copy, and waits for it" {
   with_server(() => {
     Trio { lab, vera, cleos, .. } = open_trio(three_rows)

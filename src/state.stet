@@ -121,6 +121,16 @@ pub State is saved_state.Stored {
 
     tx.guard_rule("only the researcher undoes a recall", undone_by_researcher)
 
+    // Older versions saved such copies, so those may stay as they are.
+    recall_is_whole = ledger.items.all_changes(before.ledger.items, (_, was, now) => {
+      not (now is some(item) and outlives_recall(item))
+        or (was is some(earlier) and outlives_recall(earlier))
+    })
+
+    kept_recall_is_whole =
+      tx.keeps_rule("a recalled copy has no use and no replacement", recall_is_whole)
+    proved require kept_recall_is_whole
+
     // Every new item gets its row of sources in the same change.
     sources_fixed = ledger.sources.all_changes(before.ledger.sources, (key, was, _) => {
       was is none and not before.ledger.items.has(key) and ledger.items.has(key)
@@ -278,6 +288,11 @@ fn is_restored(was: Item, now: Item) -> Bool {
     and was.status() == :suspended
     and now.status() == :active
     and now == Item { ..was, uses: was.held_for, losses: [], is_recalled: false }
+}
+
+// Whether this copy is recalled, and yet its holder may use it or has been given another for it.
+fn outlives_recall(item: Item) -> Bool {
+  item.is_recalled and not (item.uses.is_empty() and item.replacements.is_empty())
 }
 
 fn State.source_has(self, key: Key, needed: Uses) -> Bool {

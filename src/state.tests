@@ -277,3 +277,30 @@ test "a recall that was saved without its mark can be undone" {
   state.ledger.undo_recall("s", "c")
   expect state.ledger.item("s", "c") == restored(recalled)
 }
+
+test "a recalled copy has no use and no replacement" {
+  var before = sample_with_recall()
+  before.ledger.undo_recall("s", "c")
+  given = before.ledger.item("s", "c")
+  var ended = copy given
+  ended.narrow(no_uses, Moment.epoch())
+  (recalled, replaced) =
+    (Item { ..ended, is_recalled: true }, Item { ..ended, replacements: ["e"] })
+  both = Item { ..replaced, is_recalled: true }
+
+  (was, now) =
+    each((given, Item { ..given, is_recalled: true }), (recalled, both), (replaced, both))
+  put_item(edit before.ledger, ("s", "c"), was)
+  expect broken_by(state => put_item(edit state.ledger, ("s", "c"), now), before)
+    == "a recalled copy has no use and no replacement"
+}
+
+test "a copy that an older version recalled after its replacement can still be confirmed deleted" {
+  var before = sample_with_recall()
+  both = Item { ..before.ledger.item("s", "c"), replacements: ["e"] }
+  put_item(edit before.ledger, ("s", "c"), both)
+  var after = copy before, tx = saved_state.fake_tx("cleo", Moment.epoch())
+  after.ledger.confirm("s", "c", "cleo", no_uses, Moment.epoch())
+  saved_state.run_rules(before, after, edit tx)
+  expect tx.broken_rule is none
+}
