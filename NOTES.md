@@ -89,7 +89,8 @@ after that dataset was registered, even if they've permitted it again.
   rows keep their uploaded order. Neither its table nor its copies' titles are checked again.
 - A run replaces each copy that a withdrawal ended, deleted or not, if the new dataset has all the
   uses that it was given. A copy is replaced once at most, and never while it's recalled.
-  Recalling a copy that's already been replaced doesn't recall its replacement.
+- An earlier version let a replaced copy be recalled. Such a recall stands, and doesn't reach the
+  replacement.
 - A run is judged by the study as it would be afterwards: the rows that it frees don't count, and
   each new copy is an item with one source. A full server's 507 comes after every refusal but
   `over_quota`.

@@ -81,7 +81,7 @@ A researcher begins with `POST /studies` `{title, key?}`, and has `GET /studies`
 | `POST /datasets` `{title, sources, uses?, replaces?, separable?}` | Registers a dataset made from recordings and datasets. Its `uses` default to all that every source allows. `separable` is the researcher's word that each row is from its own participant's data alone |
 | `PUT /datasets/:id/table`, `GET /datasets/:id/table?use=` | Its CSV. The first column is `participant`, with their number, and the other cells are numbers |
 | `POST /copies` `{title, dataset, collaborator, uses}` | Gives a copy to a collaborator's account |
-| `GET /copies/:id/codes`, `POST /copies/:id/recall` | Says whom its codes stand for, or orders its deletion |
+| `GET /copies/:id/codes`, `POST /copies/:id/recall` | Says whom its codes stand for, or orders its deletion. A copy that's been replaced gets 409 `already_replaced`, so recall its replacement |
 | `DELETE /copies/:id/recall` | Undoes a recall. The copy is `active` again, as it was given, and the order to delete it is gone |
 | `GET /items`, `…/:id` | Recordings, datasets and copies, with their contributors and allowed uses |
 | `POST /datasets/:id/publications` `{title, use, published_at?}`, `GET /publications` | Talks, papers and data releases |

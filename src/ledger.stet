@@ -231,8 +231,17 @@ pub fn Ledger.are_earlier_copies_deleted(self, study: Str, item: Item) -> Bool {
 // Orders a copy's deletion, though no consent has changed.
 pub fn Ledger.recall(edit self, study: Str, id: Str, now: Moment) {
   claim if (old self).is_sound() { @is_sound() }
+  claim if fails { identical(self, old self) }
+  claim if succeeds { @items.row((study, id))?.is_recalled == true }
 
   var item = @item_of_kind(study, id, :shared_copy)
+  if not item.replacements.is_empty() {
+    fail error.conflict(
+      "That copy has been replaced. Recall its replacement instead.",
+      code: "already_replaced",
+    )
+  }
+
   item.narrow(no_uses, now)
   item.is_recalled = true
   @items.put((study, id), item)

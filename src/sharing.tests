@@ -193,9 +193,9 @@ test "a replaced copy stays ended, and its replacement still waits for it after 
     Trio { lab, vera, cleo, dataset, cleos, .. } = open_trio(three_rows)
     _ = vera.withdraw()
     second = lab.run(dataset).text_at("copies.0")
-    lab.recall(cleos)
+    expect_already_replaced(lab, cleos)
     lab.recall(second)
-    expect_refused_undo(lab, cleos, "not_permitted")
+    expect_refused_undo(lab, cleos, "not_recalled")
     expect lab.undo_recall(second).status() == 204
     expect is_refused(cleo.get("/copies/{second}/table"), 409, "delete_first")
   })
