@@ -25,6 +25,12 @@ pub fn is_refused(reply: Reply, status: Int, code: Str) -> Bool {
   reply.status() == status and reply.text_at("error") == code
 }
 
+// A collaborator isn't told why, since it may be a recall, a withdrawal or what they were granted.
+pub fn is_unavailable(reply: Reply) -> Bool {
+  is_refused(reply, 409, "not_permitted")
+    and reply.text_at("message") == "This copy isn't available for that use."
+}
+
 // A study, and the researcher who runs it.
 pub data Lab { name: Text, researcher: TestClient, study: Text }
 

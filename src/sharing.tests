@@ -2,7 +2,7 @@ import json
 import tasks
 import time
 import server/scenarios { kill, minute, start, stored_rows, wait }
-import ./scenes { created, is_refused, Lab, open_lab, open_trio, Trio, with_server }
+import ./scenes { created, is_refused, is_unavailable, Lab, open_lab, open_trio, Trio, with_server }
 
 with scenarios
 
@@ -60,6 +60,26 @@ test "an ended copy can be recalled until it's replaced, and then never is" {
     lab.recall(cleos)
     lab.recall(carls)
     expect lab.run(dataset).json_at("copies") == "[]"
+  })
+}
+
+test "a collaborator is told the same, whatever keeps their copy from a use" {
+  with_server(() => {
+    Trio { lab, vera, cleo, dataset, cleos, .. } = open_trio(three_rows)
+    (csv, talks) = ("/copies/{cleos}/table", "/copies/{cleos}/publications")
+    expect is_unavailable(cleo.post(talks, `{"title":"t","use":"present"}`))
+    expect is_unavailable(cleo.post(talks, `{"title":"t","use":"share"}`))
+    lab.recall(cleos)
+    expect is_unavailable(cleo.get(csv))
+    expect is_unavailable(cleo.post(talks, `{"title":"t","use":"analyze"}`))
+    expect lab.undo_recall(cleos).status() == 204
+    _ = vera.withdraw([:analyze, :present])
+    expect is_unavailable(cleo.get(csv))
+
+    release = lab.post("/datasets/{dataset}/publications", `{"title":"t","use":"share"}`)
+    for reply in [lab.download(dataset, :share), release] {
+      expect reply.text_at("message") == "Not everyone whose data this is permits that use."
+    }
   })
 }
 
