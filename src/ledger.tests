@@ -3,7 +3,9 @@
 import json
 import time
 import server/scenarios { minute, Reply, TestClient, wait }
-import ./scenes { created, is_refused, kept_in, Lab, open_lab, sign_up, Volunteer, with_server }
+import ./scenes {
+  created, is_refused, is_unavailable, kept_in, Lab, open_lab, sign_up, Volunteer, with_server,
+}
 
 type Person = Int where 0 <= it <= 2
 type Holder = rita | cleo | dave
@@ -404,6 +406,7 @@ fn publish(edit model: Model, world: World, at: Size, use: Use, steps_ago: u8?) 
   folder = if thing.is_copy() { "/copies" } else { "/studies/{world.lab.study}/datasets" }
   reply = world.holders[Int(thing.holder)].post("{folder}/{thing.id}/publications", body.finish())
   expect_created(reply, is_valid)
+  if thing.is_copy() and not is_valid { expect is_unavailable(reply) }
   if is_valid {
     model.talks.push(Talk { id: reply.text_at("id"), thing: at, step })
   }
@@ -491,11 +494,12 @@ fn compare_downloads(model: Model, world: World) {
         codes = List.filled_by(people.size, index => pairs.text_at("codes.{index}.code"))
         for index, person in people { meanings.add((codes[index], thing.holder, person)) }
         reply = world.holders[Int(thing.holder)].get("/copies/{thing.id}/table")
-        if not thing.uses.is_empty() and model.must_delete_first(at) {
+        if thing.uses.is_empty() {
+          expect is_unavailable(reply)
+        } else if model.must_delete_first(at) {
           expect is_refused(reply, 409, "delete_first")
         } else {
-          csv = table_of(model.uploaded(dataset), codes.sorted())
-          expect_table(reply, not thing.uses.is_empty(), csv)
+          expect reply.body == table_of(model.uploaded(dataset), codes.sorted())
         }
       }
     }
