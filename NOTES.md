@@ -57,6 +57,8 @@ after that dataset was registered, even if they've permitted it again.
 **Copies and tables**
 - Only a dataset can be copied, and a copy can't be passed on or be a source. It has to be accounted
   for even if it was never downloaded.
+- Whenever a collaborator's download or publication gets 409 `not_permitted`, its message is "This
+  copy isn't available for that use."
 - A collaborator has one code for a participant throughout a study.
 - A table is uploaded once. A cell is a number, `NA`, `NaN` or empty. A row's participant has to be
   a contributor, or be left empty. A column's name begins with a letter.

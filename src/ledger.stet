@@ -382,6 +382,12 @@ pub fn not_permitted() -> error.Error {
   error.conflict("Not everyone whose data this is permits that use.", code: "not_permitted")
 }
 
+// For a download or a publication. A copy may lack a use that everyone permits, as after a recall.
+pub fn not_usable(kind: Kind) -> error.Error {
+  if kind != :shared_copy { return not_permitted() }
+  error.conflict("This copy isn't available for that use.", code: "not_permitted")
+}
+
 // ## Withdrawals
 
 pub type Author = volunteer | researcher

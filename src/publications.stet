@@ -7,7 +7,7 @@ import server/saved_state { Tx }
 import server/verbs { Verbs }
 import ./access
 import ./items { Item }
-import ./ledger { not_permitted }
+import ./ledger { not_usable }
 import ./paging { Listing, Wanted }
 import ./permitted { Use }
 import ./room
@@ -53,10 +53,7 @@ fn publish_copy(
 ) -> Response {
   room.write(request, caller, (state, tx) => {
     collaborator = access.collaborator(state, caller, id)
-    if new.use == :share {
-      fail error.conflict("A copy can't be passed on.", code: "not_permitted")
-    }
-
+    if new.use == :share { fail not_usable(:shared_copy) }  // A copy can't be passed on.
     publish(edit state, edit tx, collaborator.study, id, collaborator.item, new)
   })
 }
@@ -73,7 +70,7 @@ fn publish(
   error.check(at <= tx.now, "published_at can't be in the future.", code: "in_the_future")
   is_allowed = state.ledger.allowed_uses(study, item).has(new.use)
     or (new.published_at is not none and item.lost_after(new.use, at))
-  if not is_allowed { fail not_permitted() }
+  if not is_allowed { fail not_usable(item.kind) }
 
   if state.publications.count_under(study) >= max_publications {
     fail error.conflict("A study can have {max_publications} publications.", code: "over_quota")

@@ -5,7 +5,7 @@ part shelf_facts
 import error
 import server/store
 import ./history { has_withdrawn, History }
-import ./ledger { Ledger, not_permitted }
+import ./ledger { Ledger, not_permitted, not_usable }
 import ./permitted { Use, Uses }
 import ./portions { Portion }
 import ./sheets { Sheet }
@@ -150,7 +150,7 @@ pub fn Shelf.download(self, ledger: Ledger, study: Str, id: Str, use: Use) -> Fr
   }
 
   item = ledger.item(study, id)
-  if not ledger.allowed_uses(study, item).has(use) { fail not_permitted() }
+  if not ledger.allowed_uses(study, item).has(use) { fail not_usable(item.kind) }
   dataset = if item.kind == :shared_copy { ledger.sources_of(study, id)[0] } else { copy id }
   @sheets.get((study, dataset)) else fail no_table()
 }
