@@ -263,3 +263,40 @@ test "a text is withheld and refused exactly if a long enough account name stand
     expect lab.upload(spare, csv).status() == if is_found { 422 } else { 204 }
   })
 }
+
+test "an Arabic, Hebrew or Hindi initial isn't screened, and the rest of the name is" {
+  with_server(() => {
+    (lab, cleo) = (open_lab(), sign_up("cleo"))
+    (dataset, csv) = (lab.derive(lab.record_three()), "participant,زمن\n1,0.5\n")
+    expect lab.upload(dataset, csv).status() == 204
+    given = created(lab.try_share(dataset, "cleo", title: "ملف"))
+    for at, name in ["أحمد م. علي", "שרה מ. כהן", "के. शर्मा"] {
+      _ = lab.recruit("newcomer{at}", full_name: name)
+    }
+
+    expect cleo.get("/copies/{given}").text_at("title") == "ملف"
+    expect cleo.get("/copies/{given}/table").body.starts_with("participant,زمن\n")
+    expect lab.upload(lab.derive([dataset]), csv).status() == 204
+    for title in ["ملف", "م", "זמן", "अंक"] {
+      expect lab.try_share(dataset, "cleo", title: title).status() == 201
+    }
+
+    for title in ["أحمد", "علي", "כהן", "शर्मा"] {
+      expect is_refused(lab.try_share(dataset, "cleo", title: title), 422, "names_someone")
+    }
+  })
+}
+
+test "a name of one letter with no full stop is screened" {
+  with_server(() => {
+    (lab, _) = (open_lab(), sign_up("cleo"))
+    dataset = lab.derive(lab.record_three())
+    for at, name in ["王 小明", "이 수진", "राम झा"] {
+      _ = lab.recruit("newcomer{at}", full_name: name)
+    }
+
+    for title in ["王", "王的视线", "이", "झा"] {
+      expect is_refused(lab.try_share(dataset, "cleo", title: title), 422, "names_someone")
+    }
+  })
+}
