@@ -101,6 +101,72 @@ test "no capital by itself is a name" {
   expect refused == []
 }
 
+test "no letter before a full stop is a name" {
+  set_time_limit(120s)
+  refused = characters_in("L").filter(letter => {
+    letters = unicode.nfkc("{letter}").char_list().count(c => unicode.is_letter(c))  // ﬁ has two.
+    letters == 1 and Names(["{letter}."]).appear_in("{letter}")
+  })
+
+  expect refused == []
+}
+
+// Each is one letter, some with marks on it, and none has a capital.
+const lone_letters: List<Text> = [
+  "م",
+  "هـ",
+  "שׁ",
+  "के",
+  "झा",
+  "王",
+  "이",
+  "\u{1100}\u{1161}",
+  "ガ",
+  "ดี",
+]
+
+const longer_words: List<Text> = ["علي", "כהן", "राम", "小明", "수진", "Li", "Berg", "ﷲ"]
+const full_stops: List<Text> = [".", ". ", ".-", "．", "۔ "]
+const other_gaps: List<Text> = [" ", "-", ", ", " . ", "2.", "…", "。"]
+
+// A word of a name, and what follows it. Each number picks from one of the lists above.
+data Piece { is_lone: Bool, word: u8, has_stop: Bool, gap: u8 }
+type Pieces = List<Piece> where it.size <= 5
+
+fn one_of(choices: [Text], number: u8) -> Text { choices[Int(number) % choices.size] }
+
+fn Piece.spelled(self) -> Text {
+  one_of(if @is_lone { lone_letters } else { longer_words }, @word)
+}
+
+fn Piece.ending(self) -> Text {
+  one_of(if @has_stop { full_stops } else { other_gaps }, @gap)
+}
+
+fn Piece.is_initial(self) -> Bool { @is_lone and @has_stop }
+
+test "each word of a name is found unless it's an initial, alone or with the next" (
+  pieces: Pieces,
+) {
+  names = Names([pieces.map(piece => piece.spelled() + piece.ending()).join("")])
+  words = pieces.filter(piece => not piece.is_initial()).map(piece => piece.spelled())
+  for word in words { expect names.appear_in(word) }
+  for at in 1..pieces.size {
+    if pieces[at - 1].is_initial() and pieces[at].is_initial() { continue }
+    expect names.appear_in(pieces[at - 1].spelled() + pieces[at].spelled())
+  }
+
+  initials = pieces.filter(piece => piece.is_initial()).map(piece => piece.spelled())
+  text = initials.filter(initial => not words.has(initial)).join("")
+  expect not names.appear_in(text)
+}
+
+test "initials are still found where they're run together with a name, or in capitals" {
+  names = Names(["J.R. Berg", "V.Kim", "Bo Æ. Li", "م.ع. Wu"])
+  expect names.appear_in(each("JR", "vkim", "boæ", "boli", "wuع"))
+  expect not names.appear_in(each("j", "Æ", "مع", "جامعة"))
+}
+
 // With only two letters, names often begin alike, and one is often the start of another.
 type Short = List<Bool> where it.size <= 8
 
