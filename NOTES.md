@@ -102,6 +102,10 @@ after that dataset was registered, even if they've permitted it again.
   from any participant's name. Case, accents and strokes (ø, ł) are ignored. It's also found when run
   together, as in `veraberg` or `gazeBerg`. Inside a longer word with no capital to mark it, a name
   has to have at least six letters, or be in a script with no case.
+- In any script, an initial is a word of one letter, with any marks on it, that's directly followed
+  by a full stop: `.`, its wide or small form, or Urdu's `۔`, but not `。`. In a script with case, a
+  lone letter needs no full stop. Initials are still found when they're run together with another
+  word of the name, and `J.R.` is found as `JR`.
 - They're also refused if they have a participant's whole account name, in any case, with no letter
   or digit directly before or after it. An account name of under four characters doesn't count.
 - Someone whose name or account name is already in a title or a column can still be enrolled. From

@@ -22,25 +22,76 @@ pub fn Names.new(full_names: [Text], account_names: [Text] = []) -> Names {
   Names { whole, inner: Needles(distinctive.keys()), accounts: Needles(accounts) }
 }
 
-// The words of a name, and the ways in which people run them together.
+// The words of a name, and the ways in which people run them together. Initials only count when
+// they're joined to another word, or nobody could have a column called x.
 fn spellings(name: Str) -> List<Text> {
-  // An initial is left out, or nobody could have a column called x.
-  words = words_of(name).filter(word => word.char_count() > 1 or is_unspaced(word))
-  var found = copy words
-  for at in 1..words.size {
-    found.push(words[at - 1] + words[at])
-    found.push(words[at] + words[at - 1])
+  words = name_words(name).filter(word => word.text.char_count() > 1 or is_unspaced(word.text))
+  var found = words.filter(word => not word.is_initial).map(word => copy word.text)
+  for at in 1..words.size { add_both_orders(edit found, words[at - 1], words[at]) }
+
+  if words is [first, _, .., last] and not are_initials(words) {
+    add_both_orders(edit found, first, last)
+    found.push(run_together(words))
   }
 
-  if words is [first, _, .., last] { found.extend([first + last, last + first, words.join("")]) }
-
-  // This finds O'Brien without its apostrophe.
+  // This finds O'Brien without its apostrophe, and J.R. as JR. Initials that have no case would be
+  // found inside other words.
   for part in name.words() {
-    pieces = words_of(part)
-    if pieces.size > 1 { found.push(pieces.join("")) }
+    pieces = name_words(part)
+    if pieces.size < 2 { continue }
+    joined = run_together(pieces)
+    if not (are_initials(pieces) and is_unspaced(joined)) { found.push(joined) }
   }
 
   found
+}
+
+// An initial is one letter, with any marks on it, and is followed by a full stop.
+data NameWord { text: Text, is_initial: Bool = false }
+
+fn are_initials(words: [NameWord]) -> Bool { words.all(word => word.is_initial) }
+
+fn run_together(words: [NameWord]) -> Text { words.map(word => word.text[..]).join("") }
+
+fn add_both_orders(edit found: List<Text>, a: NameWord, b: NameWord) {
+  if a.is_initial and b.is_initial { return }
+  found.push(a.text + b.text)
+  found.push(b.text + a.text)
+}
+
+// The wide and the small full stop, and Urdu's. The 。 of Chinese only ever ends a sentence.
+const other_full_stops: List<Text> = ["．", "﹒", "۔"]
+
+fn name_words(name: Str) -> List<NameWord> {
+  var plain = copy name
+  for stop in other_full_stops { plain = plain.replace(stop, ".") }
+
+  var words = List<NameWord>()
+  parts = plain.split('.').list()
+  for at, part in parts {
+    texts = words_of(part)
+    words.append(texts.map(text => NameWord { text }))
+
+    // A letter may be spelled with several, as Æ and 이 are, so a word's size doesn't tell.
+    if at < parts.size - 1 and texts.last() is some(text) and last_letter(part) == [text] {
+      words[words.size - 1].is_initial = true
+    }
+  }
+
+  words
+}
+
+// It only stretches the Arabic letter before it, as in the initial هـ.
+const tatweel = '\u{640}'
+
+// What `words_of` makes of a text's last character, apart from marks.
+fn last_letter(text: Str) -> List<Text> {
+  bare = unicode.nfkc(text).chars.filter(c => {
+    c != tatweel
+      and unicode.category(c) is not :nonspacing_mark | :spacing_mark | :enclosing_mark | :format
+  })
+
+  words_of("{bare.last() else return []}")
 }
 
 // A script that has no case may put no space around a name. The 々 of 佐々木 is a modifier.
