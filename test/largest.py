@@ -6,60 +6,20 @@ fills the memory. Last, a study that's full of separable tables is withdrawn fro
 With --full, the study is also at its limits of participants, items, sources and publications.
 That takes over a minute, so slow/full_study.sh does it.
 """
-import contextlib
 import http.client
 import json
-import os
 import random
 import string
-import subprocess
 import sys
 import time
 from concurrent.futures import ThreadPoolExecutor
 
-PROGRAM, PORT = os.environ["PROGRAM"], int(os.environ["PORT"])
+from harness import ACCOUNTS, ALL_USES, call, join, join_volunteers, repeat, send, serving, timed
+
 IS_FULL = "--full" in sys.argv
 PARTICIPANTS, ITEMS, PUBLICATIONS = (1_000, 10_000, 2_000) if IS_FULL else (10, 1_300, 10)
 WIDE_DATASETS = 489 if IS_FULL else 1  # Each has 1,000 sources, and a study can have 500,000.
 TABLE_BYTES, TABLES = 16 << 20, 16
-ALL_USES = ["analyze", "share", "present"]
-ACCOUNTS = {}  # each token's account
-
-
-def send(token, method, path, body=None, source="127.0.0.1"):
-    connection = http.client.HTTPConnection("127.0.0.1", PORT, 120, (source, 0))
-    headers = {"Authorization": f"Bearer {token}"} if token else {}
-    if isinstance(body, dict):
-        body, headers["Content-Type"] = json.dumps(body), "application/json"
-    connection.request(method, path, body, headers)
-    return connection.getresponse()
-
-
-def call(token, method, path, body=None, status=None, **options):
-    response = send(token, method, path, body, **options)
-    text = response.read()
-    is_expected = response.status == status if status else response.status < 300
-    assert is_expected, (path, response.status, text[:300])
-    return json.loads(text) if text.startswith(b"{") else text
-
-
-def timed(label, *arguments):
-    began = time.monotonic()
-    result = call(*arguments)
-    print(f"{label}: {time.monotonic() - began:.2f} s", flush=True)
-    return result
-
-
-def repeat(count, step):
-    with ThreadPoolExecutor(4) as pool:
-        return list(pool.map(step, range(count)))
-
-
-def join(name, source="127.0.0.1"):
-    login = {"name": name, "password": "a long password"}
-    token = call(None, "POST", "/join", login, source=source)["token"]
-    ACCOUNTS[token] = name
-    return token
 
 
 def long_name(seed):
@@ -397,23 +357,6 @@ def check_run_when_full(rita, volunteers):
     study.run(study.recordings[0], 404)
     study.withdraw(2)
     study.withdraw(3)
-
-
-def join_volunteers(count):
-    return repeat(count, lambda at: join(f"v{at}", f"127.0.0.{2 + at % 4}"))
-
-
-@contextlib.contextmanager
-def serving(**settings):
-    environment = {**os.environ, **settings}
-    with open("log", "a") as log:
-        server = subprocess.Popen([PROGRAM], stdout=subprocess.PIPE, stderr=log, env=environment)
-    try:
-        server.stdout.readline()  # It prints a line once it's listening.
-        yield
-    finally:
-        server.kill()
-        server.wait()
 
 
 with serving():
