@@ -1,8 +1,10 @@
 """What the scripts share: starting the built server, and calling it."""
 import contextlib
 import http.client
+import itertools
 import json
 import os
+import shutil
 import subprocess
 import time
 from concurrent.futures import ThreadPoolExecutor
@@ -64,3 +66,90 @@ def serving(**settings):
     finally:
         server.kill()
         server.wait()
+
+
+def at_once(steps):
+    with ThreadPoolExecutor(len(steps)) as pool:
+        return list(pool.map(lambda step: step(), steps))
+
+
+def log_in(token):
+    login = {"name": ACCOUNTS[token], "password": "a long password"}
+    return call(None, "POST", "/login", login, 200)["token"]
+
+
+class Study:
+    """Each volunteer permits every use and has a recording. `dataset` is made from all of those, and
+    Cleo has its `copy`. It's saved in `folder`, so that many checks can start from it."""
+
+    def __init__(self, size):
+        self.folder = f"study_of_{size}"
+        with serving(DATA=self.folder):
+            self.rita, self.cleo, self.volunteers = join("rita"), join("cleo"), join_volunteers(size)
+            self.id = call(self.rita, "POST", "/studies", {"title": "t"})["id"]
+            self.recordings = []
+            for number, token in enumerate(self.volunteers, 1):
+                self.call("POST", "participants", {"account": ACCOUNTS[token], "name": "Zq"})
+                call(token, "PUT", f"/consents/{self.id}", {"uses": ALL_USES})
+                self.recordings.append(self.add("recordings", participant=number))
+            self.dataset = self.add("datasets", sources=self.recordings)
+            assert self.upload(self.dataset, b"participant,x\n2,0.5\n")
+            self.copy = self.share(self.dataset)
+
+    def call(self, method, path, body=None, status=None):
+        return call(self.rita, method, f"/studies/{self.id}/{path}", body, status)
+
+    def offer(self, method, path, body):
+        """Sends something that adds data. Returns the reply, or None if there was no room for it."""
+        response = send(self.rita, method, f"/studies/{self.id}/{path}", body)
+        text = response.read()
+        assert response.status in (201, 204, 507), (path, response.status, text[:300])
+        return None if response.status == 507 else json.loads(text or "true")
+
+    def add(self, what, **fields):
+        reply = self.offer("POST", what, {"title": "t", **fields})
+        return reply and reply["id"]
+
+    def share(self, dataset, **fields):
+        return self.add("copies", dataset=dataset, collaborator="cleo", uses=["analyze"], **fields)
+
+    def upload(self, dataset, table):
+        return self.offer("PUT", f"datasets/{dataset}/table", table)
+
+    def run(self, dataset):
+        return self.offer("POST", f"rebuilds/{dataset}/run", {})
+
+    def listed(self, what):
+        ids, cursor = [], ""
+        while cursor is not None:
+            page = self.call("GET", f"{what}?limit=200&from={cursor}")
+            ids, cursor = ids + [item["id"] for item in page["items"]], page["next"]
+        return ids
+
+    def withdraw(self, number, keeps=()):
+        """The volunteer logs in and withdraws. Returns the ids that their receipt waits for."""
+        token = log_in(self.volunteers[number - 1])
+        receipt = call(token, "PUT", f"/consents/{self.id}", {"uses": keeps}, 200)["receipt"]
+        return {item["id"] for item in receipt["outstanding"]}
+
+    def expect_copy_ended(self):
+        refusal = call(self.cleo, "GET", f"/copies/{self.copy}/table", status=409)
+        assert refusal["error"] == "not_permitted"
+
+
+@contextlib.contextmanager
+def serving_copy(folder, memory, saved_as="data"):
+    shutil.rmtree(saved_as, ignore_errors=True)
+    shutil.copytree(folder, saved_as)
+    with serving(DATA=saved_as, STET_MEMORY=memory):
+        yield
+
+
+def until_full(step, most):
+    """Repeats a step that returns None when there's no room, and returns the other results."""
+
+    def share_of(worker):
+        results = (step() for _ in range(worker, most, 4))
+        return list(itertools.takewhile(lambda result: result is not None, results))
+
+    return [result for results in repeat(4, share_of) for result in results]
