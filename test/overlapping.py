@@ -1,9 +1,11 @@
 #!/usr/bin/env python3
 """Sends a small server many requests that add data, all at once. Each is accepted or gets 507, and
 there's still room to log in, withdraw, recall and confirm."""
+import random
+import time
 from functools import partial
 
-from harness import Study, at_once, repeat, serving, serving_copy
+from harness import Study, at_once, call, repeat, send, serving, serving_copy
 
 
 def table_of(rows_each):
@@ -38,6 +40,55 @@ def check_runs(study, restarts):
         check_withdrawal()
 
 
+def check_bursts(study, memory, seed):
+    """Drawn bursts of every large kind of request go on past a full server, and during each of them
+    someone withdraws."""
+    rng, tables = random.Random(seed), [table_of(rows) for rows in [1, 30, 500, 2_000, 8_000]]
+
+    def separable():
+        return study.add("datasets", sources=study.recordings, separable=True)
+
+    def upload(dataset, table):
+        is_saved = bool(study.upload(dataset, table))
+        path = f"/studies/{study.id}/datasets/{dataset}/table?use=analyze"
+        assert send(study.rita, "HEAD", path).status == (200 if is_saved else 404)
+
+    def upload_and_run(dataset, table):
+        return study.upload(dataset, table) and study.run(dataset)
+
+    def withdraw_after(delay, number):
+        time.sleep(delay)
+        assert len(study.withdraw(number, ["analyze", "share"])) > 1_000
+
+    with serving_copy(study.folder, memory):
+        layer = repeat(1_000, lambda _: study.add("datasets", sources=[study.dataset]))
+        empty = repeat(200, lambda _: separable())
+        ready = repeat(20, lambda _: separable())
+        for dataset in ready:
+            assert study.upload(dataset, tables[1])
+            assert all(repeat(20, lambda _: study.share(dataset)))
+
+        assert study.withdraw(1, ["analyze", "share"])
+        for number in range(2, 7):
+            table = rng.choice(tables)
+            kinds = [
+                [partial(upload, empty.pop(), table) for _ in range(20)],
+                [partial(upload_and_run, empty.pop(), rng.choice(tables)) for _ in range(20)],
+                [partial(study.run, ready.pop()) for _ in range(4)],
+                [partial(study.add, "datasets", sources=layer)] * 90,
+            ]
+            burst = [step for kind in rng.sample(kinds, rng.randint(1, 4)) for step in kind]
+            at_once(burst + [partial(withdraw_after, rng.random() / 10, number)])
+
+    with serving(DATA="data", STET_MEMORY=memory):
+        study.call("POST", f"copies/{study.copy}/recall", status=204)
+        call(study.cleo, "POST", f"/copies/{study.copy}/deletion", status=204)
+        assert len(study.withdraw(7)) > 1_000
+        study.call("POST", f"orders/{study.dataset}/confirmation", {"keeps": []}, 204)
+
+
 hundred = Study(100)
 check_runs(hundred, restarts=False)
 check_runs(hundred, restarts=True)
+for seed, memory in enumerate(["128M", "128M", "192M", "256M", "512M"]):
+    check_bursts(hundred, memory, seed)
