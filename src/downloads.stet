@@ -36,7 +36,24 @@ fn upload(
   body: http.Body,
 ) -> Response {
   _ = access.researcher(database.state(), caller, study)  // A stranger's table isn't parsed.
-  text = body.bytes.utf8() else fail error.new(422, "The table has to be UTF-8.", code: "bad_table")
+
+  // A sheet is copied several times as it grows and is saved, and so are its portions.
+  is_separable = database.state().ledger.items.get((study, id))?.is_separable == true
+  needed = body.bytes.size * (if is_separable { 7 } else { 5 }) + portions.max_overhead
+  room.in_turn(needed, () => {
+    if not room.can_hold(needed) { fail room.none_left() }
+    save_table(caller, request, study, id, body.bytes)
+  })
+}
+
+fn save_table(
+  caller: SignedIn<Text>,
+  request: Request,
+  study: Str,
+  id: Str,
+  csv: [u8],
+) -> Response {
+  text = csv.utf8() else fail error.new(422, "The table has to be UTF-8.", code: "bad_table")
   sheet = request.compute(() => Frozen.of(sheets.parse(text)))
   split = database.read(request, state => {
     dataset = state.ledger.items.get((study, id)) else return []
@@ -47,7 +64,7 @@ fn upload(
     access.researcher(state, caller, study).finds_name(state, sheet.columns[1..])
   })
 
-  room.write(request, caller, (state, _) => {
+  room.write_in_turn(request, caller, (state, _) => {
     researcher = access.researcher(state, caller, study)
     if has_name { fail access.names_someone() }
     state.shelf.add(state.ledger, researcher.study, id, sheet, split)

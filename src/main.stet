@@ -48,17 +48,20 @@ claim never uses access.names_in except [
 // every withdrawal would wait for that.
 claim before access.names_in(_, _) inside saved_state.Database.read { true }
 
-// Whatever adds data goes through `room.write`. The others give something up, or are sign-ins.
+// Whatever adds data looks for room first. The others give something up, or are sign-ins.
 claim never uses saved_state.Database.write except [
   accounts.add_routes,
   consents.choose,
   copies.confirm_deletion,
   orders.confirm,
   rebuilds.waive,
-  room.write,
+  room.write_in_turn,
   sharing.recall,
   withdrawals.record,
 ]
+
+// It does so in its turn, or many requests could count on the same room.
+claim before room.write_in_turn(_, _, _) inside room.in_turn { true }
 
 // A new study needs a key for its codes, and only the route that asks for STUDY_KEY makes one.
 claim never uses codes.new_key except [studies.begin]
@@ -94,7 +97,11 @@ pub fn main() {
   system.private_file_modes()  // so that this machine's other users can't read what it saves
   host = settings.host("HOST") else "127.0.0.1"
   port = settings.port("PORT") else 8080
-  http_config = http.Config { max_body: 65_536, logged_params: ["study", "id"] }
+  http_config = http.Config {
+    max_body: 65_536,
+    max_body_memory: room.max_body_memory(),
+    logged_params: ["study", "id"],
+  }
 
   // Check the settings first, since opening the data may upgrade it, and that can't be undone.
   http_config.validate(host)

@@ -2,6 +2,7 @@
 // giving its copies out again.
 import error
 import json { Json }
+import system
 import server/http { Created, Reply, Request, Response, SignedIn }
 import server/saved_state { Tx }
 import server/verbs { Verbs }
@@ -11,6 +12,7 @@ import ./history { History, withdrew_any }
 import ./items { Item, Participant }
 import ./ledger { Entry, Ledger, no_rebuild }
 import ./permitted { Use, Uses }
+import ./portions
 import ./rebuilds
 import ./room
 import ./shelf
@@ -28,18 +30,35 @@ data RunView is Json { id: Text, uses: List<Use>, left_out: List<Participant>, c
 
 fn run(caller: SignedIn<Text>, request: Request, study: Str, id: Str, new: NewRun) -> Response {
   asked = new.uses.map(listed => Uses.of(listed))
+  _ = access.researcher(database.state(), caller, study)  // A stranger doesn't take a turn.
 
-  // These refusals come before a full server's.
-  if not room.is_left() {
-    _ = database.read(request, state => {
-      decide(state, access.researcher(state, caller, study).study, id, asked)
+  // A run goes alone, since what it needs could grow with any other request.
+  room.in_turn(system.no_limit, () => {
+    needed = database.read(request, state => bytes_needed(state, study, id))
+    if not room.is_left() or not room.can_hold(needed) {
+      // Its refusals are first.
+      _ = database.read(request, state => decide(state, study, id, asked))
+      fail room.none_left()
+    }
+
+    room.write_in_turn(request, caller, (state, tx) => {
+      researcher = access.researcher(state, caller, study)
+      Created(carry_out(edit state, edit tx, researcher.study, id, asked)).respond()
     })
+  })
+}
+
+// The memory that a run takes, as its table is joined and saved and its copies are replaced. It
+// counts every copy, since a withdrawal may end them first.
+fn bytes_needed(state: State, study: Str, id: Str) -> Size {
+  var total = 6 * state.shelf.kept_bytes(study, id) + portions.max_overhead
+  for row in state.ledger.sources.all().under(study) {
+    if row.value() != [id] { continue }
+    item = state.ledger.item(study, row.key().1)
+    if item.kind == :shared_copy { total += 2 * item.bytes_to_rewrite() }  // with its replacement
   }
 
-  room.write(request, caller, (state, tx) => {
-    researcher = access.researcher(state, caller, study)
-    Created(carry_out(edit state, edit tx, researcher.study, id, asked)).respond()
-  })
+  total
 }
 
 fn carry_out(edit state: State, edit tx: Tx, study: Str, id: Str, asked: Uses?) -> RunView {

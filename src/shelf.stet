@@ -123,6 +123,11 @@ pub fn Shelf.rebuild(edit self, ledger: Ledger, study: Str, old_id: Str, new_id:
 
 pub fn Shelf.has_portions(self, study: Str, id: Str) -> Bool { @headers.has((study, id)) }
 
+// What's kept of a separable table, as it would be in a Sheet.
+pub fn Shelf.kept_bytes(self, study: Str, id: Str) -> Size {
+  @tallies.get((study, id))?.bytes else 0
+}
+
 // A table counts once: as its sheet while it has one, and then as what's kept of it.
 fn Shelf.bytes_in(self, study: Str) -> Int {
   var total = @sheets.all().under(study).values().sum(sheet => sheet.size())
