@@ -1,0 +1,28 @@
+#!/usr/bin/env python3
+"""Grows a study until a small server refuses more, and then withdraws from all of it."""
+from harness import ALL_USES, Study, serving, serving_copy, until_full
+
+
+def check_datasets(study, memory, least, restarts):
+    def check_withdrawals():
+        expected = {study.recordings[1], study.dataset, study.copy, *datasets}
+        assert study.withdraw(2) == expected
+        study.expect_copy_ended()
+        study.call("POST", "withdrawals", {"participant": 3, "withdraws": ALL_USES}, 201)
+
+    with serving_copy(study.folder, memory):
+        datasets = until_full(lambda: study.add("datasets", sources=[study.dataset]), 8_998)
+        print(f"{memory}: {len(datasets)} datasets were accepted", flush=True)
+        assert len(datasets) >= least
+        if not restarts:
+            return check_withdrawals()
+
+    with serving(DATA="data", STET_MEMORY=memory):
+        check_withdrawals()
+
+
+thousand = Study(1_000)
+check_datasets(thousand, "512M", 8_998, restarts=False)
+for restarts in [False, True]:
+    check_datasets(thousand, "256M", 4_000, restarts)
+    check_datasets(thousand, "128M", 1_000, restarts)
