@@ -23,6 +23,7 @@
 16. After a recall, neither that copy nor a replacement for it can be downloaded, unless the
     researcher undoes it.
 17. However requests that add data overlap, they leave room to log in, withdraw, recall and confirm.
+18. From 128M up, nothing that a researcher adds gets a withdrawal refused for memory.
 
 In 10 and 11, and under "Separable datasets", someone has *withdrawn* a use if they took it away
 after that dataset was registered, even if they've permitted it again.
@@ -128,8 +129,9 @@ after that dataset was registered, even if they've permitted it again.
   has up to 200 characters, and a column's name up to 100.
 - A page of a collaborator's copies ends before it would reach a sixth study.
 - Once half of the server's memory is in use, nothing new can be registered, no consent can be
-  widened and no recall can be undone (507). The rest is kept for withdrawals and confirmations. A
-  server of under 200M is full sooner, since more of it is kept for requests that are under way.
+  widened and no recall can be undone (507). The rest is kept for withdrawals and confirmations.
+- The server is also full once its data, and what a withdrawal from all of it would take, come to 60%
+  of its memory. That share is smaller under 400M, and is 39% at 128M.
 - A table gets 507, before it's read, unless there's room for five times its size, or seven if it's
   separable. A run needs room for six times its kept rows, and for replacing all its dataset's copies.
 - Requests that add data take turns, and one that has waited 30 s gets 503. Large uploads and

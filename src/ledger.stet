@@ -7,16 +7,27 @@ import server/store
 import ./items { Account, Item, Kind, max_participants, Participant }
 import ./permitted { all_uses, no_uses, Use, Uses }
 
-const max_items = 10_000
+pub const max_items = 10_000
 const max_sources = 500_000
 const max_withdrawals = 100
 
 // A study's id, and the id of an item or a withdrawal.
 pub type Key = (Text, Text)
 
+pub type Items = store.Table<Key, Item, store.InMemory, ItemIndexes>
+
+// This has one key, under which it keeps a total for all the studies.
+pub data ItemIndexes { bytes_to_rewrite: store.Index<Int> }
+
+pub ItemIndexes is store.Indexes<Key, Item> {
+  fn add_keys(edit self, _key: Key, item: Item) {
+    @bytes_to_rewrite.add_amount(0, item.bytes_to_rewrite())
+  }
+}
+
 pub type Ledger {
   pub readonly consents: store.Table<(Text, Int), Uses> = store.Table(),
-  pub readonly items: store.Table<Key, Item> = store.Table(),
+  pub readonly items: Items = store.Table(),
   // What each item was made from. It's kept apart so that a change to an item stays small.
   pub readonly sources: store.Table<Key, List<Text>> = store.Table(),
   pub readonly withdrawals: store.Table<Key, Withdrawal, store.InMemory, WithdrawalIndexes> =
@@ -80,6 +91,9 @@ pub fn Ledger.item_of_kind(self, study: Str, id: Str, kind: Kind) -> Item {
 pub fn Ledger.sources_of(self, study: Str, id: Str) -> List<Text> {
   @sources.get((study, id)) else []
 }
+
+// The memory that it would take to rewrite every study's items.
+pub fn Ledger.bytes_to_rewrite(self) -> Size { @items.sum_by(it => it.bytes_to_rewrite, 0) }
 
 // What the item may be used for now.
 pub fn Ledger.allowed_uses(self, study: Str, item: Item) -> Uses {
@@ -485,13 +499,7 @@ fn Ledger.affected_items(self, study: Str, participant: Participant, kept: Uses)
   affected
 }
 
-fn narrow_all(
-  edit items: store.Table<Key, Item>,
-  study: Str,
-  ids: [Text],
-  kept: Uses,
-  now: Moment,
-) {
+fn narrow_all(edit items: Items, study: Str, ids: [Text], kept: Uses, now: Moment) {
   claim every key: Key {
     is_narrowed((old items).row(key), items.row(key), key.0 == study and ids.has(key.1), kept, now)
   }

@@ -13,7 +13,7 @@ import ./permitted { Use }
 import ./room
 import ./state { database, max_collaborator_publications, Publication, State, Title }
 
-const max_publications = 2_000
+pub const max_publications = 2_000
 
 pub fn add_routes(edit router: http.Router<Text>) {
   router.write("POST /studies/:study/datasets/:id/publications", publish_dataset)

@@ -20,9 +20,24 @@ fn max_overlap() -> Size { (memory_limit() else system.no_limit) / 32 }
 // Whatever the limit, a password takes 19 MiB to hash, and the largest table 32 MiB to receive.
 const least_headroom = 40 << 20
 
-// The memory that's kept free below the library's own mark, which is at 70% of the limit. It's for
-// the requests that are under way, and for the records of withdrawals.
-fn kept_free(limit: Size) -> Int { max(limit / 10, min(least_headroom, limit / 3)) }
+// What a publication takes on a receipt, with the longest title.
+const publication_bytes = 4_000
+
+// What a withdrawal takes in a study that's at every limit.
+const largest_withdrawal = 200 << 20
+
+// At least what a withdrawal from all of any one study takes.
+fn withdrawal_bytes(state: State) -> Int {
+  all_studies = state.ledger.bytes_to_rewrite() + publication_bytes * state.publications.size()
+  min(all_studies, largest_withdrawal)
+}
+
+// The memory that's kept free below the library's own mark, which is at 70% of the limit. The
+// headroom is for the other requests that are under way, and for the records of withdrawals.
+fn kept_free(limit: Size) -> Int {
+  headroom = max(limit / 10, min(least_headroom, limit / 3))
+  withdrawal_bytes(database.state()) + headroom
+}
 
 // Whether less than half of the memory is in use, and all that's kept free still is.
 pub fn is_left() -> Bool {

@@ -71,7 +71,7 @@ def check_mixture(study, memory, seed):
 def check_moved_study(study):
     """A study that grew on a larger server only just fits, so nothing more may be added."""
     with serving_copy(study.folder, "1G"):
-        until_full(lambda: study.add("datasets", title=TITLES[1], sources=[study.dataset]), 8_000)
+        until_full(lambda: study.add("datasets", title=TITLES[1], sources=[study.dataset]), 6_000)
 
     with serving(DATA="data", STET_MEMORY="128M"):
         fill_with_tables(study)
