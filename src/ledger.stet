@@ -506,6 +506,7 @@ fn narrow_all(edit items: Items, study: Str, ids: [Text], kept: Uses, now: Momen
 
   for id in ids {
     var item = items.get((study, id)) else panic("the item has just been found")
+    if item.kind.is_covered(item.uses, kept) { continue }  // Saving it again would take memory.
     item.narrow(kept, now)
     items.put((study, id), item)
   }

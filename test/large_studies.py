@@ -21,8 +21,17 @@ def check_datasets(study, memory, least, restarts):
         check_withdrawals()
 
 
+def check_many_withdrawals(study):
+    """Only the first has to rewrite the datasets, so its room serves for the others' records."""
+    with serving_copy(study.folder, "256M"):
+        datasets = until_full(lambda: study.add("datasets", sources=[study.dataset]), 8_998)
+        for number in range(1, 301):
+            assert len(study.withdraw(number)) == len(datasets) + 3
+
+
 thousand = Study(1_000)
 check_datasets(thousand, "512M", 8_998, restarts=False)
 for restarts in [False, True]:
     check_datasets(thousand, "256M", 4_000, restarts)
     check_datasets(thousand, "128M", 1_000, restarts)
+check_many_withdrawals(thousand)
