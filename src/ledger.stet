@@ -170,7 +170,7 @@ pub fn Ledger.note_replacement(edit self, study: Str, old_id: Str, new_id: Str) 
 
   var replaced = @items.get((study, old_id)) else fail no_rebuild()
   restored = replaced.to_rebuild.intersection(@item(study, new_id).uses)
-  if restored.is_empty() { fail no_rebuild() }
+  if replaced.kind != :dataset or restored.is_empty() { fail no_rebuild() }
   replaced.to_rebuild = replaced.to_rebuild.without(restored)
   replaced.replacements.push(new_id)
   @items.put((study, old_id), replaced)

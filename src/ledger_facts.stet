@@ -149,6 +149,7 @@ spec fn Ledger.is_new_copy(self, key: Key) -> Bool {
   @items.row(key) is some(item)
     and item.kind == :shared_copy
     and item.losses.is_empty()
+    and not item.is_recalled
     and @sources.row(key) is some([id])
     and @items.row((key.0, id)) is some(source)
     and source.kind == :dataset
@@ -157,7 +158,9 @@ spec fn Ledger.is_new_copy(self, key: Key) -> Bool {
 
 spec fn is_only_replaced(was: Item?, now: Item?) -> Bool {
   earlier = was else return now is none
-  now is some(item) and item == Item { ..earlier, replacements: item.replacements }
+  now is some(item)
+    and item == Item { ..earlier, replacements: item.replacements }
+    and (not earlier.is_recalled or item.replacements == earlier.replacements)
 }
 
 // Every item that there was `earlier` has the same order, and the same place on every receipt.

@@ -10,7 +10,7 @@ import ./access
 import ./catalog { max_dataset_sources }
 import ./history { History, withdrew_any }
 import ./items { Item, Participant }
-import ./ledger { Entry, Ledger, no_rebuild }
+import ./ledger { Entry, Key, Ledger, no_rebuild }
 import ./permitted { Use, Uses }
 import ./portions
 import ./rebuilds
@@ -65,6 +65,11 @@ fn carry_out(edit state: State, edit tx: Tx, study: Str, id: Str, asked: Uses?) 
   claim if (old state).ledger.is_sound() { state.ledger.is_sound() }
   claim if succeeds and (old state).keeps_only_wanted() { state.keeps_only_wanted() }
   claim state.ledger.settles_nothing_since((old state).ledger)
+  claim every key: Key {
+    if (old state).ledger.items.row(key) is none and state.ledger.items.row(key) is some(made) {
+      made.losses.is_empty()
+    }
+  }
 
   // Nobody in the new dataset has withdrawn one of its uses.
   claim if succeeds {

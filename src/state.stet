@@ -292,7 +292,9 @@ fn is_restored(was: Item, now: Item) -> Bool {
 
 // Whether this copy is recalled, and yet its holder may use it or has been given another for it.
 fn outlives_recall(item: Item) -> Bool {
-  item.is_recalled and not (item.uses.is_empty() and item.replacements.is_empty())
+  item.kind == :shared_copy
+    and item.is_recalled
+    and not (item.uses.is_empty() and item.replacements.is_empty())
 }
 
 fn State.source_has(self, key: Key, needed: Uses) -> Bool {
