@@ -36,7 +36,7 @@ fn run(caller: SignedIn<Text>, request: Request, study: Str, id: Str, new: NewRu
   room.in_turn(system.no_limit, () => {
     needed = database.read(request, state => bytes_needed(state, study, id))
     if not room.is_left() or not room.can_hold(needed) {
-      // Its refusals are first.
+      // These refusals come before a full server's.
       _ = database.read(request, state => decide(state, study, id, asked))
       fail room.none_left()
     }

@@ -79,13 +79,14 @@ def log_in(token):
 
 
 class Study:
-    """Each volunteer permits every use and has a recording. `dataset` is made from all of those, and
-    Cleo has its `copy`. It's saved in `folder`, so that many checks can start from it."""
+    """Each volunteer permits every use and has a recording. `dataset` is made from all of those,
+    and Cleo has its `copy`. It's saved in `folder`, for many checks to start from."""
 
     def __init__(self, size):
         self.folder = f"study_of_{size}"
         with serving(DATA=self.folder):
-            self.rita, self.cleo, self.volunteers = join("rita"), join("cleo"), join_volunteers(size)
+            self.rita, self.cleo = join("rita"), join("cleo")
+            self.volunteers = join_volunteers(size)
             self.id = call(self.rita, "POST", "/studies", {"title": "t"})["id"]
             self.recordings = []
             for number, token in enumerate(self.volunteers, 1):
@@ -100,7 +101,7 @@ class Study:
         return call(self.rita, method, f"/studies/{self.id}/{path}", body, status)
 
     def offer(self, method, path, body):
-        """Sends something that adds data. Returns the reply, or None if there was no room for it."""
+        """Sends something that adds data. Returns the reply, or None if there was no room."""
         response = send(self.rita, method, f"/studies/{self.id}/{path}", body)
         text = response.read()
         assert response.status in (201, 204, 507), (path, response.status, text[:300])
@@ -110,8 +111,8 @@ class Study:
         reply = self.offer("POST", what, {"title": "t", **fields})
         return reply and reply["id"]
 
-    def share(self, dataset, **fields):
-        return self.add("copies", dataset=dataset, collaborator="cleo", uses=["analyze"], **fields)
+    def share(self, dataset):
+        return self.add("copies", dataset=dataset, collaborator="cleo", uses=["analyze"])
 
     def upload(self, dataset, table):
         return self.offer("PUT", f"datasets/{dataset}/table", table)
@@ -138,10 +139,11 @@ class Study:
 
 
 @contextlib.contextmanager
-def serving_copy(folder, memory, saved_as="data"):
-    shutil.rmtree(saved_as, ignore_errors=True)
-    shutil.copytree(folder, saved_as)
-    with serving(DATA=saved_as, STET_MEMORY=memory):
+def serving_copy(folder, memory):
+    """Serves a copy of this folder, which is kept in "data" until the next call."""
+    shutil.rmtree("data", ignore_errors=True)
+    shutil.copytree(folder, "data")
+    with serving(DATA="data", STET_MEMORY=memory):
         yield
 
 
