@@ -1,5 +1,11 @@
 # Notes
 
+## Open questions
+- **Should a server keep room for every volunteer of a study to withdraw?** It keeps room to rewrite
+  the whole study, and for some hundreds of withdrawals' records. All 1,000 of the largest study's
+  would take about 450 MB, and that study has to be accepted at 512M. So the 500th or so is refused
+  there until the server has more memory. Keeping room for all would take a smaller kind of record.
+
 ## Rules that must always hold
 1. My data is used only in ways that I allow today, however many datasets it has passed through.
 2. The moment I narrow my consent, the affected downloads stop, and each affected item has an order.
@@ -130,10 +136,10 @@ after that dataset was registered, even if they've permitted it again.
 - A page of a collaborator's copies ends before it would reach a sixth study.
 - Once half of the server's memory is in use, nothing new can be registered, no consent can be
   widened and no recall can be undone (507). The rest is kept for withdrawals and confirmations.
-- The server is also full once its data, and what a withdrawal from all of it would take, come to 60%
-  of its memory. That share is smaller under 400M, and is 39% at 128M.
-- A table gets 507, before it's read, unless there's room for five times its size, or seven if it's
-  separable. A run needs room for six times its kept rows, and for replacing all its dataset's copies.
+- The server is also full once its data, and up to 200 MiB for a withdrawal from all of it, come to
+  60% of its memory. That share is smaller under 400M, and is 39% at 128M.
+- A large table gets 507, before it's read, unless there's room for five times its size, or seven if
+  it's separable. A run needs room for six times its kept rows, and to replace its dataset's copies.
 - Requests that add data take turns, and one that has waited 30 s gets 503. Large uploads and
   replies that are under way share an eighth of the memory. Past that an upload waits, and a read
   gets 503.

@@ -15,6 +15,21 @@ those, and `HOSTS` lists the names that it answers to. The data isn't encrypted,
 It's all held in memory too, and may take half of `STET_MEMORY`, which defaults to the machine's.
 A separable table is held twice, whole and by participant, with 200 bytes more for each contributor.
 
+Give it at least 128M. It keeps room for a withdrawal from all of a study, and refuses new data with
+507 once that would be lost. With 1,000 volunteers in each, 128M takes about 1,300 datasets, 256M
+about 5,000, and 512M a whole study. A 16 MiB table needs about 256M.
+
+**If data that's already saved needs more memory,** as after an upgrade or a move to a smaller
+server, a login or a withdrawal may fail with 500, 503 or 507, and the downloads then go on. Stop the
+server, double `STET_MEMORY`, start it on the same data, and send the withdrawal again. Repeat that
+until new items are accepted too, which shows that there's room for any withdrawal.
+
+**To copy the data safely,** stop the server with SIGTERM, and wait for it to exit with 0. Copy the
+whole folder, and compare the two, as with `diff -r`. Never copy it while the server runs, or after
+it was killed: start it and stop it first. To move the service, don't start the old server again. If
+you have to start from an older copy, keep collaborators out until you've repeated every withdrawal
+and recall since it was made. So keep your own note of those.
+
 **Set `STUDY_KEY` on any server that others can reach,** and hand it to your researchers. Without it,
 anyone who signs up can begin a study and fill the server. It needs at least 16 characters, or the
 server won't start. Only beginning a study takes it, so you can change it at any restart.
@@ -133,6 +148,9 @@ run is for.
   active again. A new dataset or copy has only uses that all its sources have. A recording that's to
   be deleted stays so, but one that's kept serves whatever its volunteer permits today. A dataset
   that an earlier version registered may have more uses than its sources.
+- **Recalls (16).** A recall that succeeds marks its copy, and only an undo removes that mark. No
+  route leaves a marked copy with a use or a replacement, unless an earlier version saved it so.
+  Which recalls are accepted, and the refusal of the others, are only tested.
 - **Undoing a recall (14, 15).** No route brings back a copy whose deletion is confirmed. An undo
   makes a suspended copy active, with its old title, holder and people. It changes no consent,
   withdrawal or other item, and so no other order. That a valid undo is accepted, and which refusal
@@ -168,9 +186,9 @@ run is for.
   limit, and don't get a withdrawal refused is only tested.
 - **Fair use.** A study's names are never gathered during a write, where a withdrawal would have to
   wait. A page of copies gathers those of at most five studies. Every write goes through the check
-  for a full server, apart from sign-ins, consents, withdrawals, recalls, confirmations and waivers.
-  It isn't proved that this leaves room for a withdrawal, and it doesn't always (see the last limit
-  below).
+  for a full server, and does so in its turn, apart from sign-ins, consents, withdrawals, recalls,
+  confirmations and waivers. That this leaves room for a withdrawal (17, 18) rests on measured
+  estimates, and is only tested.
 
 **Checked at every write,** which is refused if it breaks one: only a volunteer widens their
 consent, only the researcher enrolls someone, gives a copy or undoes a recall (13), a dataset's whole
@@ -179,7 +197,8 @@ removed.
 
 **Only tested:** rebuild plans, what a table may hold, races, crashes, erasing withdrawn rows from
 the store's files, and breaking off a download that's under way. So are a run's refusals and
-sources, that it keeps every use that it can, which copies it replaces, and `delete_first`.
+sources, that it keeps every use that it can, which copies it replaces, `delete_first`, and the
+message of a collaborator's refusal.
 - A slow model, with three volunteers and two collaborators, checks on generated histories what's
   accepted and refused, and the uses, orders, receipts, rebuild plans, runs, kept rows, tables and
   codes that follow.
@@ -189,6 +208,8 @@ sources, that it keeps every use that it can, which copies it replaces, and `del
 - A two-worlds test has a collaborator try the routes under two different names for a volunteer.
 - test/largest.py runs the largest tables and rebuilds, stalled downloads, and a stranger who slows
   down or fills up the server. slow/full_study.sh adds a study at every limit.
+- On servers of 128M to 512M, test/overlapping.py withdraws during bursts of requests that add data.
+  test/large_studies.py and test/full_servers.py withdraw once no more is accepted.
 
 ## Limits that remain
 - The service can't see anyone's disk. It trusts the researcher to register each dataset's true
@@ -201,10 +222,20 @@ sources, that it keeps every use that it can, which copies it replaces, and `del
 - A collaborator can tell which of their codes a replacement leaves out.
 - Kept rows record their places in the uploaded table, so the store shows where removed rows stood.
 - The screen for names misses nicknames, other spellings (`Mueller` for Müller), a short name in a
-  longer word (`Veras`), and part of a name that was enrolled with no space (小明 of 王小明).
+  longer word (`Veras`, `Veraの視線` and `BERGgaze` for Vera Berg), and part of a name that was
+  enrolled with no space (小明 of 王小明).
+- It also refuses some ordinary words: `pupil_min` for Min Park, `데이터` for 이 수진, and `क्रम` for
+  राम शर्मा. An enrolled name can't be corrected.
 - A collaborator who saw a title or a column before it was withheld can guess that it names a
   newcomer, who is never in that copy.
-- Whoever can begin a study can fill the server's memory or its disk. Memory is kept for
-  withdrawals, but a full disk, or a flood of withdrawals, could still get a large one refused.
-- A withdrawal that affects thousands of items can also be refused on a small server that isn't full.
-  That's an open bug, in REVIEWS.md. It was seen with a `STET_MEMORY` of up to 330M, and not at 512M.
+- A copy that's given by hand doesn't wait for an older one's deletion, as a run's does.
+- A wrong id in `replaces` closes that rebuild for good.
+- A paper that appears after its copy was suspended has to be registered by the researcher, on the
+  dataset.
+- Starting from an older or cut-short copy of the data undoes the withdrawals that it lacks. "Running
+  it" says how to copy the data safely.
+- Whoever can begin a study can fill the server's memory or its disk. Strangers who sign up, or
+  volunteers who keep changing their consent, can fill a small server even with `STUDY_KEY` set.
+- Memory is kept for withdrawals, but a full disk, or a flood of sign-ups or withdrawals, could still
+  get a large one refused. Each withdrawal's record takes about 50 bytes for each item that it waits
+  for. In the largest study that a server accepts, about 900 fit at 128M, 400 at 256M and 500 at 512M.
