@@ -1,10 +1,7 @@
 # Notes
 
 ## Open questions
-- **Should a server keep room for every volunteer of a study to withdraw?** It keeps room to rewrite
-  the whole study, and for some hundreds of withdrawals' records. All 1,000 of the largest study's
-  would take about 450 MB, and that study has to be accepted at 512M. So the 500th or so is refused
-  there until the server has more memory. Keeping room for all would take a smaller kind of record.
+None.
 
 ## Rules that must always hold
 1. My data is used only in ways that I allow today, however many datasets it has passed through.
@@ -29,7 +26,8 @@
 16. After a recall, neither that copy nor a replacement for it can be downloaded, unless the
     researcher undoes it.
 17. However requests that add data overlap, they leave room to log in, withdraw, recall and confirm.
-18. From 128M up, nothing that a researcher adds gets a withdrawal refused for memory.
+18. From 128M up, a server keeps room for a withdrawal from all of a study, and for some hundreds of
+    withdrawals after it. It needn't keep room for every volunteer's.
 
 In 10 and 11, and under "Separable datasets", someone has *withdrawn* a use if they took it away
 after that dataset was registered, even if they've permitted it again.

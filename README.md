@@ -15,14 +15,14 @@ those, and `HOSTS` lists the names that it answers to. The data isn't encrypted,
 It's all held in memory too, and may take half of `STET_MEMORY`, which defaults to the machine's.
 A separable table is held twice, whole and by participant, with 200 bytes more for each contributor.
 
-Give it at least 128M. It keeps room for a withdrawal from all of a study, and refuses new data with
-507 once that would be lost. With 1,000 volunteers in each, 128M takes about 1,300 datasets, 256M
-about 5,000, and 512M a whole study. A 16 MiB table needs about 256M.
+Give it at least 128M. It keeps room for a withdrawal from all of a study and some hundreds after it,
+and refuses new data with 507 once that would be lost. With 1,000 volunteers in each, 128M takes
+about 1,300 datasets, 256M about 5,000, and 512M a whole study. A 16 MiB table needs about 256M.
 
-**If data that's already saved needs more memory,** as after an upgrade or a move to a smaller
-server, a login or a withdrawal may fail with 500, 503 or 507, and the downloads then go on. Stop the
-server, double `STET_MEMORY`, start it on the same data, and send the withdrawal again. Repeat that
-until new items are accepted too, which shows that there's room for any withdrawal.
+**If data that's already saved needs more memory,** as after hundreds of withdrawals, an upgrade or a
+move to a smaller server, a login or a withdrawal may fail with 500, 503 or 507, and the downloads
+then go on. Stop the server, double `STET_MEMORY`, start it on the same data, and send the withdrawal
+again. Repeat that until new items are accepted too, which shows that there's room for any withdrawal.
 
 **To copy the data safely,** stop the server with SIGTERM, and wait for it to exit with 0. Copy the
 whole folder, and compare the two, as with `diff -r`. Never copy it while the server runs, or after
@@ -209,7 +209,8 @@ message of a collaborator's refusal.
 - test/largest.py runs the largest tables and rebuilds, stalled downloads, and a stranger who slows
   down or fills up the server. slow/full_study.sh adds a study at every limit.
 - On servers of 128M to 512M, test/overlapping.py withdraws during bursts of requests that add data.
-  test/large_studies.py and test/full_servers.py withdraw once no more is accepted.
+  test/large_studies.py and test/full_servers.py withdraw once no more is accepted, and in
+  test/everyone_withdraws.py all 1,000 volunteers do.
 
 ## Limits that remain
 - The service can't see anyone's disk. It trusts the researcher to register each dataset's true
@@ -239,3 +240,4 @@ message of a collaborator's refusal.
 - Memory is kept for withdrawals, but a full disk, or a flood of sign-ups or withdrawals, could still
   get a large one refused. Each withdrawal's record takes about 50 bytes for each item that it waits
   for. In the largest study that a server accepts, about 900 fit at 128M, 400 at 256M and 500 at 512M.
+  The rest need more memory, as "Running it" says.
