@@ -138,6 +138,48 @@ class Study:
         assert refusal["error"] == "not_permitted"
 
 
+class SeparableStudy:
+    """A study in which each of these volunteers permits every use, and has a recording."""
+
+    def __init__(self, researcher, volunteers):
+        self.researcher, self.volunteers, self.recordings = researcher, volunteers, []
+        self.id = call(researcher, "POST", "/studies", {"title": "Gaze"})["id"]
+        self.path = f"/studies/{self.id}"
+        for number, token in enumerate(volunteers, 1):
+            self.call("POST", "participants", {"account": ACCOUNTS[token], "name": "Zq"})
+            call(token, "PUT", f"/consents/{self.id}", {"uses": ALL_USES})
+            self.recordings.append(self.add("recordings", participant=number))
+
+    def call(self, method, path, body=None, status=None):
+        return call(self.researcher, method, f"{self.path}/{path}", body, status)
+
+    def add(self, what, **fields):
+        return self.call("POST", what, {"title": "\U0001d54f" * 200, **fields})["id"]
+
+    def derive(self, table, sources=None, status=None):
+        dataset = self.add("datasets", sources=sources or self.recordings, separable=True)
+        self.call("PUT", f"datasets/{dataset}/table", table, status)
+        return dataset
+
+    def share(self, dataset):
+        return self.add("copies", dataset=dataset, collaborator=ACCOUNTS[self.researcher], uses=[])
+
+    def withdraw(self, number):
+        token = self.volunteers[number - 1]
+        timed("withdraw from kept rows", token, "PUT", f"/consents/{self.id}", {"uses": []})
+
+    def run(self, dataset, status=201):
+        path = f"{self.path}/rebuilds/{dataset}/run"
+        return timed(f"run ({status})", self.researcher, "POST", path, {}, status)
+
+    def table(self, dataset):
+        return self.call("GET", f"datasets/{dataset}/table?use=analyze")
+
+
+def table_of(owners):
+    return ("participant\n" + "".join(f"{owner}\n" for owner in owners)).encode()
+
+
 @contextlib.contextmanager
 def serving_copy(folder, memory):
     """Serves a copy of this folder, which is kept in "data" until the next call."""

@@ -14,7 +14,8 @@ import sys
 import time
 from concurrent.futures import ThreadPoolExecutor
 
-from harness import ACCOUNTS, ALL_USES, call, join, join_volunteers, repeat, send, serving, timed
+from harness import ACCOUNTS, ALL_USES, SeparableStudy, call, join, join_volunteers, repeat, send
+from harness import serving, table_of, timed
 
 IS_FULL = "--full" in sys.argv
 PARTICIPANTS, ITEMS, PUBLICATIONS = (1_000, 10_000, 2_000) if IS_FULL else (10, 1_300, 10)
@@ -225,48 +226,6 @@ def check_full_memory():
     call(otto, "DELETE", recall, status=507)
     call(rita, "DELETE", recall, status=404)
     assert call(rita, "GET", f"/copies/{given}")["status"] == "suspended"
-
-
-class SeparableStudy:
-    """A study in which each of these volunteers permits every use, and has a recording."""
-
-    def __init__(self, researcher, volunteers):
-        self.researcher, self.volunteers, self.recordings = researcher, volunteers, []
-        self.id = call(researcher, "POST", "/studies", {"title": "Gaze"})["id"]
-        self.path = f"/studies/{self.id}"
-        for number, token in enumerate(volunteers, 1):
-            self.call("POST", "participants", {"account": ACCOUNTS[token], "name": "Zq"})
-            call(token, "PUT", f"/consents/{self.id}", {"uses": ALL_USES})
-            self.recordings.append(self.add("recordings", participant=number))
-
-    def call(self, method, path, body=None, status=None):
-        return call(self.researcher, method, f"{self.path}/{path}", body, status)
-
-    def add(self, what, **fields):
-        return self.call("POST", what, {"title": "\U0001d54f" * 200, **fields})["id"]
-
-    def derive(self, table, sources=None, status=None):
-        dataset = self.add("datasets", sources=sources or self.recordings, separable=True)
-        self.call("PUT", f"datasets/{dataset}/table", table, status)
-        return dataset
-
-    def share(self, dataset):
-        return self.add("copies", dataset=dataset, collaborator=ACCOUNTS[self.researcher], uses=[])
-
-    def withdraw(self, number):
-        token = self.volunteers[number - 1]
-        timed("withdraw from kept rows", token, "PUT", f"/consents/{self.id}", {"uses": []})
-
-    def run(self, dataset, status=201):
-        path = f"{self.path}/rebuilds/{dataset}/run"
-        return timed(f"run ({status})", self.researcher, "POST", path, {}, status)
-
-    def table(self, dataset):
-        return self.call("GET", f"datasets/{dataset}/table?use=analyze")
-
-
-def table_of(owners):
-    return ("participant\n" + "".join(f"{owner}\n" for owner in owners)).encode()
 
 
 def check_kept_tables(rita, volunteers):
