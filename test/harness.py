@@ -39,6 +39,14 @@ def timed(label, *arguments):
     return result
 
 
+def every_page(token, path):
+    items, cursor = [], ""
+    while cursor is not None:
+        page = call(token, "GET", f"{path}?limit=200&from={cursor}")
+        items, cursor = items + page["items"], page["next"]
+    return items
+
+
 def repeat(count, step):
     with ThreadPoolExecutor(4) as pool:
         return list(pool.map(step, range(count)))
@@ -62,7 +70,7 @@ def serving(**settings):
         server = subprocess.Popen([PROGRAM], stdout=subprocess.PIPE, stderr=log, env=environment)
     try:
         server.stdout.readline()  # It prints a line once it's listening.
-        yield
+        yield server
     finally:
         server.kill()
         server.wait()
@@ -121,11 +129,7 @@ class Study:
         return self.offer("POST", f"rebuilds/{dataset}/run", {})
 
     def listed(self, what):
-        ids, cursor = [], ""
-        while cursor is not None:
-            page = self.call("GET", f"{what}?limit=200&from={cursor}")
-            ids, cursor = ids + [item["id"] for item in page["items"]], page["next"]
-        return ids
+        return [item["id"] for item in every_page(self.rita, f"/studies/{self.id}/{what}")]
 
     def withdraw(self, number, keeps=()):
         """The volunteer logs in and withdraws. Returns the ids that their receipt waits for."""
@@ -154,9 +158,9 @@ class SeparableStudy:
         return call(self.researcher, method, f"{self.path}/{path}", body, status)
 
     def add(self, what, **fields):
-        return self.call("POST", what, {"title": "\U0001d54f" * 200, **fields})["id"]
+        return self.call("POST", what, {"title": "\U0001d54f" * 200, **fields}, 201)["id"]
 
-    def derive(self, table, sources=None, status=None):
+    def derive(self, table, sources=None, status=204):
         dataset = self.add("datasets", sources=sources or self.recordings, separable=True)
         self.call("PUT", f"datasets/{dataset}/table", table, status)
         return dataset
@@ -171,6 +175,9 @@ class SeparableStudy:
     def run(self, dataset, status=201):
         path = f"{self.path}/rebuilds/{dataset}/run"
         return timed(f"run ({status})", self.researcher, "POST", path, {}, status)
+
+    def items(self):
+        return every_page(self.researcher, f"{self.path}/items")
 
     def table(self, dataset):
         return self.call("GET", f"datasets/{dataset}/table?use=analyze")
