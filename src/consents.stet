@@ -8,12 +8,12 @@ import ./paging { Listing, Wanted }
 import ./permitted { Use, Uses }
 import ./receipts { Receipt, Summary }
 import ./room
+import ./saving
 import ./state { database }
-import ./withdrawals
 
 pub fn add_routes(edit router: http.Router<Text>) {
   router.read("GET /consents", list)
-  router.with(withdrawals.options, group => group.write("PUT /consents/:study", choose))
+  saving.routes(edit router, group => group.write("PUT /consents/:study", choose))
   router.read("GET /consents/:study/receipts", list_receipts)
   router.read("GET /consents/:study/receipts/:id", show_receipt)
 }

@@ -10,6 +10,7 @@ import ./names { Names }
 import ./permitted { Use }
 import ./portions
 import ./room
+import ./saving
 import ./sheets { Sheet }
 import ./shelf { Shelf }
 import ./state { database, State }
@@ -20,8 +21,10 @@ const max_table_bytes = 16 << 20
 const part_bytes = 1 << 20
 
 pub fn add_routes(edit router: http.Router<Text>) {
-  router.with(http.Options { max_body: max_table_bytes, cpu: 5s }, group => {
-    group.write("PUT /studies/:study/datasets/:id/table", upload)
+  saving.routes(edit router, group => {
+    group.with(http.Options { max_body: max_table_bytes }, large => {
+      large.write("PUT /studies/:study/datasets/:id/table", upload)
+    })
   })
 
   router.stream("GET /studies/:study/datasets/:id/table", download_dataset)

@@ -25,6 +25,7 @@ import ./publications
 import ./rebuilds
 import ./room
 import ./runs
+import ./saving
 import ./sharing
 import ./state { database }
 import ./studies
@@ -62,6 +63,10 @@ claim never uses saved_state.Database.write except [
 
 // It does so in its turn, or many requests could count on the same room.
 claim before room.write_in_turn(_, _, _) inside room.in_turn { true }
+
+// Any route that can save may be given the store's own work to do, so it needs the time for that.
+claim before http.Router.writes inside saving.routes { true }
+claim before http.Router.writes_stream inside saving.routes { true }
 
 // A new study needs a key for its codes, and only the route that asks for STUDY_KEY makes one.
 claim never uses codes.new_key except [studies.begin]

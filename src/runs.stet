@@ -15,13 +15,12 @@ import ./permitted { Use, Uses }
 import ./portions
 import ./rebuilds
 import ./room
+import ./saving
 import ./shelf
 import ./state { database, State }
 
 pub fn add_routes(edit router: http.Router<Text>) {
-  router.with(http.Options { cpu: 5s }, group => {
-    group.write("POST /studies/:study/rebuilds/:id/run", run)
-  })
+  saving.routes(edit router, group => group.write("POST /studies/:study/rebuilds/:id/run", run))
 }
 
 // Without `uses`, it's for all that the rebuild lists.

@@ -9,13 +9,11 @@ import ./ledger { Choice }
 import ./paging { Listing, Wanted }
 import ./permitted { Use, Uses }
 import ./receipts { Receipt, Summary }
+import ./saving
 import ./state { database }
 
-// A withdrawal may change every item of a study, which can take longer than the usual limit.
-pub const options = http.Options { cpu: 5s }
-
 pub fn add_routes(edit router: http.Router<Text>) {
-  router.with(options, group => group.write("POST /studies/:study/withdrawals", record))
+  saving.routes(edit router, group => group.write("POST /studies/:study/withdrawals", record))
   router.read("GET /studies/:study/withdrawals", list)
   router.read("GET /studies/:study/withdrawals/:id", show)
 }

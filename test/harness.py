@@ -160,8 +160,11 @@ class SeparableStudy:
     def add(self, what, **fields):
         return self.call("POST", what, {"title": "\U0001d54f" * 200, **fields}, 201)["id"]
 
+    def add_separable(self, sources=None):
+        return self.add("datasets", sources=sources or self.recordings, separable=True)
+
     def derive(self, table, sources=None, status=204):
-        dataset = self.add("datasets", sources=sources or self.recordings, separable=True)
+        dataset = self.add_separable(sources)
         self.call("PUT", f"datasets/{dataset}/table", table, status)
         return dataset
 

@@ -6,11 +6,15 @@ A fast machine hides a limit that's too tight. So with --full the server is slow
 are more checks. That takes minutes, so slow/small_requests.sh does it.
 """
 import contextlib
+import itertools
+import random
 import subprocess
 import sys
 import tempfile
+from functools import partial
 
-from harness import SeparableStudy, call, join, join_volunteers, repeat, serving, table_of
+from harness import ALL_USES, SeparableStudy, at_once, call, join, join_volunteers, log_in, repeat
+from harness import serving, table_of
 
 IS_FULL = "--full" in sys.argv
 
@@ -75,7 +79,7 @@ def check_datasets_between_uploads():
     study = SeparableStudy(join("rita"), join_volunteers(3))
     for _ in range(16):
         study.derive(TWO_IN_TURN)
-    last = study.add("datasets", sources=study.recordings, separable=True)
+    last = study.add_separable()
     assert study.call("PUT", f"datasets/{last}/table", TWO_IN_TURN, 409)["error"] == "over_quota"
 
 
@@ -88,7 +92,71 @@ def check_recordings_between_runs():
         repeat(500, lambda _: study.add("recordings", participant=3))
 
 
-checks = [check_datasets_between_uploads]
+def small_study(name):
+    """Uses every route that saves something, and some that read. Each step sends one request."""
+    yield (rita := join(name))
+    yield (vera := join(f"{name}-vera"))
+    yield (study := call(rita, "POST", "/studies", {"title": "t"}, 201)["id"])
+
+    def manage(method, path, body=None, status=204):
+        return call(rita, method, f"/studies/{study}/{path}", body, status)
+
+    def add(what, **fields):
+        return manage("POST", what, {"title": "t", **fields}, 201)["id"]
+
+    yield manage("POST", "participants", {"account": f"{name}-vera", "name": "Zq"}, 201)
+    yield call(vera, "PUT", f"/consents/{study}", {"uses": ALL_USES}, 200)
+    yield (recording := add("recordings", participant=1))
+    yield (dataset := add("datasets", sources=[recording]))
+    yield manage("PUT", f"datasets/{dataset}/table", table_of([1]))
+    yield add(f"datasets/{dataset}/publications", use="present")
+    yield (given := add("copies", dataset=dataset, collaborator=name, uses=["present"]))
+    yield call(rita, "GET", f"/copies/{given}/table", status=200)
+    yield call(rita, "POST", f"/copies/{given}/publications", {"title": "t", "use": "present"}, 201)
+    yield manage("POST", f"copies/{given}/recall")
+    yield manage("DELETE", f"copies/{given}/recall")
+    yield manage("POST", "withdrawals", {"participant": 1, "withdraws": ["present"]}, 201)
+    yield call(rita, "POST", f"/copies/{given}/deletion", status=204)
+    yield manage("POST", f"orders/{dataset}/confirmation", {"keeps": ["analyze", "share"]})
+    yield call(vera, "PUT", f"/consents/{study}", {"uses": ALL_USES}, 200)
+    yield manage("POST", f"rebuilds/{dataset}/run", {}, 422)
+    yield manage("DELETE", f"rebuilds/{dataset}")
+    yield manage("GET", "items", status=200)
+    yield call(vera, "POST", "/logout", status=204)
+    yield log_in(vera)
+
+
+def one_study_after_another(person):
+    for number in itertools.count():
+        yield from small_study(f"rita{person}-{number}")
+
+
+def check_drawn_requests(seed):
+    """After each of a stranger's large requests, one or two other people send their next small one.
+    More would soon finish the store's work, and those who came later would have none to do."""
+    rng, people = random.Random(seed), [one_study_after_another(at) for at in range(4)]
+    for at, person in enumerate(people):  # They begin at different steps.
+        for _ in range(6 * at + rng.randrange(6)):
+            next(person)
+
+    def send_small_requests():
+        at_once([partial(next, person) for person in rng.sample(people, rng.randint(1, 2))])
+
+    study = SeparableStudy(join("otto"), join_volunteers(10))
+    datasets = [study.add_separable() for _ in range(15 if IS_FULL else 7)]
+    for dataset in datasets:
+        study.call("PUT", f"datasets/{dataset}/table", rng.choice([TWO_IN_TURN, NINE_IN_TURN]), 204)
+        send_small_requests()
+
+    study.withdraw(10)
+    send_small_requests()
+    for dataset in datasets:
+        study.run(dataset)
+        send_small_requests()
+
+
+checks = [partial(check_drawn_requests, seed) for seed in range(3 if IS_FULL else 1)]
+checks.append(check_datasets_between_uploads)
 if IS_FULL:
     checks += [check_recordings_elsewhere, check_recalls_elsewhere, check_recordings_between_runs]
 
