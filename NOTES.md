@@ -28,6 +28,8 @@ None.
 17. However requests that add data overlap, they leave room to log in, withdraw, recall and confirm.
 18. From 128M up, a server keeps room for a withdrawal from all of a study, and for some hundreds of
     withdrawals after it. It needn't keep room for every volunteer's.
+19. Someone's large table, run or withdrawal never gets my small request a 500, in any study. Mine
+    may take longer then.
 
 In 10 and 11, and under "Separable datasets", someone has *withdrawn* a use if they took it away
 after that dataset was registered, even if they've permitted it again.

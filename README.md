@@ -19,6 +19,9 @@ Give it at least 128M. It keeps room for a withdrawal from all of a study and so
 and refuses new data with 507 once that would be lost. With 1,000 volunteers in each, 128M takes
 about 1,300 datasets, 256M about 5,000, and 512M a whole study. A 16 MiB table needs about 256M.
 
+From time to time the store compacts its files, and every write does a little of that. With the
+largest tables, a small request may then take a second or so.
+
 **If data that's already saved needs more memory,** as after hundreds of withdrawals, an upgrade or a
 move to a smaller server, a login or a withdrawal may fail with 500, 503 or 507, and the downloads
 then go on. Stop the server, double `STET_MEMORY`, start it on the same data, and send the withdrawal
@@ -189,6 +192,8 @@ run is for.
   for a full server, and does so in its turn, apart from sign-ins, consents, withdrawals, recalls,
   confirmations and waivers. That this leaves room for a withdrawal (17, 18) rests on measured
   estimates, and is only tested.
+- **Small requests (19).** Every route that writes is added through the one helper that raises its
+  limit on CPU time, as an upload's is. That the limit is enough is only tested.
 
 **Checked at every write,** which is refused if it breaks one: only a volunteer widens their
 consent, only the researcher enrolls someone, gives a copy or undoes a recall (13), a dataset's whole
@@ -211,6 +216,8 @@ message of a collaborator's refusal.
 - On servers of 128M to 512M, test/overlapping.py withdraws during bursts of requests that add data.
   test/large_studies.py and test/full_servers.py withdraw once no more is accepted, and in
   test/everyone_withdraws.py all 1,000 volunteers do.
+- test/small_requests.py sends small requests between the largest uploads and runs.
+  slow/small_requests.sh sends more, to a server that's slowed down.
 
 ## Limits that remain
 - The service can't see anyone's disk. It trusts the researcher to register each dataset's true

@@ -5,15 +5,18 @@ import server/http { Anyone, NoLimit, Request, Response, SignedIn }
 import server/members
 import server/saved_state { Tx }
 import server/verbs { Verbs }
+import ./saving
 import ./state { database }
 
 pub fn add_routes(edit router: http.Router<Text>) {
-  router.write("POST /logout", log_out)
+  saving.routes(edit router, group => {
+    group.write("POST /logout", log_out)
 
-  // These hash a password, so they get a longer time limit.
-  router.with(members.slow, group => {
-    group.write("POST /join", join)
-    group.write("POST /login", log_in)
+    // These hash a password, so they get a longer time limit.
+    group.with(members.slow, slow => {
+      slow.write("POST /join", join)
+      slow.write("POST /login", log_in)
+    })
   })
 }
 

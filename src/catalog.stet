@@ -9,11 +9,15 @@ import ./ledger { Entry, Ledger }
 import ./paging { Listing, Wanted }
 import ./permitted { Use, Uses }
 import ./room
+import ./saving
 import ./state { database, Title }
 
 pub fn add_routes(edit router: http.Router<Text>) {
-  router.write("POST /studies/:study/recordings", add_recording)
-  router.write("POST /studies/:study/datasets", add_dataset)
+  saving.routes(edit router, group => {
+    group.write("POST /studies/:study/recordings", add_recording)
+    group.write("POST /studies/:study/datasets", add_dataset)
+  })
+
   router.read("GET /studies/:study/items", list)
   router.read("GET /studies/:study/items/:id", show)
 }

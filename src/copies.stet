@@ -9,6 +9,7 @@ import ./items { Status }
 import ./names { Names }
 import ./paging { Listing, Wanted }
 import ./permitted { no_uses, Use }
+import ./saving
 import ./state { database, State }
 
 // A large study's names are slow to gather, and anyone can give a copy from one.
@@ -17,7 +18,7 @@ const max_studies_on_page = 5
 pub fn add_routes(edit router: http.Router<Text>) {
   router.read("GET /copies", list)
   router.read("GET /copies/:id", show)
-  router.write("POST /copies/:id/deletion", confirm_deletion)
+  saving.routes(edit router, group => group.write("POST /copies/:id/deletion", confirm_deletion))
 }
 
 // A copy that's `suspended` has to be deleted, along with whatever was made from it.

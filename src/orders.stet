@@ -6,11 +6,14 @@ import ./access
 import ./items { Action, Kind }
 import ./paging { Listing, Wanted }
 import ./permitted { Use, Uses }
+import ./saving
 import ./state { database }
 
 pub fn add_routes(edit router: http.Router<Text>) {
   router.read("GET /studies/:study/orders", list)
-  router.write("POST /studies/:study/orders/:id/confirmation", confirm)
+  saving.routes(edit router, group => {
+    group.write("POST /studies/:study/orders/:id/confirmation", confirm)
+  })
 }
 
 // An item has at most one open order, which is known by the item's id.

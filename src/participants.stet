@@ -9,10 +9,11 @@ import ./accounts
 import ./paging { Listing, Wanted }
 import ./permitted { Use }
 import ./room
+import ./saving
 import ./state { database, Person, Title }
 
 pub fn add_routes(edit router: http.Router<Text>) {
-  router.write("POST /studies/:study/participants", enroll)
+  saving.routes(edit router, group => group.write("POST /studies/:study/participants", enroll))
   router.read("GET /studies/:study/participants", list)
 }
 

@@ -11,13 +11,17 @@ import ./ledger { not_usable }
 import ./paging { Listing, Wanted }
 import ./permitted { Use }
 import ./room
+import ./saving
 import ./state { database, max_collaborator_publications, Publication, State, Title }
 
 pub const max_publications = 2_000
 
 pub fn add_routes(edit router: http.Router<Text>) {
-  router.write("POST /studies/:study/datasets/:id/publications", publish_dataset)
-  router.write("POST /copies/:id/publications", publish_copy)
+  saving.routes(edit router, group => {
+    group.write("POST /studies/:study/datasets/:id/publications", publish_dataset)
+    group.write("POST /copies/:id/publications", publish_copy)
+  })
+
   router.read("GET /studies/:study/publications", list)
 }
 

@@ -10,12 +10,13 @@ import ./items { Item, Participant }
 import ./ledger { Ledger }
 import ./paging { Listing, Wanted }
 import ./permitted { no_uses, Use, Uses }
+import ./saving
 import ./state { database }
 
 pub fn add_routes(edit router: http.Router<Text>) {
   router.read("GET /studies/:study/rebuilds", list)
   router.read("GET /studies/:study/rebuilds/:id", show)
-  router.write("DELETE /studies/:study/rebuilds/:id", waive)
+  saving.routes(edit router, group => group.write("DELETE /studies/:study/rebuilds/:id", waive))
 }
 
 // For each item, the uses that at least one of the recordings behind it still allows.

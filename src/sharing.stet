@@ -10,13 +10,17 @@ import ./items { Account }
 import ./ledger { Entry }
 import ./permitted { Use, Uses }
 import ./room
+import ./saving
 import ./state { database, Title }
 
 pub fn add_routes(edit router: http.Router<Text>) {
-  router.write("POST /studies/:study/copies", share)
+  saving.routes(edit router, group => {
+    group.write("POST /studies/:study/copies", share)
+    group.write("POST /studies/:study/copies/:id/recall", recall)
+    group.write("DELETE /studies/:study/copies/:id/recall", undo_recall)
+  })
+
   router.read("GET /studies/:study/copies/:id/codes", show_codes)
-  router.write("POST /studies/:study/copies/:id/recall", recall)
-  router.write("DELETE /studies/:study/copies/:id/recall", undo_recall)
 }
 
 // `uses` is what the collaborator may do with it. They see this title, and not the dataset's.

@@ -9,6 +9,7 @@ import ./codes
 import ./items { Account }
 import ./paging { Listing, Wanted }
 import ./room
+import ./saving
 import ./state { database, Study, Title }
 import ./study_key { StudyKey }
 
@@ -17,7 +18,9 @@ const max_studies = 20
 pub fn add_routes(edit router: http.Router<Text>) {
   // A request with an idempotency key would have its hash saved, and the study key is part of that.
   has_secret = settings.Given<StudyKey>.get().is_set()
-  router.with(http.Options { sensitive: has_secret }, group => group.write("POST /studies", begin))
+  saving.routes(edit router, group => {
+    group.with(http.Options { sensitive: has_secret }, inner => inner.write("POST /studies", begin))
+  })
 
   router.read("GET /studies", list)
   router.read("GET /studies/:study", show)
