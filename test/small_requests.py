@@ -25,8 +25,8 @@ NINE_IN_TURN = table_of([10] + [1, 2, 3, 4, 5, 6, 7, 8, 9, 9, 9] * 762_600)
 
 @contextlib.contextmanager
 def fresh_server():
-    """The time that perf takes for its samples counts as the server's, which makes that two or three
-    times as slow."""
+    """The time that perf takes for its samples counts as the server's, which makes that about twice
+    as slow."""
     with tempfile.TemporaryDirectory(dir=".") as folder, serving(DATA=folder) as server:
         command = f"perf record -q -e cpu-clock -c 20000 -g -o /dev/null -p {server.pid}".split()
         samplers = [subprocess.Popen(command) for _ in range(3 if IS_FULL else 0)]
