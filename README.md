@@ -193,7 +193,7 @@ run is for.
   confirmations and waivers. That this leaves room for a withdrawal (17, 18) rests on measured
   estimates, and is only tested.
 - **Small requests (19).** Every route that writes is added through the one helper that raises its
-  limit on CPU time, as an upload's is. That the limit is enough is only tested.
+  limit on CPU time. That the raised limit applies, and is enough, is only tested.
 
 **Checked at every write,** which is refused if it breaks one: only a volunteer widens their
 consent, only the researcher enrolls someone, gives a copy or undoes a recall (13), a dataset's whole
