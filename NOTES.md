@@ -6,7 +6,8 @@ None.
 ## Rules that must always hold
 1. My data is used only in ways that I allow today, however many datasets it has passed through.
 2. The moment I narrow my consent, the affected downloads stop, and each affected item has an order.
-3. My receipt says "complete" only when every affected item is accounted for by whoever holds it.
+3. My receipt says "complete" only when every affected item is accounted for by whoever holds it. A
+   run accounts for nothing, and completes no order.
 4. Only I can widen my consent, and doing so brings back nothing that was withdrawn.
 5. A collaborator never sees my name, and knows me by a code that nobody else is given. They're
    shown no title or column in which my name or my account name is found.
@@ -17,18 +18,14 @@ None.
 9. Where `STUDY_KEY` is set, nobody begins a study without it. It's never shown, logged or saved.
 10. A rebuilt table has exactly the remaining people's rows, and none from anyone who has withdrawn
     one of its uses.
-11. The service keeps my rows of a dataset only for a use that I haven't withdrawn. Kept rows never
-    get a withdrawal refused.
-12. A run completes no order, and accounts for nothing on my receipt.
-13. Only a study's researcher can undo a recall in it.
-14. A copy whose deletion has been confirmed stays deleted.
-15. Undoing a recall changes no other item or order.
-16. After a recall, neither that copy nor a replacement for it can be downloaded, unless the
-    researcher undoes it.
-17. However requests that add data overlap, they leave room to log in, withdraw, recall and confirm.
-18. From 128M up, a server keeps room for a withdrawal from all of a study, and for some hundreds of
-    withdrawals after it. It needn't keep room for every volunteer's.
-19. Someone's large table, run or withdrawal never gets my small request a 500, in any study. Mine
+11. The service keeps my rows of a dataset only for a use that I haven't withdrawn.
+12. After a recall, neither that copy nor a replacement for it can be downloaded, unless the recall
+    is undone. Only the study's researcher can undo it, and that changes no other item or order.
+13. A copy whose deletion has been confirmed stays deleted.
+14. From 128M up, a server keeps room to log in, recall and confirm, for a withdrawal from all of a
+    study, and for some hundreds of withdrawals after it, though not for every volunteer's. That
+    holds however requests that add data overlap, and kept rows never get a withdrawal refused.
+15. Someone's large table, run or withdrawal never gets my small request a 500, in any study. Mine
     may take longer then.
 
 In 10 and 11, and under "Separable datasets", someone has *withdrawn* a use if they took it away
@@ -36,29 +33,25 @@ after that dataset was registered, even if they've permitted it again.
 
 ## Other rules
 **Studies**
-- With no `STUDY_KEY`, anyone may begin a study, and `key` is ignored, whatever JSON it is.
+- With no `STUDY_KEY`, a new study's `key` is ignored, whatever JSON it is.
 - With one, a `POST /studies` that repeats an `idempotency-key` gets 409 `already_done`, and not its
   first reply. Telling a repeat apart would mean saving a hash of the key.
 
 **Consent**
 - A researcher can enroll any account, or give it a copy. An enrollment permits nothing at first.
 - The three uses are independent, so neither sharing nor a talk needs consent to analysis.
-- A dataset has no use that a source lacks. One that an earlier version registered with such a use
-  keeps it, for as long as everyone in it permits that.
 - A withdrawal that the researcher records can only take uses away.
 - The volunteer's name and receipts are kept after a full withdrawal, as the record of it. Accounts
   can't be deleted, and passwords can't be reset.
 - The service sends no mail. Holders find their orders by asking for them.
 
 **What a withdrawal affects**
-- A recording is to be deleted only when its volunteer permits nothing. Until then it serves
-  whatever they permit, including uses that they add later or permit again.
 - A dataset loses the withdrawn uses for good, and keeps its others. With none left it's to be
   deleted, nothing more can be made from it, and its table is removed. That leaves the store's files
   within an hour, but not their backups. A separable one's rows may be kept, as below.
 - A copy is to be deleted if its holder was granted a withdrawn use, or if sharing is withdrawn.
 - A withdrawal also waits for an item that an earlier withdrawal or a recall has already suspended.
-- Only a copy's holder can confirm its deletion. If they never answer, the withdrawal stays open.
+- If a copy's holder never confirms its deletion, the withdrawal stays open.
 - A rebuild is ordered for each lost use that one of the dataset's recordings still allows. A
   withdrawal doesn't wait for it.
 
@@ -68,23 +61,14 @@ after that dataset was registered, even if they've permitted it again.
 - Whenever a collaborator's download or publication gets 409 `not_permitted`, its message is "This
   copy isn't available for that use."
 - A collaborator has one code for a participant throughout a study.
+- An undone recall leaves no trace, so a publication may be dated while it lasted, and a run may
+  later replace the copy.
 - A table is uploaded once. A cell is a number, `NA`, `NaN` or empty. A row's participant has to be
   a contributor, or be left empty. A column's name begins with a letter.
 - A table is refused if a later column has `participant` in its name and repeats every row's number.
 - It's also refused if any later column holds the row's own number for at least three participants,
   and no other number in a participant's row. `2.0` is 2, and `NA`, `NaN` and empty cells are
-  ignored. The refusal names the leftmost such column. Saved tables aren't checked again.
-
-**Undoing a recall**
-- It's refused if a withdrawal, before or after the recall, took away one of the copy's uses, even if
-  the volunteer has permitted that again. The copy stays recalled, so no run replaces it. A
-  withdrawal of any other use makes no difference.
-- An undone recall leaves no trace, so a publication may be dated while it lasted, and a run may
-  later replace the copy.
-- On a full server, the 507 comes after the 404 for someone else's study, and before the other
-  refusals, as it does for giving a copy.
-- Versions from before runs didn't mark a copy as recalled. Such a copy counts as recalled while it's
-  suspended and no withdrawal affects it.
+  ignored. The refusal names the leftmost such column.
 
 **Separable datasets**
 - A separable dataset's source datasets are separable too, and its table has no row that's nobody's.
@@ -96,14 +80,11 @@ after that dataset was registered, even if they've permitted it again.
   anyone, so if those who remain had no rows, the new table is just the header.
 - A run's dataset has the old title, and the remaining people's recordings, oldest first. Its uses
   are those that the old one was registered with, less any that someone remaining has withdrawn. Its
-  rows keep their uploaded order. Neither its table nor its copies' titles are checked again.
+  rows keep their uploaded order. Neither its columns nor its copies' titles can get a run refused.
 - A run replaces each copy that a withdrawal ended, deleted or not, if the new dataset has all the
   uses that it was given. A copy is replaced once at most, and never while it's recalled.
-- An earlier version let a replaced copy be recalled. Such a recall stands, and doesn't reach the
-  replacement.
 - A run is judged by the study as it would be afterwards: the rows that it frees don't count, and
-  each new copy is an item with one source. A full server's 507 comes after every refusal but
-  `over_quota`.
+  each new copy is an item with one source.
 
 **Names**
 - A copy's title and a table's column names are refused if they have a word, other than an initial,
@@ -112,19 +93,18 @@ after that dataset was registered, even if they've permitted it again.
   has to have at least six letters, or be in a script with no case.
 - In any script, an initial is a word of one letter, with any marks on it, that's directly followed
   by a full stop: `.`, its wide or small form, or Urdu's `۔`, but not `。`. In a script with case, a
-  lone letter needs no full stop. Initials are still found when they're run together with another
-  word of the name, and `J.R.` is found as `JR`.
-- They're also refused if they have a participant's whole account name, in any case, with no letter
-  or digit directly before or after it. An account name of under four characters doesn't count.
+  lone letter needs no full stop. Initials are found when they're run together with another word of
+  the name, and `J.R.` is found as `JR`.
+- Titles and columns are also refused if they have a participant's whole account name, in any case,
+  with no letter or digit directly before or after it. One of under four characters doesn't count.
 - Someone whose name or account name is already in a title or a column can still be enrolled. From
   then on collaborators see `(withheld)` for that title, and `withheld_3` for a third column.
 - The service's own words aren't screened: `participant`, `(withheld)` and the like of `withheld_3`.
-- One person may be both a collaborator and a volunteer in a study. As a volunteer they see its title
-  and those of its publications, which aren't screened.
-- A collaborator sees the researcher's account name, even if the researcher takes part too.
+  Nor is the researcher's account name, even if they take part. A collaborator who is also a
+  volunteer sees the titles of the study and its publications as they were written.
 
 **Publications**
-- A receipt lists every earlier publication from the volunteer's data, whatever its use.
+- A receipt lists a publication whatever its use, and not only those for a withdrawn one.
 - One can be registered after a withdrawal, if its `published_at` is from before the use was lost.
 
 **Limits**
@@ -134,13 +114,23 @@ after that dataset was registered, even if they've permitted it again.
 - A dataset has up to 1,000 sources. A table has up to 16 MiB and 1,000 columns. A title or a name
   has up to 200 characters, and a column's name up to 100.
 - A page of a collaborator's copies ends before it would reach a sixth study.
-- Once half of the server's memory is in use, nothing new can be registered, no consent can be
-  widened and no recall can be undone (507). The rest is kept for withdrawals and confirmations.
-- The server is also full once its data, and up to 200 MiB for a withdrawal from all of it, come to
-  60% of its memory. That share is smaller under 400M, and is 39% at 128M.
+- After 100 withdrawals a volunteer can't widen their consent, but can always narrow it.
+
+**A full or busy server**
+- A server can be full before its data takes half of its memory. That's when the data, and up to
+  200 MiB for a withdrawal from all of it, come to 60%. That share is smaller under 400M, and is 39%
+  at 128M.
 - A large table gets 507, before it's read, unless there's room for five times its size, or seven if
   it's separable. A run needs room for six times its kept rows, and to replace its dataset's copies.
+- For an upload, a new copy or an undo, the 507 comes after the 404 for someone else's study, and
+  before the other refusals.
 - Requests that add data take turns, and one that has waited 30 s gets 503. Large uploads and
   replies that are under way share an eighth of the memory. Past that an upload waits, and a read
   gets 503.
-- After 100 withdrawals a volunteer can't widen their consent, but can always narrow it.
+
+**Data that earlier versions saved**
+- A dataset that was registered with a use that a source lacks keeps it, for as long as everyone in
+  it permits that.
+- A recall from before there were runs left no mark on its copy. Such a copy counts as recalled
+  while it's suspended and no withdrawal affects it.
+- A recall of a copy that had already been replaced stands, and doesn't reach the replacement.

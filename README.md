@@ -111,8 +111,9 @@ A researcher begins with `POST /studies` `{title, key?}`, and has `GET /studies`
 | `POST /rebuilds/:id/run` `{uses?}` | Rebuilds a separable dataset, and gives its ended copies out again. Replies `{id, uses, left_out, copies}` |
 
 A refused undo changes nothing, and gets the first of 404, 409 `not_recalled`, 409 `already_deleted`
-and 409 `not_permitted`. The last means that a withdrawal also calls for the copy's deletion. On a
-full server an undo gets 507.
+and 409 `not_permitted`. The last means that a withdrawal, before or after the recall, took away one
+of the copy's uses, even if that's permitted again. On a full server an undo gets 507, and so does
+widening a consent.
 
 A run is for all the uses that the rebuild lists, unless it's given some. It leaves out whoever has
 withdrawn one of those since the dataset was registered. Unlike a plan, it does so even if they've
@@ -151,10 +152,10 @@ run is for.
   active again. A new dataset or copy has only uses that all its sources have. A recording that's to
   be deleted stays so, but one that's kept serves whatever its volunteer permits today. A dataset
   that an earlier version registered may have more uses than its sources.
-- **Recalls (16).** A recall that succeeds marks its copy, and only an undo removes that mark. No
+- **Recalls (12).** A recall that succeeds marks its copy, and only an undo removes that mark. No
   route leaves a marked copy with a use or a replacement, unless an earlier version saved it so.
   Which recalls are accepted, and the refusal of the others, are only tested.
-- **Undoing a recall (14, 15).** No route brings back a copy whose deletion is confirmed. An undo
+- **Undoing a recall (12, 13).** No route brings back a copy whose deletion is confirmed. An undo
   makes a suspended copy active, with its old title, holder and people. It changes no consent,
   withdrawal or other item, and so no other order. That a valid undo is accepted, and which refusal
   any other gets, are only tested.
@@ -178,7 +179,7 @@ run is for.
   was sent is exactly that one, and no other route makes the secret for a new study's codes. Reading
   the key from the setting and from the body is only tested, and so is that it's never shown, logged
   or saved.
-- **Runs (10, 12).** A run chooses to leave out exactly those who are recorded as withdrawing a use
+- **Runs (3, 10).** A run chooses to leave out exactly those who are recorded as withdrawing a use
   that it's for. That the new dataset has just the others is checked on every run. Nobody in it is
   recorded as withdrawing one of its uses, and its table is made from just their kept rows.
   Splitting a table by participant and joining it again are only tested. A run changes no
@@ -190,13 +191,13 @@ run is for.
 - **Fair use.** A study's names are never gathered during a write, where a withdrawal would have to
   wait. A page of copies gathers those of at most five studies. Every write goes through the check
   for a full server, and does so in its turn, apart from sign-ins, consents, withdrawals, recalls,
-  confirmations and waivers. That this leaves room for a withdrawal (17, 18) rests on measured
+  confirmations and waivers. That this leaves room for a withdrawal (14) rests on measured
   estimates, and is only tested.
-- **Small requests (19).** Every route that writes is added through the one helper that raises its
+- **Small requests (15).** Every route that writes is added through the one helper that raises its
   limit on CPU time. That the raised limit applies, and is enough, is only tested.
 
 **Checked at every write,** which is refused if it breaks one: only a volunteer widens their
-consent, only the researcher enrolls someone, gives a copy or undoes a recall (13), a dataset's whole
+consent, only the researcher enrolls someone, gives a copy or undoes a recall (12), a dataset's whole
 table goes with its last use, and a publication is added by its item's holder and is never edited or
 removed.
 
