@@ -223,11 +223,12 @@ message of a collaborator's refusal.
 ## Limits that remain
 - The service can't see anyone's disk. It trusts the researcher to register each dataset's true
   sources and whether it's separable, and each holder to delete what they say they have, and to date
-  a publication truly.
+  a publication truly. It even accepts a date from before the item existed.
 - Gaze data can itself identify a person. Two collaborators can still match their copies by equal
   measurements, or by a column that's only derived from the numbers, such as the number plus 100.
   So they can by the numbers themselves, in a column that NOTES.md's rules let through or in a table
-  that was saved before those rules. A rebuilt table isn't checked against them again.
+  that was saved before those rules. One stray value, such as -99, gets a column through, and so do
+  other people's numbers, such as a partner's. A rebuilt table isn't checked again.
 - A collaborator can tell which of their codes a replacement leaves out.
 - Kept rows record their places in the uploaded table, so the store shows where removed rows stood.
 - The screen for names misses nicknames, other spellings (`Mueller` for Müller), a short name in a
