@@ -3,9 +3,9 @@
 of them, and the rest get through once the server has twice the memory."""
 import itertools
 
-from harness import Study, send, serving, serving_copy, until_full
+from harness import SavedStudy, send, serving, serving_copy, until_full
 
-study = Study(1_000)
+study = SavedStudy(1_000)
 
 
 def withdraws(token):
@@ -15,7 +15,7 @@ def withdraws(token):
 
 
 with serving_copy(study.folder, "128M"):
-    datasets = until_full(lambda: study.add("datasets", sources=[study.dataset]), 8_998)
+    datasets = until_full(lambda: study.try_derive([study.dataset]), 8_998)
     assert len(datasets) < 8_998
     accepted = len(list(itertools.takewhile(withdraws, study.volunteers)))
     print(f"{accepted} withdrawals were accepted", flush=True)

@@ -4,9 +4,9 @@ volunteers can then withdraw from it, one after another or all at once."""
 import random
 from functools import partial
 
-from harness import ALL_USES, Study, at_once, call, serving, serving_copy, until_full
+from harness import ALL_USES, LONGEST_TITLE, SavedStudy, at_once, serving, serving_copy, until_full
 
-TITLES = ["t", "\U0001d54f" * 200, "t" + "\x01" * 199]  # The last is the longest as JSON.
+TITLES = ["t", LONGEST_TITLE, "t" + "\x01" * 199]  # The last is the longest as JSON.
 SMALL_TABLE = b"participant,x\n" + b"".join(b"%d,0.5\n" % number for number in range(1, 31))
 
 
@@ -14,46 +14,45 @@ def grow(study, rng):
     """Adds items and publications, which a withdrawal has to rewrite or list."""
     title = rng.choice(TITLES)
     sources = study.recordings[: rng.choice([30, len(study.recordings)])]
-    base = study.add("datasets", sources=sources, separable=True)
-    assert study.upload(base, SMALL_TABLE)
+    base = study.derive(sources, SMALL_TABLE, separable=True)
 
     def dataset():
-        return study.add("datasets", title=title, sources=[base], separable=True)
+        return study.try_derive([base], title=title, separable=True)
 
     def with_table():
-        return (made := dataset()) and study.upload(made, SMALL_TABLE)
+        return (made := dataset()) and study.try_upload(made, SMALL_TABLE)
 
     def copy():
-        return study.add("copies", title=title, dataset=base, collaborator="cleo", uses=ALL_USES)
+        return study.try_add("copies", title=title, dataset=base, collaborator="cleo", uses=ALL_USES)
 
     def publication():
-        return study.add(f"datasets/{base}/publications", title=title, use="present")
+        return study.try_add(f"datasets/{base}/publications", title=title, use="present")
 
     steps = [(dataset, 3_500), (with_table, 2_000), (copy, 2_000), (publication, 2_000)]
     for step, most in rng.sample(steps, len(steps)):
         until_full(step, most)
 
-    study.withdraw(30, ["analyze", "share"])
-    study.run(base)
+    study.log_in_and_withdraw(30, ["analyze", "share"])
+    study.try_run(base)
 
 
 def fill_with_tables(study):
     """These are only the last volunteer's, so no withdrawal below frees any of their memory."""
     for rows in [500_000, 20_000]:
         table = b"participant,x\n" + b",0.5\n" * rows
-        while made := study.add("datasets", sources=study.recordings[-1:]):
-            if not study.upload(made, table):
+        while made := study.try_derive(study.recordings[-1:]):
+            if not study.try_upload(made, table):
                 break
 
 
 def withdraw_many(study, is_at_once):
     def withdraw(number):
         keeps = [["analyze", "share"], ["analyze"], []][min(number - 1, 2)]
-        call(study.volunteers[number - 1], "PUT", f"/consents/{study.id}", {"uses": keeps}, 200)
+        study.withdraw(number, keeps)
 
     steps = [partial(withdraw, number) for number in range(1, 21)]
     at_once(steps) if is_at_once else [step() for step in steps]
-    assert study.copy in study.withdraw(21)
+    assert study.copy in study.log_in_and_withdraw(21)
     study.expect_copy_ended()
 
 
@@ -71,14 +70,14 @@ def check_mixture(study, memory, seed):
 def check_moved_study(study):
     """A study that grew on a larger server only just fits, so nothing more may be added."""
     with serving_copy(study.folder, "1G"):
-        until_full(lambda: study.add("datasets", title=TITLES[1], sources=[study.dataset]), 6_000)
+        until_full(lambda: study.try_derive([study.dataset], title=TITLES[1]), 6_000)
 
     with serving(DATA="data", STET_MEMORY="128M"):
         fill_with_tables(study)
         withdraw_many(study, is_at_once=False)
 
 
-hundred = Study(100)
+hundred = SavedStudy(100)
 for seed, memory in enumerate(["128M", "128M", "128M", "128M", "192M", "256M"]):
     check_mixture(hundred, memory, seed)
 check_moved_study(hundred)

@@ -1,4 +1,4 @@
-"""What the scripts share: starting the built server, and calling it."""
+"""What the scripts share: starting the built server, calling it, and setting up a study."""
 import contextlib
 import http.client
 import itertools
@@ -11,6 +11,7 @@ from concurrent.futures import ThreadPoolExecutor
 
 PROGRAM, PORT = os.environ["PROGRAM"], int(os.environ["PORT"])
 ALL_USES = ["analyze", "share", "present"]
+LONGEST_TITLE = "\U0001d54f" * 200
 ACCOUNTS = {}  # each token's account
 
 
@@ -32,9 +33,9 @@ def call(token, method, path, body=None, status=None, **options):
     return json.loads(text) if text.startswith(b"{") else text
 
 
-def timed(label, *arguments):
+def timed(label, step, *arguments):
     began = time.monotonic()
-    result = call(*arguments)
+    result = step(*arguments)
     print(f"{label}: {time.monotonic() - began:.2f} s", flush=True)
     return result
 
@@ -60,6 +61,7 @@ def join(name, source=None):
 
 
 def join_volunteers(count):
+    # One address can't sign up so many.
     return repeat(count, lambda at: join(f"v{at}", f"127.0.0.{2 + at % 4}"))
 
 
@@ -87,103 +89,105 @@ def log_in(token):
 
 
 class Study:
-    """Each volunteer permits every use and has a recording. `dataset` is made from all of those,
-    and Cleo has its `copy`. It's saved in `folder`, for many checks to start from."""
+    """A study in which each of these volunteers permits every use, and has a recording. They're
+    participants 1, 2 and so on. Its items get this `title`, unless they're given one.
+
+    Each step fails unless it gets its usual status, or the one that it's given. One that begins with
+    `try_` may get 507 instead, and then returns None.
+    """
+
+    def __init__(self, researcher, volunteers, title="t", name_of=lambda at: "Zq"):
+        self.researcher, self.volunteers, self.title = researcher, volunteers, title
+        self.id = call(researcher, "POST", "/studies", {"title": "Gaze"}, 201)["id"]
+        self.path = f"/studies/{self.id}"
+        self.recordings = []
+        for at, token in enumerate(volunteers):
+            number = self.enroll(token, name_of(at))
+            self.choose(number, ALL_USES)
+            self.recordings.append(self.add("recordings", participant=number))
+
+    def call(self, method, path, body=None, status=None, **options):
+        return call(self.researcher, method, f"{self.path}/{path}", body, status, **options)
+
+    def try_call(self, method, path, body, status):
+        response = send(self.researcher, method, f"{self.path}/{path}", body)
+        text = response.read()
+        assert response.status in (status, 507), (path, response.status, text[:300])
+        return None if response.status == 507 else json.loads(text or "true")
+
+    def enroll(self, token, name, **options):
+        person = {"account": ACCOUNTS[token], "name": name}
+        return self.call("POST", "participants", person, 201, **options)["participant"]
+
+    def add(self, what, **fields):
+        return self.call("POST", what, {"title": self.title, **fields}, 201)["id"]
+
+    def try_add(self, what, **fields):
+        reply = self.try_call("POST", what, {"title": self.title, **fields}, 201)
+        return reply and reply["id"]
+
+    def derive(self, sources, table=None, **fields):
+        dataset = self.add("datasets", sources=sources, **fields)
+        if table:
+            self.upload(dataset, table)
+        return dataset
+
+    def try_derive(self, sources, **fields):
+        return self.try_add("datasets", sources=sources, **fields)
+
+    def upload(self, dataset, table, status=204):
+        return self.call("PUT", f"datasets/{dataset}/table", table, status)
+
+    def try_upload(self, dataset, table):
+        return self.try_call("PUT", f"datasets/{dataset}/table", table, 204)
+
+    def download(self, dataset):
+        return self.call("GET", f"datasets/{dataset}/table?use=analyze", status=200)
+
+    def share(self, dataset, collaborator, uses=()):
+        return self.add("copies", dataset=dataset, collaborator=ACCOUNTS[collaborator], uses=uses)
+
+    def recall(self, copy):
+        self.call("POST", f"copies/{copy}/recall", status=204)
+
+    def run(self, dataset, status=201):
+        return self.call("POST", f"rebuilds/{dataset}/run", {}, status)
+
+    def try_run(self, dataset):
+        return self.try_call("POST", f"rebuilds/{dataset}/run", {}, 201)
+
+    def listed(self, what):
+        return every_page(self.researcher, f"{self.path}/{what}")
+
+    def choose(self, number, uses, status=200, token=None):
+        token = token or self.volunteers[number - 1]
+        return call(token, "PUT", f"/consents/{self.id}", {"uses": uses}, status)
+
+    def withdraw(self, number, keeps=(), token=None):
+        """Returns the ids of the items that the volunteer's receipt waits for."""
+        receipt = self.choose(number, keeps, token=token)["receipt"]
+        return {item["id"] for item in receipt["outstanding"]}
+
+    def log_in_and_withdraw(self, number, keeps=()):
+        """Logging in needs room too, to hash the password."""
+        return self.withdraw(number, keeps, log_in(self.volunteers[number - 1]))
+
+
+class SavedStudy(Study):
+    """A study that's saved in a folder, for many checks to start from. `dataset` is made from all of
+    its recordings, and Cleo has its `copy`."""
 
     def __init__(self, size):
         self.folder = f"study_of_{size}"
         with serving(DATA=self.folder):
-            self.rita, self.cleo = join("rita"), join("cleo")
-            self.volunteers = join_volunteers(size)
-            self.id = call(self.rita, "POST", "/studies", {"title": "t"})["id"]
-            self.recordings = []
-            for number, token in enumerate(self.volunteers, 1):
-                self.call("POST", "participants", {"account": ACCOUNTS[token], "name": "Zq"})
-                call(token, "PUT", f"/consents/{self.id}", {"uses": ALL_USES})
-                self.recordings.append(self.add("recordings", participant=number))
-            self.dataset = self.add("datasets", sources=self.recordings)
-            assert self.upload(self.dataset, b"participant,x\n2,0.5\n")
-            self.copy = self.share(self.dataset)
-
-    def call(self, method, path, body=None, status=None):
-        return call(self.rita, method, f"/studies/{self.id}/{path}", body, status)
-
-    def offer(self, method, path, body):
-        """Sends something that adds data. Returns the reply, or None if there was no room."""
-        response = send(self.rita, method, f"/studies/{self.id}/{path}", body)
-        text = response.read()
-        assert response.status in (201, 204, 507), (path, response.status, text[:300])
-        return None if response.status == 507 else json.loads(text or "true")
-
-    def add(self, what, **fields):
-        reply = self.offer("POST", what, {"title": "t", **fields})
-        return reply and reply["id"]
-
-    def share(self, dataset):
-        return self.add("copies", dataset=dataset, collaborator="cleo", uses=["analyze"])
-
-    def upload(self, dataset, table):
-        return self.offer("PUT", f"datasets/{dataset}/table", table)
-
-    def run(self, dataset):
-        return self.offer("POST", f"rebuilds/{dataset}/run", {})
-
-    def listed(self, what):
-        return [item["id"] for item in every_page(self.rita, f"/studies/{self.id}/{what}")]
-
-    def withdraw(self, number, keeps=()):
-        """The volunteer logs in and withdraws. Returns the ids that their receipt waits for."""
-        token = log_in(self.volunteers[number - 1])
-        receipt = call(token, "PUT", f"/consents/{self.id}", {"uses": keeps}, 200)["receipt"]
-        return {item["id"] for item in receipt["outstanding"]}
+            super().__init__(join("rita"), join_volunteers(size))
+            self.cleo = join("cleo")
+            self.dataset = self.derive(self.recordings, b"participant,x\n2,0.5\n")
+            self.copy = self.share(self.dataset, self.cleo, ["analyze"])
 
     def expect_copy_ended(self):
         refusal = call(self.cleo, "GET", f"/copies/{self.copy}/table", status=409)
         assert refusal["error"] == "not_permitted"
-
-
-class SeparableStudy:
-    """A study in which each of these volunteers permits every use, and has a recording."""
-
-    def __init__(self, researcher, volunteers):
-        self.researcher, self.volunteers, self.recordings = researcher, volunteers, []
-        self.id = call(researcher, "POST", "/studies", {"title": "Gaze"})["id"]
-        self.path = f"/studies/{self.id}"
-        for number, token in enumerate(volunteers, 1):
-            self.call("POST", "participants", {"account": ACCOUNTS[token], "name": "Zq"})
-            call(token, "PUT", f"/consents/{self.id}", {"uses": ALL_USES})
-            self.recordings.append(self.add("recordings", participant=number))
-
-    def call(self, method, path, body=None, status=None):
-        return call(self.researcher, method, f"{self.path}/{path}", body, status)
-
-    def add(self, what, **fields):
-        return self.call("POST", what, {"title": "\U0001d54f" * 200, **fields}, 201)["id"]
-
-    def add_separable(self, sources=None):
-        return self.add("datasets", sources=sources or self.recordings, separable=True)
-
-    def derive(self, table, sources=None, status=204):
-        dataset = self.add_separable(sources)
-        self.call("PUT", f"datasets/{dataset}/table", table, status)
-        return dataset
-
-    def share(self, dataset):
-        return self.add("copies", dataset=dataset, collaborator=ACCOUNTS[self.researcher], uses=[])
-
-    def withdraw(self, number):
-        token = self.volunteers[number - 1]
-        timed("withdraw from kept rows", token, "PUT", f"/consents/{self.id}", {"uses": []})
-
-    def run(self, dataset, status=201):
-        path = f"{self.path}/rebuilds/{dataset}/run"
-        return timed(f"run ({status})", self.researcher, "POST", path, {}, status)
-
-    def items(self):
-        return every_page(self.researcher, f"{self.path}/items")
-
-    def table(self, dataset):
-        return self.call("GET", f"datasets/{dataset}/table?use=analyze")
 
 
 def table_of(owners):

@@ -5,7 +5,7 @@ import random
 import time
 from functools import partial
 
-from harness import Study, at_once, call, repeat, send, serving, serving_copy
+from harness import SavedStudy, at_once, call, repeat, send, serving, serving_copy
 
 
 def table_of(rows_each):
@@ -15,23 +15,23 @@ def table_of(rows_each):
 
 def check_runs(study, restarts):
     def check_withdrawal():
-        assert len(study.withdraw(2)) > 4_000
+        assert len(study.log_in_and_withdraw(2)) > 4_000
         study.expect_copy_ended()
 
     with serving_copy(study.folder, "512M"):
-        assert all(repeat(4_000, lambda _: study.add("datasets", sources=[study.dataset])))
+        repeat(4_000, lambda _: study.derive([study.dataset]))
         datasets, table = [], table_of(1_000)
         for _ in range(49):
-            dataset = study.add("datasets", sources=study.recordings, separable=True)
-            if not (dataset and study.upload(dataset, table)):
+            dataset = study.try_derive(study.recordings, separable=True)
+            if not (dataset and study.try_upload(dataset, table)):
                 break
             datasets.append(dataset)
 
-        study.withdraw(1, ["analyze", "share"])
-        replies = at_once([partial(study.run, dataset) for dataset in datasets])
+        study.log_in_and_withdraw(1, ["analyze", "share"])
+        replies = at_once([partial(study.try_run, dataset) for dataset in datasets])
         print(f"{sum(map(bool, replies))} of {len(datasets)} runs were accepted", flush=True)
         assert any(replies)
-        still_listed = set(study.listed("rebuilds"))
+        still_listed = {rebuild["id"] for rebuild in study.listed("rebuilds")}
         assert [dataset in still_listed for dataset in datasets] == [not it for it in replies]
         if not restarts:
             return check_withdrawal()
@@ -45,49 +45,46 @@ def check_bursts(study, memory, seed):
     someone withdraws."""
     rng, tables = random.Random(seed), [table_of(rows) for rows in [1, 30, 500, 2_000, 8_000]]
 
-    def separable():
-        return study.add("datasets", sources=study.recordings, separable=True)
-
     def upload(dataset, table):
-        is_saved = bool(study.upload(dataset, table))
-        path = f"/studies/{study.id}/datasets/{dataset}/table?use=analyze"
-        assert send(study.rita, "HEAD", path).status == (200 if is_saved else 404)
+        is_saved = bool(study.try_upload(dataset, table))
+        path = f"{study.path}/datasets/{dataset}/table?use=analyze"
+        assert send(study.researcher, "HEAD", path).status == (200 if is_saved else 404)
 
     def upload_and_run(dataset, table):
-        return study.upload(dataset, table) and study.run(dataset)
+        return study.try_upload(dataset, table) and study.try_run(dataset)
 
     def withdraw_after(delay, number):
         time.sleep(delay)
-        assert len(study.withdraw(number, ["analyze", "share"])) > 1_000
+        assert len(study.log_in_and_withdraw(number, ["analyze", "share"])) > 1_000
 
     with serving_copy(study.folder, memory):
-        layer = repeat(1_000, lambda _: study.add("datasets", sources=[study.dataset]))
-        empty = repeat(200, lambda _: separable())
-        ready = repeat(20, lambda _: separable())
+        layer = repeat(1_000, lambda _: study.derive([study.dataset]))
+        empty = repeat(200, lambda _: study.derive(study.recordings, separable=True))
+        ready = repeat(20, lambda _: study.derive(study.recordings, separable=True))
         for dataset in ready:
-            assert study.upload(dataset, tables[1])
-            assert all(repeat(20, lambda _: study.share(dataset)))
+            study.upload(dataset, tables[1])
+            repeat(20, lambda _: study.share(dataset, study.cleo, ["analyze"]))
 
-        assert study.withdraw(1, ["analyze", "share"])
+        assert study.log_in_and_withdraw(1, ["analyze", "share"])
         for number in range(2, 7):
             table = rng.choice(tables)
             kinds = [
                 [partial(upload, empty.pop(), table) for _ in range(20)],
                 [partial(upload_and_run, empty.pop(), rng.choice(tables)) for _ in range(20)],
-                [partial(study.run, ready.pop()) for _ in range(4)],
-                [partial(study.add, "datasets", sources=layer)] * 90,
+                [partial(study.try_run, ready.pop()) for _ in range(4)],
+                [partial(study.try_derive, layer)] * 90,
             ]
             burst = [step for kind in rng.sample(kinds, rng.randint(1, 4)) for step in kind]
             at_once(burst + [partial(withdraw_after, rng.random() / 10, number)])
 
     with serving(DATA="data", STET_MEMORY=memory):
-        study.call("POST", f"copies/{study.copy}/recall", status=204)
+        study.recall(study.copy)
         call(study.cleo, "POST", f"/copies/{study.copy}/deletion", status=204)
-        assert len(study.withdraw(7)) > 1_000
+        assert len(study.log_in_and_withdraw(7)) > 1_000
         study.call("POST", f"orders/{study.dataset}/confirmation", {"keeps": []}, 204)
 
 
-hundred = Study(100)
+hundred = SavedStudy(100)
 check_runs(hundred, restarts=False)
 check_runs(hundred, restarts=True)
 for seed, memory in enumerate(["128M", "128M", "192M", "256M", "512M"]):

@@ -13,8 +13,8 @@ import sys
 import tempfile
 from functools import partial
 
-from harness import ALL_USES, SeparableStudy, at_once, call, join, join_volunteers, log_in, repeat
-from harness import serving, table_of
+from harness import ALL_USES, LONGEST_TITLE, Study, at_once, call, join, join_volunteers, log_in
+from harness import repeat, serving, table_of
 
 IS_FULL = "--full" in sys.argv
 
@@ -38,54 +38,55 @@ def fresh_server():
 
 
 def upload_and_run_largest(rita, volunteers):
-    three, thousand = SeparableStudy(rita, volunteers[:3]), SeparableStudy(rita, volunteers)
-    datasets = [three.derive(TWO_IN_TURN) for _ in range(16)]
+    three = Study(rita, volunteers[:3], LONGEST_TITLE)
+    thousand = Study(rita, volunteers, LONGEST_TITLE)
+    datasets = [three.derive(three.recordings, TWO_IN_TURN, separable=True) for _ in range(16)]
     for number in [1, 2]:
         three.withdraw(number)
         three.run(datasets[number - 1])
 
-    dataset = thousand.derive(NINE_IN_TURN)
-    copies = repeat(4_500, lambda _: thousand.share(dataset))
+    dataset = thousand.derive(thousand.recordings, NINE_IN_TURN, separable=True)
+    copies = repeat(4_500, lambda _: thousand.share(dataset, rita))
     thousand.withdraw(10)
     for recalled in copies[:2]:
-        thousand.call("POST", f"copies/{recalled}/recall", status=204)
+        thousand.recall(recalled)
     assert len(thousand.run(dataset)["copies"]) == 4_498
 
 
 def check_recordings_elsewhere():
     rita, volunteers = join("rita"), join_volunteers(1_000)
-    study = SeparableStudy(rita, volunteers[:3])
+    study = Study(rita, volunteers[:3], LONGEST_TITLE)
     upload_and_run_largest(rita, volunteers)
     repeat(999, lambda _: study.add("recordings", participant=3))
-    assert len(study.items()) == 1_002
+    assert len(study.listed("items")) == 1_002
 
 
 def check_recalls_elsewhere():
     rita, cleo, volunteers = join("rita"), join("cleo"), join_volunteers(1_000)
-    study = SeparableStudy(rita, volunteers[:3])
-    dataset = study.add("datasets", sources=study.recordings)
-    given = repeat(999, lambda _: study.add("copies", dataset=dataset, collaborator="cleo", uses=[]))
+    study = Study(rita, volunteers[:3], LONGEST_TITLE)
+    dataset = study.derive(study.recordings)
+    given = repeat(999, lambda _: study.share(dataset, cleo))
     upload_and_run_largest(rita, volunteers)
 
     def take_back(at):
-        study.call("POST", f"copies/{given[at]}/recall", status=204)
+        study.recall(given[at])
         call(cleo, "POST", f"/copies/{given[at]}/deletion", status=204)
 
     repeat(999, take_back)
-    assert [it["status"] for it in study.items() if it["kind"] == "copy"] == ["deleted"] * 999
+    assert [it["status"] for it in study.listed("items") if it["kind"] == "copy"] == ["deleted"] * 999
 
 
 def check_datasets_between_uploads():
-    study = SeparableStudy(join("rita"), join_volunteers(3))
+    study = Study(join("rita"), join_volunteers(3), LONGEST_TITLE)
     for _ in range(16):
-        study.derive(TWO_IN_TURN)
-    last = study.add_separable()
-    assert study.call("PUT", f"datasets/{last}/table", TWO_IN_TURN, 409)["error"] == "over_quota"
+        study.derive(study.recordings, TWO_IN_TURN, separable=True)
+    last = study.derive(study.recordings, separable=True)
+    assert study.upload(last, TWO_IN_TURN, 409)["error"] == "over_quota"
 
 
 def check_recordings_between_runs():
-    study = SeparableStudy(join("rita"), join_volunteers(3))
-    datasets = [study.derive(TWO_IN_TURN) for _ in range(15)]
+    study = Study(join("rita"), join_volunteers(3), LONGEST_TITLE)
+    datasets = [study.derive(study.recordings, TWO_IN_TURN, separable=True) for _ in range(15)]
     study.withdraw(1)
     for dataset in datasets:
         study.run(dataset)
@@ -93,7 +94,8 @@ def check_recordings_between_runs():
 
 
 def small_study(name):
-    """Uses every route that saves something, and some that read. Each step sends one request."""
+    """Uses every route that saves something, and some that read. Each step sends one request, so
+    this can't begin with a `Study`."""
     yield (rita := join(name))
     yield (vera := join(f"{name}-vera"))
     yield (study := call(rita, "POST", "/studies", {"title": "t"}, 201)["id"])
@@ -142,10 +144,11 @@ def check_drawn_requests(seed):
     def send_small_requests():
         at_once([partial(next, person) for person in rng.sample(people, rng.randint(1, 2))])
 
-    study = SeparableStudy(join("otto"), join_volunteers(10))
-    datasets = [study.add_separable() for _ in range(15 if IS_FULL else 7)]
+    study = Study(join("otto"), join_volunteers(10), LONGEST_TITLE)
+    count = 15 if IS_FULL else 7
+    datasets = [study.derive(study.recordings, separable=True) for _ in range(count)]
     for dataset in datasets:
-        study.call("PUT", f"datasets/{dataset}/table", rng.choice([TWO_IN_TURN, NINE_IN_TURN]), 204)
+        study.upload(dataset, rng.choice([TWO_IN_TURN, NINE_IN_TURN]))
         send_small_requests()
 
     study.withdraw(10)
