@@ -4,10 +4,11 @@ volunteers can then withdraw from it, one after another or all at once."""
 import random
 from functools import partial
 
-from harness import ALL_USES, LONGEST_TITLE, SavedStudy, at_once, serving, serving_copy, until_full
+from harness import ALL_USES, LONGEST_TITLE, SavedStudy, at_once, fill_with_tables, serving
+from harness import serving_copy, table_of, until_full
 
 TITLES = ["t", LONGEST_TITLE, "t" + "\x01" * 199]  # The last is the longest as JSON.
-SMALL_TABLE = b"participant,x\n" + b"".join(b"%d,0.5\n" % number for number in range(1, 31))
+SMALL_TABLE = table_of(range(1, 31), x=0.5)
 
 
 def grow(study, rng):
@@ -36,13 +37,10 @@ def grow(study, rng):
     study.try_run(base)
 
 
-def fill_with_tables(study):
-    """These are only the last volunteer's, so no withdrawal below frees any of their memory."""
-    for rows in [500_000, 20_000]:
-        table = b"participant,x\n" + b",0.5\n" * rows
-        while made := study.try_derive(study.recordings[-1:]):
-            if not study.try_upload(made, table):
-                break
+def fill_the_rest(study):
+    """These tables are only the last volunteer's, so no withdrawal below frees any of their memory."""
+    tables = [table_of([""] * rows, x=0.5) for rows in [500_000, 20_000]]
+    fill_with_tables(study, study.recordings[-1:], tables)
 
 
 def withdraw_many(study, is_at_once):
@@ -59,7 +57,7 @@ def withdraw_many(study, is_at_once):
 def check_mixture(study, memory, seed):
     with serving_copy(study.folder, memory):
         grow(study, random.Random(seed))
-        fill_with_tables(study)
+        fill_the_rest(study)
         if seed % 2 == 0:
             return withdraw_many(study, is_at_once=True)
 
@@ -73,7 +71,7 @@ def check_moved_study(study):
         until_full(lambda: study.try_derive([study.dataset], title=TITLES[1]), 6_000)
 
     with serving(DATA="data", STET_MEMORY="128M"):
-        fill_with_tables(study)
+        fill_the_rest(study)
         withdraw_many(study, is_at_once=False)
 
 

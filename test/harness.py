@@ -53,6 +53,11 @@ def repeat(count, step):
         return list(pool.map(step, range(count)))
 
 
+def at_once(steps):
+    with ThreadPoolExecutor(len(steps)) as pool:
+        return list(pool.map(lambda step: step(), steps))
+
+
 def join(name, source=None):
     login = {"name": name, "password": "a long password"}
     token = call(None, "POST", "/join", login, source=source)["token"]
@@ -63,6 +68,11 @@ def join(name, source=None):
 def join_volunteers(count):
     # One address can't sign up so many.
     return repeat(count, lambda at: join(f"v{at}", f"127.0.0.{2 + at % 4}"))
+
+
+def log_in(token):
+    login = {"name": ACCOUNTS[token], "password": "a long password"}
+    return call(None, "POST", "/login", login, 200)["token"]
 
 
 @contextlib.contextmanager
@@ -78,14 +88,13 @@ def serving(**settings):
         server.wait()
 
 
-def at_once(steps):
-    with ThreadPoolExecutor(len(steps)) as pool:
-        return list(pool.map(lambda step: step(), steps))
-
-
-def log_in(token):
-    login = {"name": ACCOUNTS[token], "password": "a long password"}
-    return call(None, "POST", "/login", login, 200)["token"]
+@contextlib.contextmanager
+def serving_copy(folder, memory):
+    """Serves a copy of this folder, which is kept in "data" until the next call."""
+    shutil.rmtree("data", ignore_errors=True)
+    shutil.copytree(folder, "data")
+    with serving(DATA="data", STET_MEMORY=memory):
+        yield
 
 
 class Study:
@@ -182,7 +191,7 @@ class SavedStudy(Study):
         with serving(DATA=self.folder):
             super().__init__(join("rita"), join_volunteers(size))
             self.cleo = join("cleo")
-            self.dataset = self.derive(self.recordings, b"participant,x\n2,0.5\n")
+            self.dataset = self.derive(self.recordings, table_of([2], x=0.5))
             self.copy = self.share(self.dataset, self.cleo, ["analyze"])
 
     def expect_copy_ended(self):
@@ -190,17 +199,11 @@ class SavedStudy(Study):
         assert refusal["error"] == "not_permitted"
 
 
-def table_of(owners):
-    return ("participant\n" + "".join(f"{owner}\n" for owner in owners)).encode()
-
-
-@contextlib.contextmanager
-def serving_copy(folder, memory):
-    """Serves a copy of this folder, which is kept in "data" until the next call."""
-    shutil.rmtree("data", ignore_errors=True)
-    shutil.copytree(folder, "data")
-    with serving(DATA="data", STET_MEMORY=memory):
-        yield
+def table_of(owners, **columns):
+    """A row for each owner, where "" is nobody. Each later column has the same value in every row."""
+    header = ",".join(["participant", *columns])
+    cells = "".join(f",{value}" for value in columns.values())
+    return (f"{header}\n" + "".join(f"{owner}{cells}\n" for owner in owners)).encode()
 
 
 def until_full(step, most):
@@ -211,3 +214,11 @@ def until_full(step, most):
         return list(itertools.takewhile(lambda result: result is not None, results))
 
     return [result for results in repeat(4, share_of) for result in results]
+
+
+def fill_with_tables(study, sources, tables, **fields):
+    """Adds datasets until there's no room for another. They get the first table until that's refused,
+    and then the next, so list the largest first."""
+    while dataset := study.try_derive(sources, title="t", **fields):
+        if not study.try_upload(dataset, tables[0]) and len(tables) > 1:
+            tables = tables[1:]

@@ -7,7 +7,6 @@ With --full, the study is also at its limits of participants, items, sources and
 That takes over a minute, so slow/full_study.sh does it.
 """
 import http.client
-import json
 import random
 import string
 import sys
@@ -15,7 +14,7 @@ import time
 from concurrent.futures import ThreadPoolExecutor
 
 from harness import ALL_USES, LONGEST_TITLE, Study, call, join, join_volunteers, repeat, send
-from harness import serving, table_of, timed
+from harness import fill_with_tables, serving, table_of, timed
 
 IS_FULL = "--full" in sys.argv
 PARTICIPANTS, ITEMS, PUBLICATIONS = (1_000, 10_000, 2_000) if IS_FULL else (10, 1_300, 10)
@@ -58,7 +57,7 @@ def check_study(volunteers):
 
     # The shortest rows are the most work, and grow the most when codes are put in.
     rows = (TABLE_BYTES - 14) // 4
-    table = b"participant,x\n" + b"1,0\n" * rows
+    table = table_of([1] * rows, x=0)
     timed("upload", study.upload, merged, table)
     for dataset in layer[: TABLES - 2]:
         study.upload(dataset, table)
@@ -162,11 +161,8 @@ def check_full_memory():
     dataset, ottos_dataset = ritas.derive(ritas.recordings), ottos.derive(ottos.recordings)
     repeat(499, lambda _: ritas.derive([dataset]))
     given = ottos.share(ottos_dataset, rita)
-
-    for rows in [1_000_000, 10_000]:
-        table = b"participant,x\n" + b"1,0\n" * rows
-        while (made := ottos.try_derive([ottos_dataset])) and ottos.try_upload(made, table):
-            pass
+    tables = [table_of([1] * rows, x=0) for rows in [1_000_000, 10_000]]
+    fill_with_tables(ottos, [ottos_dataset], tables)
 
     assert len(timed("withdraw when full", ritas.withdraw, 1, ["analyze"])) == 500
     ritas.call("POST", f"orders/{dataset}/confirmation", {"keeps": ["analyze"]})
@@ -242,9 +238,7 @@ def check_many_kept_tables(rita, volunteers):
     study = Study(rita, volunteers, LONGEST_TITLE)
     table = table_of(range(1, len(volunteers) + 1))
     dataset = study.derive(study.recordings, table, separable=True)
-    while made := study.try_derive([dataset], title="t", separable=True):
-        study.try_upload(made, table)
-
+    fill_with_tables(study, [dataset], [table], separable=True)
     study.withdraw(1)
     study.withdraw(2)
     study.call("DELETE", f"rebuilds/{dataset}")
@@ -255,10 +249,8 @@ def check_run_when_full(rita, volunteers):
     study = Study(rita, volunteers[:3], LONGEST_TITLE)
     dataset = study.derive(study.recordings, table_of([1, 2, 3]), separable=True)
     study.withdraw(1)
-    for rows in [500_000, 10_000]:
-        table = table_of([2, 3] * rows)
-        while made := study.try_derive(study.recordings[1:], title="t", separable=True):
-            study.try_upload(made, table)
+    tables = [table_of([2, 3] * rows) for rows in [500_000, 10_000]]
+    fill_with_tables(study, study.recordings[1:], tables, separable=True)
     study.run(dataset, 507)
     study.run(study.recordings[0], 404)
     study.withdraw(2)

@@ -5,12 +5,11 @@ import random
 import time
 from functools import partial
 
-from harness import SavedStudy, at_once, call, repeat, send, serving, serving_copy
+from harness import SavedStudy, at_once, call, repeat, send, serving, serving_copy, table_of
 
 
-def table_of(rows_each):
-    rows = (f"{number},0.123456,0.65432\n" * rows_each for number in range(1, 101))
-    return ("participant,x,y\n" + "".join(rows)).encode()
+def gaze_table(rows_each):
+    return table_of(sorted([*range(1, 101)] * rows_each), x=0.123456, y=0.65432)
 
 
 def check_runs(study, restarts):
@@ -20,7 +19,7 @@ def check_runs(study, restarts):
 
     with serving_copy(study.folder, "512M"):
         repeat(4_000, lambda _: study.derive([study.dataset]))
-        datasets, table = [], table_of(1_000)
+        datasets, table = [], gaze_table(1_000)
         for _ in range(49):
             dataset = study.try_derive(study.recordings, separable=True)
             if not (dataset and study.try_upload(dataset, table)):
@@ -43,7 +42,7 @@ def check_runs(study, restarts):
 def check_bursts(study, memory, seed):
     """Drawn bursts of every large kind of request go on past a full server, and during each of them
     someone withdraws."""
-    rng, tables = random.Random(seed), [table_of(rows) for rows in [1, 30, 500, 2_000, 8_000]]
+    rng, tables = random.Random(seed), [gaze_table(rows) for rows in [1, 30, 500, 2_000, 8_000]]
 
     def upload(dataset, table):
         is_saved = bool(study.try_upload(dataset, table))
