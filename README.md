@@ -212,8 +212,8 @@ message of a collaborator's refusal.
   includes registering a replacement, which the generated access test says that it can't finish. Its
   other note is about publishing a copy for `share`, which is always refused.
 - A two-worlds test has a collaborator try the routes under two different names for a volunteer.
-- test/largest.py runs the largest tables and rebuilds, stalled downloads, and a stranger who slows
-  down or fills up the server. slow/full_study.sh adds a study at every limit.
+- test/largest.py runs the largest tables and rebuilds, and stalled downloads. In test/strangers.py, a
+  stranger tries to slow down the server. slow/full_size.sh adds a study at every limit.
 - On servers of 128M to 512M, test/overlapping.py withdraws during bursts of requests that add data.
   test/large_studies.py and test/full_servers.py withdraw once no more is accepted, and in
   test/everyone_withdraws.py all 1,000 volunteers do.

@@ -1,11 +1,15 @@
 #!/usr/bin/env python3
-"""Fills small servers with drawn mixtures of all that a researcher can add. Whatever was accepted,
-volunteers can then withdraw from it, one after another or all at once."""
+"""Fills small servers: with drawn mixtures of all that a researcher can add, with a stranger's tables
+and with kept rows. Whatever was accepted, volunteers can then withdraw from it.
+
+With --full, one is also filled with thousands of small separable tables. slow/full_size.sh does that.
+"""
 import random
+import sys
 from functools import partial
 
-from harness import ALL_USES, LONGEST_TITLE, SavedStudy, at_once, fill_with_tables, serving
-from harness import serving_copy, table_of, until_full
+from harness import ALL_USES, LONGEST_TITLE, SavedStudy, Study, at_once, call, fill_with_tables, join
+from harness import join_volunteers, repeat, serving, serving_copy, table_of, timed, until_full
 
 TITLES = ["t", LONGEST_TITLE, "t" + "\x01" * 199]  # The last is the longest as JSON.
 SMALL_TABLE = table_of(range(1, 31), x=0.5)
@@ -38,7 +42,7 @@ def grow(study, rng):
 
 
 def fill_the_rest(study):
-    """These tables are only the last volunteer's, so no withdrawal below frees any of their memory."""
+    """These are only the last volunteer's, so no withdrawal below frees any of their memory."""
     tables = [table_of([""] * rows, x=0.5) for rows in [500_000, 20_000]]
     fill_with_tables(study, study.recordings[-1:], tables)
 
@@ -68,14 +72,68 @@ def check_mixture(study, memory, seed):
 def check_moved_study(study):
     """A study that grew on a larger server only just fits, so nothing more may be added."""
     with serving_copy(study.folder, "1G"):
-        until_full(lambda: study.try_derive([study.dataset], title=TITLES[1]), 6_000)
+        until_full(lambda: study.try_derive([study.dataset], title=LONGEST_TITLE), 6_000)
 
     with serving(DATA="data", STET_MEMORY="128M"):
         fill_the_rest(study)
         withdraw_many(study, is_at_once=False)
 
 
+def check_filled_by_stranger():
+    """A stranger stores all that they can, and a volunteer then withdraws from 500 datasets."""
+    rita, otto = join("rita"), join("otto")
+    ritas, ottos = Study(rita, [rita], "t" * 200), Study(otto, [otto])
+    dataset, ottos_dataset = ritas.derive(ritas.recordings), ottos.derive(ottos.recordings)
+    repeat(499, lambda _: ritas.derive([dataset]))
+    given = ottos.share(ottos_dataset, rita)
+    tables = [table_of([1] * rows, x=0) for rows in [1_000_000, 10_000]]
+    fill_with_tables(ottos, [ottos_dataset], tables)
+
+    assert len(timed("withdraw when full", ritas.withdraw, 1, ["analyze"])) == 500
+    ritas.call("POST", f"orders/{dataset}/confirmation", {"keeps": ["analyze"]})
+    ritas.choose(1, ALL_USES, 507)
+
+    ottos.recall(given)
+    ottos.call("DELETE", f"copies/{given}/recall", status=507)
+    call(rita, "DELETE", f"{ottos.path}/copies/{given}/recall", status=404)
+    assert call(rita, "GET", f"/copies/{given}")["status"] == "suspended"
+
+
+def check_many_kept_tables():
+    """Small tables fill the memory, and two withdrawals each remove a portion of every one."""
+    study = Study(join("rita"), join_volunteers(22), LONGEST_TITLE)
+    table = table_of(range(1, len(study.volunteers) + 1))
+    dataset = study.derive(study.recordings, table, separable=True)
+    fill_with_tables(study, [dataset], [table], separable=True)
+    study.withdraw(1)
+    study.withdraw(2)
+    study.call("DELETE", f"rebuilds/{dataset}")
+
+
+def check_run_when_full():
+    """Kept rows fill the memory. A run is refused, and a withdrawal isn't."""
+    study = Study(join("rita"), join_volunteers(3), LONGEST_TITLE)
+    dataset = study.derive(study.recordings, table_of([1, 2, 3]), separable=True)
+    study.withdraw(1)
+    tables = [table_of([2, 3] * rows) for rows in [500_000, 10_000]]
+    fill_with_tables(study, study.recordings[1:], tables, separable=True)
+    study.run(dataset, 507)
+    study.run(study.recordings[0], 404)
+    study.withdraw(2)
+    study.withdraw(3)
+
+
 hundred = SavedStudy(100)
 for seed, memory in enumerate(["128M", "128M", "128M", "128M", "192M", "256M"]):
     check_mixture(hundred, memory, seed)
 check_moved_study(hundred)
+
+with serving(DATA="crowded", STET_MEMORY="256M"):
+    check_filled_by_stranger()
+
+with serving(DATA="kept", STET_MEMORY="256M"):
+    check_run_when_full()
+
+if "--full" in sys.argv:
+    with serving(DATA="portions", STET_MEMORY="128M"):
+        check_many_kept_tables()

@@ -1,20 +1,18 @@
 #!/usr/bin/env python3
-"""Runs the built server on the largest tables, and withdraws while one is being downloaded. Then a
-stranger tries to hold up other people's work, a collaborator stalls many downloads, and a stranger
-fills the memory. Last, a study that's full of separable tables is withdrawn from and rebuilt.
+"""Runs the built server on the largest tables, and withdraws while one is being downloaded. Then
+many downloads of one stall. Last, a study that's full of separable tables is withdrawn from and
+rebuilt.
 
 With --full, the study is also at its limits of participants, items, sources and publications.
-That takes over a minute, so slow/full_study.sh does it.
+That takes over a minute, so slow/full_size.sh does it.
 """
 import http.client
 import random
 import string
 import sys
-import time
-from concurrent.futures import ThreadPoolExecutor
 
-from harness import ALL_USES, LONGEST_TITLE, Study, call, join, join_volunteers, repeat, send
-from harness import fill_with_tables, serving, table_of, timed
+from harness import LONGEST_TITLE, Study, call, join, join_volunteers, repeat, send, serving
+from harness import table_of, timed
 
 IS_FULL = "--full" in sys.argv
 PARTICIPANTS, ITEMS, PUBLICATIONS = (1_000, 10_000, 2_000) if IS_FULL else (10, 1_300, 10)
@@ -30,7 +28,8 @@ def long_name(seed):
     return " ".join(words)[:197].strip() + " zq"
 
 
-def check_study(volunteers):
+def check_study():
+    volunteers = join_volunteers(PARTICIPANTS)
     study, cleo = Study(join("rita"), volunteers, "t" * 200, long_name), join("cleo")
 
     # Every dataset has every participant in it.
@@ -113,67 +112,6 @@ def check_grouping():
     study.derive([dataset])  # Half of the memory is still free.
 
 
-def check_costly_names():
-    """Each of these characters stands for five or six letters, and the words have many lengths."""
-    otto, vera = join("otto"), join("vera")
-    ottos, veras = Study(otto, [otto]), Study(vera, [vera])
-    dataset = ottos.derive(ottos.recordings)
-    veras.derive(veras.recordings)
-
-    def enroll(at):
-        name = " ".join("㌖" * at + "ア" * size for size in range(1, 1 + min(6, 180 // (at + 6))))
-        ottos.enroll(join(f"w{at}"), name)
-
-    repeat(80, enroll)
-    header = ",".join(["participant"] + ["w" + "㌗" * 99] * 999).encode()
-    with ThreadPoolExecutor(1) as pool:
-        upload = pool.submit(timed, "upload a costly header", ottos.upload, dataset, header)
-        time.sleep(0.2)
-        began = time.monotonic()
-        veras.withdraw(1)
-        assert time.monotonic() - began < 3, "a stranger's upload held up a withdrawal"
-        upload.result()
-
-
-def check_unwanted_copies(volunteers):
-    """A stranger gives copies from full studies, whose names are each spelled out in 3,600 letters."""
-    mallory, dave = join("mallory"), join("dave")
-
-    def give(at):
-        study = Study(mallory, [mallory])
-        for number, token in enumerate(volunteers[:999]):
-            study.enroll(token, "\ufdfa" * 199 + chr(0x4E00 + number), source=f"127.0.1.{1 + at}")
-        return study.share(study.derive(study.recordings), dave)
-
-    given, listed, cursor = sorted(repeat(20, give)), [], ""
-    while cursor is not None:
-        began = time.monotonic()
-        page = timed("unwanted copies", call, dave, "GET", f"/copies?from={cursor}")
-        assert time.monotonic() - began < 5, "a stranger's copies held up a collaborator's list"
-        listed, cursor = listed + [item["id"] for item in page["items"]], page["next"]
-    assert listed == given
-
-
-def check_full_memory():
-    """A stranger stores all that they can, and a volunteer then withdraws from 500 datasets."""
-    rita, otto = join("rita"), join("otto")
-    ritas, ottos = Study(rita, [rita], "t" * 200), Study(otto, [otto])
-    dataset, ottos_dataset = ritas.derive(ritas.recordings), ottos.derive(ottos.recordings)
-    repeat(499, lambda _: ritas.derive([dataset]))
-    given = ottos.share(ottos_dataset, rita)
-    tables = [table_of([1] * rows, x=0) for rows in [1_000_000, 10_000]]
-    fill_with_tables(ottos, [ottos_dataset], tables)
-
-    assert len(timed("withdraw when full", ritas.withdraw, 1, ["analyze"])) == 500
-    ritas.call("POST", f"orders/{dataset}/confirmation", {"keeps": ["analyze"]})
-    ritas.choose(1, ALL_USES, 507)
-
-    ottos.recall(given)
-    ottos.call("DELETE", f"copies/{given}/recall", status=507)
-    call(rita, "DELETE", f"{ottos.path}/copies/{given}/recall", status=404)
-    assert call(rita, "GET", f"/copies/{given}")["status"] == "suspended"
-
-
 def check_kept_tables(rita, volunteers):
     """256 MiB of the shortest rows, which is more than one change to the store could rewrite."""
     study = Study(rita, volunteers[:3], LONGEST_TITLE)
@@ -233,52 +171,14 @@ def check_rebuilt_sources(rita, volunteers):
     assert sources == study.recordings[2:] + sorted(many)
 
 
-def check_many_kept_tables(rita, volunteers):
-    """Small tables fill the memory, and two withdrawals each remove a portion of every one."""
-    study = Study(rita, volunteers, LONGEST_TITLE)
-    table = table_of(range(1, len(volunteers) + 1))
-    dataset = study.derive(study.recordings, table, separable=True)
-    fill_with_tables(study, [dataset], [table], separable=True)
-    study.withdraw(1)
-    study.withdraw(2)
-    study.call("DELETE", f"rebuilds/{dataset}")
-
-
-def check_run_when_full(rita, volunteers):
-    """Kept rows fill the memory. A run is refused, and a withdrawal isn't."""
-    study = Study(rita, volunteers[:3], LONGEST_TITLE)
-    dataset = study.derive(study.recordings, table_of([1, 2, 3]), separable=True)
-    study.withdraw(1)
-    tables = [table_of([2, 3] * rows) for rows in [500_000, 10_000]]
-    fill_with_tables(study, study.recordings[1:], tables, separable=True)
-    study.run(dataset, 507)
-    study.run(study.recordings[0], 404)
-    study.withdraw(2)
-    study.withdraw(3)
-
-
 with serving():
-    everyone = join_volunteers(PARTICIPANTS)
-    check_study(everyone)
-    check_costly_names()
-    if IS_FULL:
-        check_unwanted_copies(everyone)
+    check_study()
 
 with serving(DATA="mixed", STET_MEMORY="256M"):
     check_grouping()
-
-with serving(DATA="crowded", STET_MEMORY="256M"):
-    check_full_memory()
 
 with serving(DATA="separable"):
     people = join("rita"), join_volunteers(PARTICIPANTS)
     check_kept_tables(*people)
     check_largest_run(*people)
     check_rebuilt_sources(*people)
-
-with serving(DATA="kept", STET_MEMORY="256M"):
-    check_run_when_full(join("rita"), join_volunteers(3))
-
-if IS_FULL:
-    with serving(DATA="portions", STET_MEMORY="128M"):
-        check_many_kept_tables(join("rita"), join_volunteers(22))
