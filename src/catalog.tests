@@ -1,5 +1,5 @@
 import server/scenarios
-import ./scenes { is_refused, open_lab, with_server }
+import ./scenes { Cast, is_refused, open_cast, open_lab, with_server }
 
 with scenarios
 
@@ -72,8 +72,7 @@ test "a dataset needs sources from its own study" {
 
 test "a dataset is separable only if it's said to be, and all its source datasets are" {
   with_server(() => {
-    lab = open_lab()
-    recordings = lab.record_three()
+    Cast { lab, recordings, .. } = open_cast()
     (separable, pooled) = (lab.derive_separable(recordings), lab.derive(recordings))
     expect lab.get("/items/{separable}").json_at("separable") == "true"
     expect lab.get("/items/{pooled}").json_at("separable") == "false"

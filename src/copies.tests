@@ -1,5 +1,5 @@
 import server/scenarios { kill, start }
-import ./scenes { created, is_refused, Lab, open_lab, sign_up, with_server }
+import ./scenes { Cast, created, is_refused, Lab, open_cast, open_lab, sign_up, with_server }
 
 with scenarios
 
@@ -180,8 +180,8 @@ test "codes give away neither a participant's number nor their place in another 
 
 test "a title or a column is refused if it has a participant's whole account name" {
   with_server(() => {
-    (lab, cleo) = (open_lab(), sign_up("cleo"))
-    dataset = lab.derive(lab.record_three())
+    Cast { lab, cleo, recordings, .. } = open_cast()
+    dataset = lab.derive(recordings)
     _ = lab.recruit("p04", full_name: "Ann Holt")
     for title in ["Gaze without vberg", "OMAR77 excluded"] {
       expect is_refused(lab.try_share(dataset, "cleo", title: title), 422, "names_someone")
@@ -197,8 +197,8 @@ test "a title or a column is refused if it has a participant's whole account nam
 
 test "a title or a column with an account that's enrolled later is withheld from then on" {
   with_server(() => {
-    (lab, cleo) = (open_lab(), sign_up("cleo"))
-    dataset = lab.derive(lab.record_three())
+    Cast { lab, cleo, recordings, .. } = open_cast()
+    dataset = lab.derive(recordings)
     expect lab.upload(dataset, "participant,x,jdoe9_x\n,1,2\n").status() == 204
     given = created(lab.try_share(dataset, "cleo", title: "Before jdoe9"))
     _ = lab.recruit("jdoe9", full_name: "Joan Smith")
@@ -266,8 +266,8 @@ test "a text is withheld and refused exactly if a long enough account name stand
 
 test "an Arabic, Hebrew or Hindi initial isn't screened, and the rest of the name is" {
   with_server(() => {
-    (lab, cleo) = (open_lab(), sign_up("cleo"))
-    (dataset, csv) = (lab.derive(lab.record_three()), "participant,زمن\n1,0.5\n")
+    Cast { lab, cleo, recordings, .. } = open_cast()
+    (dataset, csv) = (lab.derive(recordings), "participant,زمن\n1,0.5\n")
     expect lab.upload(dataset, csv).status() == 204
     given = created(lab.try_share(dataset, "cleo", title: "ملف"))
     for at, name in ["أحمد م. علي", "שרה מ. כהן", "के. शर्मा"] {
@@ -289,8 +289,8 @@ test "an Arabic, Hebrew or Hindi initial isn't screened, and the rest of the nam
 
 test "a name of one letter with no full stop is screened" {
   with_server(() => {
-    (lab, _) = (open_lab(), sign_up("cleo"))
-    dataset = lab.derive(lab.record_three())
+    Cast { lab, recordings, .. } = open_cast()
+    dataset = lab.derive(recordings)
     for at, name in ["王 小明", "이 수진", "राम झा"] {
       _ = lab.recruit("newcomer{at}", full_name: name)
     }

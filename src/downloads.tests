@@ -1,5 +1,5 @@
 import server/scenarios { count_files_containing, hour, power_loss, start, wait }
-import ./scenes { is_refused, open_lab, sign_up, with_server }
+import ./scenes { Cast, is_refused, open_cast, open_lab, sign_up, with_server }
 
 with scenarios
 
@@ -95,8 +95,7 @@ test "a withdrawn table leaves the store's files within an hour, even after a cr
 
 test "a copy's rows come in the order of its codes, however they were uploaded" {
   with_server(() => {
-    (lab, cleo) = (open_lab(), sign_up("cleo"))
-    recordings = lab.record_three()
+    Cast { lab, cleo, recordings, .. } = open_cast()
     uploads = [
       "participant,x\n1,0.4\n,0.25\n2,0.2\n3,0.3\n1,0.1\n,0.05\n",
       "participant,x\n,0.25\n3,0.3\n1,0.4\n,0.05\n1,0.1\n2,0.2\n",
@@ -136,8 +135,8 @@ test "each collaborator gets exactly the dataset's rows, placed by their own cod
   has_values: Bool,
 ) {
   with_server(() => {
-    lab = open_lab()
-    dataset = lab.derive(lab.record_three())
+    Cast { lab, cleo, carl, recordings, .. } = open_cast()
+    dataset = lab.derive(recordings)
     header = if has_values { "participant,x\n" } else { "participant\n" }
     rows = List.filled_by(owners.size, at => {
       (owners[at], if has_values { ",{owners.size - at}.5\n" } else { "\n" })
@@ -147,8 +146,8 @@ test "each collaborator gets exactly the dataset's rows, placed by their own cod
     lines = rows.map(((owner, rest)) => if owner == 0 { "\"\"{rest}" } else { "{owner}{rest}" })
     expect lab.upload(dataset, "{header}{lines.join("")}").status() == 204
 
-    for name in ["cleo", "carl"] {
-      (collaborator, given) = (sign_up(name), lab.share(dataset, name))
+    for collaborator in [cleo, carl] {
+      given = lab.share(dataset, collaborator.name)
       pairs = lab.get("/copies/{given}/codes")
       groups = List.filled_by(3, at => (pairs.text_at("codes.{at}.code"), at + 1))
       var expected = copy header
@@ -165,8 +164,7 @@ test "each collaborator gets exactly the dataset's rows, placed by their own cod
 
 test "a table is refused if a column of any name holds the participants' numbers" {
   with_server(() => {
-    lab = open_lab()
-    recordings = lab.record_three()
+    Cast { lab, recordings, .. } = open_cast()
     dataset = lab.derive(recordings)
     refused: List<(Text, Int)> = [
       ("participant,x,subject\n1,0.1,1\n2,0.2,2.0\n3,0.3,3\n3,0.4,NA\n,0.25,9\n", 3),

@@ -2,7 +2,7 @@ import json
 import tasks
 import server/scenarios { kill, start, stored_rows }
 import ./scenes {
-  created, is_refused, is_shelved, kept_in, Lab, open_trio, samples, Trio, with_server,
+  created, is_refused, is_shelved, kept_in, Lab, open_shared, samples, Shared, with_server,
 }
 
 with scenarios
@@ -30,7 +30,7 @@ fn all_shown(lab: Lab) -> List<Text> {
 
 test "a run drops the rows of whoever has withdrawn, and accounts for nothing" {
   with_server(() => {
-    Trio { lab, vera, recordings, dataset, cleos, carls, .. } = open_trio()
+    Shared { lab, vera, recordings, dataset, cleos, carls, .. } = open_shared()
     withdrawal = vera.withdraw()
     expect is_refused(lab.download(dataset, :analyze), 409, "not_permitted")
     orders = lab.get("/orders").body
@@ -58,7 +58,7 @@ test "a run drops the rows of whoever has withdrawn, and accounts for nothing" {
 
 test "a run leaves the old dataset and its copies the uses that they still have" {
   with_server(() => {
-    Trio { lab, vera, cleo, dataset, cleos, .. } = open_trio()
+    Shared { lab, vera, cleo, dataset, cleos, .. } = open_shared()
     _ = vera.withdraw([:analyze, :share])
     expect is_refused(lab.run(dataset, [:share]), 409, "no_rebuild")
     reply = lab.run(dataset)
@@ -73,7 +73,7 @@ test "a run leaves the old dataset and its copies the uses that they still have"
 
 test "a run for some uses loses those that someone remaining has withdrawn, and leaves them open" {
   with_server(() => {
-    Trio { lab, vera, umar, dataset, carls, .. } = open_trio()
+    Shared { lab, vera, umar, dataset, carls, .. } = open_shared()
     _ = (vera.withdraw([:analyze, :present]), umar.withdraw([:analyze, :share]))
     first = lab.run(dataset, [:share])
     _ = rebuilt(first, [:analyze, :share], [1])
@@ -89,7 +89,7 @@ test "a run for some uses loses those that someone remaining has withdrawn, and 
 
 test "a withdrawal counts though the use is permitted again, unless it came before the dataset" {
   with_server(() => {
-    Trio { lab, vera, umar, recordings, dataset, .. } = open_trio()
+    Shared { lab, vera, umar, recordings, dataset, .. } = open_shared()
     _ = (vera.withdraw([:share, :present]), vera.choose(Use.all))
     expect lab.get("/rebuilds/{dataset}").json_at("plans.0.leave_out") == "[]"
     reply = lab.run(dataset)
@@ -104,7 +104,7 @@ test "a withdrawal counts though the use is permitted again, unless it came befo
 
 test "when each has withdrawn a different use, their rows are kept for the others" {
   with_server(() => {
-    Trio { lab, vera, umar, lena, dataset, .. } = open_trio()
+    Shared { lab, vera, umar, lena, dataset, .. } = open_shared()
     _ = vera.withdraw([:share, :present])
     _ = umar.withdraw([:analyze, :present])
     _ = lena.withdraw([:analyze, :share])
@@ -126,7 +126,7 @@ test "when each has withdrawn a different use, their rows are kept for the other
 
 test "a run gets the first refusal that applies, and changes nothing" {
   with_server(() => {
-    Trio { lab, vera, umar, lena, cleo, recordings, dataset, cleos, .. } = open_trio()
+    Shared { lab, vera, umar, lena, cleo, recordings, dataset, cleos, .. } = open_shared()
     (pooled, bare) = (lab.derive(recordings), lab.derive_separable([dataset]))
     expect is_refused(lab.run(pooled, []), 404, "not_found")
     _ = vera.withdraw()
@@ -153,7 +153,7 @@ test "a rebuilt table isn't checked again, and may have no rows" {
     ("participant,participant_2\n1,7\n2,2\n", "participant,participant_2\n2,2\n"),
   )
   with_server(() => {
-    Trio { lab, vera, dataset, .. } = open_trio(csv)
+    Shared { lab, vera, dataset, .. } = open_shared(csv)
     _ = (vera.withdraw(), lab.recruit("tom", full_name: "Tom Trial"))
     expect lab.download(created(lab.run(dataset)), :analyze).body == expected
   })
@@ -161,7 +161,7 @@ test "a rebuilt table isn't checked again, and may have no rows" {
 
 test "kept rows and a recall outlast a kill, and the recalled copy isn't replaced" {
   with_server(() => {
-    Trio { lab, vera, umar, dataset, carls, .. } = open_trio()
+    Shared { lab, vera, umar, dataset, carls, .. } = open_shared()
     _ = vera.withdraw()
     expect lab.confirm(dataset).status() == 204
     expect lab.post("/copies/{carls}/recall", "").status() == 204
@@ -183,7 +183,7 @@ test "kept rows and a recall outlast a kill, and the recalled copy isn't replace
 
 test "a copy is replaced once, even if it's been deleted, and not if it was recalled earlier" {
   with_server(() => {
-    Trio { lab, vera, umar, carl, dataset, cleos, carls, .. } = open_trio()
+    Shared { lab, vera, umar, carl, dataset, cleos, carls, .. } = open_shared()
     _ = lab.post("/copies/{cleos}/recall", "")
     _ = vera.withdraw([:analyze, :share])
     expect carl.post("/copies/{carls}/deletion", "").status() == 204
@@ -208,7 +208,7 @@ test "a copy is replaced once, even if it's been deleted, and not if it was reca
 
 test "a new copy's table waits until every copy that it replaces is deleted" {
   with_server(() => {
-    Trio { lab, vera, umar, cleo, carl, dataset, cleos, carls, .. } = open_trio()
+    Shared { lab, vera, umar, cleo, carl, dataset, cleos, carls, .. } = open_shared()
     _ = vera.withdraw()
     first = lab.run(dataset)
     (cleos_second, carls_second) = (first.text_at("copies.0"), first.text_at("copies.1"))
@@ -244,7 +244,7 @@ test "a new copy's table waits until every copy that it replaces is deleted" {
 // With `only: []` there are no faults, and just the order of the server's tasks changes.
 test "of two runs that race with a withdrawal, one is saved, and it keeps no withdrawn row" {
   with_server(() => {
-    Trio { lab, vera, umar, dataset, .. } = open_trio()
+    Shared { lab, vera, umar, dataset, .. } = open_shared()
     _ = vera.withdraw()
     replies = simulate(only: [], () => tasks.map_index(3, at => {
       if at == 2 { umar.choose([]) } else { lab.run(dataset) }
@@ -264,7 +264,7 @@ test "of two runs that race with a withdrawal, one is saved, and it keeps no wit
 // This runs with a crash, a power loss, a full disk or a failed sync, at each write in turn.
 test "whatever fails, a run is saved whole or not at all" {
   with_server(() => {
-    Trio { lab, vera, carl, dataset, .. } = open_trio()
+    Shared { lab, vera, carl, dataset, .. } = open_shared()
     _ = vera.withdraw()
     reply = simulate(() => lab.run(dataset))
 

@@ -92,8 +92,10 @@ pub fn Lab.derive(self, sources: [Text], wanted: List<Use>? = none) -> Text {
   created(@try_derive(sources, wanted))
 }
 
-pub fn Lab.derive_separable(self, sources: [Text]) -> Text {
-  created(@try_derive(sources, is_separable: true))
+pub fn Lab.derive_separable(self, sources: [Text], csv: Str? = none) -> Text {
+  dataset = created(@try_derive(sources, is_separable: true))
+  if csv is some(text) { expect @upload(dataset, text).status() == 204 }
+  dataset
 }
 
 // What an item may be used for, as JSON.
@@ -151,20 +153,30 @@ pub fn Lab.replace(self, dataset: Str, sources: [Text]) -> Reply {
   @post("/datasets", body.finish())
 }
 
-// Enrolls participants 1, 2 and 3, who permit every use, and returns a recording of each.
-pub fn Lab.record_three(self) -> List<Text> {
-  people: List<(Text, Text)> = [
-    ("vberg", "Vera Berg"),
-    ("omar77", "Umar Haddad"),
-    ("lkim", "Lena Kim"),
-  ]
-  people.map(((account, name)) => @record(@recruit(account, full_name: name[..])))
+// Vera, Umar and Lena are participants 1, 2 and 3 in Rita's study. Each permits every use, and has
+// a recording. Cleo and Carl are collaborators, who have been given nothing yet.
+pub data Cast {
+  lab: Lab,
+  vera: Volunteer,
+  umar: Volunteer,
+  lena: Volunteer,
+  cleo: TestClient,
+  carl: TestClient,
+  recordings: List<Text>,
 }
 
-// Vera, Umar and Lena are participants 1, 2 and 3, and permit every use. `dataset` is separable, is
-// made from their recordings, and has the table `samples`. Cleo has a copy for analysis, and Carl a
-// later one for talks too.
-pub data Trio {
+pub fn open_cast() -> Cast {
+  (lab, cleo, carl) = (open_lab(), sign_up("cleo"), sign_up("carl"))
+  vera = lab.recruit("vberg", full_name: "Vera Berg")
+  umar = lab.recruit("omar77", full_name: "Umar Said")
+  lena = lab.recruit("lkim", full_name: "Lena Kim")
+  recordings: List<Text> = [lab.record(vera), lab.record(umar), lab.record(lena)]
+  Cast { lab, vera, umar, lena, cleo, carl, recordings }
+}
+
+// The cast, once Rita has shared their data. `dataset` is separable, and is made from all three
+// recordings. Cleo has a copy of it for analysis, and Carl a later one for talks too.
+pub data Shared {
   lab: Lab,
   vera: Volunteer,
   umar: Volunteer,
@@ -179,14 +191,11 @@ pub data Trio {
 
 pub const samples = "participant,x\n2,0.2\n1,0.4\n3,0.3\n2,0.6\n1,0.1\n"
 
-pub fn open_trio(csv: Str = samples) -> Trio {
-  (lab, cleo, carl) = (open_lab(), sign_up("cleo"), sign_up("carl"))
-  (vera, umar, lena) = (lab.recruit("vera"), lab.recruit("umar"), lab.recruit("lena"))
-  recordings: List<Text> = [lab.record(vera), lab.record(umar), lab.record(lena)]
-  dataset = lab.derive_separable(recordings)
-  expect lab.upload(dataset, csv).status() == 204
+pub fn open_shared(csv: Str = samples) -> Shared {
+  Cast { lab, vera, umar, lena, cleo, carl, recordings } = open_cast()
+  dataset = lab.derive_separable(recordings, csv)
   (cleos, carls) = (lab.share(dataset, "cleo"), lab.share(dataset, "carl", [:analyze, :present]))
-  Trio { lab, vera, umar, lena, cleo, carl, recordings, dataset, cleos, carls }
+  Shared { lab, vera, umar, lena, cleo, carl, recordings, dataset, cleos, carls }
 }
 
 pub fn Lab.run(self, dataset: Str, wanted: List<Use>? = none) -> Reply {

@@ -2,7 +2,9 @@ import json
 import tasks
 import time
 import server/scenarios { kill, minute, start, stored_rows, wait }
-import ./scenes { created, is_refused, is_unavailable, Lab, open_lab, open_trio, Trio, with_server }
+import ./scenes {
+  created, is_refused, is_unavailable, Lab, open_lab, open_shared, Shared, with_server,
+}
 
 with scenarios
 
@@ -36,7 +38,7 @@ fn talk_given_now() -> Text {
 
 test "a replaced copy can't be recalled, whatever the status of either copy" {
   with_server(() => {
-    Trio { lab, vera, cleo, dataset, cleos, .. } = open_trio(three_rows)
+    Shared { lab, vera, cleo, dataset, cleos, .. } = open_shared(three_rows)
     _ = vera.withdraw()
     second = lab.run(dataset).text_at("copies.0")
     expect_already_replaced(lab, cleos)
@@ -55,7 +57,7 @@ test "a replaced copy can't be recalled, whatever the status of either copy" {
 
 test "an ended copy can be recalled until it's replaced, and then never is" {
   with_server(() => {
-    Trio { lab, vera, dataset, cleos, carls, .. } = open_trio(three_rows)
+    Shared { lab, vera, dataset, cleos, carls, .. } = open_shared(three_rows)
     _ = vera.withdraw()
     lab.recall(cleos)
     lab.recall(carls)
@@ -65,7 +67,7 @@ test "an ended copy can be recalled until it's replaced, and then never is" {
 
 test "a collaborator is told the same, whatever keeps their copy from a use" {
   with_server(() => {
-    Trio { lab, vera, cleo, dataset, cleos, .. } = open_trio(three_rows)
+    Shared { lab, vera, cleo, dataset, cleos, .. } = open_shared(three_rows)
     (csv, talks) = ("/copies/{cleos}/table", "/copies/{cleos}/publications")
     expect is_unavailable(cleo.post(talks, `{"title":"t","use":"present"}`))
     expect is_unavailable(cleo.post(talks, `{"title":"t","use":"share"}`))
@@ -85,7 +87,7 @@ test "a collaborator is told the same, whatever keeps their copy from a use" {
 
 test "an undo puts that copy back as it was, and outlasts a kill" {
   with_server(() => {
-    Trio { lab, cleo, cleos, carls, .. } = open_trio(three_rows)
+    Shared { lab, cleo, cleos, carls, .. } = open_shared(three_rows)
     (details, csv) = (cleo.get("/copies/{cleos}"), cleo.get("/copies/{cleos}/table"))
     expect details.status() == 200 and csv.status() == 200
     lab.recall(cleos)
@@ -106,7 +108,7 @@ test "an undo puts that copy back as it was, and outlasts a kill" {
 
 test "one undo takes back any number of recalls, and the copy can be recalled again" {
   with_server(() => {
-    Trio { lab, cleos, .. } = open_trio(three_rows)
+    Shared { lab, cleos, .. } = open_shared(three_rows)
     before = ledger_rows()
     expect_refused_undo(lab, cleos, "not_recalled")
     lab.recall(cleos)
@@ -124,7 +126,7 @@ test "one undo takes back any number of recalls, and the copy can be recalled ag
 
 test "a copy whose deletion is confirmed stays deleted" {
   with_server(() => {
-    Trio { lab, cleo, cleos, .. } = open_trio(three_rows)
+    Shared { lab, cleo, cleos, .. } = open_shared(three_rows)
     lab.recall(cleos)
     expect cleo.post("/copies/{cleos}/deletion", "").status() == 204
     expect_refused_undo(lab, cleos, "already_deleted")
@@ -135,7 +137,7 @@ test "a copy whose deletion is confirmed stays deleted" {
 
 test "only the researcher undoes a recall, and only of that study's copy" {
   with_server(() => {
-    Trio { lab, vera, cleo, dataset, cleos, .. } = open_trio(three_rows)
+    Shared { lab, vera, cleo, dataset, cleos, .. } = open_shared(three_rows)
     lab.recall(cleos)
     for client in [cleo, vera.client, open_lab("otto").researcher] {
       expect client.delete("/studies/{lab.study}/copies/{cleos}/recall").status() == 404
@@ -149,7 +151,7 @@ test "only the researcher undoes a recall, and only of that study's copy" {
 
 test "after an undo, a talk can be dated while the copy was recalled" {
   with_server(() => {
-    Trio { lab, vera, carl, carls, .. } = open_trio(three_rows)
+    Shared { lab, vera, carl, carls, .. } = open_shared(three_rows)
     lab.recall(carls)
     (path, talk) = ("/copies/{carls}/publications", talk_given_now())
     expect is_refused(carl.post(path, talk), 409, "not_permitted")
@@ -161,7 +163,7 @@ test "after an undo, a talk can be dated while the copy was recalled" {
 
 test "a run replaces a copy whose recall was undone" {
   with_server(() => {
-    Trio { lab, vera, dataset, cleos, carls, .. } = open_trio(three_rows)
+    Shared { lab, vera, dataset, cleos, carls, .. } = open_shared(three_rows)
     lab.recall(cleos)
     lab.recall(carls)
     expect lab.undo_recall(cleos).status() == 204
@@ -175,7 +177,7 @@ test "a run replaces a copy whose recall was undone" {
 
 test "no undo brings back a copy that a withdrawal waits for, even once it's permitted again" {
   with_server(() => {
-    Trio { lab, vera, cleo, cleos, .. } = open_trio(three_rows)
+    Shared { lab, vera, cleo, cleos, .. } = open_shared(three_rows)
     kept: List<Use> = each([], [:analyze, :present], [:share, :present])
     is_recalled_first = each(true, false)
     if is_recalled_first { lab.recall(cleos) }
@@ -198,7 +200,7 @@ test "no undo brings back a copy that a withdrawal waits for, even once it's per
 
 test "a withdrawal that doesn't affect a copy doesn't stop its undo" {
   with_server(() => {
-    Trio { lab, vera, cleo, cleos, carls, .. } = open_trio(three_rows)
+    Shared { lab, vera, cleo, cleos, carls, .. } = open_shared(three_rows)
     lab.recall(cleos)
     lab.recall(carls)
     _ = (vera.withdraw([:analyze, :share]), lab.recruit("walt").withdraw())
@@ -210,7 +212,7 @@ test "a withdrawal that doesn't affect a copy doesn't stop its undo" {
 
 test "a replaced copy stays ended, and its replacement still waits for it after an undo" {
   with_server(() => {
-    Trio { lab, vera, cleo, dataset, cleos, .. } = open_trio(three_rows)
+    Shared { lab, vera, cleo, dataset, cleos, .. } = open_shared(three_rows)
     _ = vera.withdraw()
     second = lab.run(dataset).text_at("copies.0")
     expect_already_replaced(lab, cleos)
@@ -224,7 +226,7 @@ test "a replaced copy stays ended, and its replacement still waits for it after 
 // With `only: []` there are no faults, and just the order of the server's tasks changes.
 test "of an undo and a confirmation that race, exactly one is accepted" {
   with_server(() => {
-    Trio { lab, cleo, cleos, .. } = open_trio(three_rows)
+    Shared { lab, cleo, cleos, .. } = open_shared(three_rows)
     lab.recall(cleos)
     replies = simulate(only: [], () => tasks.map_index(2, at => {
       if at == 0 { lab.undo_recall(cleos) } else { cleo.post("/copies/{cleos}/deletion", "") }
@@ -241,7 +243,7 @@ test "of an undo and a confirmation that race, exactly one is accepted" {
 
 test "of a recall and a run that race, either the recall is refused or the copy isn't replaced" {
   with_server(() => {
-    Trio { lab, vera, dataset, cleos, .. } = open_trio(three_rows)
+    Shared { lab, vera, dataset, cleos, .. } = open_shared(three_rows)
     _ = vera.withdraw()
     replies = simulate(only: [], () => tasks.map_index(2, at => {
       if at == 0 { lab.post("/copies/{cleos}/recall", "") } else { lab.run(dataset) }
@@ -255,7 +257,7 @@ test "of a recall and a run that race, either the recall is refused or the copy 
 
 test "a withdrawal that races with an undo ends the copy, and waits for it" {
   with_server(() => {
-    Trio { lab, vera, cleos, .. } = open_trio(three_rows)
+    Shared { lab, vera, cleos, .. } = open_shared(three_rows)
     lab.recall(cleos)
     replies = simulate(only: [], () => tasks.map_index(2, at => {
       if at == 0 { lab.undo_recall(cleos) } else { vera.choose([]) }
@@ -270,7 +272,7 @@ test "a withdrawal that races with an undo ends the copy, and waits for it" {
 // This runs with a crash, a power loss, a full disk or a failed sync, at each write in turn.
 test "whatever fails, an undo is saved whole or not at all" {
   with_server(() => {
-    Trio { lab, cleos, .. } = open_trio(three_rows)
+    Shared { lab, cleos, .. } = open_shared(three_rows)
     as_given = ledger_rows()
     lab.recall(cleos)
     as_recalled = ledger_rows()

@@ -1,11 +1,11 @@
 import server/scenarios { count_files_containing, hour, power_loss, start, wait }
-import ./scenes { is_refused, is_shelved, kept_in, open_trio, samples, Trio, with_server }
+import ./scenes { is_refused, is_shelved, kept_in, open_shared, samples, Shared, with_server }
 
 with scenarios
 
 test "a separable dataset's table can't have a row that's nobody's, or a stranger's" {
   with_server(() => {
-    Trio { lab, dataset, .. } = open_trio()
+    Shared { lab, dataset, .. } = open_shared()
     (separable, csv) = (lab.derive_separable([dataset]), "participant,x\n1,0.4\n,0.25\n")
     expect is_refused(lab.upload(separable, csv), 422, "bad_table")
     expect is_refused(lab.upload(separable, "participant\n4\n"), 422, "not_a_contributor")
@@ -16,7 +16,7 @@ test "a separable dataset's table can't have a row that's nobody's, or a strange
 
 test "rows are kept, but not downloaded, until their owner has withdrawn each use to rebuild" {
   with_server(() => {
-    Trio { lab, vera, umar, lena, dataset, .. } = open_trio()
+    Shared { lab, vera, umar, lena, dataset, .. } = open_shared()
     _ = vera.withdraw([:analyze])
     expect lab.download(dataset, :analyze).body == samples and kept_in(dataset) == [1, 2, 3]
 
@@ -37,7 +37,7 @@ test "rows are kept, but not downloaded, until their owner has withdrawn each us
 
 test "rows aren't kept for a use whose rebuild was closed before the last use went" {
   with_server(() => {
-    Trio { lab, vera, umar, dataset, .. } = open_trio()
+    Shared { lab, vera, umar, dataset, .. } = open_shared()
     _ = umar.withdraw([:analyze])
     expect lab.waive(dataset).status() == 204 and lab.download(dataset, :analyze).body == samples
     _ = vera.withdraw([:share, :present])
@@ -50,8 +50,8 @@ type Ending = withdrawal | waiver | replacement
 test "rows that are no longer kept leave the store's files within an hour, even after a crash" {
   with_server(() => {
     (veras, umars) = ("0.7182818284590452", "0.1415926535897932")
-    Trio { lab, vera, umar, recordings, dataset, .. } =
-      open_trio("participant,x\n1,{veras}\n2,{umars}\n3,0\n")
+    Shared { lab, vera, umar, recordings, dataset, .. } =
+      open_shared("participant,x\n1,{veras}\n2,{umars}\n3,0\n")
     wait(hour)  // A new store is soon rewritten anyway.
     _ = vera.withdraw()
     wait(hour)
