@@ -2,7 +2,7 @@
 // some of these requests work, and a refusal of a request that never works shows nothing.
 import json
 import server/scenarios { anonymous, TestClient }
-import ./scenes { Lab, open_lab, sign_up, with_server }
+import ./scenes { open_lab, sign_up, with_server }
 
 with scenarios
 
@@ -14,13 +14,6 @@ fn Write.new(sender: TestClient, method: Str, path: Str, body: Str) -> Write {
 
 fn Write.status_as(self, client: TestClient, path: Str) -> Int {
   client.call(@method, path, @body, if path.ends_with("/table") { :text } else { :json }).status()
-}
-
-// All that a write could change, as those who may see it do.
-fn all_shown(lab: Lab, dataset: Str) -> List<Text> {
-  ["/participants", "/items", "/orders", "/rebuilds", "/withdrawals", "/publications"].map(
-    path => lab.get(path).body
-  ) + ["{lab.download(dataset, :analyze).status()}"]
 }
 
 test "each write works for its owner, and from anyone else is refused and changes nothing" {
@@ -61,7 +54,7 @@ test "each write works for its owner, and from anyone else is refused and change
     ]
 
     for write in writes {
-      before = all_shown(lab, dataset)
+      before = lab.all_shown(dataset)
       expect write.status_as(anonymous(), write.path) == 401
       for client in [rita, other.researcher, vera.client, walt.client, cleo, dave] {
         if client.name != write.sender.name { expect write.status_as(client, write.path) == 404 }
@@ -69,10 +62,10 @@ test "each write works for its owner, and from anyone else is refused and change
 
       // Nor can Otto reach Rita's rows through his own study.
       _ = write.status_as(other.researcher, write.path.replace(lab.study, other.study))
-      expect all_shown(lab, dataset) == before
+      expect lab.all_shown(dataset) == before
 
       expect write.status_as(write.sender, write.path) is 201 | 204
-      expect all_shown(lab, dataset) != before
+      expect lab.all_shown(dataset) != before
     }
 
     expect other.get("/items").int_at("items.size") == 2  // He only added his own recording.

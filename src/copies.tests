@@ -81,8 +81,8 @@ test "a later withdrawal waits for a copy that the researcher has recalled" {
     vera = lab.recruit("vera")
     dataset = lab.derive([lab.record(vera)])
     given = lab.share(dataset, "cleo")
-    expect lab.post("/copies/{dataset}/recall", "").status() == 404
-    expect lab.post("/copies/{given}/recall", "").status() == 204
+    expect lab.recall(dataset).status() == 404
+    expect lab.recall(given).status() == 204
     expect lab.status_of(given) == "suspended"
     expect vera.receipt(vera.withdraw([:analyze])).text_at("outstanding.1.id") == given
   })

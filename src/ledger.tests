@@ -218,7 +218,7 @@ fn take_step(edit model: Model, world: World, step: Step) {
     :waive(number) => {
       at = model.pick(number, it => not it.to_rebuild.is_empty())
       edit thing = model.things[at]
-      reply = lab.researcher.delete("/studies/{lab.study}/rebuilds/{thing.id}")
+      reply = lab.waive(thing.id)
       expect reply.status() == if thing.to_rebuild.is_empty() { 404 } else { 204 }
       thing.to_rebuild.clear()
     }
@@ -278,7 +278,7 @@ fn take_step(edit model: Model, world: World, step: Step) {
 }
 
 fn recall(edit model: Model, lab: Lab, at: Size) {
-  reply = lab.post("/copies/{model.things[at].id}/recall", "")
+  reply = lab.recall(model.things[at].id)
   if not model.things[at].is_copy() {
     expect reply.status() == 404
   } else if not model.replacements(at).is_empty() {

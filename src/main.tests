@@ -34,7 +34,7 @@ fn set_up_customer(name: Str) -> Customer {
 
   collaborator = sign_up("{name}-cleo")
   recalled = lab.share(dataset, collaborator.name, [:present])
-  _ = lab.post("/copies/{recalled}/recall", "")
+  expect lab.recall(recalled).status() == 204
   _ = collaborator.post("/copies/{recalled}/deletion", "")
 
   // The pilot's account name would be refused in a copy's title or a column, if it stood alone.
@@ -60,7 +60,7 @@ fn set_up_customer(name: Str) -> Customer {
   expect lab.upload(separable, "participant,{name}s\n1,0.5\n2,0.25\n").status() == 204
   _ = pilot.withdraw([:share])
   _ = created(lab.run(separable, [:present]))
-  lab.recall(given)
+  expect lab.recall(given).status() == 204
   expect lab.undo_recall(given).status() == 204
   Customer {
     people: [lab.researcher, volunteer.client, leaver.client, collaborator],
@@ -149,13 +149,12 @@ test "a collaborator can't learn a participant's name" {
 
     // The test can't make these up. Each id in the scene adds much to its time, so there are few.
     ordered = lab.share(dataset, "cleo")
-    _ = lab.post("/copies/{ordered}/recall", "")
+    expect lab.recall(ordered).status() == 204
     expect cleo.post("/copies/{ordered}/deletion", "").status() == 204
-    study = "/studies/{lab.study}"
-    expect cleo.post("{study}/withdrawals", `{"participant":1,"withdraws":["share"]}`).status()
-      == 404
-    expect cleo.post("{study}/orders/{dataset}/confirmation", `{"keeps":[]}`).status() == 404
-    expect cleo.delete("{study}/rebuilds/{dataset}").status() == 404
-    expect cleo.post("{study}/rebuilds/{dataset}/run", `{}`).status() == 404
+    as_cleo = lab.as_caller(cleo)
+    expect as_cleo.post("/withdrawals", `{"participant":1,"withdraws":["share"]}`).status() == 404
+    expect as_cleo.confirm(dataset).status() == 404
+    expect as_cleo.waive(dataset).status() == 404
+    expect as_cleo.run(dataset).status() == 404
   })
 }

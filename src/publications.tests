@@ -80,7 +80,7 @@ test "a collaborator who has lost their copy can't use up the study's publicatio
     dataset = lab.derive([lab.record(vera)])
     cleos = [lab.share(dataset, "cleo", [:present]), lab.share(dataset, "cleo", [:present])]
     daves = lab.share(dataset, "dave", [:present])
-    _ = lab.post("/copies/{cleos[0]}/recall", "")
+    expect lab.recall(cleos[0]).status() == 204
     for _ in 0..100 {
       expect cleo.post("/copies/{cleos[0]}/publications", talk_on("2027-01-01")).status() == 201
     }

@@ -61,7 +61,7 @@ test "a rebuild can be waived, and a withdrawal doesn't wait for one" {
     expect vera.receipt(id).text_at("status") == "complete"
     expect lab.get("/rebuilds").int_at("items.size") == 1
 
-    expect lab.researcher.delete("/studies/{lab.study}/rebuilds/{merged}").status() == 204
+    expect lab.waive(merged).status() == 204
     expect lab.get("/rebuilds").int_at("items.size") == 0
   })
 }

@@ -24,10 +24,6 @@ fn holders(lab: Lab, reply: scenarios.Reply) -> List<Text> {
   })
 }
 
-fn all_shown(lab: Lab) -> List<Text> {
-  ["/items", "/rebuilds", "/orders", "/withdrawals"].map(path => lab.get(path).body)
-}
-
 test "a run drops the rows of whoever has withdrawn, and accounts for nothing" {
   with_server(() => {
     Shared { lab, vera, recordings, dataset, cleos, carls, .. } = open_shared()
@@ -108,8 +104,8 @@ test "when each has withdrawn a different use, their rows are kept for the other
     _ = vera.withdraw([:share, :present])
     _ = umar.withdraw([:analyze, :present])
     _ = lena.withdraw([:analyze, :share])
-    before = all_shown(lab)
-    expect is_refused(lab.run(dataset), 409, "nobody_left") and all_shown(lab) == before
+    before = lab.all_shown(dataset)
+    expect is_refused(lab.run(dataset), 409, "nobody_left") and lab.all_shown(dataset) == before
 
     first = lab.run(dataset, [:analyze])
     for_analysis = rebuilt(first, [:analyze], [1])
@@ -131,14 +127,14 @@ test "a run gets the first refusal that applies, and changes nothing" {
     expect is_refused(lab.run(pooled, []), 404, "not_found")
     _ = vera.withdraw()
 
-    before = all_shown(lab)
-    expect is_refused(Lab { ..lab, researcher: cleo }.run(dataset), 404, "not_found")
+    before = lab.all_shown(dataset)
+    expect is_refused(lab.as_caller(cleo).run(dataset), 404, "not_found")
     for id in [recordings[0], cleos, "missing"] { expect is_refused(lab.run(id), 404, "not_found") }
     expect is_refused(lab.run(pooled), 422, "not_separable")
     expect is_refused(lab.run(pooled, []), 422, "not_separable")
     expect is_refused(lab.run(bare, []), 409, "no_rebuild")
     expect is_refused(lab.run(bare), 404, "no_table")
-    expect all_shown(lab) == before
+    expect lab.all_shown(dataset) == before
 
     // Nobody permits talks now, so that use isn't listed.
     _ = (umar.withdraw([:analyze]), lena.withdraw([:share]))
@@ -164,7 +160,7 @@ test "kept rows and a recall outlast a kill, and the recalled copy isn't replace
     Shared { lab, vera, umar, dataset, carls, .. } = open_shared()
     _ = vera.withdraw()
     expect lab.confirm(dataset).status() == 204
-    expect lab.post("/copies/{carls}/recall", "").status() == 204
+    expect lab.recall(carls).status() == 204
     kill()
     start([])
     _ = umar.withdraw()
@@ -184,7 +180,7 @@ test "kept rows and a recall outlast a kill, and the recalled copy isn't replace
 test "a copy is replaced once, even if it's been deleted, and not if it was recalled earlier" {
   with_server(() => {
     Shared { lab, vera, umar, carl, dataset, cleos, carls, .. } = open_shared()
-    _ = lab.post("/copies/{cleos}/recall", "")
+    expect lab.recall(cleos).status() == 204
     _ = vera.withdraw([:analyze, :share])
     expect carl.post("/copies/{carls}/deletion", "").status() == 204
     reply = lab.run(dataset)

@@ -31,6 +31,8 @@ pub fn is_unavailable(reply: Reply) -> Bool {
     and reply.text_at("message") == "This copy isn't available for that use."
 }
 
+// ## A study and its volunteers
+
 // A study, and the researcher who runs it.
 pub data Lab { name: Text, researcher: TestClient, study: Text }
 
@@ -45,6 +47,11 @@ pub fn Lab.get(self, path: Str) -> Reply { @researcher.get("/studies/{@study}{pa
 pub fn Lab.post(self, path: Str, body: Str) -> Reply {
   @researcher.post("/studies/{@study}{path}", body)
 }
+
+pub fn Lab.delete(self, path: Str) -> Reply { @researcher.delete("/studies/{@study}{path}") }
+
+// The same study, with someone else sending the researcher's requests.
+pub fn Lab.as_caller(self, caller: TestClient) -> Lab { Lab { ..self, researcher: caller } }
 
 pub data Volunteer { client: TestClient, study: Text, participant: Int }
 
@@ -67,6 +74,14 @@ pub fn Lab.recruit(
 pub fn Volunteer.choose(self, permits: [Use]) -> Reply {
   @client.put("/consents/{@study}", json.object().put("uses", copy permits).finish())
 }
+
+// Narrows the volunteer's consent to `keeps`, and returns the receipt's id.
+pub fn Volunteer.withdraw(self, keeps: [Use] = []) -> Text { @choose(keeps).text_at("receipt.id") }
+
+pub fn Volunteer.receipt(self, id: Str) -> Reply { @client.get("/consents/{@study}/receipts/{id}") }
+
+// ## What the researcher does
+// `record`, `derive` and `share` expect success, and return an id. The others return the reply.
 
 pub fn Lab.record(self, volunteer: Volunteer) -> Text {
   body = json.object()
@@ -98,19 +113,9 @@ pub fn Lab.derive_separable(self, sources: [Text], csv: Str? = none) -> Text {
   dataset
 }
 
-// What an item may be used for, as JSON.
-pub fn Lab.uses_of(self, id: Str) -> Text { @get("/items/{id}").json_at("uses") }
-
-pub fn Lab.status_of(self, id: Str) -> Text { @get("/items/{id}").text_at("status") }
-
 pub fn Lab.confirm(self, id: Str, keeps: [Use] = []) -> Reply {
   @post("/orders/{id}/confirmation", json.object().put("keeps", copy keeps).finish())
 }
-
-// Narrows the volunteer's consent to `keeps`, and returns the receipt's id.
-pub fn Volunteer.withdraw(self, keeps: [Use] = []) -> Text { @choose(keeps).text_at("receipt.id") }
-
-pub fn Volunteer.receipt(self, id: Str) -> Reply { @client.get("/consents/{@study}/receipts/{id}") }
 
 pub fn Lab.try_share(
   self,
@@ -131,11 +136,9 @@ pub fn Lab.share(self, dataset: Str, collaborator: Str, granted: [Use] = [:analy
   created(@try_share(dataset, collaborator, granted))
 }
 
-pub fn Lab.recall(self, id: Str) { expect @post("/copies/{id}/recall", "").status() == 204 }
+pub fn Lab.recall(self, id: Str) -> Reply { @post("/copies/{id}/recall", "") }
 
-pub fn Lab.undo_recall(self, id: Str) -> Reply {
-  @researcher.delete("/studies/{@study}/copies/{id}/recall")
-}
+pub fn Lab.undo_recall(self, id: Str) -> Reply { @delete("/copies/{id}/recall") }
 
 pub fn Lab.upload(self, dataset: Str, csv: Str) -> Reply {
   @researcher.put("/studies/{@study}/datasets/{dataset}/table", csv, :text)
@@ -152,6 +155,16 @@ pub fn Lab.replace(self, dataset: Str, sources: [Text]) -> Reply {
     .put("replaces", dataset)
   @post("/datasets", body.finish())
 }
+
+pub fn Lab.run(self, dataset: Str, wanted: List<Use>? = none) -> Reply {
+  var body = json.object()
+  if wanted is some(listed) { body = body.put("uses", listed) }
+  @post("/rebuilds/{dataset}/run", body.finish())
+}
+
+pub fn Lab.waive(self, dataset: Str) -> Reply { @delete("/rebuilds/{dataset}") }
+
+// ## The cast
 
 // Vera, Umar and Lena are participants 1, 2 and 3 in Rita's study. Each permits every use, and has
 // a recording. Cleo and Carl are collaborators, who have been given nothing yet.
@@ -198,14 +211,17 @@ pub fn open_shared(csv: Str = samples) -> Shared {
   Shared { lab, vera, umar, lena, cleo, carl, recordings, dataset, cleos, carls }
 }
 
-pub fn Lab.run(self, dataset: Str, wanted: List<Use>? = none) -> Reply {
-  var body = json.object()
-  if wanted is some(listed) { body = body.put("uses", listed) }
-  @post("/rebuilds/{dataset}/run", body.finish())
-}
+// ## What's shown and stored
 
-pub fn Lab.waive(self, dataset: Str) -> Reply {
-  @researcher.delete("/studies/{@study}/rebuilds/{dataset}")
+// What an item may be used for, as JSON.
+pub fn Lab.uses_of(self, id: Str) -> Text { @get("/items/{id}").json_at("uses") }
+
+pub fn Lab.status_of(self, id: Str) -> Text { @get("/items/{id}").text_at("status") }
+
+// All that a write could change: each of the study's lists, and whether this dataset has a table.
+pub fn Lab.all_shown(self, dataset: Str) -> List<Text> {
+  lists: List<Text> = ["participants", "items", "orders", "rebuilds", "withdrawals", "publications"]
+  lists.map(list => @get("/{list}").body) + ["{@download(dataset, :analyze).status()}"]
 }
 
 // The participants who have a portion of this dataset in the store.

@@ -16,7 +16,7 @@ fn ledger_rows() -> List<Text> {
 
 fn expect_already_replaced(lab: Lab, id: Str) {
   before = ledger_rows()
-  reply = lab.post("/copies/{id}/recall", "")
+  reply = lab.recall(id)
   expect is_refused(reply, 409, "already_replaced")
   expect reply.text_at("message").contains("Recall its replacement")
   expect not before.is_empty() and ledger_rows() == before
@@ -44,14 +44,14 @@ test "a replaced copy can't be recalled, whatever the status of either copy" {
     expect_already_replaced(lab, cleos)
     expect_refused_undo(lab, cleos, "not_recalled")
     expect lab.status_of(second) == "active"
-    expect cleo.post("/studies/{lab.study}/copies/{cleos}/recall", "").status() == 404
+    expect lab.as_caller(cleo).recall(cleos).status() == 404
 
     expect cleo.post("/copies/{cleos}/deletion", "").status() == 204
     expect_already_replaced(lab, cleos)
-    lab.recall(second)
+    expect lab.recall(second).status() == 204
     expect is_refused(cleo.get("/copies/{second}/table"), 409, "not_permitted")
     expect_already_replaced(lab, cleos)
-    expect lab.post("/copies/{dataset}/recall", "").status() == 404
+    expect lab.recall(dataset).status() == 404
   })
 }
 
@@ -59,8 +59,8 @@ test "an ended copy can be recalled until it's replaced, and then never is" {
   with_server(() => {
     Shared { lab, vera, dataset, cleos, carls, .. } = open_shared(three_rows)
     _ = vera.withdraw()
-    lab.recall(cleos)
-    lab.recall(carls)
+    expect lab.recall(cleos).status() == 204
+    expect lab.recall(carls).status() == 204
     expect lab.run(dataset).json_at("copies") == "[]"
   })
 }
@@ -71,7 +71,7 @@ test "a collaborator is told the same, whatever keeps their copy from a use" {
     (csv, talks) = ("/copies/{cleos}/table", "/copies/{cleos}/publications")
     expect is_unavailable(cleo.post(talks, `{"title":"t","use":"present"}`))
     expect is_unavailable(cleo.post(talks, `{"title":"t","use":"share"}`))
-    lab.recall(cleos)
+    expect lab.recall(cleos).status() == 204
     expect is_unavailable(cleo.get(csv))
     expect is_unavailable(cleo.post(talks, `{"title":"t","use":"analyze"}`))
     expect lab.undo_recall(cleos).status() == 204
@@ -90,8 +90,8 @@ test "an undo puts that copy back as it was, and outlasts a kill" {
     Shared { lab, cleo, cleos, carls, .. } = open_shared(three_rows)
     (details, csv) = (cleo.get("/copies/{cleos}"), cleo.get("/copies/{cleos}/table"))
     expect details.status() == 200 and csv.status() == 200
-    lab.recall(cleos)
-    lab.recall(carls)
+    expect lab.recall(cleos).status() == 204
+    expect lab.recall(carls).status() == 204
     expect lab.undo_recall(cleos).status() == 204
     kill()
     start([])
@@ -111,12 +111,12 @@ test "one undo takes back any number of recalls, and the copy can be recalled ag
     Shared { lab, cleos, .. } = open_shared(three_rows)
     before = ledger_rows()
     expect_refused_undo(lab, cleos, "not_recalled")
-    lab.recall(cleos)
-    lab.recall(cleos)
+    expect lab.recall(cleos).status() == 204
+    expect lab.recall(cleos).status() == 204
     expect lab.undo_recall(cleos).status() == 204 and lab.status_of(cleos) == "active"
     expect_refused_undo(lab, cleos, "not_recalled")
 
-    lab.recall(cleos)
+    expect lab.recall(cleos).status() == 204
     orders = lab.get("/orders")
     expect lab.status_of(cleos) == "suspended"
     expect orders.text_at("items.0.id") == cleos and orders.text_at("items.0.action") == "delete"
@@ -127,7 +127,7 @@ test "one undo takes back any number of recalls, and the copy can be recalled ag
 test "a copy whose deletion is confirmed stays deleted" {
   with_server(() => {
     Shared { lab, cleo, cleos, .. } = open_shared(three_rows)
-    lab.recall(cleos)
+    expect lab.recall(cleos).status() == 204
     expect cleo.post("/copies/{cleos}/deletion", "").status() == 204
     expect_refused_undo(lab, cleos, "already_deleted")
     expect lab.status_of(cleos) == "deleted"
@@ -138,9 +138,9 @@ test "a copy whose deletion is confirmed stays deleted" {
 test "only the researcher undoes a recall, and only of that study's copy" {
   with_server(() => {
     Shared { lab, vera, cleo, dataset, cleos, .. } = open_shared(three_rows)
-    lab.recall(cleos)
+    expect lab.recall(cleos).status() == 204
     for client in [cleo, vera.client, open_lab("otto").researcher] {
-      expect client.delete("/studies/{lab.study}/copies/{cleos}/recall").status() == 404
+      expect lab.as_caller(client).undo_recall(cleos).status() == 404
     }
 
     other = Lab { ..lab, study: created(lab.researcher.post("/studies", `{"title":"Other"}`)) }
@@ -152,7 +152,7 @@ test "only the researcher undoes a recall, and only of that study's copy" {
 test "after an undo, a talk can be dated while the copy was recalled" {
   with_server(() => {
     Shared { lab, vera, carl, carls, .. } = open_shared(three_rows)
-    lab.recall(carls)
+    expect lab.recall(carls).status() == 204
     (path, talk) = ("/copies/{carls}/publications", talk_given_now())
     expect is_refused(carl.post(path, talk), 409, "not_permitted")
     expect lab.undo_recall(carls).status() == 204
@@ -164,8 +164,8 @@ test "after an undo, a talk can be dated while the copy was recalled" {
 test "a run replaces a copy whose recall was undone" {
   with_server(() => {
     Shared { lab, vera, dataset, cleos, carls, .. } = open_shared(three_rows)
-    lab.recall(cleos)
-    lab.recall(carls)
+    expect lab.recall(cleos).status() == 204
+    expect lab.recall(carls).status() == 204
     expect lab.undo_recall(cleos).status() == 204
     _ = vera.withdraw()
     reply = lab.run(dataset)
@@ -180,11 +180,11 @@ test "no undo brings back a copy that a withdrawal waits for, even once it's per
     Shared { lab, vera, cleo, cleos, .. } = open_shared(three_rows)
     kept: List<Use> = each([], [:analyze, :present], [:share, :present])
     is_recalled_first = each(true, false)
-    if is_recalled_first { lab.recall(cleos) }
+    if is_recalled_first { expect lab.recall(cleos).status() == 204 }
     withdrawal = vera.withdraw(kept)
     if not is_recalled_first {
       expect_refused_undo(lab, cleos, "not_recalled")
-      lab.recall(cleos)
+      expect lab.recall(cleos).status() == 204
     }
 
     expect_refused_undo(lab, cleos, "not_permitted")
@@ -201,8 +201,8 @@ test "no undo brings back a copy that a withdrawal waits for, even once it's per
 test "a withdrawal that doesn't affect a copy doesn't stop its undo" {
   with_server(() => {
     Shared { lab, vera, cleo, cleos, carls, .. } = open_shared(three_rows)
-    lab.recall(cleos)
-    lab.recall(carls)
+    expect lab.recall(cleos).status() == 204
+    expect lab.recall(carls).status() == 204
     _ = (vera.withdraw([:analyze, :share]), lab.recruit("walt").withdraw())
     expect lab.undo_recall(cleos).status() == 204
     expect cleo.get("/copies/{cleos}/table").status() == 200
@@ -216,7 +216,7 @@ test "a replaced copy stays ended, and its replacement still waits for it after 
     _ = vera.withdraw()
     second = lab.run(dataset).text_at("copies.0")
     expect_already_replaced(lab, cleos)
-    lab.recall(second)
+    expect lab.recall(second).status() == 204
     expect_refused_undo(lab, cleos, "not_recalled")
     expect lab.undo_recall(second).status() == 204
     expect is_refused(cleo.get("/copies/{second}/table"), 409, "delete_first")
@@ -227,7 +227,7 @@ test "a replaced copy stays ended, and its replacement still waits for it after 
 test "of an undo and a confirmation that race, exactly one is accepted" {
   with_server(() => {
     Shared { lab, cleo, cleos, .. } = open_shared(three_rows)
-    lab.recall(cleos)
+    expect lab.recall(cleos).status() == 204
     replies = simulate(only: [], () => tasks.map_index(2, at => {
       if at == 0 { lab.undo_recall(cleos) } else { cleo.post("/copies/{cleos}/deletion", "") }
     }))
@@ -246,7 +246,7 @@ test "of a recall and a run that race, either the recall is refused or the copy 
     Shared { lab, vera, dataset, cleos, .. } = open_shared(three_rows)
     _ = vera.withdraw()
     replies = simulate(only: [], () => tasks.map_index(2, at => {
-      if at == 0 { lab.post("/copies/{cleos}/recall", "") } else { lab.run(dataset) }
+      if at == 0 { lab.recall(cleos) } else { lab.run(dataset) }
     }))
 
     is_replaced = lab.get("/items/{cleos}").int_at("replaced_by.size") == 1
@@ -258,7 +258,7 @@ test "of a recall and a run that race, either the recall is refused or the copy 
 test "a withdrawal that races with an undo ends the copy, and waits for it" {
   with_server(() => {
     Shared { lab, vera, cleos, .. } = open_shared(three_rows)
-    lab.recall(cleos)
+    expect lab.recall(cleos).status() == 204
     replies = simulate(only: [], () => tasks.map_index(2, at => {
       if at == 0 { lab.undo_recall(cleos) } else { vera.choose([]) }
     }))
@@ -274,7 +274,7 @@ test "whatever fails, an undo is saved whole or not at all" {
   with_server(() => {
     Shared { lab, cleos, .. } = open_shared(three_rows)
     as_given = ledger_rows()
-    lab.recall(cleos)
+    expect lab.recall(cleos).status() == 204
     as_recalled = ledger_rows()
     reply = simulate(() => lab.undo_recall(cleos))
 
