@@ -1,9 +1,10 @@
+// Giving a copy, recalling it and undoing that. copies.tests has the collaborator's side.
 import json
 import tasks
 import time
 import server/scenarios { kill, minute, start, stored_rows, wait }
 import ./scenes {
-  created, is_refused, is_unavailable, Lab, open_lab, open_shared, Shared, with_server,
+  created, is_refused, is_unavailable, Lab, open_lab, open_shared, Shared, sign_up, with_server,
 }
 
 with scenarios
@@ -34,6 +35,35 @@ fn talk_given_now() -> Text {
   at = time.format(Clock.now())
   wait(minute)
   json.object().put("title", "A talk").put("use", "present").put("published_at", at).finish()
+}
+
+test "a copy needs everyone's consent to sharing, and to each use that it grants" {
+  with_server(() => {
+    (lab, cleo) = (open_lab(), sign_up("cleo"))
+    veras = lab.record(lab.recruit("vera", [:analyze, :share]))
+    walts = lab.record(lab.recruit("walt", [:analyze]))
+    dataset = lab.derive([veras])
+    expect is_refused(lab.try_share(lab.derive([dataset, walts]), "cleo"), 409, "not_permitted")
+    expect is_refused(lab.try_share(dataset, "cleo", [:present]), 409, "not_permitted")
+
+    given = lab.share(dataset, "cleo")
+    expect cleo.get("/copies").json_at("items.0.uses") == `["analyze"]`
+    expect is_refused(lab.try_share(each(veras, given), "cleo"), 422, "no_such_source")
+    expect is_refused(lab.try_derive([given]), 422, "no_such_source")
+  })
+}
+
+test "a later withdrawal waits for a copy that the researcher has recalled" {
+  with_server(() => {
+    (lab, _) = (open_lab(), sign_up("cleo"))
+    vera = lab.recruit("vera")
+    dataset = lab.derive([lab.record(vera)])
+    given = lab.share(dataset, "cleo")
+    expect lab.recall(dataset).status() == 404
+    expect lab.recall(given).status() == 204
+    expect lab.status_of(given) == "suspended"
+    expect vera.receipt(vera.withdraw([:analyze])).text_at("outstanding.1.id") == given
+  })
 }
 
 test "a replaced copy can't be recalled, whatever the status of either copy" {
