@@ -122,8 +122,8 @@ after that dataset was registered, even if they've permitted it again.
   at 128M.
 - A large table gets 507, before it's read, unless there's room for five times its size, or seven if
   it's separable. A run needs room for six times its kept rows, and to replace its dataset's copies.
-- For an upload, a new copy or an undo, the 507 comes after the 404 for someone else's study, and
-  before the other refusals.
+- For an upload, a new copy or an undo, the 507 comes after the 404 for someone else's study. For a
+  copy or an undo, it comes before the other refusals.
 - Requests that add data take turns, and one that has waited 30 s gets 503. Large uploads and
   replies that are under way share an eighth of the memory. Past that an upload waits, and a read
   gets 503.

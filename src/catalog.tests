@@ -1,5 +1,5 @@
 import server/scenarios
-import ./scenes { Cast, is_refused, open_cast, open_lab, with_server }
+import ./scenes { Cast, is_refused, open_cast, open_lab, two_rows, with_server }
 
 with scenarios
 
@@ -83,5 +83,20 @@ test "a dataset is separable only if it's said to be, and all its source dataset
       == "true"
     expect is_refused(lab.try_derive([separable, pooled], is_separable: true), 422, "not_separable")
     expect is_refused(lab.try_derive(["missing"], is_separable: true), 422, "no_such_source")
+  })
+}
+
+test "a page has 50 items unless it's asked for 1 to 200" {
+  with_server(() => {
+    Cast { lab, recordings, .. } = open_cast()
+    dataset = lab.derive_separable(recordings, two_rows)
+    _ = lab.share(dataset, "cleo")
+    for _ in 0..46 { _ = lab.derive([dataset]) }
+
+    first = lab.get("/items")
+    rest = lab.get("/items?from={first.text_at("next")}")
+    expect first.int_at("items.size") == 50
+    expect rest.int_at("items.size") == 1 and rest.json_at("next") == "null"
+    for limit in [0, 201] { expect lab.get("/items?limit={limit}").status() == 400 }
   })
 }

@@ -1,6 +1,8 @@
 // A collaborator's copies. Giving and recalling are in sharing.tests, and names in screening.tests.
 import server/scenarios { kill, start }
-import ./scenes { created, is_refused, Lab, open_lab, sign_up, with_server }
+import ./scenes {
+  Cast, created, is_refused, Lab, open_cast, open_lab, sign_up, two_rows, with_server,
+}
 
 with scenarios
 
@@ -106,5 +108,37 @@ test "codes give away neither a participant's number nor their place in another 
 
     elsewhere = other.share(other.derive([other.record(other.recruit("walt"))]), "cleo")
     expect not listed.has(cleo.get("/copies/{elsewhere}").text_at("participants.0"))
+  })
+}
+
+test "withdrawing from sharing orders a copy's deletion, and hides its codes from its holder" {
+  with_server(() => {
+    Cast { lab, vera, cleo, recordings, .. } = open_cast()
+    dataset = lab.derive_separable(recordings, two_rows)
+    given = lab.share(dataset, "cleo")
+    pairs = lab.get("/copies/{given}/codes")
+    expect pairs.int_at("codes.size") == 3
+    _ = vera.withdraw([:analyze, :present])
+
+    orders = lab.get("/orders")
+    expect orders.int_at("items.size") == 2
+    for at, (id, kind, holder, action, stops, keeps) in [
+      (dataset, "dataset", "rita", "restrict", `["share"]`, `["analyze","present"]`),
+      (given, "copy", "cleo", "delete", `["analyze","share"]`, "[]"),
+    ] {
+      expect orders.text_at("items.{at}.id") == id and orders.text_at("items.{at}.kind") == kind
+      expect orders.text_at("items.{at}.holder") == holder
+      expect orders.text_at("items.{at}.action") == action
+      expect orders.json_at("items.{at}.stops") == stops
+      expect orders.json_at("items.{at}.keeps") == keeps
+    }
+
+    if each(false, true) {
+      expect cleo.post("/copies/{given}/deletion", "").status() == 204
+    }
+
+    shown = cleo.get("/copies/{given}")
+    expect shown.json_at("uses") == "[]" and not shown.contains("participants")
+    expect lab.get("/copies/{given}/codes").body == pairs.body
   })
 }

@@ -1,5 +1,5 @@
 import server/scenarios { count_files_containing, hour, power_loss, start, wait }
-import ./scenes { Cast, is_refused, open_cast, open_lab, sign_up, with_server }
+import ./scenes { Cast, is_refused, open_cast, open_lab, sign_up, two_rows, with_server }
 
 with scenarios
 
@@ -182,5 +182,38 @@ test "a table is refused if a column of any name holds the participants' numbers
     expect lab.upload(dataset, "participant,trial\n1,1\n2,2\n3,3\n3,4\n").status() == 204
     only_two = "participant,group\n1,1\n2,2\n2,2\n3,NA\n"
     expect lab.upload(lab.derive(recordings), only_two).status() == 204
+  })
+}
+
+test "an upload gets the first refusal that applies" {
+  with_server(() => {
+    Cast { lab, vera, cleo, recordings, .. } = open_cast()
+    dataset = lab.derive_separable(recordings, two_rows)
+    given = lab.share(dataset, "cleo")
+    path = "/studies/{lab.study}/datasets/{dataset}/table"
+    expect cleo.call_with_bytes("PUT", path, [0xff]).status() == 404
+    reply = lab.researcher.call_with_bytes("PUT", path, [0xff])
+    expect is_refused(reply, 422, "bad_table")
+    expect reply.text_at("message") == "The table has to be UTF-8."
+
+    expect is_refused(lab.upload(dataset, "participant,Berg\n4,1\n"), 422, "names_someone")
+    strangers = "participant,x\n4,1\n"
+    expect is_refused(lab.upload(dataset, strangers), 409, "table_exists")
+    expect lab.upload(given, strangers).status() == 404
+    _ = vera.withdraw()
+    expect is_refused(lab.upload(dataset, strangers), 409, "not_permitted")
+  })
+}
+
+test "a table has up to 1,000 columns, whose names have up to 100 characters" {
+  with_server(() => {
+    Cast { lab, recordings, .. } = open_cast()
+    dataset = lab.derive([lab.derive_separable(recordings, two_rows)])
+    for columns in [",x".repeat(1_000), ",{"é".repeat(101)}"] {
+      expect is_refused(lab.upload(dataset, "participant{columns}\n"), 422, "bad_table")
+    }
+
+    longest = ",{"é".repeat(100)}"
+    expect lab.upload(dataset, "participant{longest.repeat(999)}\n").status() == 204
   })
 }

@@ -1,5 +1,5 @@
 import server/scenarios { day, hour, move_clock, wait }
-import ./scenes { is_refused, open_lab, sign_up, with_server }
+import ./scenes { Cast, is_refused, open_cast, open_lab, sign_up, two_rows, with_server }
 
 with scenarios
 
@@ -97,5 +97,24 @@ test "a collaborator who has lost their copy can't use up the study's publicatio
     }
 
     expect vera.receipt(vera.withdraw()).int_at("already_published.size") == 202
+  })
+}
+
+test "publications are listed in order, and their titles aren't screened" {
+  with_server(() => {
+    Cast { lab, umar, cleo, recordings, .. } = open_cast()
+    dataset = lab.derive_separable(recordings, two_rows)
+    given = lab.share(dataset, "cleo")
+    (ritas, cleos) = (`{"title":"Talk","use":"present"}`, `{"title":"Berg et al.","use":"analyze"}`)
+    expect lab.post("/datasets/{dataset}/publications", ritas).status() == 201
+    expect cleo.post("/copies/{given}/publications", cleos).status() == 201
+
+    (listed, receipt) = (lab.get("/publications"), umar.receipt(umar.withdraw()))
+    expect listed.int_at("items.size") == 2 and receipt.int_at("already_published.size") == 2
+    for at, (title, item, by) in [("Talk", dataset, "rita"), ("Berg et al.", given, "cleo")] {
+      expect listed.text_at("items.{at}.item") == item and listed.text_at("items.{at}.by") == by
+      expect listed.text_at("items.{at}.title") == title
+      expect receipt.text_at("already_published.{at}.title") == title
+    }
   })
 }

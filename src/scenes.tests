@@ -203,6 +203,7 @@ pub data Shared {
 }
 
 pub const samples = "participant,x\n2,0.2\n1,0.4\n3,0.3\n2,0.6\n1,0.1\n"
+pub const two_rows = "participant,x\n1,0.5\n2,0.25\n"
 
 pub fn open_shared(csv: Str = samples) -> Shared {
   Cast { lab, vera, umar, lena, cleo, carl, recordings } = open_cast()

@@ -4,7 +4,8 @@ import tasks
 import time
 import server/scenarios { kill, minute, start, stored_rows, wait }
 import ./scenes {
-  created, is_refused, is_unavailable, Lab, open_lab, open_shared, Shared, sign_up, with_server,
+  Cast, created, is_refused, is_unavailable, Lab, open_cast, open_lab, open_shared, Shared, sign_up,
+  two_rows, with_server,
 }
 
 with scenarios
@@ -53,6 +54,18 @@ test "a copy needs everyone's consent to sharing, and to each use that it grants
   })
 }
 
+test "giving a copy gets the first refusal that applies" {
+  with_server(() => {
+    Cast { lab, recordings, .. } = open_cast()
+    dataset = lab.derive_separable(recordings, two_rows)
+    _ = lab.share(dataset, "cleo")
+    expect is_refused(lab.try_share("missing", "nemo", title: "Berg"), 422, "names_someone")
+    expect is_refused(lab.try_share("missing", "nemo", title: "t"), 422, "no_such_account")
+    expect is_refused(lab.try_share("missing", "cleo", title: "t"), 422, "no_such_source")
+    expect lab.try_share(dataset, "cleo", title: "t").status() == 201
+  })
+}
+
 test "a later withdrawal waits for a copy that the researcher has recalled" {
   with_server(() => {
     (lab, _) = (open_lab(), sign_up("cleo"))
@@ -92,6 +105,21 @@ test "an ended copy can be recalled until it's replaced, and then never is" {
     expect lab.recall(cleos).status() == 204
     expect lab.recall(carls).status() == 204
     expect lab.run(dataset).json_at("copies") == "[]"
+  })
+}
+
+test "a deleted copy can be recalled, so that no run replaces it" {
+  with_server(() => {
+    Cast { lab, vera, cleo, recordings, .. } = open_cast()
+    dataset = lab.derive_separable(recordings, two_rows)
+    given = lab.share(dataset, "cleo")
+    _ = vera.withdraw()
+    expect cleo.post("/copies/{given}/deletion", "").status() == 204
+    expect_refused_undo(lab, given, "not_recalled")
+    expect lab.recall(given).status() == 204
+    expect_refused_undo(lab, given, "already_deleted")
+    reply = lab.run(dataset)
+    expect reply.status() == 201 and reply.json_at("copies") == "[]"
   })
 }
 

@@ -94,8 +94,13 @@ def check_filled_by_stranger():
     ritas.choose(1, ALL_USES, 507)
 
     ottos.recall(given)
-    ottos.call("DELETE", f"copies/{given}/recall", status=507)
-    call(rita, "DELETE", f"{ottos.path}/copies/{given}/recall", status=404)
+    for method, path, body in [
+        ("DELETE", f"copies/{given}/recall", None),
+        ("POST", "copies", {"title": "Zq", "dataset": "missing", "collaborator": "nemo", "uses": []}),
+        ("PUT", "datasets/missing/table", tables[0]),
+    ]:
+        ottos.call(method, path, body, 507)
+        call(rita, method, f"{ottos.path}/{path}", body, 404)
     assert call(rita, "GET", f"/copies/{given}")["status"] == "suspended"
 
 
@@ -119,8 +124,22 @@ def check_run_when_full():
     fill_with_tables(study, study.recordings[1:], tables, separable=True)
     study.run(dataset, 507)
     study.run(study.recordings[0], 404)
+    call(study.volunteers[1], "POST", f"{study.path}/rebuilds/{dataset}/run", {}, 404)
     study.withdraw(2)
     study.withdraw(3)
+
+
+def check_table_too_large():
+    """It's refused before it's read, though not before a stranger is, and it uses up no room."""
+    study, cleo = Study(join("rita"), join_volunteers(3)), join("cleo")
+    small, large = b"participant,x\n1,0.5\n2,0.25\n", table_of([1] * 4_000_000, x=0)
+    source = study.derive(study.recordings, small, separable=True)
+    study.share(source, cleo, ["analyze"])
+    dataset = study.derive([source])
+    call(cleo, "PUT", f"{study.path}/datasets/{dataset}/table", large, 404)
+    for table in [large, b"q" + large]:
+        assert study.upload(dataset, table, 507)["error"] == "memory"
+    study.upload(dataset, small)
 
 
 hundred = SavedStudy(100)
@@ -133,6 +152,9 @@ with serving(DATA="crowded", STET_MEMORY="256M"):
 
 with serving(DATA="kept", STET_MEMORY="256M"):
     check_run_when_full()
+
+with serving(DATA="small", STET_MEMORY="128M"):
+    check_table_too_large()
 
 if "--full" in sys.argv:
     with serving(DATA="portions", STET_MEMORY="128M"):
