@@ -596,8 +596,10 @@ fn compare_history(steps: [Step], is_separable: Bool) {
 // ## For state.tests
 
 // The ledger's methods can't break the rules about these rows, so the rules' tests write them here.
-pub fn put_item(edit ledger: Ledger, key: Key, item: Item) { ledger.items.put(key, item) }
+// They're all in the study "s".
+pub fn put_item(edit ledger: Ledger, id: Str, item: Item) { ledger.items.put(("s", id), item) }
 
-pub fn put_sources(edit ledger: Ledger, key: Key, sources: List<Text>?) {
+pub fn put_sources(edit ledger: Ledger, id: Str, sources: List<Text>?) {
+  key: Key = ("s", id)
   if sources is some(ids) { ledger.sources.put(key, ids) } else { ledger.sources.remove(key) }
 }
