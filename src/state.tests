@@ -1,4 +1,4 @@
-// These tests break each rule in `State.rules` on purpose. The routes never do, so nothing else
+// These tests break each rule in state_rules.stet on purpose. The routes never do, so nothing else
 // would notice if a rule were weakened.
 
 import error
