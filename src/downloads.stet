@@ -4,6 +4,7 @@ import server/http { Request, Response, SignedIn }
 import server/verbs { Verbs }
 import ./access { Collaborator }
 import ./codes
+import ./footprint
 import ./grouping { Grouping }
 import ./items { Participant }
 import ./names { Names }
@@ -40,9 +41,8 @@ fn upload(
 ) -> Response {
   _ = access.researcher(database.state(), caller, study)  // A stranger's table isn't parsed.
 
-  // A sheet is copied several times as it grows and is saved, and so are its portions.
   is_separable = database.state().ledger.items.get((study, id))?.is_separable == true
-  needed = body.bytes.size * (if is_separable { 7 } else { 5 }) + portions.max_overhead
+  needed = footprint.of_upload(body.bytes.size, is_separable)
   room.in_turn(needed, () => {
     if not room.can_hold(needed) { fail room.none_left() }
     save_table(caller, request, study, id, body.bytes)

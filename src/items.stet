@@ -56,12 +56,6 @@ pub fn Item.is_affected(self, participant: Participant, consent: Uses) -> Bool {
   @contributors.has(participant) and not @kind.is_covered(@held_for, consent)
 }
 
-// The memory that a change takes for each item that it rewrites: the new row, its place in the
-// journal, and its line on a receipt. These figures are measured, and rounded up.
-pub fn Item.bytes_to_rewrite(self) -> Size {
-  3_000 + 11 * @contributors.size + 6 * (@title.size + @holder.name.size)
-}
-
 // Takes away the uses that a contributor's new consent doesn't cover. A copy is recalled whole,
 // since nobody can see what its holder goes on to do with it.
 pub fn Item.narrow(edit self, consent: Uses, now: Moment) {

@@ -4,6 +4,7 @@ part ledger_facts
 
 import error
 import server/store
+import ./footprint
 import ./items { Account, Item, Kind, max_participants, Participant }
 import ./permitted { all_uses, no_uses, Use, Uses }
 
@@ -21,7 +22,7 @@ pub data ItemIndexes { bytes_to_rewrite: store.Index<Int> }
 
 pub ItemIndexes is store.Indexes<Key, Item> {
   fn add_keys(edit self, _key: Key, item: Item) {
-    @bytes_to_rewrite.add_amount(0, item.bytes_to_rewrite())
+    @bytes_to_rewrite.add_amount(0, footprint.of_rewrite(item))
   }
 }
 
@@ -94,6 +95,18 @@ pub fn Ledger.sources_of(self, study: Str, id: Str) -> List<Text> {
 
 // The memory that it would take to rewrite every study's items.
 pub fn Ledger.bytes_to_rewrite(self) -> Size { @items.sum_by(it => it.bytes_to_rewrite, 0) }
+
+// The same for this dataset's copies.
+pub fn Ledger.bytes_to_rewrite_copies(self, study: Str, dataset_id: Str) -> Size {
+  var total = 0
+  for row in @sources.all().under(study) {
+    if row.value() != [dataset_id] { continue }
+    item = @item(study, row.key().1)
+    if item.kind == :shared_copy { total += footprint.of_rewrite(item) }
+  }
+
+  total
+}
 
 // What the item may be used for now.
 pub fn Ledger.allowed_uses(self, study: Str, item: Item) -> Uses {

@@ -8,9 +8,6 @@ import ./sheets { each_row, nobody, Sheet }
 // rows lie between it and their last one. `size` is what they take in a Sheet.
 pub data Portion { participant: Participant, rows: Text = "", size: Size = 0 }
 
-// The most memory that saving a table's portions takes, apart from their rows.
-pub const max_overhead = max_participants * 1_000
-
 // Every contributor gets a portion, even an empty one. Anyone else's rows are left out.
 pub fn split(sheet: Sheet, contributors: [Participant]) -> List<Frozen<Portion>> {
   var portions = List.filled_by(max_participants, at => Portion { participant: at + 1 })

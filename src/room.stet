@@ -1,5 +1,9 @@
-// Keeps memory free for withdrawals. The store takes new data until three quarters of it is in use,
-// and from then on only small changes, but a withdrawal rewrites every item that it affects.
+// Keeps memory free for withdrawals. footprint.stet says how much each request takes.
+//
+// There are three marks, each a share of the memory limit:
+// - At 75% the store accepts only small changes, and a withdrawal from many items isn't one.
+// - At 70% the library says that data should stop growing. A withdrawal has to fit below this mark.
+// - At 50% this service refuses new data, or sooner if a withdrawal would then no longer fit.
 import error
 import runtime
 import system
@@ -7,7 +11,11 @@ import server/config
 import server/http { Request, Response, SignedIn }
 import server/saved_state
 import server/slots
+import ./footprint
 import ./state { database, State }
+
+const library_mark_percent = 70  // This is where `config.has_memory_for_growth` measures from.
+const max_data_percent = 50
 
 fn memory_limit() -> Size? { Size.of(try runtime.read(:memory_limit)) }
 
@@ -20,29 +28,19 @@ fn max_overlap() -> Size { (memory_limit() else system.no_limit) / 32 }
 // Whatever the limit, a password takes 19 MiB to hash, and the largest table 32 MiB to receive.
 const least_headroom = 40 << 20
 
-// What a publication takes on a receipt, with the longest title.
-const publication_bytes = 4_000
-
-// What a withdrawal takes in a study that's at every limit.
-const largest_withdrawal = 200 << 20
-
-// At least what a withdrawal from all of any one study takes.
-fn withdrawal_bytes(state: State) -> Int {
-  all_studies = state.ledger.bytes_to_rewrite() + publication_bytes * state.publications.size()
-  min(all_studies, largest_withdrawal)
-}
-
-// The memory that's kept free below the library's own mark, which is at 70% of the limit. The
-// headroom is for the other requests that are under way, and for the records of withdrawals.
+// The memory that's kept free below the library's mark. The headroom is for the other requests that
+// are under way, and for the records of withdrawals.
 fn kept_free(limit: Size) -> Int {
+  state = database.state()
   headroom = max(limit / 10, min(least_headroom, limit / 3))
-  withdrawal_bytes(database.state()) + headroom
+  footprint.of_withdrawal(state.ledger.bytes_to_rewrite(), state.publications.size()) + headroom
 }
 
-// Whether less than half of the memory is in use, and all that's kept free still is.
+// Whether the data is below this service's mark, and all that's kept free still is.
 pub fn is_left() -> Bool {
   limit = memory_limit() else return true
-  config.has_memory_for_growth(max(limit / 5, kept_free(limit)))
+  between_marks = limit * (library_mark_percent - max_data_percent) / 100
+  config.has_memory_for_growth(max(between_marks, kept_free(limit)))
 }
 
 // Whether a request whose turn has come may take this much.
@@ -62,16 +60,13 @@ pub inline fn in_turn(bytes: Size, work: fn() -> Response fails error.Error) -> 
     else fail error.new(503, "too much is waiting to be added", code: "unavailable")
 }
 
-// The largest of these is a dataset with 1,000 sources and as many contributors.
-const small_write_bytes = 256 << 10
-
 // A write that adds a few rows.
 pub inline fn write(
   request: Request,
   caller: SignedIn<Text>,
   change: saved_state.Edit<State, Response>,
 ) -> Response {
-  in_turn(small_write_bytes, () => write_in_turn(request, caller, change))
+  in_turn(footprint.of_small_write, () => write_in_turn(request, caller, change))
 }
 
 // A write that adds data, for a request whose turn has come.

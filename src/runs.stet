@@ -8,11 +8,11 @@ import server/saved_state { Tx }
 import server/verbs { Verbs }
 import ./access
 import ./catalog { max_dataset_sources }
+import ./footprint
 import ./history { History, withdrew_any }
 import ./items { Item, Participant }
 import ./ledger { Entry, Key, Ledger, no_rebuild }
 import ./permitted { Use, Uses }
-import ./portions
 import ./rebuilds
 import ./room
 import ./saving
@@ -47,17 +47,10 @@ fn run(caller: SignedIn<Text>, request: Request, study: Str, id: Str, new: NewRu
   })
 }
 
-// The memory that a run takes, as its table is joined and saved and its copies are replaced. It
-// counts every copy, since a withdrawal may end them first.
+// This counts every copy, since a withdrawal may end them before the run is saved.
 fn bytes_needed(state: State, study: Str, id: Str) -> Size {
-  var total = 6 * state.shelf.kept_bytes(study, id) + portions.max_overhead
-  for row in state.ledger.sources.all().under(study) {
-    if row.value() != [id] { continue }
-    item = state.ledger.item(study, row.key().1)
-    if item.kind == :shared_copy { total += 2 * item.bytes_to_rewrite() }  // with its replacement
-  }
-
-  total
+  copies_bytes = state.ledger.bytes_to_rewrite_copies(study, id)
+  footprint.of_run(state.shelf.kept_bytes(study, id), copies_bytes)
 }
 
 fn carry_out(edit state: State, edit tx: Tx, study: Str, id: Str, asked: Uses?) -> RunView {

@@ -1,4 +1,4 @@
-import ./items { Account, Item, max_participants }
+import ./items { Account }
 import ./ledger { max_items }
 import ./permitted { all_uses }
 import ./publications { max_publications }
@@ -14,6 +14,6 @@ test "no study's withdrawal is reckoned to take more than the largest" {
     held_for: all_uses,
   }
 
-  expect max_items * largest.bytes_to_rewrite() + max_publications * publication_bytes
+  expect max_items * of_rewrite(largest) + max_publications * bytes_per_publication
     <= largest_withdrawal
 }
