@@ -8,7 +8,7 @@ import ./items { Account, Item, Participant }
 import ./ledger { Withdrawal }
 import ./names { Names }
 import ./permitted { Uses }
-import ./state { Person, State }
+import ./state { database, Person, State }
 import ./study_key { StudyKey }
 
 // Refuses a caller who may not begin a study.
@@ -32,6 +32,13 @@ pub fn researcher(state: State, caller: SignedIn<Text>, study: Str) -> Researche
   found = error.found(state.studies.get(study))
   if found.researcher.id != caller.id { fail error.not_found() }
   Researcher { study, account: found.researcher }
+}
+
+// Begins a write whose 404 for a stranger has to come first: before it waits for its turn, does any
+// costly work or gets a full server's 507. The answer still holds in the write, since a study stays
+// with its researcher.
+pub fn researcher_before_turn(caller: SignedIn<Text>, study: Str) -> Researcher {
+  researcher(database.state(), caller, study)
 }
 
 pub fn read_person(researcher: Researcher, stored: Private<Person>) -> Person? {

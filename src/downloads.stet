@@ -2,7 +2,7 @@
 import error
 import server/http { Request, Response, SignedIn }
 import server/verbs { Verbs }
-import ./access { Collaborator }
+import ./access { Collaborator, Researcher }
 import ./codes
 import ./footprint
 import ./grouping { Grouping }
@@ -39,36 +39,31 @@ fn upload(
   id: Str,
   body: http.Body,
 ) -> Response {
-  _ = access.researcher(database.state(), caller, study)  // A stranger's table isn't parsed.
-
+  researcher = access.researcher_before_turn(caller, study)
   is_separable = database.state().ledger.items.get((study, id))?.is_separable == true
   needed = footprint.of_upload(body.bytes.size, is_separable)
   room.in_turn(needed, () => {
     if not room.can_hold(needed) { fail room.none_left() }
-    save_table(caller, request, study, id, body.bytes)
+    save_table(caller, request, researcher, id, body.bytes)
   })
 }
 
 fn save_table(
   caller: SignedIn<Text>,
   request: Request,
-  study: Str,
+  researcher: Researcher,
   id: Str,
   csv: [u8],
 ) -> Response {
   text = csv.utf8() else fail error.new(422, "The table has to be UTF-8.", code: "bad_table")
   sheet = request.compute(() => Frozen.of(sheets.parse(text)))
   split = database.read(request, state => {
-    dataset = state.ledger.items.get((study, id)) else return []
+    dataset = state.ledger.items.get((researcher.study, id)) else return []
     if dataset.is_separable { portions.split(sheet, dataset.contributors) } else { [] }
   })
 
-  has_name = database.read(request, state => {
-    access.researcher(state, caller, study).finds_name(state, sheet.columns[1..])
-  })
-
+  has_name = database.read(request, state => researcher.finds_name(state, sheet.columns[1..]))
   room.write_in_turn(request, caller, (state, _) => {
-    researcher = access.researcher(state, caller, study)
     if has_name { fail access.names_someone() }
     state.shelf.add(state.ledger, researcher.study, id, sheet, split)
     http.empty(204)

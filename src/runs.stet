@@ -28,8 +28,8 @@ data NewRun is Json { uses: List<Use>? = none }
 data RunView is Json { id: Text, uses: List<Use>, left_out: List<Participant>, copies: List<Text> }
 
 fn run(caller: SignedIn<Text>, request: Request, study: Str, id: Str, new: NewRun) -> Response {
+  researcher = access.researcher_before_turn(caller, study)
   asked = new.uses.map(listed => Uses.of(listed))
-  _ = access.researcher(database.state(), caller, study)  // A stranger doesn't take a turn.
 
   // A run goes alone, since what it needs could grow with any other request.
   room.in_turn(system.no_limit, () => {
@@ -41,7 +41,6 @@ fn run(caller: SignedIn<Text>, request: Request, study: Str, id: Str, new: NewRu
     }
 
     room.write_in_turn(request, caller, (state, tx) => {
-      researcher = access.researcher(state, caller, study)
       Created(carry_out(edit state, edit tx, researcher.study, id, asked)).respond()
     })
   })

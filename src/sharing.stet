@@ -27,12 +27,9 @@ pub fn add_routes(edit router: http.Router<Text>) {
 data NewCopy is Json { title: Title, dataset: Text, collaborator: Title, uses: List<Use> }
 
 fn share(caller: SignedIn<Text>, request: Request, study: Str, new: NewCopy) -> Response {
-  has_name = database.read(request, state => {
-    access.researcher(state, caller, study).finds_name(state, [new.title])
-  })
-
+  researcher = access.researcher_before_turn(caller, study)
+  has_name = database.read(request, state => researcher.finds_name(state, [new.title]))
   room.write(request, caller, (state, tx) => {
-    researcher = access.researcher(state, caller, study)
     if has_name { fail access.names_someone() }
     member = accounts.named(tx, new.collaborator)
     holder = Account { id: member.id, name: member.name }
@@ -70,9 +67,8 @@ fn recall(caller: SignedIn<Text>, request: Request, study: Str, id: Str) -> Resp
 }
 
 fn undo_recall(caller: SignedIn<Text>, request: Request, study: Str, id: Str) -> Response {
-  _ = access.researcher(database.state(), caller, study)  // This comes before a full server's 507.
+  researcher = access.researcher_before_turn(caller, study)
   room.write(request, caller, (state, _) => {
-    researcher = access.researcher(state, caller, study)
     state.ledger.undo_recall(researcher.study, id)
     http.empty(204)
   })
