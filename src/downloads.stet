@@ -1,73 +1,23 @@
-// Uploading a dataset's table, and downloading it for a use or as a copy.
+// Downloading a table: a dataset's by its researcher, or a copy's by its holder.
 import error
-import server/http { Request, Response, SignedIn }
+import server/http { Request, SignedIn }
 import server/verbs { Verbs }
-import ./access { Collaborator, Researcher }
+import ./access { Collaborator }
 import ./codes
-import ./footprint
 import ./grouping { Grouping }
 import ./items { Participant }
 import ./names { Names }
 import ./permitted { Use }
-import ./portions
-import ./room
-import ./saving
 import ./sheets { Sheet }
 import ./shelf { Shelf }
 import ./state { database, State }
-
-const max_table_bytes = 16 << 20
 
 // A copy's download holds this much of its table at once, and reads all of it for each such part.
 const part_bytes = 1 << 20
 
 pub fn add_routes(edit router: http.Router<Text>) {
-  saving.routes(edit router, group => {
-    group.with(http.Options { max_body: max_table_bytes }, large => {
-      large.write("PUT /studies/:study/datasets/:id/table", upload)
-    })
-  })
-
   router.stream("GET /studies/:study/datasets/:id/table", download_dataset)
   router.stream("GET /copies/:id/table", download_copy)
-}
-
-fn upload(
-  caller: SignedIn<Text>,
-  request: Request,
-  study: Str,
-  id: Str,
-  body: http.Body,
-) -> Response {
-  researcher = access.researcher_before_turn(caller, study)
-  is_separable = database.state().ledger.items.get((study, id))?.is_separable == true
-  needed = footprint.of_upload(body.bytes.size, is_separable)
-  room.in_turn(needed, () => {
-    if not room.can_hold(needed) { fail room.none_left() }
-    save_table(caller, request, researcher, id, body.bytes)
-  })
-}
-
-fn save_table(
-  caller: SignedIn<Text>,
-  request: Request,
-  researcher: Researcher,
-  id: Str,
-  csv: [u8],
-) -> Response {
-  text = csv.utf8() else fail error.new(422, "The table has to be UTF-8.", code: "bad_table")
-  sheet = request.compute(() => Frozen.of(sheets.parse(text)))
-  split = database.read(request, state => {
-    dataset = state.ledger.items.get((researcher.study, id)) else return []
-    if dataset.is_separable { portions.split(sheet, dataset.contributors) } else { [] }
-  })
-
-  has_name = database.read(request, state => researcher.finds_name(state, sheet.columns[1..]))
-  room.write_in_turn(request, caller, (state, _) => {
-    if has_name { fail access.names_someone() }
-    state.shelf.add(state.ledger, researcher.study, id, sheet, split)
-    http.empty(204)
-  })
 }
 
 data Purpose is http.Query { use: Use }

@@ -30,6 +30,7 @@ import ./sharing
 import ./state { database }
 import ./studies
 import ./study_key
+import ./uploads
 import ./withdrawals
 
 // A participant's name can only be read for the researcher who runs their study, or to look for
@@ -81,6 +82,7 @@ fn add_routes(edit router: http.Router<Text>) {
   withdrawals.add_routes(edit router)
   sharing.add_routes(edit router)
   copies.add_routes(edit router)
+  uploads.add_routes(edit router)
   downloads.add_routes(edit router)
   rebuilds.add_routes(edit router)
   runs.add_routes(edit router)
