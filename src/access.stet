@@ -8,6 +8,7 @@ import ./items { Account, Item, Participant }
 import ./ledger { Withdrawal }
 import ./names { Names }
 import ./permitted { Uses }
+import ./sheets { Sheet }
 import ./state { database, Person, State }
 import ./study_key { StudyKey }
 
@@ -93,4 +94,9 @@ pub fn collaborator(state: State, caller: SignedIn<Text>, id: Str) -> Collaborat
 // The researcher may share a copy, but its holder may never pass it on.
 pub fn Collaborator.allowed_uses(self, state: State) -> Uses {
   Uses { ..state.ledger.allowed_uses(@study, @item), share: false }
+}
+
+// The copy's table, for as long as it may be shared. Its rows and columns aren't yet fit to show.
+pub fn Collaborator.sheet(self, state: State) -> Frozen<Sheet> {
+  state.shelf.download(state.ledger, @study, @id, :share)
 }

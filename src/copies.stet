@@ -113,6 +113,27 @@ pub fn details(state: State, caller: SignedIn<Text>, id: Str) -> CopyView {
   shown
 }
 
+// The header of the copy's table.
+pub fn shown_columns(state: State, collaborator: Collaborator) -> List<Text> {
+  claim if succeeds {
+    every at in 1..result.size {
+      result[at] == stand_in(at)
+        or not access.names_in(state, collaborator.study).appear_in(result[at])
+    }
+  }
+
+  screened(collaborator.sheet(state).columns, access.names_in(state, collaborator.study))
+}
+
+// The first column's name is the service's own word, and not the researcher's.
+fn screened(columns: [Text], names: Names) -> List<Text> {
+  List.filled_by(columns.size, at => {
+    if at == 0 { copy columns[at] } else { names.screen(columns[at], stand_in(at)) }
+  })
+}
+
+pub fn stand_in(column: Size) -> Text { "withheld_{column + 1}" }
+
 fn confirm_deletion(caller: SignedIn<Text>, request: Request, id: Str) -> Response {
   database.write(request, caller, (state, tx) => {
     collaborator = access.collaborator(state, caller, id)

@@ -4,21 +4,20 @@ import server/http { Request, SignedIn }
 import server/verbs { Verbs }
 import ./access { Collaborator }
 import ./codes
+import ./copies
 import ./grouping { Grouping }
 import ./items { Participant }
-import ./names { Names }
 import ./permitted { Use }
 import ./sheets { Sheet }
 import ./shelf { Shelf }
 import ./state { database, State }
 
-// A copy's download holds this much of its table at once, and reads all of it for each such part.
-const part_bytes = 1 << 20
-
 pub fn add_routes(edit router: http.Router<Text>) {
   router.stream("GET /studies/:study/datasets/:id/table", download_dataset)
   router.stream("GET /copies/:id/table", download_copy)
 }
+
+// ## A dataset's table
 
 data Purpose is http.Query { use: Use }
 
@@ -44,74 +43,6 @@ fn download_dataset(
   send_as_uploaded(edit out, researcher.study, id, purpose.use, columns)
 }
 
-fn download_copy(caller: SignedIn<Text>, edit out: http.Stream, request: Request, id: Str) {
-  claim before Shelf.download(_, _, from, item, use) {
-    item == id and use == :share and any access.collaborator(_, by, held) returned granted {
-      by.id == caller.id and held == id and granted.study == from
-    }
-  }
-
-  // A collaborator is sent nothing but a header and recoded rows.
-  claim before http.BodyWriter.add(_, bytes) {
-    (last sheets.header returned line and bytes == line.bytes)
-      or (last sheets.recode returned rows and bytes == rows.bytes)
-  }
-
-  claim before sheets.header(shown) {
-    any shown_columns returned columns { shown == columns }
-  }
-
-  claim before sheets.recode(rows, _) { last sheets.next_batch returned batch and rows == batch }
-  claim before sheets.recode(_, table_of_codes) {
-    last codes.by_number(_, collaborator_id, _) returned made
-      and collaborator_id == caller.id
-      and identical(made, table_of_codes)
-  }
-
-  // The rows are grouped in the order of the caller's own codes.
-  claim before Grouping.new(_, order) {
-    last codes.in_order(_, collaborator_id, _) returned sorted
-      and collaborator_id == caller.id
-      and order == sorted
-  }
-
-  collaborator = access.collaborator(database.state(), caller, id)
-  columns = database.read(request, state => {
-    shown = shown_columns(state, collaborator)  // A suspended copy gets this one's refusal.
-    if not state.ledger.are_earlier_copies_deleted(collaborator.study, collaborator.item) {
-      fail error.conflict("First delete the copies that this one replaces.", code: "delete_first")
-    }
-
-    shown
-  })
-
-  key = database.state().study(collaborator.study).code_key
-  own_codes = codes.by_number(key, caller.id, collaborator.item.contributors)
-  order = codes.in_order(key, caller.id, collaborator.item.contributors)
-  send_grouped(edit out, request, collaborator, columns, order, own_codes)
-}
-
-pub fn shown_columns(state: State, collaborator: Collaborator) -> List<Text> {
-  claim if succeeds {
-    every at in 1..result.size {
-      result[at] == stand_in(at)
-        or not access.names_in(state, collaborator.study).appear_in(result[at])
-    }
-  }
-
-  sheet = state.shelf.download(state.ledger, collaborator.study, collaborator.id, :share)
-  screened(sheet.columns, access.names_in(state, collaborator.study))
-}
-
-// The first column's name is the service's own word, and not the researcher's.
-fn screened(columns: [Text], names: Names) -> List<Text> {
-  List.filled_by(columns.size, at => {
-    if at == 0 { copy columns[at] } else { names.screen(columns[at], stand_in(at)) }
-  })
-}
-
-pub fn stand_in(column: Size) -> Text { "withheld_{column + 1}" }
-
 // Each batch is asked for afresh, so a withdrawal also breaks off a download that's under way.
 fn send_as_uploaded(edit out: http.Stream, study: Str, id: Str, use: Use, columns: [Text]) {
   claim before sheets.next_batch(rows, _) {
@@ -132,6 +63,67 @@ fn send_as_uploaded(edit out: http.Stream, study: Str, id: Str, use: Use, column
   })
 }
 
+fn current_sheet(study: Str, id: Str, use: Use) -> Frozen<Sheet> {
+  state = database.state()
+  state.shelf.download(state.ledger, study, id, use)
+}
+
+// ## A copy's table
+
+// A copy's download holds this much of its table at once, and reads all of it for each such part.
+const part_bytes = 1 << 20
+
+fn download_copy(caller: SignedIn<Text>, edit out: http.Stream, request: Request, id: Str) {
+  claim before Shelf.download(_, _, from, item, use) {
+    item == id and use == :share and any access.collaborator(_, by, held) returned granted {
+      by.id == caller.id and held == id and granted.study == from
+    }
+  }
+
+  // A collaborator is sent nothing but a header and recoded rows.
+  claim before http.BodyWriter.add(_, bytes) {
+    (last sheets.header returned line and bytes == line.bytes)
+      or (last sheets.recode returned rows and bytes == rows.bytes)
+  }
+
+  claim before sheets.header(shown) {
+    any copies.shown_columns returned columns { shown == columns }
+  }
+
+  claim before sheets.recode(rows, _) { last sheets.next_batch returned batch and rows == batch }
+  claim before sheets.recode(_, table_of_codes) {
+    last codes.by_number(_, collaborator_id, _) returned made
+      and collaborator_id == caller.id
+      and identical(made, table_of_codes)
+  }
+
+  // The rows are grouped in the order of the caller's own codes.
+  claim before Grouping.new(_, order) {
+    last codes.in_order(_, collaborator_id, _) returned sorted
+      and collaborator_id == caller.id
+      and order == sorted
+  }
+
+  collaborator = access.collaborator(database.state(), caller, id)
+  columns = database.read(request, state => {
+    check_downloadable(state, collaborator)
+    copies.shown_columns(state, collaborator)
+  })
+
+  key = database.state().study(collaborator.study).code_key
+  own_codes = codes.by_number(key, caller.id, collaborator.item.contributors)
+  order = codes.in_order(key, caller.id, collaborator.item.contributors)
+  send_grouped(edit out, request, collaborator, columns, order, own_codes)
+}
+
+// Fails with the first that applies of `not_permitted`, `no_table` and `delete_first`.
+fn check_downloadable(state: State, collaborator: Collaborator) {
+  _ = collaborator.sheet(state)
+  if not state.ledger.are_earlier_copies_deleted(collaborator.study, collaborator.item) {
+    fail error.conflict("First delete the copies that this one replaces.", code: "delete_first")
+  }
+}
+
 fn send_grouped(
   edit out: http.Stream,
   request: Request,
@@ -145,7 +137,7 @@ fn send_grouped(
   }
 
   (grouping, size) = database.read(request, state => {
-    sheet = state.shelf.download(state.ledger, collaborator.study, collaborator.id, :share)
+    sheet = collaborator.sheet(state)
     (Grouping(sheet.rows, order), sheet.rows.size)
   })
 
@@ -164,8 +156,7 @@ fn gather_part(state: State, collaborator: Collaborator, grouping: Grouping, fro
       and result == grouping.part(released.rows, from, part_bytes)
   }
 
-  sheet = state.shelf.download(state.ledger, collaborator.study, collaborator.id, :share)
-  grouping.part(sheet.rows, from, part_bytes)
+  grouping.part(collaborator.sheet(state).rows, from, part_bytes)
 }
 
 // These rows were gathered a while ago, so the table is asked for again before each batch of them.
@@ -180,14 +171,9 @@ fn send_part(
 
   var sent = 0
   while sent < part.size {
-    _ = current_sheet(collaborator.study, collaborator.id, :share)
+    _ = collaborator.sheet(database.state())
     batch = sheets.next_batch(part, sent)
     to.add(sheets.recode(batch, own_codes))
     sent += batch.size
   }
-}
-
-fn current_sheet(study: Str, id: Str, use: Use) -> Frozen<Sheet> {
-  state = database.state()
-  state.shelf.download(state.ledger, study, id, use)
 }

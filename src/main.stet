@@ -43,7 +43,7 @@ claim never uses access.names_in except [
   access.Researcher.finds_name,
   copies.held_by,
   copies.details,
-  downloads.shown_columns,
+  copies.shown_columns,
 ]
 
 // Gathering names and looking for them takes as long as a stranger cares to make it. In a write,

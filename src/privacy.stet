@@ -5,7 +5,6 @@ import server/http { SignedIn }
 import server/private_rows { Private }
 import ./access { Collaborator }
 import ./copies { CopyView }
-import ./downloads
 import ./state { Person, State }
 
 // A refusal could give a name away too, so those are compared as well.
@@ -46,13 +45,13 @@ pub fn a_name_only_withholds_a_column(
 ) -> ProofOnly<Bool> fails nothing {
   claim result
 
-  before = outcome(() => downloads.shown_columns(state, collaborator))
+  before = outcome(() => copies.shown_columns(state, collaborator))
   state.people.put(key, other)
-  after = outcome(() => downloads.shown_columns(state, collaborator))
+  after = outcome(() => copies.shown_columns(state, collaborator))
   proof_only(
     if before is :replied(was) and after is :replied(now) {
       was.size == now.size and every at in 0..was.size {
-        was[at] == now[at] or was[at] == downloads.stand_in(at) or now[at] == downloads.stand_in(at)
+        was[at] == now[at] or was[at] == copies.stand_in(at) or now[at] == copies.stand_in(at)
       }
     } else {
       identical(before, after)
