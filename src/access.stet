@@ -63,10 +63,6 @@ pub fn Researcher.finds_name(self, state: State, texts: [Text]) -> Bool {
   texts.any(text => known.appear_in(text))
 }
 
-pub fn names_someone() -> error.Error {
-  error.new(422, "That has a word from a participant's name. Reword it.", code: "names_someone")
-}
-
 // A caller who takes part in this study.
 pub check Volunteer { pub readonly study: Text, pub readonly participant: Participant }
 

@@ -7,6 +7,7 @@ import server/store
 import ./footprint
 import ./items { Account, Item, Kind, max_participants, Participant }
 import ./permitted { all_uses, no_uses, Use, Uses }
+import ./refusals { no_rebuild, not_permitted }
 
 pub const max_items = 10_000
 const max_sources = 500_000
@@ -397,22 +398,8 @@ pub fn Ledger.confirm(edit self, study: Str, id: Str, by: Str, keeps: Uses, now:
   @items.put((study, id), item)
 }
 
-pub fn no_rebuild() -> error.Error {
-  error.conflict("There's no such dataset to rebuild for these uses.", code: "no_rebuild")
-}
-
 fn no_such_source() -> error.Error {
   error.new(422, "The study has no such source.", code: "no_such_source")
-}
-
-pub fn not_permitted() -> error.Error {
-  error.conflict("Not everyone whose data this is permits that use.", code: "not_permitted")
-}
-
-// For a download or a publication. A copy may lack a use that everyone permits, as after a recall.
-pub fn not_usable(kind: Kind) -> error.Error {
-  if kind != :shared_copy { return not_permitted() }
-  error.conflict("This copy isn't available for that use.", code: "not_permitted")
 }
 
 // ## Withdrawals

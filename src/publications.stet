@@ -7,9 +7,9 @@ import server/saved_state { Tx }
 import server/verbs { Verbs }
 import ./access
 import ./items { Item }
-import ./ledger { not_usable }
 import ./paging { Listing, Wanted }
 import ./permitted { Use }
+import ./refusals { not_usable }
 import ./room
 import ./saving
 import ./state { database, max_collaborator_publications, Publication, State, Title }

@@ -11,12 +11,12 @@ import ./catalog { max_dataset_sources }
 import ./footprint
 import ./history { History, withdrew_any }
 import ./items { Item, Participant }
-import ./ledger { Entry, Key, Ledger, no_rebuild }
+import ./ledger { Entry, Key, Ledger }
 import ./permitted { Use, Uses }
 import ./rebuilds
+import ./refusals { no_rebuild, no_table }
 import ./room
 import ./saving
-import ./shelf
 import ./state { database, State }
 
 pub fn add_routes(edit router: http.Router<Text>) {
@@ -150,7 +150,7 @@ fn decide(state: State, study: Str, id: Str, asked: Uses?) -> Selection {
     fail error.conflict("Everyone has withdrawn one of those uses.", code: "nobody_left")
   }
 
-  if not state.shelf.has_portions(study, id) { fail shelf.no_table() }
+  if not state.shelf.has_portions(study, id) { fail no_table() }
   selection
 }
 

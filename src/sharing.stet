@@ -9,6 +9,7 @@ import ./codes
 import ./items { Account }
 import ./ledger { Entry }
 import ./permitted { Use, Uses }
+import ./refusals { names_someone }
 import ./room
 import ./saving
 import ./state { database, Title }
@@ -30,7 +31,7 @@ fn share(caller: SignedIn<Text>, request: Request, study: Str, new: NewCopy) -> 
   researcher = access.researcher_before_turn(caller, study)
   has_name = database.read(request, state => researcher.finds_name(state, [new.title]))
   room.write(request, caller, (state, tx) => {
-    if has_name { fail access.names_someone() }
+    if has_name { fail names_someone() }
     member = accounts.named(tx, new.collaborator)
     holder = Account { id: member.id, name: member.name }
     entry = Entry { study: researcher.study, id: tx.new_id(), title: new.title, holder, at: tx.now }

@@ -5,9 +5,10 @@ part shelf_facts
 import error
 import server/store
 import ./history { has_withdrawn, History }
-import ./ledger { Ledger, not_permitted, not_usable }
+import ./ledger { Ledger }
 import ./permitted { Use, Uses }
 import ./portions { Portion }
+import ./refusals { no_table, not_permitted, not_usable }
 import ./sheets { Sheet }
 
 const max_study_bytes = 256 << 20
@@ -158,10 +159,6 @@ pub fn Shelf.download(self, ledger: Ledger, study: Str, id: Str, use: Use) -> Fr
   if not ledger.allowed_uses(study, item).has(use) { fail not_usable(item.kind) }
   dataset = if item.kind == :shared_copy { ledger.sources_of(study, id)[0] } else { copy id }
   @sheets.get((study, dataset)) else fail no_table()
-}
-
-pub fn no_table() -> error.Error {
-  error.new(404, "The dataset has no table.", code: "no_table")
 }
 
 spec fn dataset_behind(ledger: Ledger, study: Str, id: Text) -> Text {

@@ -5,6 +5,7 @@ import server/verbs { Verbs }
 import ./access { Researcher }
 import ./footprint
 import ./portions
+import ./refusals { names_someone }
 import ./room
 import ./saving
 import ./sheets
@@ -52,7 +53,7 @@ fn save_table(
 
   has_name = database.read(request, state => researcher.finds_name(state, sheet.columns[1..]))
   room.write_in_turn(request, caller, (state, _) => {
-    if has_name { fail access.names_someone() }
+    if has_name { fail names_someone() }
     state.shelf.add(state.ledger, researcher.study, id, sheet, split)
     http.empty(204)
   })
