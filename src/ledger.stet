@@ -18,15 +18,6 @@ pub type Key = (Text, Text)
 
 pub type Items = store.Table<Key, Item, store.InMemory, ItemIndexes>
 
-// This has one key, under which it keeps a total for all the studies.
-pub data ItemIndexes { bytes_to_rewrite: store.Index<Int> }
-
-pub ItemIndexes is store.Indexes<Key, Item> {
-  fn add_keys(edit self, _key: Key, item: Item) {
-    @bytes_to_rewrite.add_amount(0, footprint.of_rewrite(item))
-  }
-}
-
 pub type Ledger {
   pub readonly consents: store.Table<(Text, Int), Uses> = store.Table(),
   pub readonly items: Items = store.Table(),
@@ -80,7 +71,7 @@ fn Ledger.common_uses(self, study: Str, participants: [Participant]) -> Uses {
   common
 }
 
-// ## Items
+// ## Looking up an item
 
 pub fn Ledger.item(self, study: Str, id: Str) -> Item { error.found(@items.get((study, id))) }
 
@@ -94,21 +85,6 @@ pub fn Ledger.sources_of(self, study: Str, id: Str) -> List<Text> {
   @sources.get((study, id)) else []
 }
 
-// The memory that it would take to rewrite every study's items.
-pub fn Ledger.bytes_to_rewrite(self) -> Size { @items.sum_by(it => it.bytes_to_rewrite, 0) }
-
-// The same for this dataset's copies.
-pub fn Ledger.bytes_to_rewrite_copies(self, study: Str, dataset_id: Str) -> Size {
-  var total = 0
-  for row in @sources.all().under(study) {
-    if row.value() != [dataset_id] { continue }
-    item = @item(study, row.key().1)
-    if item.kind == :shared_copy { total += footprint.of_rewrite(item) }
-  }
-
-  total
-}
-
 // What the item may be used for now.
 pub fn Ledger.allowed_uses(self, study: Str, item: Item) -> Uses {
   claim every use: Use {
@@ -120,8 +96,55 @@ pub fn Ledger.allowed_uses(self, study: Str, item: Item) -> Uses {
   item.uses.intersection(@common_uses(study, item.contributors))
 }
 
+// ## Registering an item
+
 // What's known of an item before it's registered.
 pub data Entry { study: Text, id: Text, title: Text, holder: Account, at: Moment }
+
+fn Ledger.register(
+  edit self,
+  entry: Entry,
+  kind: Kind,
+  contributors: [Participant],
+  initial: Uses,
+  sources: [Text],
+  is_separable: Bool = false,
+  replaces: Text? = none,
+) {
+  if @items.count_under(entry.study) >= max_items {
+    fail error.conflict("A study can have {max_items} items.", code: "over_quota")
+  }
+
+  item = Item {
+    kind,
+    title: entry.title,
+    holder: entry.holder,
+    registered_at: entry.at,
+    contributors,
+    uses: initial,
+    held_for: initial,
+    is_separable,
+    replaces,
+  }
+
+  @items.insert((entry.study, entry.id), item)
+  @sources.insert((entry.study, entry.id), sources)
+}
+
+pub fn Ledger.check_source_quota(self, study: Str, added: Size) {
+  if @sources.all().under(study).map(row => row.value().size).sum() + added > max_sources {
+    fail error.conflict(
+      "A study's items can have {max_sources} sources in all.",
+      code: "over_quota",
+    )
+  }
+}
+
+fn no_such_source() -> error.Error {
+  error.new(422, "The study has no such source.", code: "no_such_source")
+}
+
+// ## Recordings and datasets
 
 pub fn Ledger.add_recording(edit self, entry: Entry, participant: Participant) {
   claim if (old self).is_sound() { @is_sound() }
@@ -165,39 +188,58 @@ pub fn Ledger.add_dataset(
   @register(entry, :dataset, contributors, chosen, sources, is_separable)
 }
 
-pub fn Ledger.check_source_quota(self, study: Str, added: Size) {
-  if @sources.all().under(study).map(row => row.value().size).sum() + added > max_sources {
-    fail error.conflict(
-      "A study's items can have {max_sources} sources in all.",
-      code: "over_quota",
-    )
+// Everyone whose data is in any of these sources. It fails unless a dataset may be made from them.
+fn Ledger.contributors_to(self, study: Str, sources: [Text]) -> List<Participant> {
+  claim if succeeds {
+    every id in sources { @is_traced(study, id, result) }
   }
+
+  claim if succeeds {
+    every id in sources { @items.row((study, id))?.kind != :shared_copy }
+  }
+
+  var everyone = Set<Participant>()
+  for done, id in sources {
+    invariant every earlier in sources[..done] {
+      @items.row((study, earlier)) is some(item)
+        and every participant in item.contributors { everyone.has(participant) }
+    }
+
+    source = @items.get((study, id)) else fail no_such_source()
+    if source.kind == :shared_copy { fail no_such_source() }
+    if source.uses.is_empty() {
+      fail error.conflict("A source has been withdrawn.", code: "source_withdrawn")
+    }
+
+    everyone.extend(source.contributors)
+  }
+
+  everyone.keys().sorted()
+}
+
+// The uses that all of these sources have. Consent alone isn't enough for a new dataset, since a
+// use that a source has lost would come back in it once the volunteer permitted that again.
+fn Ledger.inherited_uses(self, study: Str, sources: [Text]) -> Uses {
+  claim if succeeds {
+    every id in sources {
+      @items.row((study, id)) is some(source) and result.is_within(source.uses)
+    }
+  }
+
+  var inherited = all_uses
+  for id in sources {
+    source = @items.get((study, id)) else fail no_such_source()
+    inherited = inherited.intersection(source.uses)
+  }
+
+  inherited
 }
 
 fn Ledger.can_be_separated(self, study: Str, id: Str) -> Bool {
   @items.get((study, id)) is some(source) and (source.kind == :recording or source.is_separable)
 }
 
-// Closes the old dataset's rebuild, for the uses that the new one has.
-pub fn Ledger.note_replacement(edit self, study: Str, old_id: Str, new_id: Str) {
-  claim if (old self).is_sound() { @is_sound() }
-
-  var replaced = @items.get((study, old_id)) else fail no_rebuild()
-  restored = replaced.to_rebuild.intersection(@item(study, new_id).uses)
-  if replaced.kind != :dataset or restored.is_empty() { fail no_rebuild() }
-  replaced.to_rebuild = replaced.to_rebuild.without(restored)
-  replaced.replacements.push(new_id)
-  @items.put((study, old_id), replaced)
-}
-
-pub fn Ledger.waive_rebuild(edit self, study: Str, id: Str) {
-  claim if (old self).is_sound() { @is_sound() }
-
-  var dataset = @item(study, id)
-  if dataset.to_rebuild.is_empty() { fail error.not_found() }
-  dataset.to_rebuild = no_uses
-  @items.put((study, id), dataset)
-}
+// ## Copies
 
 // Every copy is for sharing, as well as for the uses that its holder is `granted`.
 pub fn Ledger.add_copy(edit self, entry: Entry, dataset_id: Str, granted: Uses) {
@@ -214,47 +256,7 @@ pub fn Ledger.add_copy(edit self, entry: Entry, dataset_id: Str, granted: Uses) 
   @register(entry, :shared_copy, dataset.contributors, needed, [dataset_id])
 }
 
-// This dataset's copies that are to be given again, oldest first.
-pub fn Ledger.replaceable_copies(self, study: Str, dataset_id: Str, allowed: Uses) -> List<Text> {
-  @items.keys_in(:under(study)).map(key => copy key.1).filter(id => {
-    @items.get((study, id))?.is_replaceable(allowed) == true
-      and @sources_of(study, id) == [dataset_id]
-  })
-}
-
-// Gives the old copy's holder a copy of this dataset, with the same title and uses.
-pub fn Ledger.replace_copy(
-  edit self,
-  study: Str,
-  old_id: Str,
-  new_id: Str,
-  dataset_id: Str,
-  at: Moment,
-) {
-  claim if (old self).is_sound() { @is_sound() }
-  claim @only_adds_copies_to(old self)
-
-  var replaced = @item(study, old_id)
-  dataset = @item_of_kind(study, dataset_id, :dataset)
-  if not replaced.is_replaceable(dataset.uses) { fail not_permitted() }
-  entry = Entry { study, id: new_id, title: replaced.title, holder: replaced.holder, at }
-  given = replaced.registered_uses()
-  @register(entry, :shared_copy, dataset.contributors, given, [dataset_id], replaces: old_id)
-  replaced.replacements.push(new_id)
-  @items.put((study, old_id), replaced)
-}
-
-// Whether every copy that this one replaces, directly or not, is confirmed as deleted.
-pub fn Ledger.are_earlier_copies_deleted(self, study: Str, item: Item) -> Bool {
-  var next = copy item.replaces
-  while next is some(id) {
-    earlier = @items.get((study, id)) else panic("an item is never removed")
-    if earlier.status() != :deleted { return false }
-    next = earlier.replaces
-  }
-
-  true
-}
+// ## Recalls
 
 // Orders a copy's deletion, though no consent has changed.
 pub fn Ledger.recall(edit self, study: Str, id: Str, now: Moment) {
@@ -313,93 +315,71 @@ pub fn Ledger.undo_recall(edit self, study: Str, id: Str) {
   @items.put((study, id), Item { ..item, uses: item.held_for, losses: [], is_recalled: false })
 }
 
-// Everyone whose data is in any of these sources. It fails unless a dataset may be made from them.
-fn Ledger.contributors_to(self, study: Str, sources: [Text]) -> List<Participant> {
-  claim if succeeds {
-    every id in sources { @is_traced(study, id, result) }
-  }
+// ## Closing a dataset's rebuild
 
-  claim if succeeds {
-    every id in sources { @items.row((study, id))?.kind != :shared_copy }
-  }
-
-  var everyone = Set<Participant>()
-  for done, id in sources {
-    invariant every earlier in sources[..done] {
-      @items.row((study, earlier)) is some(item)
-        and every participant in item.contributors { everyone.has(participant) }
-    }
-
-    source = @items.get((study, id)) else fail no_such_source()
-    if source.kind == :shared_copy { fail no_such_source() }
-    if source.uses.is_empty() {
-      fail error.conflict("A source has been withdrawn.", code: "source_withdrawn")
-    }
-
-    everyone.extend(source.contributors)
-  }
-
-  everyone.keys().sorted()
-}
-
-// The uses that all of these sources have. Consent alone isn't enough for a new dataset, since a
-// use that a source has lost would come back in it once the volunteer permitted that again.
-fn Ledger.inherited_uses(self, study: Str, sources: [Text]) -> Uses {
-  claim if succeeds {
-    every id in sources {
-      @items.row((study, id)) is some(source) and result.is_within(source.uses)
-    }
-  }
-
-  var inherited = all_uses
-  for id in sources {
-    source = @items.get((study, id)) else fail no_such_source()
-    inherited = inherited.intersection(source.uses)
-  }
-
-  inherited
-}
-
-fn Ledger.register(
-  edit self,
-  entry: Entry,
-  kind: Kind,
-  contributors: [Participant],
-  initial: Uses,
-  sources: [Text],
-  is_separable: Bool = false,
-  replaces: Text? = none,
-) {
-  if @items.count_under(entry.study) >= max_items {
-    fail error.conflict("A study can have {max_items} items.", code: "over_quota")
-  }
-
-  item = Item {
-    kind,
-    title: entry.title,
-    holder: entry.holder,
-    registered_at: entry.at,
-    contributors,
-    uses: initial,
-    held_for: initial,
-    is_separable,
-    replaces,
-  }
-
-  @items.insert((entry.study, entry.id), item)
-  @sources.insert((entry.study, entry.id), sources)
-}
-
-pub fn Ledger.confirm(edit self, study: Str, id: Str, by: Str, keeps: Uses, now: Moment) {
+// Closes the old dataset's rebuild, for the uses that the new one has.
+pub fn Ledger.note_replacement(edit self, study: Str, old_id: Str, new_id: Str) {
   claim if (old self).is_sound() { @is_sound() }
 
-  var item = @item(study, id)
-  item.confirm(by, keeps, now)
-  @items.put((study, id), item)
+  var replaced = @items.get((study, old_id)) else fail no_rebuild()
+  restored = replaced.to_rebuild.intersection(@item(study, new_id).uses)
+  if replaced.kind != :dataset or restored.is_empty() { fail no_rebuild() }
+  replaced.to_rebuild = replaced.to_rebuild.without(restored)
+  replaced.replacements.push(new_id)
+  @items.put((study, old_id), replaced)
 }
 
-fn no_such_source() -> error.Error {
-  error.new(422, "The study has no such source.", code: "no_such_source")
+pub fn Ledger.waive_rebuild(edit self, study: Str, id: Str) {
+  claim if (old self).is_sound() { @is_sound() }
+
+  var dataset = @item(study, id)
+  if dataset.to_rebuild.is_empty() { fail error.not_found() }
+  dataset.to_rebuild = no_uses
+  @items.put((study, id), dataset)
+}
+
+// ## Replacing its copies
+
+// This dataset's copies that are to be given again, oldest first.
+pub fn Ledger.replaceable_copies(self, study: Str, dataset_id: Str, allowed: Uses) -> List<Text> {
+  @items.keys_in(:under(study)).map(key => copy key.1).filter(id => {
+    @items.get((study, id))?.is_replaceable(allowed) == true
+      and @sources_of(study, id) == [dataset_id]
+  })
+}
+
+// Gives the old copy's holder a copy of this dataset, with the same title and uses.
+pub fn Ledger.replace_copy(
+  edit self,
+  study: Str,
+  old_id: Str,
+  new_id: Str,
+  dataset_id: Str,
+  at: Moment,
+) {
+  claim if (old self).is_sound() { @is_sound() }
+  claim @only_adds_copies_to(old self)
+
+  var replaced = @item(study, old_id)
+  dataset = @item_of_kind(study, dataset_id, :dataset)
+  if not replaced.is_replaceable(dataset.uses) { fail not_permitted() }
+  entry = Entry { study, id: new_id, title: replaced.title, holder: replaced.holder, at }
+  given = replaced.registered_uses()
+  @register(entry, :shared_copy, dataset.contributors, given, [dataset_id], replaces: old_id)
+  replaced.replacements.push(new_id)
+  @items.put((study, old_id), replaced)
+}
+
+// Whether every copy that this one replaces, directly or not, is confirmed as deleted.
+pub fn Ledger.are_earlier_copies_deleted(self, study: Str, item: Item) -> Bool {
+  var next = copy item.replaces
+  while next is some(id) {
+    earlier = @items.get((study, id)) else panic("an item is never removed")
+    if earlier.status() != :deleted { return false }
+    next = earlier.replaces
+  }
+
+  true
 }
 
 // ## Withdrawals
@@ -512,6 +492,16 @@ fn narrow_all(edit items: Items, study: Str, ids: [Text], kept: Uses, now: Momen
   }
 }
 
+// ## Accounting for items
+
+pub fn Ledger.confirm(edit self, study: Str, id: Str, by: Str, keeps: Uses, now: Moment) {
+  claim if (old self).is_sound() { @is_sound() }
+
+  var item = @item(study, id)
+  item.confirm(by, keeps, now)
+  @items.put((study, id), item)
+}
+
 pub fn Ledger.is_complete(self, study: Str, withdrawal: Withdrawal) -> Bool {
   claim result == every id in withdrawal.affected {
     @items.row((study, id)) is some(item) and item.kind.is_covered(item.held_for, withdrawal.kept)
@@ -520,4 +510,30 @@ pub fn Ledger.is_complete(self, study: Str, withdrawal: Withdrawal) -> Bool {
   withdrawal.affected.all(id => {
     @items.get((study, id)) is some(item) and item.kind.is_covered(item.held_for, withdrawal.kept)
   })
+}
+
+// ## The memory that rewriting items takes
+
+// This has one key, under which it keeps a total for all the studies.
+pub data ItemIndexes { bytes_to_rewrite: store.Index<Int> }
+
+pub ItemIndexes is store.Indexes<Key, Item> {
+  fn add_keys(edit self, _key: Key, item: Item) {
+    @bytes_to_rewrite.add_amount(0, footprint.of_rewrite(item))
+  }
+}
+
+// The memory that it would take to rewrite every study's items.
+pub fn Ledger.bytes_to_rewrite(self) -> Size { @items.sum_by(it => it.bytes_to_rewrite, 0) }
+
+// The same for this dataset's copies.
+pub fn Ledger.bytes_to_rewrite_copies(self, study: Str, dataset_id: Str) -> Size {
+  var total = 0
+  for row in @sources.all().under(study) {
+    if row.value() != [dataset_id] { continue }
+    item = @item(study, row.key().1)
+    if item.kind == :shared_copy { total += footprint.of_rewrite(item) }
+  }
+
+  total
 }
