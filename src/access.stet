@@ -83,8 +83,7 @@ pub check Collaborator { pub readonly study: Text, pub readonly id: Text, pub re
 
 pub fn collaborator(state: State, caller: SignedIn<Text>, id: Str) -> Collaborator {
   study = error.found(state.copies.get((caller.id, id)))
-  item = state.ledger.items.get((study, id)) else panic("an item is never removed")
-  Collaborator { study, id, item }
+  Collaborator { study, id, item: state.ledger.known_item(study, id) }
 }
 
 // The researcher may share a copy, but its holder may never pass it on.

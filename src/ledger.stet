@@ -81,6 +81,14 @@ pub fn Ledger.item_of_kind(self, study: Str, id: Str, kind: Kind) -> Item {
   item
 }
 
+// For an item's id that was read from another row.
+pub fn Ledger.known_item(self, study: Str, id: Str) -> Item { known(@items.get((study, id))) }
+
+// The same for just its `wanted_for`, which saves copying its contributors.
+pub fn Ledger.wanted_for(self, key: Key) -> Uses { known(@items.read(key, it => it.wanted_for())) }
+
+fn known<T>(take row: T?) -> T { row else panic("an item is never removed") }
+
 pub fn Ledger.sources_of(self, study: Str, id: Str) -> List<Text> {
   @sources.get((study, id)) else []
 }
@@ -374,7 +382,7 @@ pub fn Ledger.replace_copy(
 pub fn Ledger.are_earlier_copies_deleted(self, study: Str, item: Item) -> Bool {
   var next = copy item.replaces
   while next is some(id) {
-    earlier = @items.get((study, id)) else panic("an item is never removed")
+    earlier = @known_item(study, id)
     if earlier.status() != :deleted { return false }
     next = earlier.replaces
   }

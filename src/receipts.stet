@@ -111,7 +111,7 @@ fn sort_out(
       )
     }
 
-    item = ledger.items.get((study, item_id)) else panic("an item is never removed")
+    item = ledger.known_item(study, item_id)
     (kind, holder) = (item.kind, item.holder.name)
     confirmed = item.confirmation_for(withdrawal.kept)
     prove if is_saved {
@@ -166,7 +166,7 @@ fn published_before(
 
     id = key.1
     publication = state.publications.get(key) else panic("the key has just been listed")
-    item = state.ledger.items.get((study, publication.item)) else panic("an item is never removed")
+    item = state.ledger.known_item(study, publication.item)
 
     // Ids keep their order even if the clock is set back. The time is for one registered late.
     is_earlier = id < withdrawal_id or publication.at < withdrawal.at

@@ -217,8 +217,7 @@ pub fn Shelf.discard_unwanted(edit self, ledger: Ledger, study: Str, id: Str) {
 
 fn Shelf.discard_if_unwanted(edit self, ledger: Ledger, key: PortionKey, withdrawn: Uses) {
   dataset = (key.0, key.2)
-  wanted = ledger.items.read(dataset, it => it.wanted_for()) else panic("an item is never removed")
-  if not wanted.is_within(withdrawn) { return }
+  if not ledger.wanted_for(dataset).is_within(withdrawn) { return }
 
   portion = @portions.get(key) else panic("the portion has just been found")
   tally = @tallies.get(dataset) else panic("every portion is tallied")
