@@ -1,6 +1,7 @@
 // An item is anything that holds participants' data. These are the rules for one item.
 import error
 import json { Json }
+import server/store
 import ./permitted { no_uses, Use, Uses }
 
 pub const max_participants = 1_000
@@ -29,9 +30,11 @@ pub data Item {
   to_rebuild: Uses = no_uses,  // what a dataset has lost, and has no replacement for
   replacements: List<Text> = [],
   is_separable: Bool = false,  // Each of a dataset's rows is from its own participant's data alone.
-  is_recalled: Bool = false,   // The researcher has recalled this copy, perhaps after it had ended.
-  replaces: Text? = none,      // the copy that this one was given in place of
+  is_recalled: Bool = false,  // The researcher has recalled this copy, perhaps after it had ended.
+  replaced_copy: Text? = none,  // the copy that a run gave this one in place of
 } where uses.is_within(held_for)
+
+pub Item is store.Row { replaced_copy as "replaces" }
 
 pub data Loss { at: Moment, uses: Uses }
 
@@ -56,7 +59,7 @@ pub fn Item.is_affected(self, participant: Participant, consent: Uses) -> Bool {
   @contributors.has(participant) and not @kind.is_covered(@held_for, consent)
 }
 
-// Takes away the uses that a contributor's new consent doesn't cover. A copy is recalled whole,
+// Takes away the uses that a contributor's new consent doesn't cover. A copy loses all of its uses,
 // since nobody can see what its holder goes on to do with it.
 pub fn Item.narrow(edit self, consent: Uses, now: Moment) {
   claim @kind.is_covered(@uses, consent) and @uses.is_within(old @uses)

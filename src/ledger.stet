@@ -117,7 +117,7 @@ fn Ledger.register(
   initial: Uses,
   sources: [Text],
   is_separable: Bool = false,
-  replaces: Text? = none,
+  replaced_copy: Text? = none,
 ) {
   if @items.count_under(entry.study) >= max_items {
     fail error.conflict("A study can have {max_items} items.", code: "over_quota")
@@ -132,7 +132,7 @@ fn Ledger.register(
     uses: initial,
     held_for: initial,
     is_separable,
-    replaces,
+    replaced_copy,
   }
 
   @items.insert((entry.study, entry.id), item)
@@ -373,18 +373,18 @@ pub fn Ledger.replace_copy(
   if not replaced.is_replaceable(dataset.uses) { fail not_permitted() }
   entry = Entry { study, id: new_id, title: replaced.title, holder: replaced.holder, at }
   given = replaced.registered_uses()
-  @register(entry, :shared_copy, dataset.contributors, given, [dataset_id], replaces: old_id)
+  @register(entry, :shared_copy, dataset.contributors, given, [dataset_id], replaced_copy: old_id)
   replaced.replacements.push(new_id)
   @items.put((study, old_id), replaced)
 }
 
 // Whether every copy that this one replaces, directly or not, is confirmed as deleted.
 pub fn Ledger.are_earlier_copies_deleted(self, study: Str, item: Item) -> Bool {
-  var next = copy item.replaces
+  var next = copy item.replaced_copy
   while next is some(id) {
     earlier = @known_item(study, id)
     if earlier.status() != :deleted { return false }
-    next = earlier.replaces
+    next = earlier.replaced_copy
   }
 
   true
