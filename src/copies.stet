@@ -113,8 +113,8 @@ pub fn details(state: State, caller: SignedIn<Text>, id: Str) -> CopyView {
   shown
 }
 
-// The header of the copy's table.
-pub fn shown_columns(state: State, collaborator: Collaborator) -> List<Text> {
+// The header that the holder gets for a table with these columns.
+pub fn shown_columns(state: State, collaborator: Collaborator, columns: [Text]) -> List<Text> {
   claim if succeeds {
     every at in 1..result.size {
       result[at] == stand_in(at)
@@ -122,7 +122,7 @@ pub fn shown_columns(state: State, collaborator: Collaborator) -> List<Text> {
     }
   }
 
-  screened(collaborator.sheet(state).columns, access.names_in(state, collaborator.study))
+  screened(columns, access.names_in(state, collaborator.study))
 }
 
 // The first column's name is the service's own word, and not the researcher's.

@@ -105,23 +105,22 @@ fn download_copy(caller: SignedIn<Text>, edit out: http.Stream, request: Request
   }
 
   collaborator = access.collaborator(database.state(), caller, id)
-  columns = database.read(request, state => {
-    check_downloadable(state, collaborator)
-    copies.shown_columns(state, collaborator)
-  })
-
+  columns = database.read(request, state => admit_download(state, collaborator))
   key = database.state().study(collaborator.study).code_key
   own_codes = codes.by_number(key, caller.id, collaborator.item.contributors)
   order = codes.in_order(key, caller.id, collaborator.item.contributors)
   send_grouped(edit out, request, collaborator, columns, order, own_codes)
 }
 
-// Fails with the first that applies of `not_permitted`, `no_table` and `delete_first`.
-fn check_downloadable(state: State, collaborator: Collaborator) {
-  _ = collaborator.sheet(state)
+// Refuses a copy's download with the first that applies of `not_permitted`, `no_table` and
+// `delete_first`, or else returns the columns to show.
+pub fn admit_download(state: State, collaborator: Collaborator) -> List<Text> {
+  sheet = collaborator.sheet(state)
   if not state.ledger.are_earlier_copies_deleted(collaborator.study, collaborator.item) {
     fail error.conflict("First delete the copies that this one replaces.", code: "delete_first")
   }
+
+  copies.shown_columns(state, collaborator, sheet.columns)
 }
 
 fn send_grouped(

@@ -5,6 +5,7 @@ import server/http { SignedIn }
 import server/private_rows { Private }
 import ./access { Collaborator }
 import ./copies { CopyView }
+import ./downloads
 import ./state { Person, State }
 
 // A refusal could give a name away too, so those are compared as well.
@@ -45,9 +46,9 @@ pub fn a_name_only_withholds_a_column(
 ) -> ProofOnly<Bool> fails nothing {
   claim result
 
-  before = outcome(() => copies.shown_columns(state, collaborator))
+  before = outcome(() => downloads.admit_download(state, collaborator))
   state.people.put(key, other)
-  after = outcome(() => copies.shown_columns(state, collaborator))
+  after = outcome(() => downloads.admit_download(state, collaborator))
   proof_only(
     if before is :replied(was) and after is :replied(now) {
       was.size == now.size and every at in 0..was.size {
